@@ -1,0 +1,84 @@
+// Who is calling, and which rows they may reach. A statement takes each table from one of these
+// functions, so a handler can't forget whose rows they are.
+
+import error
+import json { Json }
+import keys
+import sql { Everyone, Row, Rows, Writable }
+import server/auth
+import server/http { SignedIn, Staff }
+import server/row_ids
+import server/tables
+import server/verbs { NoDatabase }
+
+// ## Callers
+
+// The library knows a role by its number, and its `Staff` are those from `admin` up.
+pub type Role = guest | supplier | manager | editor | admin
+pub Role is Json
+pub Role is Row
+
+// The first migration adds this account.
+const admin_id: Str = "1"
+
+data TokenOwner is Row { id: Int, role: Role }
+
+// The admin's token is a setting. Every other is stored, as its hash.
+pub fn sign_in(request: http.SignInRequest, admin_token: keys.Key) -> auth.SignIn<Text> {
+  proof = auth.verify_key("ADMIN_TOKEN", request.bearer(), admin_token) catch e {
+    return auth.key_unavailable(e)
+  }
+
+  if proof is not none {
+    return auth.by_proof_lookup(proof, _ => :found(copy admin_id, Int(Role.admin)))
+  }
+
+  auth.by_hash(request.bearer(), hash => {
+    owner = Accounts.whole().find_by_token<TokenOwner>("token_hash", hash) else return :unknown
+    :found("{owner.id}", Int(owner.role))
+  })
+}
+
+// Returns the id of the caller's account, or fails with 403 if they have none of these roles.
+fn account_in(roles: [Role], caller: SignedIn<Text>) -> Int {
+  if not roles.any(role => Int(role) == caller.role) { fail error.forbidden() }
+  caller.id.to_int() else panic("sign_in only gives out numbers")
+}
+
+pub check Supplier { pub id: Int }
+
+pub Supplier is verbs.Caller<Text> {
+  checks = ["supplier"]
+  fn admit(take by: SignedIn<Text>, _given: (), edit _tx: NoDatabase) -> Supplier {
+    Supplier { id: account_in([:supplier], by) }
+  }
+}
+
+// ## Accounts
+
+pub type Accounts {}
+
+Accounts is tables.Shared {
+  name = "account"
+  fixed = ["role"]
+}
+
+pub fn accounts(_admin: Staff<Text>) -> Writable<Accounts, Everyone> { Accounts.rows() }
+
+// ## Listings
+
+pub type Listings {}
+
+Listings is tables.Shared {
+  name = "listing"
+  fixed = ["supplier_id", "code"]
+}
+
+pub Listings is row_ids.Table {
+  Key = Int
+  fn column() -> row_ids.Column { Listings.whole().ids_in("id") }
+}
+
+pub fn own_listings(supplier: Supplier) -> Writable<Listings, Everyone> {
+  Listings.rows().restrict_to("supplier_id = {supplier.id}")
+}

@@ -1,0 +1,44 @@
+// The tables, and the rules that the database keeps whichever route writes to them.
+import server/db
+import server/idempotency_sql
+
+pub type Migrations {}
+
+// At startup the server runs any of these that it hasn't run before. To change a table, add a step
+// at the end, and never edit one that has run.
+pub Migrations is db.Schema {
+  steps = [
+    // Another app has another id, so neither starts on the other's database.
+    db.app_id("f4ab89531f1ad71a"),
+    idempotency_sql.create_table,
+    db.step(
+      "create_account",
+      """
+        create table account (
+          id bigserial primary key,
+          name text not null,
+          role text not null,
+          token_hash bytea unique);
+        insert into account (name, role) values ('admin', 'admin')
+        """,
+    ),
+
+    // A listing is a hotel as one supplier sent it. A hotel is a listing that hasn't been merged
+    // into another, together with those that were merged into it.
+    db.step(
+      "create_listing",
+      """
+        create table listing (
+          id bigserial primary key,
+          supplier_id bigint not null references account,
+          code text not null,
+          name text not null,
+          address text not null,
+          merged_into bigint references listing check (merged_into <> id),
+          hotel_id bigint not null generated always as (coalesce(merged_into, id)) stored,
+          unique (supplier_id, code));
+        create index listing_by_hotel on listing (hotel_id)
+        """,
+    ),
+  ]
+}
