@@ -1,0 +1,105 @@
+// Decides which room types are merged automatically, and which are left for an editor to review.
+// Nothing here touches the database.
+import ./details { Detail, Details, contradict, states_everything }
+
+// What one supplier code says about a room, and the listing that it came in.
+pub data Source { listing_id: Int, details: Details }
+
+// A room type has no details of its own. Each comparison goes back to all of its sources, so one
+// supplier's word never fills in for another's silence.
+pub data Room { id: Int, sources: List<Source> } where sources.size > 0
+
+// Every supplier of one room says just what every supplier of the other does, and omits nothing.
+pub spec fn are_identical(a: Room, b: Room) -> Bool {
+  every ours in a.sources {
+    every theirs in b.sources {
+      states_everything(ours.details) and ours.details == theirs.details
+    }
+  }
+}
+
+pub spec fn are_in_conflict(a: Room, b: Room, detail: Detail) -> Bool {
+  any ours in a.sources {
+    any theirs in b.sources { contradict(ours.details, theirs.details, detail) }
+  }
+}
+
+fn matches(a: Room, b: Room) -> Bool {
+  claim result == are_identical(a, b)
+
+  a.sources.all(ours => b.sources.all(theirs => details.agree_fully(ours.details, theirs.details)))
+}
+
+spec fn is_only_match(room: Room, others: [Room], at: Int) -> Bool {
+  0 <= at < others.size and are_identical(room, others[at]) and every i in 0..others.size {
+    if are_identical(room, others[i]) { i == at }
+  }
+}
+
+fn find_only_match(room: Room, others: [Room]) -> Size? {
+  claim if result is some(at) { is_only_match(room, others, at) }
+  claim every at in 0..others.size {
+    if is_only_match(room, others, at) { result == some(at) }
+  }
+
+  first = try others.find_where(other => matches(room, other))
+  last = others.find_last_where(other => matches(room, other))
+  if last == some(first) { first } else { none }
+}
+
+// Returns the position in `theirs` of the room that `ours[at]` is merged with automatically. Each
+// has to be the other's only match. If a hotel has two rooms with the same details, they differ in
+// some other way, and it takes a person to tell which one is meant.
+pub fn find_partner(ours: [Room], at: Size, theirs: [Room]) -> Size? {
+  require at < ours.size
+  claim if result is some(partner) {
+    is_only_match(ours[at], theirs, partner) and is_only_match(theirs[partner], ours, at)
+  }
+
+  claim every partner in 0..theirs.size {
+    if is_only_match(ours[at], theirs, partner) and is_only_match(theirs[partner], ours, at) {
+      result == some(partner)
+    }
+  }
+
+  partner = try find_only_match(ours[at], theirs)
+  if find_only_match(theirs[partner], ours) == some(at) { partner } else { none }
+}
+
+// Two rooms that a hotel sells separately never end up as one.
+pub proof fn no_partner_is_shared(ours: [Room], a: Size, b: Size, theirs: [Room]) {
+  require a < b < ours.size
+  claim if find_partner(ours, a, theirs) is some(partner) {
+    find_partner(ours, b, theirs) != some(partner)
+  }
+}
+
+pub fn conflict(a: Room, b: Room, detail: Detail) -> Bool {
+  claim result == are_in_conflict(a, b, detail)
+
+  a.sources.any(ours => {
+    b.sources.any(theirs => details.conflict(ours.details, theirs.details, detail))
+  })
+}
+
+pub fn Room.lacks(self, detail: Detail) -> Bool {
+  @sources.any(source => source.details.get(detail) is none)
+}
+
+// Whether a conflict shows that two rooms are different. Suppliers often count guests or name a
+// view differently for the same room, so those conflicts only raise a doubt.
+table is_decisive(detail: Detail) -> Bool {
+  :capacity or :view => false
+  :beds or :step_free or :wide_doors or :roll_in_shower or :grab_bars or :visual_alarm => true
+}
+
+// Whether two separate room types of one hotel may be the same room. A listing that has both has
+// already said that they aren't.
+pub fn is_doubtful(a: Room, b: Room) -> Bool {
+  not share_a_listing(a, b)
+    and not Detail.all.any(detail => is_decisive(detail) and conflict(a, b, detail))
+}
+
+fn share_a_listing(a: Room, b: Room) -> Bool {
+  a.sources.any(ours => b.sources.any(theirs => ours.listing_id == theirs.listing_id))
+}
