@@ -66,6 +66,7 @@ Accounts is tables.Shared {
 pub fn accounts(_admin: Staff<Text>) -> Writable<Accounts, Everyone> { Accounts.rows() }
 
 // ## Listings
+// Anyone who is signed in may read the catalog, so its tables are read without naming a caller.
 
 pub type Listings {}
 
@@ -79,6 +80,34 @@ pub Listings is row_ids.Table {
   fn column() -> row_ids.Column { Listings.whole().ids_in("id") }
 }
 
+pub fn listings() -> Rows<Listings> { Listings.rows().read_only() }
+
 pub fn own_listings(supplier: Supplier) -> Writable<Listings, Everyone> {
   Listings.rows().restrict_to("supplier_id = {supplier.id}")
 }
+
+// ## Rooms
+
+pub type RoomTypes {}
+RoomTypes is tables.Shared { name = "room_type" }
+
+pub type RoomCodes {}
+
+RoomCodes is tables.Shared {
+  name = "room_code"
+  fixed = ["supplier_id", "code", "listing_id"]
+}
+
+pub RoomCodes is row_ids.Table {
+  Key = Int
+  fn column() -> row_ids.Column { RoomCodes.whole().ids_in("id") }
+}
+
+pub fn room_codes() -> Rows<RoomCodes> { RoomCodes.rows().read_only() }
+
+pub fn own_room_codes(supplier: Supplier) -> Writable<RoomCodes, Everyone> {
+  RoomCodes.rows().restrict_to("supplier_id = {supplier.id}")
+}
+
+// package.stet lets only room_types.stet change how codes are grouped.
+pub fn room_types_to_regroup() -> Writable<RoomTypes, Everyone> { RoomTypes.rows() }

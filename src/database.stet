@@ -1,5 +1,6 @@
 // The tables, and the rules that the database keeps whichever route writes to them.
 import server/db
+import server/db_rules
 import server/idempotency_sql
 
 pub type Migrations {}
@@ -40,5 +41,35 @@ pub Migrations is db.Schema {
         create index listing_by_hotel on listing (hotel_id)
         """,
     ),
+
+    // A room code is a room as one supplier describes it, and a room type is the codes that are
+    // known to be the same room. A merged room type stays, so that its id leads to the survivor.
+    db.step(
+      "create_rooms",
+      """
+        create table room_type (
+          id bigserial primary key,
+          merged_into bigint references room_type check (merged_into <> id));
+        create index room_type_by_survivor on room_type (merged_into);
+        create table room_code (
+          id bigserial primary key,
+          supplier_id bigint not null references account,
+          code text not null,
+          listing_id bigint not null references listing,
+          room_type_id bigint not null references room_type,
+          name text not null,
+          description text not null,
+          details jsonb not null,
+          constraint one_room_type_per_code unique (supplier_id, code));
+        create index room_code_by_listing on room_code (listing_id);
+        create index room_code_by_room_type on room_code (room_type_id)
+        """,
+    ),
+    db_rules.always(
+      "codes_lead_to_survivors",
+      "room_type",
+      "(merged_into is null) = exists (select 1 from room_code where room_type_id = room_type.id)",
+    ),
+    db_rules.on_delete("room_code_is_kept", "room_code", "false"),
   ]
 }

@@ -50,7 +50,7 @@ pub data Details {
   accessibility: Accessibility = Accessibility {},
 }
 
-pub Details is Json
+pub Details is Json { is_saved = true }
 
 pub type Detail =
   | beds

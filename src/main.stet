@@ -13,10 +13,12 @@ import ./access { Role }
 import ./accounts
 import ./database
 import ./listings
+import ./room_codes
 
 fn add_routes(edit router: http.Router<Text>) {
   accounts.add_routes(edit router)
   listings.add_routes(edit router)
+  room_codes.add_routes(edit router)
   router.health("/healthz", () => true)
 }
 

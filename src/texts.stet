@@ -9,3 +9,5 @@ pub type Address = Text
 // A supplier's own identifier for a hotel or a room. It's compared exactly as it's spelled.
 pub type Code = Text
   where not it.is_blank() and it.char_count() <= 100, "must have 1 to 100 characters"
+
+pub type Prose = Text where it.char_count() <= 4000, "must have at most 4000 characters"

@@ -1,11 +1,14 @@
 // Steps for the tests that run the real server beside an empty database. Their clock starts on
 // 2027-03-01.
+import error
 import json
+import sql
 import server/db { Schema }
-import server/scenarios { TestClient, as_user }
+import server/scenarios { Reply, TestClient, as_user }
 import server/test_db
 import ../access { Role }
 import ../database
+import ../details { Details }
 import ../main
 
 const admin_token: Str = "the-admin-token-for-tests"
@@ -34,4 +37,33 @@ pub fn join(name: Str, role: Role) -> TestClient { sign_in(name, add_account(nam
 pub fn send_listing(supplier: TestClient, name: Str, code: Str = "H") -> Int {
   body = json.object().put("name", name).put("address", "1 Quay Street, Porto").finish()
   supplier.put("/supplier/listings/{code}", body).int_at("hotel_id")
+}
+
+// The room is named after its supplier and its code.
+pub fn put_room(supplier: TestClient, code: Str, described: Details, listing: Str = "H") -> Reply {
+  body = json.object()
+    .put("listing", listing)
+    .put("name", "{supplier.name} {code}")
+    .put("details", described)
+  supplier.put("/supplier/rooms/{code}", body.finish())
+}
+
+// Returns the id of the code's room type.
+pub fn send_room(supplier: TestClient, code: Str, described: Details, listing: Str = "H") -> Int {
+  put_room(supplier, code, described, listing).int_at("room_type_id")
+}
+
+pub fn room_type_of(supplier: TestClient, code: Str) -> Int {
+  supplier.get("/supplier/rooms/{code}").int_at("room_type_id")
+}
+
+// Sends a statement that no route would, and expects the database to refuse it by the named rule.
+pub fn expect_refusal(rule: Str, statement: sql.Statement) {
+  with db.Pool = db.new_pool(), db.Db = test_db.of_scene() {
+    expect db.transaction(tx => tx.execute(statement)) fails e and broken_rule(e) == rule
+  }
+}
+
+fn broken_rule(refusal: error.Error) -> Text {
+  if refusal.cause is :duplicate(name) { name } else { refusal.log_tag() }
 }

@@ -1,0 +1,94 @@
+// Suppliers describe their rooms under their own codes, and look up where each code leads.
+import error
+import json { AsText, Json }
+import sql { Row }
+import server/db { Tx }
+import server/http
+import server/row
+import server/row_ids { Id }
+import server/verbs { Verbs }
+import ./access { RoomCodes, Supplier }
+import ./details { Details }
+import ./room_types
+import ./texts { Code, Name, Prose }
+
+const max_codes_per_listing = 200
+
+pub fn add_routes(edit router: http.Router<Text>) {
+  router.change("PUT /supplier/rooms/:code", put_room)
+  router.query("GET /supplier/rooms/:code", show_room)
+}
+
+data RoomCode is Json, Row {
+  id: Id<RoomCodes>,
+  code: Text,
+  listing_id: Int,
+  hotel_id: Int,
+  room_type_id: Int,
+  name: Text,
+  description: Text,
+  details: AsText<Details>,
+}
+
+fn find(supplier: Supplier, edit tx: Tx, code: Str) -> RoomCode? {
+  tx.one<RoomCode>("""
+    select room_code.*, listing.hotel_id from {access.room_codes()}
+    join {access.listings()} on listing.id = room_code.listing_id
+    where room_code.supplier_id = {supplier.id} and room_code.code = {code}
+    """)
+}
+
+fn show_room(supplier: Supplier, edit tx: Tx, code: Code) -> RoomCode {
+  error.found(find(supplier, edit tx, code))
+}
+
+data SentRoom is Json {
+  listing: Code,
+  name: Name,
+  description: Prose = "",
+  details: Details = Details {},
+}
+
+fn put_room(supplier: Supplier, edit tx: Tx, code: Code, sent: SentRoom) -> RoomCode {
+  listing_id = tx.one<Int>(
+    "select id from {access.own_listings(supplier)} where code = {sent.listing}"
+  ) else fail error.not_found("you have no listing with that code")
+
+  if find(supplier, edit tx, code) is some(known) {
+    if known.listing_id != listing_id {
+      fail error.conflict("that room code belongs to another listing", code: "code_taken")
+    }
+
+    revise(supplier, edit tx, known, sent)
+  } else {
+    add(supplier, edit tx, listing_id, code, sent)
+  }
+
+  row.required(find(supplier, edit tx, code))
+}
+
+fn add(supplier: Supplier, edit tx: Tx, listing_id: Int, code: Str, sent: SentRoom) {
+  codes = access.own_room_codes(supplier)
+  count = row.required(tx.one<Int>("select count(*) from {codes} where listing_id = {listing_id}"))
+  if count >= max_codes_per_listing {
+    fail error.conflict(
+      "a listing can have {max_codes_per_listing} room codes",
+      code: "too_many_rooms",
+    )
+  }
+
+  room_type_id = room_types.add(edit tx)
+  tx.execute("""
+    insert into {codes} (supplier_id, code, listing_id, room_type_id, name, description, details)
+    values ({supplier.id}, {code}, {listing_id}, {room_type_id},
+      {sent.name}, {sent.description}, {AsText(sent.details)})
+    """)
+}
+
+fn revise(supplier: Supplier, edit tx: Tx, known: RoomCode, sent: SentRoom) {
+  tx.must_change("""
+    update {access.own_room_codes(supplier)}
+    set name = {sent.name}, description = {sent.description}, details = {AsText(sent.details)}
+    where id = {known.id}
+    """)
+}
