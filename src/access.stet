@@ -65,6 +65,12 @@ Accounts is tables.Shared {
 
 pub fn accounts(_admin: Staff<Text>) -> Writable<Accounts, Everyone> { Accounts.rows() }
 
+pub data SupplierName is Row { id: Int, name: Text }
+
+pub fn supplier_names() -> Rows<SupplierName> {
+  "select id, name from {Accounts.rows()} where role = {Role.supplier}"
+}
+
 // ## Listings
 // Anyone who is signed in may read the catalog, so its tables are read without naming a caller.
 

@@ -12,6 +12,7 @@ import server/http
 import ./access { Role }
 import ./accounts
 import ./database
+import ./hotels
 import ./listings
 import ./room_codes
 
@@ -19,6 +20,7 @@ fn add_routes(edit router: http.Router<Text>) {
   accounts.add_routes(edit router)
   listings.add_routes(edit router)
   room_codes.add_routes(edit router)
+  hotels.add_routes(edit router)
   router.health("/healthz", () => true)
 }
 
