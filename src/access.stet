@@ -54,6 +54,15 @@ pub Supplier is verbs.Caller<Text> {
   }
 }
 
+pub check Editor { pub id: Int }
+
+pub Editor is verbs.Caller<Text> {
+  checks = ["editor"]
+  fn admit(take by: SignedIn<Text>, _given: (), edit _tx: NoDatabase) -> Editor {
+    Editor { id: account_in([:editor, :admin], by) }
+  }
+}
+
 // ## Accounts
 
 pub type Accounts {}
@@ -92,6 +101,8 @@ pub fn own_listings(supplier: Supplier) -> Writable<Listings, Everyone> {
   Listings.rows().restrict_to("supplier_id = {supplier.id}")
 }
 
+pub fn listings_to_merge(_editor: Editor) -> Writable<Listings, Everyone> { Listings.rows() }
+
 // ## Rooms
 
 pub type RoomTypes {}
@@ -111,9 +122,14 @@ pub RoomCodes is row_ids.Table {
 
 pub fn room_codes() -> Rows<RoomCodes> { RoomCodes.rows().read_only() }
 
+pub fn room_codes_of_hotel(hotel_id: Int) -> Rows<RoomCodes> {
+  room_codes().where("listing_id in (select id from {listings()} where hotel_id = {hotel_id})")
+}
+
 pub fn own_room_codes(supplier: Supplier) -> Writable<RoomCodes, Everyone> {
   RoomCodes.rows().restrict_to("supplier_id = {supplier.id}")
 }
 
 // package.stet lets only room_types.stet change how codes are grouped.
 pub fn room_types_to_regroup() -> Writable<RoomTypes, Everyone> { RoomTypes.rows() }
+pub fn room_codes_to_regroup() -> Writable<RoomCodes, Everyone> { RoomCodes.rows() }

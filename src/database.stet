@@ -71,5 +71,24 @@ pub Migrations is db.Schema {
       "(merged_into is null) = exists (select 1 from room_code where room_type_id = room_type.id)",
     ),
     db_rules.on_delete("room_code_is_kept", "room_code", "false"),
+    db_rules.always(
+      "listings_lead_to_survivors",
+      "listing",
+      """
+        not exists (
+          select 1 from listing survivor
+          where survivor.id = listing.merged_into and survivor.merged_into is not null)
+        """,
+    ),
+    db_rules.always(
+      "room_type_is_in_one_hotel",
+      "room_type",
+      """
+        1 >= (
+          select count(distinct listing.hotel_id)
+          from room_code join listing on listing.id = room_code.listing_id
+          where room_code.room_type_id = room_type.id)
+        """,
+    ),
   ]
 }

@@ -14,13 +14,19 @@ import ./accounts
 import ./database
 import ./hotels
 import ./listings
+import ./merges
 import ./room_codes
+import ./room_types
+
+// No route can merge rooms except through a function whose claims say when it may.
+claim never uses room_types.absorb except [room_types.merge_partners]
 
 fn add_routes(edit router: http.Router<Text>) {
   accounts.add_routes(edit router)
   listings.add_routes(edit router)
   room_codes.add_routes(edit router)
   hotels.add_routes(edit router)
+  merges.add_routes(edit router)
   router.health("/healthz", () => true)
 }
 

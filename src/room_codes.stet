@@ -49,9 +49,12 @@ data SentRoom is Json {
   details: Details = Details {},
 }
 
+data Place is Row { listing_id: Int, hotel_id: Int }
+
 fn put_room(supplier: Supplier, edit tx: Tx, code: Code, sent: SentRoom) -> RoomCode {
-  listing_id = tx.one<Int>(
-    "select id from {access.own_listings(supplier)} where code = {sent.listing}"
+  listings = access.own_listings(supplier)
+  Place { listing_id, hotel_id } = tx.one<Place>(
+    "select id as listing_id, hotel_id from {listings} where code = {sent.listing}"
   ) else fail error.not_found("you have no listing with that code")
 
   if find(supplier, edit tx, code) is some(known) {
@@ -62,6 +65,7 @@ fn put_room(supplier: Supplier, edit tx: Tx, code: Code, sent: SentRoom) -> Room
     revise(supplier, edit tx, known, sent)
   } else {
     add(supplier, edit tx, listing_id, code, sent)
+    room_types.check_size(edit tx, hotel_id)
   }
 
   row.required(find(supplier, edit tx, code))

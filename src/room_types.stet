@@ -1,13 +1,72 @@
-// Groups suppliers' room codes into room types.
+// Groups suppliers' room codes into room types. Whatever else is known about a room is attached to
+// one of its codes, and so goes wherever that code does.
+import error
+import json { AsText }
+import sql { Row }
 import server/db { Tx }
 import server/row
 import ./access
+import ./details { Detail, Details }
+import ./pairing { Room, Source }
+
+// Each of a hotel's rooms is compared with every other, so their number needs a limit.
+const max_codes_per_hotel = 2000
+
+// Call this after a write that gives the hotel more codes. It fails if there are now too many.
+pub fn check_size(edit tx: Tx, hotel_id: Int) {
+  count = row.required(tx.one<Int>("select count(*) from {access.room_codes_of_hotel(hotel_id)}"))
+  if count > max_codes_per_hotel {
+    fail error.conflict("a hotel can have {max_codes_per_hotel} room codes", code: "too_many_rooms")
+  }
+}
+
+data SourceRow is Row { room_type_id: Int, listing_id: Int, details: AsText<Details> }
+
+// Returns a surviving hotel's room types, in order of their ids.
+pub fn of_hotel(edit tx: Tx, hotel_id: Int) -> List<Room> {
+  rows = tx.all<SourceRow>("""
+    select room_type_id, listing_id, details from {access.room_codes_of_hotel(hotel_id)}
+    order by room_type_id, id
+    """)
+
+  rows.chunks_by(code => code.room_type_id).map(codes => {
+    sources = codes.map(code => Source { listing_id: code.listing_id, details: code.details.value })
+    Room { id: codes[0].room_type_id, sources }
+  })
+}
 
 // Returns the id of a new room type, which has to be given a code before the transaction ends.
 pub fn add(edit tx: Tx) -> Int {
-  row.required(
-    tx.execute_one<Int>(
-      "insert into {access.room_types_to_regroup()} (merged_into) values (null) returning id"
-    )
-  )
+  types = access.room_types_to_regroup()
+  row.required(tx.execute_one<Int>("insert into {types} (merged_into) values (null) returning id"))
+}
+
+pub data Merged { survivor: Int, duplicate: Int }
+
+// Merges each of `theirs` that has a partner in `ours` into that partner.
+pub fn merge_partners(edit tx: Tx, ours: [Room], theirs: [Room]) -> List<Merged> {
+  claim before absorb(_, a, b) { pairing.are_identical(a, b) }
+  claim before absorb(_, a, b) {
+    every detail: Detail { not pairing.are_in_conflict(a, b, detail) }
+  }
+
+  var merged = List<Merged>()
+  for at, room in ours {
+    partner = pairing.find_partner(ours, at, theirs) else continue
+    merged.push(absorb(edit tx, room, theirs[partner]))
+  }
+
+  merged
+}
+
+fn absorb(edit tx: Tx, survivor: Room, duplicate: Room) -> Merged {
+  tx.must_change("""
+    update {access.room_codes_to_regroup()} set room_type_id = {survivor.id}
+    where room_type_id = {duplicate.id}
+    """)
+  tx.must_change("""
+    update {access.room_types_to_regroup()} set merged_into = {survivor.id}
+    where id = {duplicate.id} or merged_into = {duplicate.id}
+    """)
+  Merged { survivor: survivor.id, duplicate: duplicate.id }
 }

@@ -57,6 +57,28 @@ pub fn room_type_of(supplier: TestClient, code: Str) -> Int {
   supplier.get("/supplier/rooms/{code}").int_at("room_type_id")
 }
 
+// One hotel that two suppliers have each listed, with no rooms yet.
+pub data Duplicates {
+  atlas: TestClient,
+  beacon: TestClient,
+  editor: TestClient,
+  survivor: Int,
+  duplicate: Int,
+}
+
+pub fn duplicates() -> Duplicates {
+  (atlas, beacon) = (join("atlas", :supplier), join("beacon", :supplier))
+  survivor = send_listing(atlas, "Hotel Miramar")
+  duplicate = send_listing(beacon, "Miramar Resort")
+  Duplicates { atlas, beacon, editor: join("eve", :editor), survivor, duplicate }
+}
+
+pub fn Duplicates.merge(self) -> Reply { merge(@editor, @survivor, @duplicate) }
+
+pub fn merge(editor: TestClient, survivor: Int, duplicate: Int) -> Reply {
+  editor.post("/hotels/{survivor}/merge", json.object().put("duplicate", duplicate).finish())
+}
+
 // Sends a statement that no route would, and expects the database to refuse it by the named rule.
 pub fn expect_refusal(rule: Str, statement: sql.Statement) {
   with db.Pool = db.new_pool(), db.Db = test_db.of_scene() {

@@ -1,0 +1,113 @@
+import tasks
+import server/scenarios
+import server/test_db
+import ../samples { king, king_of_unknown_view, roll_in_king, twin }
+import ./steps {
+  duplicates, expect_refusal, merge, room_type_of, send_listing, send_room, with_server,
+}
+
+with scenarios
+
+test "a merge joins the rooms that agree, and keeps the others apart" {
+  with_server(() => {
+    two = duplicates()
+    ours = send_room(two.atlas, "K", king)
+    _ = (send_room(two.atlas, "T", twin), send_room(two.atlas, "U", king_of_unknown_view))
+    theirs = send_room(two.beacon, "K", king)
+    (roll_in, vague) =
+      (send_room(two.beacon, "R", roll_in_king), send_room(two.beacon, "U", king_of_unknown_view))
+
+    expect two.merge().json_at("merged_rooms") == "[\{\"survivor\":{ours},\"duplicate\":{theirs}}]"
+    expect ["K", "R", "U"].map(code => room_type_of(two.beacon, code)) == [ours, roll_in, vague]
+    expect two.beacon.get("/supplier/rooms/R").int_at("hotel_id") == two.survivor
+    expect two.editor.get("/hotels/{two.survivor}").int_at("room_types.size") == 5
+  })
+}
+
+test "the duplicate's id, name and code all lead to the survivor" {
+  with_server(() => {
+    two = duplicates()
+    expect two.merge().status() == 200
+    expect two.editor.get("/hotels").int_at("items.size") == 1
+    expect two.editor.get("/hotels/{two.duplicate}").text_at("name") == "Hotel Miramar"
+    expect two.editor.get("/hotels?search=resort").int_at("items.0.id") == two.survivor
+    expect send_listing(two.beacon, "Miramar Spa") == two.survivor
+  })
+}
+
+test "everything follows when a survivor is merged in its turn" {
+  with_server(() => {
+    two = duplicates()
+    _ = (send_room(two.atlas, "K", king), send_room(two.beacon, "K", king), two.merge())
+    third = send_listing(two.atlas, "Miramar Porto", "H2")
+    room = send_room(two.atlas, "K2", king, "H2")
+
+    expect merge(two.editor, third, two.survivor).int_at("merged_rooms.size") == 1
+    expect two.editor.get("/hotels/{two.duplicate}").int_at("id") == third
+    expect room_type_of(two.atlas, "K") == room and room_type_of(two.beacon, "K") == room
+    expect two.editor.get("/hotels/{third}").text_at("room_types.0.name") == "atlas K2"
+  })
+}
+
+test "a merge needs an editor and two different hotels" {
+  with_server(() => {
+    two = duplicates()
+    expect merge(two.atlas, two.survivor, two.duplicate).status() == 403
+    expect merge(two.editor, two.survivor, 99).status() == 404
+    expect merge(two.editor, two.survivor, two.survivor).status() == 409
+    expect two.merge().status() == 200
+    expect two.merge().text_at("code") == "already_merged"
+  })
+}
+
+test "of two opposite merges at once, one wins" {
+  with_server(() => {
+    two = duplicates()
+    _ = (send_room(two.atlas, "K", king), send_room(two.beacon, "K", king))
+    ids = [two.survivor, two.duplicate]
+    statuses = simulate(
+      only: [],
+      () => tasks.map_index(2, i => merge(two.editor, ids[i], ids[1 - i]).status()),
+    )
+    expect statuses.sorted() == [200, 409]
+    expect two.editor.get("/hotels").int_at("items.size") == 1
+    expect room_type_of(two.atlas, "K") == room_type_of(two.beacon, "K")
+  })
+}
+
+test "whatever fails, a merge is done in full or not at all" {
+  set_time_limit(5m)
+  with_server(() => {
+    two = duplicates()
+    _ = (send_room(two.atlas, "K", king), send_room(two.beacon, "K", king))
+    _ = simulate(() => two.merge())
+
+    // Either both counts are 2, or both are 1.
+    [counts] = test_db.rows("""
+      select (select count(distinct hotel_id) from listing),
+        (select count(distinct room_type_id) from room_code)
+      """)
+      else panic("that's one row")
+    expect counts[0] == counts[1]
+  })
+}
+
+test "the database refuses a chain of merges, and a room type that spans two hotels" {
+  with_server(() => {
+    two = duplicates()
+    (ours, theirs) = (send_room(two.atlas, "K", king), send_room(two.beacon, "K", king))
+    expect_refusal(
+      "room_type_is_in_one_hotel",
+      """
+        with moved as (update room_code set room_type_id = {ours})
+        update room_type set merged_into = {ours} where id = {theirs}
+        """,
+    )
+
+    _ = two.merge()
+    expect_refusal(
+      "listings_lead_to_survivors",
+      "update listing set merged_into = {two.duplicate} where id = {two.survivor}",
+    )
+  })
+}
