@@ -120,6 +120,7 @@ pub RoomCodes is row_ids.Table {
   fn column() -> row_ids.Column { RoomCodes.whole().ids_in("id") }
 }
 
+pub fn room_types() -> Rows<RoomTypes> { RoomTypes.rows().read_only() }
 pub fn room_codes() -> Rows<RoomCodes> { RoomCodes.rows().read_only() }
 
 pub fn room_codes_of_hotel(hotel_id: Int) -> Rows<RoomCodes> {
@@ -133,3 +134,14 @@ pub fn own_room_codes(supplier: Supplier) -> Writable<RoomCodes, Everyone> {
 // package.stet lets only room_types.stet change how codes are grouped.
 pub fn room_types_to_regroup() -> Writable<RoomTypes, Everyone> { RoomTypes.rows() }
 pub fn room_codes_to_regroup() -> Writable<RoomCodes, Everyone> { RoomCodes.rows() }
+
+// ## Editors' decisions
+
+pub type KeptApart {}
+KeptApart is tables.Shared { name = "kept_apart" }
+
+pub fn kept_apart() -> Rows<KeptApart> { KeptApart.rows().read_only() }
+
+pub fn kept_apart_by(editor: Editor) -> Writable<KeptApart, Everyone> {
+  KeptApart.rows().restrict_to("editor_id = {editor.id}")
+}

@@ -38,7 +38,8 @@ pub Migrations is db.Schema {
           merged_into bigint references listing check (merged_into <> id),
           hotel_id bigint not null generated always as (coalesce(merged_into, id)) stored,
           unique (supplier_id, code));
-        create index listing_by_hotel on listing (hotel_id)
+        create index listing_by_hotel on listing (hotel_id);
+        create index listing_by_merged_into on listing (merged_into)
         """,
     ),
 
@@ -49,8 +50,9 @@ pub Migrations is db.Schema {
       """
         create table room_type (
           id bigserial primary key,
-          merged_into bigint references room_type check (merged_into <> id));
-        create index room_type_by_survivor on room_type (merged_into);
+          merged_into bigint references room_type check (merged_into <> id),
+          survivor_id bigint not null generated always as (coalesce(merged_into, id)) stored);
+        create index room_type_by_survivor on room_type (survivor_id);
         create table room_code (
           id bigserial primary key,
           supplier_id bigint not null references account,
@@ -88,6 +90,16 @@ pub Migrations is db.Schema {
           select count(distinct listing.hotel_id)
           from room_code join listing on listing.id = room_code.listing_id
           where room_code.room_type_id = room_type.id)
+        """,
+    ),
+    db.step(
+      "create_kept_apart",
+      """
+        create table kept_apart (
+          room_type_id bigint not null references room_type,
+          other_id bigint not null references room_type check (other_id > room_type_id),
+          editor_id bigint not null references account,
+          primary key (room_type_id, other_id))
         """,
     ),
   ]

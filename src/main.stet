@@ -12,6 +12,8 @@ import server/http
 import ./access { Role }
 import ./accounts
 import ./database
+import ./decisions
+import ./doubts
 import ./hotels
 import ./listings
 import ./merges
@@ -27,6 +29,8 @@ fn add_routes(edit router: http.Router<Text>) {
   room_codes.add_routes(edit router)
   hotels.add_routes(edit router)
   merges.add_routes(edit router)
+  doubts.add_routes(edit router)
+  decisions.add_routes(edit router)
   router.health("/healthz", () => true)
 }
 

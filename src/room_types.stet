@@ -35,6 +35,21 @@ pub fn of_hotel(edit tx: Tx, hotel_id: Int) -> List<Room> {
   })
 }
 
+// Returns the id of a room type's hotel. A room type that has been merged away is refused, because
+// whoever names it is deciding from a list that's out of date.
+pub fn hotel_of(edit tx: Tx, id: Int) -> Int {
+  survivor =
+    error.found(tx.one<Int>("select survivor_id from {access.room_types()} where id = {id}"))
+  if survivor != id {
+    fail error.conflict("room type {id} was merged into {survivor}", code: "already_merged")
+  }
+
+  row.required(tx.one<Int>("""
+    select distinct hotel_id from {access.listings()}
+    where id in (select listing_id from {access.room_codes()} where room_type_id = {id})
+    """))
+}
+
 // Returns the id of a new room type, which has to be given a code before the transaction ends.
 pub fn add(edit tx: Tx) -> Int {
   types = access.room_types_to_regroup()
@@ -66,7 +81,7 @@ fn absorb(edit tx: Tx, survivor: Room, duplicate: Room) -> Merged {
     """)
   tx.must_change("""
     update {access.room_types_to_regroup()} set merged_into = {survivor.id}
-    where id = {duplicate.id} or merged_into = {duplicate.id}
+    where survivor_id = {duplicate.id}
     """)
   Merged { survivor: survivor.id, duplicate: duplicate.id }
 }

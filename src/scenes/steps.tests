@@ -75,6 +75,17 @@ pub fn duplicates() -> Duplicates {
 
 pub fn Duplicates.merge(self) -> Reply { merge(@editor, @survivor, @duplicate) }
 
+pub fn Duplicates.keep_apart(self, a: Int, b: Int) -> Reply {
+  @editor.post("/room-types/{a}/keep-apart", json.object().put("other", b).finish())
+}
+
+pub fn Duplicates.doubts(self) -> List<(Int, Int)> {
+  listed = @editor.get("/hotels/{@survivor}/doubtful-pairs")
+  List.filled_by(listed.int_at("items.size"), i => {
+    (listed.int_at("items.{i}.room_types.0"), listed.int_at("items.{i}.room_types.1"))
+  })
+}
+
 pub fn merge(editor: TestClient, survivor: Int, duplicate: Int) -> Reply {
   editor.post("/hotels/{survivor}/merge", json.object().put("duplicate", duplicate).finish())
 }

@@ -1,0 +1,94 @@
+// The pairs of room types that an editor should review. They're worked out from what suppliers say
+// now, so a later merge or a new description can't leave one stale. Only decisions are stored.
+import error
+import json { Json }
+import sql { Row }
+import server/db { Page, Tx }
+import server/http
+import server/verbs { Verbs }
+import ./access { Editor }
+import ./details { Detail }
+import ./hotels
+import ./pairing { Room }
+import ./room_types
+
+const page_size = 100
+
+pub fn add_routes(edit router: http.Router<Text>) {
+  router.query("GET /hotels/:id/doubtful-pairs", list_doubts)
+}
+
+// The ids of two room types.
+data Pair is Row { low: Int, high: Int }
+
+// A decision about a room type that has since been merged holds for its survivor.
+fn pairs_kept_apart(edit tx: Tx, hotel_id: Int) -> Set<Pair> {
+  Set.of(tx.all<Pair>("""
+    select least(one.survivor_id, other.survivor_id) as low,
+      greatest(one.survivor_id, other.survivor_id) as high
+    from {access.kept_apart()}
+    join {access.room_types()} one on one.id = kept_apart.room_type_id
+    join {access.room_types()} other on other.id = kept_apart.other_id
+    where one.survivor_id in (select room_type_id from {access.room_codes_of_hotel(hotel_id)})
+    """))
+}
+
+pub fn keep_apart(editor: Editor, edit tx: Tx, a: Int, b: Int) {
+  tx.execute("""
+    insert into {access.kept_apart_by(editor)} (room_type_id, other_id, editor_id)
+    values ({min(a, b)}, {max(a, b)}, {editor.id})
+    on conflict (room_type_id, other_id) do nothing
+    """)
+}
+
+// Returns positions in `rooms`, which are in order of their ids.
+fn undecided_pairs(rooms: [Room], apart: Set<Pair>) -> List<(Int, Int)> {
+  var pairs = List<(Int, Int)>()
+  for i, room in rooms {
+    for j in i + 1..rooms.size {
+      if pairing.is_doubtful(room, rooms[j])
+          and not apart.has(Pair { low: room.id, high: rooms[j].id }) {
+        pairs.push((i, j))
+      }
+    }
+  }
+
+  pairs
+}
+
+// With no conflicts and nothing missing, the pair was part of a tie, or arrived after the merge.
+data Doubt is Json { room_types: [Int; 2], conflicts: List<Detail>, missing: List<Detail> }
+
+fn explain(a: Room, b: Room) -> Doubt {
+  Doubt {
+    room_types: [a.id, b.id],
+    conflicts: Detail.all.filter(detail => pairing.conflict(a, b, detail)),
+    missing: Detail.all.filter(detail => a.lacks(detail) or b.lacks(detail)),
+  }
+}
+
+// `after` is the ids of the last pair that was seen, as in "12-40".
+data Cursor is http.Query { after: Text? = none }
+
+fn Cursor.last_seen(self) -> (Int, Int)? {
+  after = @after else return (0, 0)
+  (low, high) = after.cut('-')
+  (try low.to_int(), try (try high).to_int())
+}
+
+fn list_doubts(_: Editor, edit tx: Tx, id: Int, cursor: Cursor) -> Page<Doubt> {
+  last_seen = error.check_field("after", cursor.last_seen(), "must be a page's next")
+  hotel_id = hotels.find(edit tx, id).id
+  rooms = room_types.of_hotel(edit tx, hotel_id)
+  pairs = undecided_pairs(rooms, pairs_kept_apart(edit tx, hotel_id))
+
+  unseen = pairs[pairs.partition_point(((i, j)) => (rooms[i].id, rooms[j].id) <= last_seen)..]
+  items = unseen.first_items(page_size).map(((i, j)) => explain(rooms[i], rooms[j]))
+  next: Text? = if unseen.size > page_size and items.last() is some(last) {
+    "{last.room_types[0]}-{last.room_types[1]}"
+  } else {
+    none
+  }
+
+  Page { items, next }
+}
