@@ -5,11 +5,14 @@ import server/db { Tx }
 import server/http
 import server/verbs { Verbs }
 import ./access { Editor }
+import ./details { Detail }
 import ./doubts
-import ./room_types
+import ./pairing
+import ./room_types { Merged }
 
 pub fn add_routes(edit router: http.Router<Text>) {
   router.change("POST /room-types/:id/keep-apart", keep_apart)
+  router.change("POST /room-types/:id/merge", merge_rooms)
 }
 
 // Returns the hotel that has both room types, or fails if they aren't a pair to decide on.
@@ -28,4 +31,22 @@ data KeepApart is Json { other: Int }
 fn keep_apart(editor: Editor, edit tx: Tx, id: Int, decision: KeepApart) {
   _ = hotel_of_pair(edit tx, id, decision.other)
   doubts.keep_apart(editor, edit tx, id, decision.other)
+}
+
+// `accept` names the conflicts that the editor has seen. `overrule` is needed if a supplier sells
+// the two as separate rooms, or an editor has kept them apart.
+data Merge is Json { duplicate: Int, accept: List<Detail> = [], overrule: Bool = false }
+
+fn merge_rooms(editor: Editor, edit tx: Tx, id: Int, merge: Merge) -> Merged {
+  hotel_id = hotel_of_pair(edit tx, id, merge.duplicate)
+  survivor = room_types.get(edit tx, id)
+  duplicate = room_types.get(edit tx, merge.duplicate)
+
+  are_known_to_differ = pairing.share_a_listing(survivor, duplicate)
+    or doubts.are_kept_apart(edit tx, hotel_id, survivor.id, duplicate.id)
+  if are_known_to_differ and not merge.overrule {
+    fail error.conflict("a supplier or an editor keeps those rooms apart", code: "known_to_differ")
+  }
+
+  room_types.merge_by_hand(editor, edit tx, survivor, duplicate, merge.accept)
 }

@@ -33,6 +33,10 @@ fn pairs_kept_apart(edit tx: Tx, hotel_id: Int) -> Set<Pair> {
     """))
 }
 
+pub fn are_kept_apart(edit tx: Tx, hotel_id: Int, a: Int, b: Int) -> Bool {
+  pairs_kept_apart(edit tx, hotel_id).has(Pair { low: min(a, b), high: max(a, b) })
+}
+
 pub fn keep_apart(editor: Editor, edit tx: Tx, a: Int, b: Int) {
   tx.execute("""
     insert into {access.kept_apart_by(editor)} (room_type_id, other_id, editor_id)

@@ -21,7 +21,7 @@ import ./room_codes
 import ./room_types
 
 // No route can merge rooms except through a function whose claims say when it may.
-claim never uses room_types.absorb except [room_types.merge_partners]
+claim never uses room_types.absorb except [room_types.merge_partners, room_types.merge_by_hand]
 
 fn add_routes(edit router: http.Router<Text>) {
   accounts.add_routes(edit router)

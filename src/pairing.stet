@@ -100,6 +100,6 @@ pub fn is_doubtful(a: Room, b: Room) -> Bool {
     and not Detail.all.any(detail => is_decisive(detail) and conflict(a, b, detail))
 }
 
-fn share_a_listing(a: Room, b: Room) -> Bool {
+pub fn share_a_listing(a: Room, b: Room) -> Bool {
   a.sources.any(ours => b.sources.any(theirs => ours.listing_id == theirs.listing_id))
 }

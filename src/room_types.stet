@@ -1,11 +1,11 @@
 // Groups suppliers' room codes into room types. Whatever else is known about a room is attached to
 // one of its codes, and so goes wherever that code does.
 import error
-import json { AsText }
+import json { AsText, Json }
 import sql { Row }
 import server/db { Tx }
 import server/row
-import ./access
+import ./access { Editor }
 import ./details { Detail, Details }
 import ./pairing { Room, Source }
 
@@ -22,6 +22,13 @@ pub fn check_size(edit tx: Tx, hotel_id: Int) {
 
 data SourceRow is Row { room_type_id: Int, listing_id: Int, details: AsText<Details> }
 
+fn room_of(codes: [SourceRow]) -> Room {
+  require codes.size > 0
+
+  sources = codes.map(code => Source { listing_id: code.listing_id, details: code.details.value })
+  Room { id: codes[0].room_type_id, sources }
+}
+
 // Returns a surviving hotel's room types, in order of their ids.
 pub fn of_hotel(edit tx: Tx, hotel_id: Int) -> List<Room> {
   rows = tx.all<SourceRow>("""
@@ -29,10 +36,16 @@ pub fn of_hotel(edit tx: Tx, hotel_id: Int) -> List<Room> {
     order by room_type_id, id
     """)
 
-  rows.chunks_by(code => code.room_type_id).map(codes => {
-    sources = codes.map(code => Source { listing_id: code.listing_id, details: code.details.value })
-    Room { id: codes[0].room_type_id, sources }
-  })
+  rows.chunks_by(code => code.room_type_id).map(codes => room_of(codes))
+}
+
+// Returns a room type that's known to be a survivor.
+pub fn get(edit tx: Tx, id: Int) -> Room {
+  room_of(
+    tx.all<SourceRow>(
+      "select room_type_id, listing_id, details from {access.room_codes()} where room_type_id = {id}"
+    )
+  )
 }
 
 // Returns the id of a room type's hotel. A room type that has been merged away is refused, because
@@ -56,7 +69,7 @@ pub fn add(edit tx: Tx) -> Int {
   row.required(tx.execute_one<Int>("insert into {types} (merged_into) values (null) returning id"))
 }
 
-pub data Merged { survivor: Int, duplicate: Int }
+pub data Merged is Json { survivor: Int, duplicate: Int }
 
 // Merges each of `theirs` that has a partner in `ours` into that partner.
 pub fn merge_partners(edit tx: Tx, ours: [Room], theirs: [Room]) -> List<Merged> {
@@ -72,6 +85,28 @@ pub fn merge_partners(edit tx: Tx, ours: [Room], theirs: [Room]) -> List<Merged>
   }
 
   merged
+}
+
+pub fn merge_by_hand(
+  _editor: Editor,
+  edit tx: Tx,
+  survivor: Room,
+  duplicate: Room,
+  accepted: [Detail],
+) -> Merged {
+  claim before absorb(_, a, b) {
+    every detail: Detail {
+      if pairing.are_in_conflict(a, b, detail) { accepted.has(detail) }
+    }
+  }
+
+  for detail in Detail.all {
+    if pairing.conflict(survivor, duplicate, detail) and not accepted.has(detail) {
+      fail error.conflict("the rooms conflict on {detail}", code: "unaccepted_conflict")
+    }
+  }
+
+  absorb(edit tx, survivor, duplicate)
 }
 
 fn absorb(edit tx: Tx, survivor: Room, duplicate: Room) -> Merged {

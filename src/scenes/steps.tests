@@ -8,7 +8,7 @@ import server/scenarios { Reply, TestClient, as_user }
 import server/test_db
 import ../access { Role }
 import ../database
-import ../details { Details }
+import ../details { Detail, Details }
 import ../main
 
 const admin_token: Str = "the-admin-token-for-tests"
@@ -74,6 +74,17 @@ pub fn duplicates() -> Duplicates {
 }
 
 pub fn Duplicates.merge(self) -> Reply { merge(@editor, @survivor, @duplicate) }
+
+pub fn Duplicates.merge_rooms(
+  self,
+  survivor: Int,
+  duplicate: Int,
+  accept: List<Detail> = [],
+  overrule: Bool = false,
+) -> Reply {
+  body = json.object().put("duplicate", duplicate).put("accept", accept).put("overrule", overrule)
+  @editor.post("/room-types/{survivor}/merge", body.finish())
+}
 
 pub fn Duplicates.keep_apart(self, a: Int, b: Int) -> Reply {
   @editor.post("/room-types/{a}/keep-apart", json.object().put("other", b).finish())
