@@ -13,6 +13,7 @@ import ./room_types { Merged }
 pub fn add_routes(edit router: http.Router<Text>) {
   router.change("POST /room-types/:id/keep-apart", keep_apart)
   router.change("POST /room-types/:id/merge", merge_rooms)
+  router.change("POST /room-types/:id/split", split_room)
 }
 
 // Returns the hotel that has both room types, or fails if they aren't a pair to decide on.
@@ -49,4 +50,20 @@ fn merge_rooms(editor: Editor, edit tx: Tx, id: Int, merge: Merge) -> Merged {
   }
 
   room_types.merge_by_hand(editor, edit tx, survivor, duplicate, merge.accept)
+}
+
+data Split is Json { room_code_id: Int }
+data NewRoomType is Json { room_type_id: Int }
+
+// Undoes a wrong merge, one code at a time.
+fn split_room(editor: Editor, edit tx: Tx, id: Int, split: Split) -> NewRoomType {
+  codes = tx.all<Int>("select id from {access.room_codes()} where room_type_id = {id}")
+  if not codes.has(split.room_code_id) { fail error.not_found("that room type has no such code") }
+  if codes.size == 1 {
+    fail error.conflict("that's the room type's only code", code: "only_code")
+  }
+
+  room_type_id = room_types.split_off(edit tx, split.room_code_id)
+  doubts.keep_apart(editor, edit tx, id, room_type_id)
+  NewRoomType { room_type_id }
 }

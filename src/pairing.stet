@@ -103,3 +103,21 @@ pub fn is_doubtful(a: Room, b: Room) -> Bool {
 pub fn share_a_listing(a: Room, b: Room) -> Bool {
   a.sources.any(ours => b.sources.any(theirs => ours.listing_id == theirs.listing_id))
 }
+
+// Whether a code has to leave its room type because its supplier has changed its description. A
+// conflict on a detail that hasn't changed was there before, so an editor has accepted it.
+pub fn must_leave(before: Details, after: Details, others: [Details]) -> Bool {
+  // Staying never brings a new conflict into the room type.
+  claim every other in others {
+    every detail: Detail {
+      if not result and contradict(after, other, detail) { contradict(before, other, detail) }
+    }
+  }
+
+  claim if before == after or others.is_empty() { not result }
+
+  Detail.all.any(detail => {
+    after.get(detail) != before.get(detail)
+      and others.any(other => details.conflict(after, other, detail))
+  })
+}

@@ -9,6 +9,7 @@ import server/row_ids { Id }
 import server/verbs { Verbs }
 import ./access { RoomCodes, Supplier }
 import ./details { Details }
+import ./pairing
 import ./room_types
 import ./texts { Code, Name, Prose }
 
@@ -95,4 +96,12 @@ fn revise(supplier: Supplier, edit tx: Tx, known: RoomCode, sent: SentRoom) {
     set name = {sent.name}, description = {sent.description}, details = {AsText(sent.details)}
     where id = {known.id}
     """)
+
+  others = tx.all<AsText<Details>>("""
+    select details from {access.room_codes()}
+    where room_type_id = {known.room_type_id} and id <> {known.id}
+    """)
+  if pairing.must_leave(known.details.value, sent.details, others.map(other => other.value)) {
+    _ = room_types.split_off(edit tx, known.id.value)
+  }
 }

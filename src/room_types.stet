@@ -69,6 +69,15 @@ pub fn add(edit tx: Tx) -> Int {
   row.required(tx.execute_one<Int>("insert into {types} (merged_into) values (null) returning id"))
 }
 
+// Moves a code that shares its room type to a new one, and returns that one's id.
+pub fn split_off(edit tx: Tx, room_code_id: Int) -> Int {
+  id = add(edit tx)
+  tx.must_change(
+    "update {access.room_codes_to_regroup()} set room_type_id = {id} where id = {room_code_id}"
+  )
+  id
+}
+
 pub data Merged is Json { survivor: Int, duplicate: Int }
 
 // Merges each of `theirs` that has a partner in `ours` into that partner.

@@ -6,6 +6,7 @@ import ./access
 import ./details { Details }
 
 pub data Seller is Json, Row {
+  room_code_id: Int,
   supplier_id: Int,
   supplier: Text,
   code: Text,
@@ -25,7 +26,8 @@ data SellerRow is Row { room_type_id: Int, seller: Seller }
 // A room's sellers begin with the hotel's surviving listing, and are then in order of age.
 pub fn by_room_type(edit tx: Tx, hotel_id: Int) -> List<SoldRoom> {
   rows = tx.all<SellerRow>("""
-    select room_code.*, supplier.name as supplier from {access.room_codes()}
+    select room_code.*, room_code.id as room_code_id, supplier.name as supplier
+    from {access.room_codes()}
     join {access.listings()} on listing.id = room_code.listing_id
     join {access.supplier_names()} supplier on supplier.id = room_code.supplier_id
     where listing.hotel_id = {hotel_id}

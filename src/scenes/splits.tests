@@ -1,0 +1,59 @@
+import json
+import tasks
+import server/scenarios { Reply }
+import ../samples { garden_king, king, king_of_unknown_view, roll_in_king, twin }
+import ./steps { Duplicates, duplicates, room_type_of, send_room, with_server }
+
+with scenarios
+
+fn split_beacon(two: Duplicates, room: Int) -> Reply {
+  room_code_id = two.beacon.get("/supplier/rooms/K").int_at("id")
+  two.editor.post(
+    "/room-types/{room}/split",
+    json.object().put("room_code_id", room_code_id).finish(),
+  )
+}
+
+test "an editor splits a code from its room type, and isn't asked about the pair again" {
+  with_server(() => {
+    two = duplicates()
+    (room, _, _) = (send_room(two.atlas, "K", king), send_room(two.beacon, "K", king), two.merge())
+
+    own = split_beacon(two, room).int_at("room_type_id")
+    expect own != room and room_type_of(two.beacon, "K") == own
+    expect room_type_of(two.atlas, "K") == room and two.doubts() == []
+    expect split_beacon(two, room).status() == 404
+    expect split_beacon(two, own).text_at("code") == "only_code"
+  })
+}
+
+test "a code leaves its room type when its supplier starts to contradict the others" {
+  with_server(() => {
+    two = duplicates()
+    (room, _, _) = (send_room(two.atlas, "K", king), send_room(two.beacon, "K", king), two.merge())
+
+    expect send_room(two.beacon, "K", king_of_unknown_view) == room
+    expect send_room(two.beacon, "K", each(twin, roll_in_king, garden_king)) != room
+    expect room_type_of(two.atlas, "K") == room
+  })
+}
+
+test "a conflict that an editor accepted outlasts the supplier's next feed" {
+  with_server(() => {
+    two = duplicates()
+    (ours, theirs) = (send_room(two.atlas, "K", king), send_room(two.beacon, "K", garden_king))
+    _ = (two.merge(), two.merge_rooms(ours, theirs, [:view]))
+    expect send_room(two.beacon, "K", garden_king) == ours
+  })
+}
+
+test "beds that change during a merge end up apart, whichever comes first" {
+  with_server(() => {
+    two = duplicates()
+    _ = (send_room(two.atlas, "K", king), send_room(two.beacon, "K", king))
+    (merged, _) =
+      simulate(only: [], () => tasks.all(() => two.merge(), () => send_room(two.beacon, "K", twin)))
+    expect merged.status() == 200
+    expect room_type_of(two.atlas, "K") != room_type_of(two.beacon, "K")
+  })
+}
