@@ -145,3 +145,9 @@ pub fn kept_apart() -> Rows<KeptApart> { KeptApart.rows().read_only() }
 pub fn kept_apart_by(editor: Editor) -> Writable<KeptApart, Everyone> {
   KeptApart.rows().restrict_to("editor_id = {editor.id}")
 }
+
+pub type ReviewQueue {}
+ReviewQueue is tables.Shared { name = "review_queue" }
+
+// package.stet lets only doubts.stet call this.
+pub fn review_queue() -> Writable<ReviewQueue, Everyone> { ReviewQueue.rows() }

@@ -102,5 +102,13 @@ pub Migrations is db.Schema {
           primary key (room_type_id, other_id))
         """,
     ),
+    db.step(
+      "create_review_queue",
+      """
+        create table review_queue (
+          hotel_id bigint primary key references listing,
+          doubtful_pairs bigint not null check (doubtful_pairs > 0))
+        """,
+    ),
   ]
 }

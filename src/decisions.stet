@@ -30,8 +30,9 @@ fn hotel_of_pair(edit tx: Tx, a: Int, b: Int) -> Int {
 data KeepApart is Json { other: Int }
 
 fn keep_apart(editor: Editor, edit tx: Tx, id: Int, decision: KeepApart) {
-  _ = hotel_of_pair(edit tx, id, decision.other)
+  hotel_id = hotel_of_pair(edit tx, id, decision.other)
   doubts.keep_apart(editor, edit tx, id, decision.other)
+  _ = doubts.recount(edit tx, hotel_id)
 }
 
 // `accept` names the conflicts that the editor has seen. `overrule` is needed if a supplier sells
@@ -49,7 +50,9 @@ fn merge_rooms(editor: Editor, edit tx: Tx, id: Int, merge: Merge) -> Merged {
     fail error.conflict("a supplier or an editor keeps those rooms apart", code: "known_to_differ")
   }
 
-  room_types.merge_by_hand(editor, edit tx, survivor, duplicate, merge.accept)
+  merged = room_types.merge_by_hand(editor, edit tx, survivor, duplicate, merge.accept)
+  _ = doubts.recount(edit tx, hotel_id)
+  merged
 }
 
 data Split is Json { room_code_id: Int }
@@ -57,6 +60,7 @@ data NewRoomType is Json { room_type_id: Int }
 
 // Undoes a wrong merge, one code at a time.
 fn split_room(editor: Editor, edit tx: Tx, id: Int, split: Split) -> NewRoomType {
+  hotel_id = room_types.hotel_of(edit tx, id)
   codes = tx.all<Int>("select id from {access.room_codes()} where room_type_id = {id}")
   if not codes.has(split.room_code_id) { fail error.not_found("that room type has no such code") }
   if codes.size == 1 {
@@ -65,5 +69,6 @@ fn split_room(editor: Editor, edit tx: Tx, id: Int, split: Split) -> NewRoomType
 
   room_type_id = room_types.split_off(edit tx, split.room_code_id)
   doubts.keep_apart(editor, edit tx, id, room_type_id)
+  _ = doubts.recount(edit tx, hotel_id)
   NewRoomType { room_type_id }
 }

@@ -1,5 +1,6 @@
 // The pairs of room types that an editor should review. They're worked out from what suppliers say
-// now, so a later merge or a new description can't leave one stale. Only decisions are stored.
+// now, so a later merge or a new description can't leave one stale. Only the editors' decisions
+// are stored, and a count for each hotel that has pairs left.
 import error
 import json { Json }
 import sql { Row }
@@ -8,7 +9,7 @@ import server/http
 import server/verbs { Verbs }
 import ./access { Editor }
 import ./details { Detail }
-import ./hotels
+import ./hotels { Paging }
 import ./pairing { Room }
 import ./room_types
 
@@ -16,6 +17,7 @@ const page_size = 100
 
 pub fn add_routes(edit router: http.Router<Text>) {
   router.query("GET /hotels/:id/doubtful-pairs", list_doubts)
+  router.read("GET /review-queue", list_queue)
 }
 
 // The ids of two room types.
@@ -95,4 +97,27 @@ fn list_doubts(_: Editor, edit tx: Tx, id: Int, cursor: Cursor) -> Page<Doubt> {
   }
 
   Page { items, next }
+}
+
+// Brings a hotel's entry in the review queue up to date, and returns its number of doubtful pairs.
+// Call this at the end of any change to its rooms' details, their grouping or a decision on them.
+pub fn recount(edit tx: Tx, hotel_id: Int) -> Int {
+  rooms = room_types.of_hotel(edit tx, hotel_id)
+  count = undecided_pairs(rooms, pairs_kept_apart(edit tx, hotel_id)).size
+  if count == 0 {
+    tx.execute("delete from {access.review_queue()} where hotel_id = {hotel_id}")
+  } else {
+    tx.execute("""
+      insert into {access.review_queue()} (hotel_id, doubtful_pairs) values ({hotel_id}, {count})
+      on conflict (hotel_id) do update set doubtful_pairs = excluded.doubtful_pairs
+      """)
+  }
+
+  count
+}
+
+data QueueEntry is Json, Row { hotel_id: Int, doubtful_pairs: Int }
+
+fn list_queue(_: Editor, paging: Paging) -> Page<QueueEntry> {
+  db.page<QueueEntry>(access.review_queue(), "hotel_id", paging.page())
 }

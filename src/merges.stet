@@ -5,6 +5,7 @@ import server/db { Tx }
 import server/http
 import server/verbs { Verbs }
 import ./access { Editor }
+import ./doubts
 import ./hotels
 import ./room_types { Merged }
 
@@ -13,7 +14,7 @@ pub fn add_routes(edit router: http.Router<Text>) {
 }
 
 data Merge is Json { duplicate: Int }
-data Report is Json { hotel_id: Int, merged_rooms: List<Merged> }
+data Report is Json { hotel_id: Int, merged_rooms: List<Merged>, doubtful_pairs: Int }
 
 fn merge_hotels(editor: Editor, edit tx: Tx, id: Int, merge: Merge) -> Report {
   survivor = hotels.find(edit tx, id).id
@@ -33,5 +34,6 @@ fn merge_hotels(editor: Editor, edit tx: Tx, id: Int, merge: Merge) -> Report {
   room_types.check_size(edit tx, survivor)
 
   merged_rooms = room_types.merge_partners(edit tx, ours, theirs)
-  Report { hotel_id: survivor, merged_rooms }
+  _ = doubts.recount(edit tx, duplicate)  // It has no rooms now, so it leaves the queue.
+  Report { hotel_id: survivor, merged_rooms, doubtful_pairs: doubts.recount(edit tx, survivor) }
 }

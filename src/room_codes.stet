@@ -9,6 +9,7 @@ import server/row_ids { Id }
 import server/verbs { Verbs }
 import ./access { RoomCodes, Supplier }
 import ./details { Details }
+import ./doubts
 import ./pairing
 import ./room_types
 import ./texts { Code, Name, Prose }
@@ -69,6 +70,7 @@ fn put_room(supplier: Supplier, edit tx: Tx, code: Code, sent: SentRoom) -> Room
     room_types.check_size(edit tx, hotel_id)
   }
 
+  _ = doubts.recount(edit tx, hotel_id)
   row.required(find(supplier, edit tx, code))
 }
 

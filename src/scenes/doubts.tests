@@ -1,7 +1,7 @@
 import server/scenarios
 import ../details { Details }
 import ../samples { garden_king, king, king_of_unknown_view, roll_in_king, twin }
-import ./steps { duplicates, send_room, with_server }
+import ./steps { duplicates, merge, send_listing, send_room, with_server }
 
 with scenarios
 
@@ -63,5 +63,17 @@ test "doubtful pairs come a hundred at a time" {
     second = two.editor.get("{path}?after={first.text_at("next")}")
     expect first.int_at("items.size") == 100 and second.int_at("items.size") == 21
     expect two.editor.get("{path}?after=7").status() == 400
+  })
+}
+
+test "a hotel's place in the review queue passes to its survivor" {
+  with_server(() => {
+    var two = duplicates()
+    (ours, theirs) = (send_room(two.atlas, "K", king), send_room(two.beacon, "G", garden_king))
+    expect two.merge().int_at("doubtful_pairs") == 1
+
+    two.survivor = send_listing(two.atlas, "Miramar Porto", "H2")
+    expect merge(two.editor, two.survivor, two.duplicate).int_at("doubtful_pairs") == 1
+    expect two.doubts() == [(ours, theirs)]
   })
 }

@@ -90,9 +90,14 @@ pub fn Duplicates.keep_apart(self, a: Int, b: Int) -> Reply {
   @editor.post("/room-types/{a}/keep-apart", json.object().put("other", b).finish())
 }
 
+// Returns the survivor's doubtful pairs, and expects the review queue to count the same.
 pub fn Duplicates.doubts(self) -> List<(Int, Int)> {
   listed = @editor.get("/hotels/{@survivor}/doubtful-pairs")
-  List.filled_by(listed.int_at("items.size"), i => {
+  count = listed.int_at("items.size")
+  entry = json.object().put("hotel_id", @survivor).put("doubtful_pairs", count).finish()
+  expect @editor.get("/review-queue").json_at("items") == if count > 0 { "[{entry}]" } else { "[]" }
+
+  List.filled_by(count, i => {
     (listed.int_at("items.{i}.room_types.0"), listed.int_at("items.{i}.room_types.1"))
   })
 }
