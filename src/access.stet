@@ -6,6 +6,7 @@ import json { Json }
 import keys
 import sql { Everyone, Row, Rows, Writable }
 import server/auth
+import server/db { Tx }
 import server/http { SignedIn, Staff }
 import server/row_ids
 import server/tables
@@ -63,6 +64,24 @@ pub Editor is verbs.Caller<Text> {
   }
 }
 
+// A manager of the hotel that the path's :id leads to, or any editor.
+pub check HotelManager { pub hotel_id: Int }
+
+pub data InHotel { id: Int }
+
+pub HotelManager is verbs.Caller<Text> {
+  checks = ["hotel's manager"]
+  fn admit(take by: SignedIn<Text>, given: InHotel, edit tx: Tx) -> HotelManager {
+    account_id = account_in([:manager, :editor, :admin], by)
+    hotel_id = error.found(tx.one<Int>("select hotel_id from {listings()} where id = {given.id}"))
+    if by.role == Int(Role.manager) and not manages(edit tx, account_id, hotel_id) {
+      fail error.forbidden()
+    }
+
+    HotelManager { hotel_id }
+  }
+}
+
 // ## Accounts
 
 pub type Accounts {}
@@ -102,6 +121,25 @@ pub fn own_listings(supplier: Supplier) -> Writable<Listings, Everyone> {
 }
 
 pub fn listings_to_merge(_editor: Editor) -> Writable<Listings, Everyone> { Listings.rows() }
+
+// ## Managers
+
+pub type Managers {}
+Managers is tables.Shared { name = "listing_manager" }
+
+pub fn managers(_editor: Editor) -> Writable<Managers, Everyone> { Managers.rows() }
+
+pub fn is_manager(edit tx: Tx, account_id: Int) -> Bool {
+  tx.one<Role>("select role from {Accounts.rows()} where id = {account_id}") is some(:manager)
+}
+
+fn manages(edit tx: Tx, manager_id: Int, hotel_id: Int) -> Bool {
+  managed = tx.one<Int>("""
+    select listing_id from {Managers.rows()} where manager_id = {manager_id}
+    and listing_id in (select id from {listings()} where hotel_id = {hotel_id}) limit 1
+    """)
+  managed is not none
+}
 
 // ## Rooms
 

@@ -1,5 +1,5 @@
 // What all of a room type's suppliers say when they're taken together.
-import ./details { Accessibility, Detail, Details }
+import ./details { Accessibility, Detail, Details, contradict }
 
 // Returns the details that every description states alike. The others are left out.
 pub fn agreed(descriptions: [Details]) -> Details {
@@ -31,4 +31,18 @@ fn unanimous<T: Equal + Plain>(descriptions: [Details], stated: pure fn(Details)
 
   first = stated(descriptions[0])
   if descriptions.all(one => stated(one) == first) { first } else { none }
+}
+
+pub spec fn any_contradict(descriptions: [Details], detail: Detail) -> Bool {
+  any a in descriptions {
+    any b in descriptions { contradict(a, b, detail) }
+  }
+}
+
+// If any two descriptions conflict, one of them conflicts with the first that states the detail.
+pub fn is_disputed(descriptions: [Details], detail: Detail) -> Bool {
+  claim result == any_contradict(descriptions, detail)
+
+  first = descriptions.first_where(one => one.get(detail) is not none) else return false
+  descriptions.any(other => details.conflict(first, other, detail))
 }

@@ -110,5 +110,14 @@ pub Migrations is db.Schema {
           doubtful_pairs bigint not null check (doubtful_pairs > 0))
         """,
     ),
+    db.step(
+      "create_listing_manager",
+      """
+        create table listing_manager (
+          manager_id bigint not null references account,
+          listing_id bigint not null references listing,
+          primary key (manager_id, listing_id))
+        """,
+    ),
   ]
 }

@@ -11,11 +11,13 @@ import server/db { Db, Tx }
 import server/http
 import ./access { Role }
 import ./accounts
+import ./combined
 import ./database
 import ./decisions
 import ./doubts
 import ./hotels
 import ./listings
+import ./managers
 import ./merges
 import ./room_codes
 import ./room_types
@@ -31,6 +33,8 @@ fn add_routes(edit router: http.Router<Text>) {
   merges.add_routes(edit router)
   doubts.add_routes(edit router)
   decisions.add_routes(edit router)
+  managers.add_routes(edit router)
+  combined.add_routes(edit router)
   router.health("/healthz", () => true)
 }
 

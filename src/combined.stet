@@ -1,0 +1,93 @@
+// The combined listing, which shows a hotel's manager who sells each room and where they disagree.
+import json { Json }
+import sql { Row }
+import server/db { Tx }
+import server/http
+import server/verbs { Verbs }
+import ./access { HotelManager }
+import ./consensus
+import ./details { Detail, Details, Value }
+import ./hotels
+import ./sellers { Seller, SoldRoom }
+
+pub fn add_routes(edit router: http.Router<Text>) {
+  router.query("GET /hotels/:id/combined", show_combined)
+}
+
+data Listing is Row {
+  id: Int,
+  supplier_id: Int,
+  supplier: Text,
+  code: Text,
+  name: Text,
+  address: Text,
+}
+
+data Claim { supplier: Text, code: Text, value: Value }
+data Disagreement { detail: Detail, claims: List<Claim> }
+
+// `unconfirmed` has the details that at least one seller leaves out.
+data RoomType {
+  id: Int,
+  name: Text,
+  agreed: Details,
+  disagreements: List<Disagreement>,
+  unconfirmed: List<Detail>,
+  sellers: List<Seller>,
+}
+
+data Combined is Json {
+  id: Int,
+  name: Text,
+  address: Text,
+  listings: List<Listing>,
+  room_types: List<RoomType>,
+}
+
+fn claims_about(room: SoldRoom, detail: Detail) -> List<Claim> {
+  room.sellers.filter_map(seller => {
+    Claim {
+      supplier: seller.supplier,
+      code: seller.code,
+      value: try seller.details.value.get(detail),
+    }
+  })
+}
+
+fn combine(room: SoldRoom) -> RoomType {
+  claim every detail: Detail {
+    result.disagreements.any(shown => shown.detail == detail)
+      == consensus.any_contradict(room.descriptions(), detail)
+  }
+
+  descriptions = room.descriptions()
+  disputed = Detail.all.filter(detail => consensus.is_disputed(descriptions, detail))
+  disagreements =
+    disputed.map(detail => Disagreement { detail, claims: claims_about(room, detail) })
+  prove every detail: Detail {
+    disputed.has(detail) == consensus.any_contradict(descriptions, detail)
+  }
+
+  prove every i, detail in disputed { disagreements[i].detail == detail }
+
+  RoomType {
+    id: room.id,
+    name: room.name(),
+    agreed: consensus.agreed(descriptions),
+    disagreements,
+    unconfirmed: Detail.all.filter(detail => descriptions.any(one => one.get(detail) is none)),
+    sellers: room.sellers,
+  }
+}
+
+fn show_combined(manager: HotelManager, edit tx: Tx) -> Combined {
+  hotel = hotels.find(edit tx, manager.hotel_id)
+  listings = tx.all<Listing>("""
+    select listing.*, supplier.name as supplier from {access.listings()}
+    join {access.supplier_names()} supplier on supplier.id = listing.supplier_id
+    where listing.hotel_id = {hotel.id} order by listing.id
+    """)
+
+  room_types = sellers.by_room_type(edit tx, hotel.id).map(room => combine(room))
+  Combined { id: hotel.id, name: hotel.name, address: hotel.address, listings, room_types }
+}
