@@ -189,3 +189,18 @@ ReviewQueue is tables.Shared { name = "review_queue" }
 
 // package.stet lets only doubts.stet call this.
 pub fn review_queue() -> Writable<ReviewQueue, Everyone> { ReviewQueue.rows() }
+
+// ## Offers
+
+pub type Offers {}
+
+Offers is tables.Shared {
+  name = "offer"
+  fixed = ["room_code_id", "nightly_price", "currency", "first_night", "last_night"]
+}
+
+pub fn offers() -> Rows<Offers> { Offers.rows().read_only() }
+
+pub fn own_offers(supplier: Supplier) -> Writable<Offers, Everyone> {
+  Offers.rows().restrict_to("room_code_id in (select id from {own_room_codes(supplier)})")
+}

@@ -119,5 +119,22 @@ pub Migrations is db.Schema {
           primary key (manager_id, listing_id))
         """,
     ),
+
+    // Offers, reservations and reviews name only their room code. They reach a room type and a
+    // hotel through it, so a merge or a split has nothing to move, and can leave nothing behind.
+    db.step(
+      "create_offer",
+      """
+        create table offer (
+          id bigserial primary key,
+          room_code_id bigint not null references room_code,
+          nightly_price bigint not null,
+          currency text not null,
+          first_night date not null,
+          last_night date not null,
+          is_withdrawn boolean not null default false);
+        create index offer_by_room_code on offer (room_code_id, id)
+        """,
+    ),
   ]
 }

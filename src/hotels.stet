@@ -6,7 +6,7 @@ import server/db { Page, Tx }
 import server/http { SignedIn }
 import server/owned
 import server/verbs { Verbs }
-import ./access
+import ./access { RoomCodes }
 import ./consensus
 import ./details { Details }
 import ./sellers
@@ -25,6 +25,15 @@ pub data Hotel is Json, Row { id: Int, name: Text, address: Text }
 pub fn find(edit tx: Tx, id: Int) -> Hotel {
   hotel_id = error.found(tx.one<Int>("select hotel_id from {access.listings()} where id = {id}"))
   tx.find<Hotel>(access.listings(), hotel_id) else panic("a foreign key keeps the survivor")
+}
+
+// Narrows a list to one of the hotel's room types. A merged one stands for its survivor.
+pub data RoomFilter is http.Query { room_type_id: Int? = none }
+
+pub fn RoomFilter.room_codes(self, edit tx: Tx, hotel_id: Int) -> sql.Rows<RoomCodes> {
+  codes = access.room_codes_of_hotel(find(edit tx, hotel_id).id)
+  id = @room_type_id else return codes
+  codes.where("room_type_id in (select survivor_id from {access.room_types()} where id = {id})")
 }
 
 data Search is http.Query { search: Text? = none }

@@ -19,6 +19,7 @@ import ./hotels
 import ./listings
 import ./managers
 import ./merges
+import ./offers
 import ./room_codes
 import ./room_types
 
@@ -35,6 +36,7 @@ fn add_routes(edit router: http.Router<Text>) {
   decisions.add_routes(edit router)
   managers.add_routes(edit router)
   combined.add_routes(edit router)
+  offers.add_routes(edit router)
   router.health("/healthz", () => true)
 }
 

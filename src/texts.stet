@@ -11,3 +11,7 @@ pub type Code = Text
   where not it.is_blank() and it.char_count() <= 100, "must have 1 to 100 characters"
 
 pub type Prose = Text where it.char_count() <= 4000, "must have at most 4000 characters"
+
+pub type Currency = Text
+  where it.size == 3 and it.bytes.all(letter => letter is 'A'..='Z'),
+    "must be three capital letters"

@@ -57,6 +57,13 @@ pub fn room_type_of(supplier: TestClient, code: Str) -> Int {
   supplier.get("/supplier/rooms/{code}").int_at("room_type_id")
 }
 
+pub const march_offer: Str =
+  `{"nightly_price":12000,"currency":"EUR","first_night":"2027-03-01","last_night":"2027-03-31"}`
+
+pub fn add_offer(supplier: TestClient, code: Str) -> Int {
+  supplier.post("/supplier/rooms/{code}/offers", march_offer).int_at("id")
+}
+
 // One hotel that two suppliers have each listed, with no rooms yet.
 pub data Duplicates {
   atlas: TestClient,
