@@ -46,6 +46,15 @@ fn account_in(roles: [Role], caller: SignedIn<Text>) -> Int {
   caller.id.to_int() else panic("sign_in only gives out numbers")
 }
 
+pub check Guest { pub id: Int }
+
+pub Guest is verbs.Caller<Text> {
+  checks = ["guest"]
+  fn admit(take by: SignedIn<Text>, _given: (), edit _tx: NoDatabase) -> Guest {
+    Guest { id: account_in([:guest], by) }
+  }
+}
+
 pub check Supplier { pub id: Int }
 
 pub Supplier is verbs.Caller<Text> {
@@ -203,4 +212,23 @@ pub fn offers() -> Rows<Offers> { Offers.rows().read_only() }
 
 pub fn own_offers(supplier: Supplier) -> Writable<Offers, Everyone> {
   Offers.rows().restrict_to("room_code_id in (select id from {own_room_codes(supplier)})")
+}
+
+// ## Reservations
+
+pub type Reservations {}
+Reservations is tables.Shared { name = "reservation" }
+
+pub Reservations is row_ids.Table {
+  Key = Int
+  fn column() -> row_ids.Column { Reservations.whole().ids_in("id") }
+}
+
+pub fn own_reservations(guest: Guest) -> Writable<Reservations, Everyone> {
+  Reservations.rows().restrict_to("guest_id = {guest.id}")
+}
+
+pub fn reservations_sold_by(supplier: Supplier) -> Rows<Reservations> {
+  codes = own_room_codes(supplier)
+  Reservations.rows().where("room_code_id in (select id from {codes})").read_only()
 }

@@ -136,5 +136,24 @@ pub Migrations is db.Schema {
         create index offer_by_room_code on offer (room_code_id, id)
         """,
     ),
+    db.step(
+      "create_reservation",
+      """
+        create table reservation (
+          id bigserial primary key,
+          guest_id bigint not null references account,
+          offer_id bigint not null references offer,
+          room_code_id bigint not null references room_code,
+          check_in date not null,
+          check_out date not null check (check_out > check_in),
+          nightly_price bigint not null,
+          currency text not null,
+          promise jsonb not null);
+        create index reservation_by_guest on reservation (guest_id, id);
+        create index reservation_by_room_code on reservation (room_code_id, id)
+        """,
+    ),
+    db_rules.on_update("reservation_is_final", "reservation", "false"),
+    db_rules.on_delete("reservation_is_kept", "reservation", "false"),
   ]
 }

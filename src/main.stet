@@ -20,6 +20,7 @@ import ./listings
 import ./managers
 import ./merges
 import ./offers
+import ./reservations
 import ./room_codes
 import ./room_types
 
@@ -37,6 +38,7 @@ fn add_routes(edit router: http.Router<Text>) {
   managers.add_routes(edit router)
   combined.add_routes(edit router)
   offers.add_routes(edit router)
+  reservations.add_routes(edit router)
   router.health("/healthz", () => true)
 }
 

@@ -6,3 +6,17 @@ pub type Price = Int where 0 <= it <= 1_000_000_000_000
 
 // Hotels' time zones aren't known, so a date is past only once it has ended everywhere.
 pub fn earliest_night(now: Moment) -> Date { time.date(now - 12h) }
+
+pub data Stay { check_in: Date, check_out: Date }
+
+pub type Refusal = no_nights | in_the_past | outside_offer
+
+pub fn Stay.refusal(self, first_night: Date, last_night: Date, now: Moment) -> Refusal? {
+  if @check_out <= @check_in { return :no_nights }
+  if @check_in < earliest_night(now) { return :in_the_past }
+  if @check_in < first_night or time.days_between(last_night, @check_out) > 1 {
+    return :outside_offer
+  }
+
+  none
+}

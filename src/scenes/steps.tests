@@ -64,6 +64,16 @@ pub fn add_offer(supplier: TestClient, code: Str) -> Int {
   supplier.post("/supplier/rooms/{code}/offers", march_offer).int_at("id")
 }
 
+// Reserves the first of a page of offers, for the nights of March 10 and 11.
+pub fn reserve(guest: TestClient, offers: Reply) -> Reply {
+  body = json.object()
+    .put("offer_id", offers.int_at("items.0.id"))
+    .put("promise_hash", offers.text_at("items.0.promise_hash"))
+    .put("check_in", "2027-03-10")
+    .put("check_out", "2027-03-12")
+  guest.post("/reservations", body.finish())
+}
+
 // One hotel that two suppliers have each listed, with no rooms yet.
 pub data Duplicates {
   atlas: TestClient,

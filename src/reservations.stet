@@ -1,0 +1,81 @@
+// A guest takes an offer. The reservation gets its own copy of what was promised, and the database
+// refuses to change or delete it afterward.
+import error
+import json { AsText, Json }
+import sql { Row }
+import time { Date }
+import server/db { Page, Tx }
+import server/http { Created }
+import server/row
+import server/row_ids { Id }
+import server/verbs { Verbs }
+import ./access { Guest, Reservations, Supplier }
+import ./hotels { Paging }
+import ./offers { Offer, Promise }
+import ./stays { Stay }
+
+pub fn add_routes(edit router: http.Router<Text>) {
+  router.change("POST /reservations", reserve)
+  router.read("GET /reservations", list_own)
+  router.query("GET /reservations/:id", show_reservation)
+  router.read("GET /supplier/reservations", list_sold)
+}
+
+// The hotel and the room type are where the room is found today. The rest never changes.
+data Reservation is Json, Row {
+  id: Id<Reservations>,
+  hotel_id: Int,
+  room_type_id: Int,
+  offer_id: Int,
+  check_in: Date,
+  check_out: Date,
+  nightly_price: Int,
+  currency: Text,
+  promise: AsText<Promise>,
+}
+
+Reservation is row_ids.Searchable { skip promise }
+
+fn located(rows: sql.Rows<Reservations>) -> sql.Rows<Reservation> {
+  """
+    select reservation.*, listing.hotel_id, room_code.room_type_id from {rows}
+    join {access.room_codes()} on room_code.id = reservation.room_code_id
+    join {access.listings()} on listing.id = room_code.listing_id
+    """
+}
+
+data NewReservation is Json { offer_id: Int, promise_hash: Text, check_in: Date, check_out: Date }
+
+fn reserve(guest: Guest, edit tx: Tx, new: NewReservation) -> Created<Reservation> {
+  offer = tx.find<Offer>(offers.on_sale(), new.offer_id)
+    else fail error.not_found("that offer isn't on sale")
+  if offer.promise.hash() != new.promise_hash {
+    fail error.conflict("the description has changed, so read it again", code: "promise_changed")
+  }
+
+  stay = Stay { check_in: new.check_in, check_out: new.check_out }
+  if stay.refusal(offer.first_night, offer.last_night, Clock.now()) is some(refusal) {
+    fail error.bad_request("those dates can't be reserved", code: "{refusal}")
+  }
+
+  id = row.required(tx.execute_one<Int>("""
+    insert into {access.own_reservations(guest)}
+      (guest_id, offer_id, room_code_id, check_in, check_out, nightly_price, currency, promise)
+    values ({guest.id}, {offer.id}, {offer.room_code_id}, {stay.check_in}, {stay.check_out},
+      {offer.nightly_price}, {offer.currency}, {AsText(offer.promise)})
+    returning id
+    """))
+  Created(show_reservation(guest, edit tx, id))
+}
+
+fn show_reservation(guest: Guest, edit tx: Tx, id: Int) -> Reservation {
+  error.found(tx.find<Reservation>(located(access.own_reservations(guest).read_only()), id))
+}
+
+fn list_own(guest: Guest, paging: Paging) -> Page<Reservation> {
+  db.page<Reservation>(located(access.own_reservations(guest).read_only()), "id", paging.page())
+}
+
+fn list_sold(supplier: Supplier, paging: Paging) -> Page<Reservation> {
+  db.page<Reservation>(located(access.reservations_sold_by(supplier)), "id", paging.page())
+}
