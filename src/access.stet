@@ -232,3 +232,18 @@ pub fn reservations_sold_by(supplier: Supplier) -> Rows<Reservations> {
   codes = own_room_codes(supplier)
   Reservations.rows().where("room_code_id in (select id from {codes})").read_only()
 }
+
+// ## Guests' reviews
+
+pub type Reviews {}
+
+Reviews is tables.Shared {
+  name = "review"
+  fixed = ["reservation_id", "room_code_id"]
+}
+
+pub fn reviews() -> Rows<Reviews> { Reviews.rows().read_only() }
+
+pub fn own_reviews(guest: Guest) -> Writable<Reviews, Everyone> {
+  Reviews.rows().restrict_to("reservation_id in (select id from {own_reservations(guest)})")
+}

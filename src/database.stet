@@ -155,5 +155,18 @@ pub Migrations is db.Schema {
     ),
     db_rules.on_update("reservation_is_final", "reservation", "false"),
     db_rules.on_delete("reservation_is_kept", "reservation", "false"),
+    db.step(
+      "create_review",
+      """
+        create table review (
+          id bigserial primary key,
+          reservation_id bigint not null unique references reservation,
+          room_code_id bigint not null references room_code,
+          rating bigint not null,
+          text text not null,
+          created_at timestamptz not null default now());
+        create index review_by_room_code on review (room_code_id, id)
+        """,
+    ),
   ]
 }

@@ -21,6 +21,7 @@ import ./managers
 import ./merges
 import ./offers
 import ./reservations
+import ./reviews
 import ./room_codes
 import ./room_types
 
@@ -39,6 +40,7 @@ fn add_routes(edit router: http.Router<Text>) {
   combined.add_routes(edit router)
   offers.add_routes(edit router)
   reservations.add_routes(edit router)
+  reviews.add_routes(edit router)
   router.health("/healthz", () => true)
 }
 

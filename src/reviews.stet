@@ -1,0 +1,57 @@
+// A guest reviews the room that they reserved. Reviews are shown without their authors.
+import error
+import json { Json }
+import sql { Row }
+import time { Date }
+import server/db { Page, Tx }
+import server/http { SignedIn }
+import server/verbs { Verbs }
+import ./access { Guest }
+import ./hotels { Paging, RoomFilter }
+import ./texts { Prose }
+
+pub fn add_routes(edit router: http.Router<Text>) {
+  router.change("PUT /reservations/:id/review", put_review)
+  router.query("GET /hotels/:id/reviews", list_reviews)
+}
+
+type Rating = Int where 1 <= it <= 5
+
+data SentReview is Json { rating: Rating, text: Prose = "" }
+data Reserved is Row { id: Int, room_code_id: Int, check_in: Date }
+
+// A reservation has one review, which its guest can replace.
+fn put_review(guest: Guest, edit tx: Tx, id: Int, sent: SentReview) {
+  reserved = error.found(tx.find<Reserved>(access.own_reservations(guest), id))
+  if time.date(Clock.now()) < reserved.check_in {
+    fail error.conflict("that stay hasn't begun", code: "too_early")
+  }
+
+  replaced = tx.execute_and_count("""
+    update {access.own_reviews(guest)} set rating = {sent.rating}, text = {sent.text}
+    where reservation_id = {id}
+    """)
+  if replaced == 0 {
+    tx.execute("""
+      insert into {access.own_reviews(guest)} (reservation_id, room_code_id, rating, text)
+      values ({id}, {reserved.room_code_id}, {sent.rating}, {sent.text})
+      """)
+  }
+}
+
+data Review is Json, Row { id: Int, room_type_id: Int, rating: Int, text: Text, created_at: Moment }
+
+fn list_reviews(
+  _: SignedIn<Text>,
+  edit tx: Tx,
+  id: Int,
+  filter: RoomFilter,
+  paging: Paging,
+) -> Page<Review> {
+  codes = filter.room_codes(edit tx, id)
+  rows: sql.Rows<Review> = """
+    select review.*, room_code.room_type_id from {access.reviews()}
+    join {codes} on room_code.id = review.room_code_id
+    """
+  tx.page<Review>(rows, "id desc", paging.page())
+}
