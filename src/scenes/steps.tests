@@ -64,12 +64,12 @@ pub fn add_offer(supplier: TestClient, code: Str) -> Int {
   supplier.post("/supplier/rooms/{code}/offers", march_offer).int_at("id")
 }
 
-// Reserves the first of a page of offers, for the nights of March 10 and 11.
-pub fn reserve(guest: TestClient, offers: Reply) -> Reply {
+// Reserves the first of a page of offers, until March 12.
+pub fn reserve(guest: TestClient, offers: Reply, check_in: Str = "2027-03-10") -> Reply {
   body = json.object()
     .put("offer_id", offers.int_at("items.0.id"))
     .put("promise_hash", offers.text_at("items.0.promise_hash"))
-    .put("check_in", "2027-03-10")
+    .put("check_in", check_in)
     .put("check_out", "2027-03-12")
   guest.post("/reservations", body.finish())
 }

@@ -1,0 +1,102 @@
+// These tests find each route by themselves, including any that's added later.
+import json
+import server/access_test { Customer }
+import server/request_search
+import server/scenarios
+import server/test_db
+import ../samples { garden_king, king, twin }
+import ./steps {
+  add_account, add_offer, admin, join, merge, send_listing, send_room, sign_in, with_server,
+}
+
+with scenarios
+
+// A customer is a supplier with two hotels, a guest who has stayed in one, and that one's manager.
+fn set_up(name: Str) -> Customer {
+  (supplier, guest) = (join("{name} supplier", :supplier), join("{name} guest", :guest))
+  editor = join("editor", :editor)
+  manager_id = add_account("{name} manager", :manager)
+  manager = sign_in("{name} manager", manager_id)
+
+  hotels = ["A", "B", "C"].map(letter => {
+    code = "{name}-{letter}"
+    hotel = send_listing(supplier, "Hotel {code}", code)
+    _ = send_room(supplier, "{code}-1", king, code)
+    _ = send_room(supplier, "{code}-2", if letter == "A" { twin } else { garden_king }, code)
+    hotel
+  })
+
+  _ = merge(editor, hotels[0], hotels[1])
+  extra = [3, 4, 5].map(n => send_room(supplier, "{name}-A-{n}", garden_king, "{name}-A"))
+  decision = json.object().put("duplicate", extra[1]).put("accept", ["view"]).put("overrule", true)
+  _ = editor.post("/room-types/{extra[0]}/merge", decision.finish())
+  _ = editor.post(
+    "/room-types/{extra[0]}/keep-apart",
+    json.object().put("other", extra[2]).finish(),
+  )
+  _ = editor.put("/hotels/{hotels[0]}/managers/{manager_id}", "")
+  _ = add_offer(supplier, "{name}-A-1")
+
+  offers = guest.get("/hotels/{hotels[0]}/offers")
+  id = steps.reserve(guest, offers, check_in: "2027-03-01").int_at("id")
+  _ = steps.reserve(guest, offers)
+  _ = guest.put(
+    "/reservations/{id}/review",
+    json.object().put("rating", 4).put("text", name).finish(),
+  )
+
+  for (client, list) in [(guest, "/hotels"), (supplier, "/supplier/reservations")] {
+    _ = client.get("{list}?after={client.get("{list}?limit=1").text_at("next")}")
+  }
+
+  _ = editor.get("/hotels/{hotels[0]}/doubtful-pairs?after=1-2")
+
+  Customer {
+    people: [supplier, guest, manager],
+    staff: [admin(), editor],
+    staff_only: [
+      "/accounts/*", "/hotels/:id/merge", "/hotels/:id/doubtful-pairs", "/hotels/:id/managers/*",
+      "/room-types/*", "/review-queue",
+    ],
+    refused: [
+      (editor, "/accounts/*"),
+      (editor, "/supplier/*"),
+      (guest, "/supplier/*"),
+      (manager, "/supplier/*"),
+      (editor, "/reservations/*"),
+      (supplier, "/reservations/*"),
+      (manager, "/reservations/*"),
+    ],
+    never_changes: [
+      ([guest, manager], "select * from room_code"),
+      ([guest, manager, editor], "select * from offer"),
+      ([supplier, manager, editor], "select * from review"),
+    ],
+  }
+}
+
+test "each route keeps customers apart, and refuses the wrong roles" {
+  set_time_limit(10m)
+  access_test.run(
+    with_server,
+    set_up,
+    [
+      // The catalog is the same for everyone.
+      :shared("GET /hotels"),
+      :shared("GET /hotels/:id"),
+      :shared("GET /hotels/:id/offers"),
+      :shared("GET /hotels/:id/reviews"),
+      :shared_input("POST /reservations", "offer_id"),
+      :shared_input("POST /reservations", "promise_hash"),
+    ],
+    read_rows: test_db.rows,
+  )
+}
+
+test "no request panics, or breaks one of the database's rules" (seed: request_search.Seed) {
+  set_time_limit(10m)
+  request_search.run(with_server, seed, name => {
+    customer = set_up(name)
+    Customer { people: customer.people + customer.staff }
+  })
+}
