@@ -31,17 +31,21 @@ claim never uses room_types.absorb except [room_types.merge_partners, room_types
 fn add_routes(edit router: http.Router<Text>) {
   accounts.add_routes(edit router)
   listings.add_routes(edit router)
-  room_codes.add_routes(edit router)
   hotels.add_routes(edit router)
-  merges.add_routes(edit router)
-  doubts.add_routes(edit router)
-  decisions.add_routes(edit router)
   managers.add_routes(edit router)
   combined.add_routes(edit router)
   offers.add_routes(edit router)
   reservations.add_routes(edit router)
   reviews.add_routes(edit router)
   router.health("/healthz", () => true)
+
+  // These compare every pair of a hotel's rooms, and can't pause in the middle of a transaction.
+  router.with(http.Options { cpu: 2s }, group => {
+    room_codes.add_routes(edit group)
+    merges.add_routes(edit group)
+    doubts.add_routes(edit group)
+    decisions.add_routes(edit group)
+  })
 }
 
 // HOSTS lists the names that the server answers to, and DATABASE_URL names the database.

@@ -68,9 +68,9 @@ fn put_room(supplier: Supplier, edit tx: Tx, code: Code, sent: SentRoom) -> Room
   } else {
     add(supplier, edit tx, listing_id, code, sent)
     room_types.check_size(edit tx, hotel_id)
+    _ = doubts.recount(edit tx, hotel_id)
   }
 
-  _ = doubts.recount(edit tx, hotel_id)
   row.required(find(supplier, edit tx, code))
 }
 
@@ -93,11 +93,19 @@ fn add(supplier: Supplier, edit tx: Tx, listing_id: Int, code: Str, sent: SentRo
 }
 
 fn revise(supplier: Supplier, edit tx: Tx, known: RoomCode, sent: SentRoom) {
+  // Feeds mostly repeat themselves, and a write would conflict with the hotel's other suppliers.
+  has_same_details = sent.details == known.details.value
+  if has_same_details and sent.name == known.name and sent.description == known.description {
+    return
+  }
+
   tx.must_change("""
     update {access.own_room_codes(supplier)}
     set name = {sent.name}, description = {sent.description}, details = {AsText(sent.details)}
     where id = {known.id}
     """)
+
+  if has_same_details { return }
 
   others = tx.all<AsText<Details>>("""
     select details from {access.room_codes()}
@@ -106,4 +114,6 @@ fn revise(supplier: Supplier, edit tx: Tx, known: RoomCode, sent: SentRoom) {
   if pairing.must_leave(known.details.value, sent.details, others.map(other => other.value)) {
     _ = room_types.split_off(edit tx, known.id.value)
   }
+
+  _ = doubts.recount(edit tx, known.hotel_id)
 }

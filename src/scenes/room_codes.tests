@@ -1,3 +1,4 @@
+import json
 import tasks
 import server/scenarios
 import ../samples { king, twin }
@@ -18,6 +19,18 @@ test "a code leads to one room type, however often it's sent" {
     found = atlas.get("/supplier/rooms/K")
     expect found.int_at("room_type_id") == room and found.int_at("hotel_id") == hotel
     expect found.json_at("details.beds") == `{"single":2}`
+  })
+}
+
+test "a change to only the name or the text is saved" {
+  with_server(() => {
+    atlas = join("atlas", :supplier)
+    _ = send_listing(atlas, "Miramar")
+    for (name, text) in [("King", "Quiet"), ("Deluxe King", "Quiet"), ("Deluxe King", "Airy")] {
+      body = json.object().put("listing", "H").put("name", name).put("description", text)
+      saved = atlas.put("/supplier/rooms/K", body.finish())
+      expect saved.text_at("name") == name and saved.text_at("description") == text
+    }
   })
 }
 
