@@ -13,4 +13,21 @@
 4. My reservation keeps the description that I was promised.
 5. A merge loses no supplier code, offer or guest review, and is never left half done.
 6. A hotel manager is shown every detail on which a room's suppliers disagree.
-7. Only an editor merges. Nobody else changes a supplier's listings, or sees my reservations.
+7. Only an editor merges, only a supplier rewrites its descriptions, and only I and my supplier see my reservation.
+
+## Other rules
+- A merged hotel keeps the name and address of its surviving listing. The duplicate's id, names and managers all lead to it. A merge of hotels can't be undone.
+- A room type is named by its code in the surviving listing, or else by its oldest code. Guests see only the details that all of its suppliers state alike, and each offer in its own supplier's words.
+- Rooms are merged automatically only when their hotels are. A room that arrives or changes later can at most become part of a doubtful pair.
+- A merged room type's id still filters offers and reviews, but an editor's decision that names it gets 409.
+- A decision to keep two rooms apart passes to their survivors, and outlasts new descriptions. An editor's split counts as one.
+- Offers, reservations and reviews go with their room code, in a split too.
+- A room code can't be deleted or moved to another listing. Codes are case-sensitive, and can't contain a slash.
+- Sending a room replaces its whole description. An unknown kind of bed, view or feature gets 400.
+- A price is in the currency's smallest unit. An offer can't be edited, only withdrawn.
+- If the description has changed since the guest read the offer, the reservation gets 409.
+- The catalog doesn't count vacant rooms, take payment or cancel reservations.
+- A night is past once its date has ended everywhere, which is noon UTC on the next day.
+- A reservation has one review, which its guest may write or replace from the day of check-in, in UTC. Reviews don't name their authors.
+- A supplier sees the reservations of its own offers, without who made them.
+- A listing has at most 200 room codes, and a hotel 2,000. A room sleeps at most 200, with at most 100 beds of a kind. A code has at most 100 characters, a name 200, an address 500, and a description or a review 4,000.

@@ -1,3 +1,84 @@
 # Two Listings, One Hotel
 
-A travel catalog that merges duplicate hotels and pairs up their room types. It's an HTTP service on Postgres, written in Stet.
+A travel catalog that merges duplicate hotels and pairs up their room types, keeping rooms apart whenever a guest would notice the difference. It's an HTTP service on Postgres 14 or later, written in Stet.
+
+When an editor merges two hotels, each pair of their room types ends up in one of three ways:
+
+| The two rooms | What happens |
+|-|-|
+| State the same beds, capacity, view and accessibility in full, and each is the other's only match | They're merged |
+| Conflict on beds or accessibility, or are sold separately in one listing | They stay apart |
+| Anything else: a missing detail, another capacity or view, or a tie | They stay apart, as a doubtful pair for an editor to review |
+
+## Running it
+
+    stet build
+    export ADMIN_TOKEN=$(openssl rand -hex 16)
+    DATABASE_URL=postgres://user:password@localhost/catalog tmp/main
+
+It creates its tables, and listens on 127.0.0.1:8080 unless HOST or PORT says otherwise. In a shell with the same ADMIN_TOKEN:
+
+```sh
+api() { curl -s -H "Authorization: Bearer $1" -X "$2" "127.0.0.1:8080$3" ${4:+--json "$4"}; }
+
+for name in Atlas Beacon; do
+  id=$(api $ADMIN_TOKEN POST /accounts '{"name": "'$name'", "role": "supplier"}' | jq .id)
+  token=$(api $ADMIN_TOKEN POST /accounts/$id/token | jq -r .token)
+  api $token PUT /supplier/listings/MIR '{"name": "Miramar by '$name'", "address": "1 Quay St, Porto"}'
+  api $token PUT /supplier/rooms/MIR-K '{"listing": "MIR", "name": "Sea King", "details": {
+    "beds": {"king": 1}, "capacity": 2, "view": "sea",
+    "accessibility": {"step_free": true, "wide_doors": true, "roll_in_shower": false,
+      "grab_bars": false, "visual_alarm": false}}}'
+done
+
+api $ADMIN_TOKEN POST /hotels/1/merge '{"duplicate": 2}'
+# {"hotel_id":1,"merged_rooms":[{"survivor":1,"duplicate":2}],"doubtful_pairs":0}
+api $ADMIN_TOKEN GET /hotels/1/combined | jq
+```
+
+## Routes
+
+Every route but `GET /healthz` needs a bearer token. A `?` marks an optional field. A list returns up to 100 `items`, and a `next` to pass as `?after=`. A write that repeats an `Idempotency-Key` header isn't done again, except that a request for a token always gets a new one.
+
+| Who | Route | Body or purpose |
+|-|-|-|
+| admin | `POST /accounts` | `name`, `role`: guest, supplier, manager, editor or admin |
+| | `POST /accounts/:id/token` | Replaces the account's token |
+| supplier | `PUT /supplier/listings/:code` | `name`, `address` |
+| | `PUT /supplier/rooms/:code` | `listing`, `name`, `description?`, `details?` |
+| | `GET /supplier/rooms/:code` | The room type and hotel that the code leads to |
+| | `POST /supplier/rooms/:code/offers` | `nightly_price`, `currency`, `first_night`, `last_night` |
+| | `DELETE /supplier/offers/:id` | Withdraws it |
+| | `GET /supplier/reservations` | What they've sold |
+| editor or admin | `POST /hotels/:id/merge` | `duplicate`, which is merged into `:id` |
+| | `GET /review-queue` | The hotels that have doubtful pairs |
+| | `GET /hotels/:id/doubtful-pairs` | Each pair, with its `conflicts` and what's `missing` |
+| | `POST /room-types/:id/merge` | `duplicate`, `accept?`, `overrule?` |
+| | `POST /room-types/:id/keep-apart` | `other` |
+| | `POST /room-types/:id/split` | `room_code_id`, which gets a room type of its own |
+| | `PUT` or `DELETE /hotels/:id/managers/:manager_id` | |
+| those, or its manager | `GET /hotels/:id/combined` | Each room's `sellers`, its `disagreements`, and what's `agreed` or `unconfirmed` |
+| any account | `GET /hotels?search=`, `GET /hotels/:id` | |
+| | `GET /hotels/:id/offers`, `GET /hotels/:id/reviews` | Both take `?room_type_id=` |
+| guest | `POST /reservations` | `offer_id`, that offer's `promise_hash`, `check_in`, `check_out` |
+| | `GET /reservations`, `GET /reservations/:id` | |
+| | `PUT /reservations/:id/review` | `rating` from 1 to 5, `text?` |
+
+Any part of `details` may be left out or null, which means that it's unknown. `beds` counts single, double, queen, king, bunk, sofa_bed and futon. `view` is no_view, courtyard, street, city, garden, park, pool, mountain, river, lake, partial_sea or sea.
+
+To merge rooms that conflict, an editor lists each conflict, as in `"accept": ["view"]`. To merge rooms that one listing sells separately, or that were kept apart, they add `"overrule": true`. NOTES.md has the smaller rules and the limits.
+
+## What's proved, checked and tested
+
+**Proved,** for whatever descriptions are read from the database:
+- Rooms are merged automatically only if every supplier of both states every detail, and states it alike. So neither a conflict nor a missing detail gets through.
+- Two such rooms are chosen as partners exactly when each is the other's only match, and no room is chosen twice.
+- The function that merges rooms has just one other caller, which needs an editor who has accepted every conflict.
+- The rule that lets a changed description stay in its room type never lets in a new conflict.
+- A detail counts as agreed exactly when all of a room's suppliers state it alike. A room in the combined listing has a disagreement on exactly the details where two of them conflict.
+
+**Checked by Postgres** at every commit:
+- Every supplier code leads to exactly one surviving room type, whose codes are all in one hotel.
+- A reservation is never changed or deleted.
+
+**Only tested:** all of the SQL, and so that those decisions are given the right rows and are carried out; which pairs are doubtful; who is shown as saying what in a disagreement; that offers and reviews follow a merge; that a reservation copies the description its guest read; who may call what; and races, retries and crashes. Those tests are in src/scenes/, and test/largest_hotel.py takes two copies of the built program to the size limits.
