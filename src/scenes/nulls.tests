@@ -1,9 +1,11 @@
 // In a supplier's room, a null means what leaving it out does: that the supplier didn't say.
-import json
-import server/scenarios
+import json { Tree }
+import random
+import sim
+import server/scenarios { Reply }
 import ../details { Accessibility, Details }
 import ../samples { king }
-import ./steps { add_offer, duplicates, join, reserve, send_room, with_server }
+import ./steps { add_offer, duplicates, join, reserve, send_listing, send_room, with_server }
 
 with scenarios
 
@@ -103,6 +105,68 @@ test "a null bed count, listing or name is refused, as is an unknown name even i
     ] {
       expect two.atlas.put(room_k, null_accessibility.replace(good, bad)).status() == 400
       expect two.atlas.get(room_k).body == saved.body
+    }
+  })
+}
+
+// Returns the path of each part that a supplier may leave unknown, inner parts first. It finds them
+// in the body, so a detail that's added later is tried too.
+fn optional_parts(value: json.Node, path: List<Text> = []) -> List<List<Text>> {
+  var parts = List<List<Text>>()
+  for member in value.as_object() else return parts {
+    if member.name is "listing" | "name" { continue }
+    inner = path + [member.name]
+    if member.name != "beds" { parts += optional_parts(member.value, inner) }
+    parts.push(inner)
+  }
+
+  parts
+}
+
+// Expects the saved room to say all that `stated` does, and nothing more.
+fn expect_only(stated: Tree, saved: Reply) {
+  var details = json.parse(saved.json_at("details")).tree()
+  if stated.at("details").get("accessibility") is none {
+    expect details.remove("accessibility")?.json() == "\{}"
+  }
+
+  expect details.json() == (stated.get("details")?.json() else "\{}")
+  expect saved.text_at("description") == (stated.at("description").opt_text() else "")
+}
+
+test "whatever is null or left out is unknown, in a new room or an old one" (seed: sim.Seed) {
+  set_time_limit(2m)
+  with_server(() => {
+    atlas = join("atlas", :supplier)
+    _ = send_listing(atlas, "Miramar")
+    var rng = random.new(seed)
+    in_full = json.object()
+      .put("listing", "H")
+      .put("name", "King")
+      .put("description", "Quiet")
+      .put("details", [king, accessible_king][rng.below(2)])
+      .finish()
+    whole = json.parse(in_full).tree()
+    parts = optional_parts(whole.root())
+
+    // Each part takes a turn at being unknown, along with a few others.
+    for turn, chosen in parts {
+      var left_out = copy whole, nulled = copy whole
+      for part in parts {
+        if part == chosen or rng.below(6) == 0 {
+          expect left_out.remove_at(part) is not none
+          expect nulled.put_at(part, :null)
+        }
+      }
+
+      for (way, body) in [("left-out", left_out.json()), ("null", nulled.json())] {
+        path = "/supplier/rooms/{way}-{turn}"
+        added = atlas.put(path, body)
+        expect added.status() == 200
+        expect_only(left_out, added)
+        expect_only(whole, atlas.put(path, in_full))
+        expect atlas.put(path, body).body == added.body
+      }
     }
   })
 }
