@@ -48,3 +48,17 @@ test "an offer needs a price, a currency and at least one night" {
     }
   })
 }
+
+// A guest may read an offer before the server is upgraded, and reserve it afterward.
+test "an unchanged offer keeps its promise_hash from one version to the next" {
+  with_server(() => {
+    two = duplicates()
+    _ = two.atlas.put("/supplier/rooms/B", `{"listing":"H","name":"Bare"}`)
+    _ = (send_room(two.atlas, "K", king), add_offer(two.atlas, "B"), add_offer(two.atlas, "K"))
+    offers = two.editor.get("/hotels/{two.survivor}/offers")
+    expect [0, 1].map(i => offers.text_at("items.{i}.promise_hash")) == [
+      "0ec7ddc4f2f849f9c0589b85030caff4bc513b3f42b80a31a30abd6107537a71",
+      "fe0af73e16842419c42373643de2a7d3fe8fa6a2031e08bfc76f44171b75bf2f",
+    ]
+  })
+}
