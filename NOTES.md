@@ -14,6 +14,8 @@
 5. A merge loses no supplier code, offer or guest review, and is never left half done.
 6. A hotel manager is shown every detail on which a room's suppliers disagree.
 7. Only an editor merges, only a supplier rewrites its descriptions, and only I and my supplier see my reservation.
+8. Whether I leave out what I don't know or send it as null, my room is treated the same.
+9. A null never counts as a "no", or as agreement.
 
 ## Other rules
 - A merged hotel keeps the name and address of its surviving listing. The duplicate's id, names and managers all lead to it. A merge of hotels can't be undone.
@@ -23,7 +25,8 @@
 - A decision to keep two rooms apart passes to their survivors, and outlasts new descriptions. An editor's split counts as one.
 - Offers, reservations and reviews go with their room code, in a split too.
 - A room code can't be deleted or moved to another listing. Codes are case-sensitive, and can't contain a slash.
-- Sending a room replaces its whole description. An unknown kind of bed, view or feature gets 400.
+- Sending a room replaces its whole description. A null `listing` or `name` gets 400. So does an unknown view, and an unknown field, kind of bed or feature, even if it's null.
+- A room with no description is shown with `""`, and one with no known features with `"accessibility": {}`.
 - A price is in the currency's smallest unit. An offer can't be edited, only withdrawn.
 - If the description has changed since the guest read the offer, the reservation gets 409.
 - The catalog doesn't count vacant rooms, take payment or cancel reservations.

@@ -64,7 +64,7 @@ Every route but `GET /healthz` needs a bearer token. A `?` marks an optional fie
 | | `GET /reservations`, `GET /reservations/:id` | |
 | | `PUT /reservations/:id/review` | `rating` from 1 to 5, `text?` |
 
-Any part of `details` may be left out or null, which means that it's unknown. `beds` counts single, double, queen, king, bunk, sofa_bed and futon. `view` is no_view, courtyard, street, city, garden, park, pool, mountain, river, lake, partial_sea or sea.
+In a room, `description`, `details` and any part of `details` may be left out or null. Both mean that it's unknown, even if an earlier request stated it. The exception is a count inside `beds`, which counts single, double, queen, king, bunk, sofa_bed and futon: a kind that's left out means none of that kind, so a null count gets 400. `view` is no_view, courtyard, street, city, garden, park, pool, mountain, river, lake, partial_sea or sea.
 
 To merge rooms that conflict, an editor lists each conflict, as in `"accept": ["view"]`. To merge rooms that one listing sells separately, or that were kept apart, they add `"overrule": true`. NOTES.md has the smaller rules and the limits.
 
@@ -81,4 +81,4 @@ To merge rooms that conflict, an editor lists each conflict, as in `"accept": ["
 - Every supplier code leads to exactly one surviving room type, whose codes are all in one hotel.
 - A reservation is never changed or deleted.
 
-**Only tested:** all of the SQL, and so that those decisions are given the right rows and are carried out; which pairs are doubtful; who is shown as saying what in a disagreement; that offers and reviews follow a merge; that a reservation copies the description its guest read; who may call what; and races, retries and crashes. Those tests are in src/scenes/, and test/largest_hotel.py takes two copies of the built program to the size limits.
+**Only tested:** all of the SQL, and so that those decisions are given the right rows and are carried out; that a null in a room is read as if it were left out; which pairs are doubtful; who is shown as saying what in a disagreement; that offers and reviews follow a merge; that a reservation copies the description its guest read; who may call what; and races, retries and crashes. Those tests are in src/scenes/, and test/largest_hotel.py takes two copies of the built program to the size limits.

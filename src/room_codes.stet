@@ -8,7 +8,7 @@ import server/row
 import server/row_ids { Id }
 import server/verbs { Verbs }
 import ./access { RoomCodes, Supplier }
-import ./details { Details }
+import ./details { Accessibility, Beds, Capacity, Details, View }
 import ./doubts
 import ./pairing
 import ./room_types
@@ -44,11 +44,32 @@ fn show_room(supplier: Supplier, edit tx: Tx, code: Code) -> RoomCode {
   error.found(find(supplier, edit tx, code))
 }
 
+// In these two records, whatever may be left out is optional, so that null reads the same. Details
+// can't serve here, because its form is fixed by replies, saved rooms and each promise_hash.
 data SentRoom is Json {
   listing: Code,
   name: Name,
-  description: Prose = "",
-  details: Details = Details {},
+  description: Prose? = none,
+  details: SentDetails? = none,
+}
+
+data SentDetails {
+  beds: Beds? = none,
+  capacity: Capacity? = none,
+  view: View? = none,
+  accessibility: Accessibility? = none,
+}
+
+// What a supplier says about a room, in the one form that's compared and saved.
+data StatedRoom { name: Name, description: Prose, details: Details }
+
+fn SentRoom.stated(self) -> StatedRoom {
+  SentDetails { beds, capacity, view, accessibility } = (@details else SentDetails {})
+  StatedRoom {
+    name: @name,
+    description: @description else "",
+    details: Details { beds, capacity, view, accessibility: accessibility else Accessibility {} },
+  }
 }
 
 data Place is Row { listing_id: Int, hotel_id: Int }
@@ -64,9 +85,9 @@ fn put_room(supplier: Supplier, edit tx: Tx, code: Code, sent: SentRoom) -> Room
       fail error.conflict("that room code belongs to another listing", code: "code_taken")
     }
 
-    revise(supplier, edit tx, known, sent)
+    revise(supplier, edit tx, known, sent.stated())
   } else {
-    add(supplier, edit tx, listing_id, code, sent)
+    add(supplier, edit tx, listing_id, code, sent.stated())
     room_types.check_size(edit tx, hotel_id)
     _ = doubts.recount(edit tx, hotel_id)
   }
@@ -74,7 +95,7 @@ fn put_room(supplier: Supplier, edit tx: Tx, code: Code, sent: SentRoom) -> Room
   row.required(find(supplier, edit tx, code))
 }
 
-fn add(supplier: Supplier, edit tx: Tx, listing_id: Int, code: Str, sent: SentRoom) {
+fn add(supplier: Supplier, edit tx: Tx, listing_id: Int, code: Str, sent: StatedRoom) {
   codes = access.own_room_codes(supplier)
   count = row.required(tx.one<Int>("select count(*) from {codes} where listing_id = {listing_id}"))
   if count >= max_codes_per_listing {
@@ -92,7 +113,7 @@ fn add(supplier: Supplier, edit tx: Tx, listing_id: Int, code: Str, sent: SentRo
     """)
 }
 
-fn revise(supplier: Supplier, edit tx: Tx, known: RoomCode, sent: SentRoom) {
+fn revise(supplier: Supplier, edit tx: Tx, known: RoomCode, sent: StatedRoom) {
   // Feeds mostly repeat themselves, and a write would conflict with the hotel's other suppliers.
   has_same_details = sent.details == known.details.value
   if has_same_details and sent.name == known.name and sent.description == known.description {
