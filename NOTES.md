@@ -1,10 +1,7 @@
 # Notes
 
 ## Open questions
-- **Is a room code unique for its supplier, or only within one hotel?** Taken as unique for its supplier, so that the code alone leads to one room type. A supplier that calls a room `DBL` everywhere has to add a prefix.
-- **May an editor merge rooms whose beds or accessibility conflict?** The spec only forbids doing so automatically. An editor may, by naming each conflict that they accept.
-- **Should names keep rooms apart?** The spec pairs by beds, capacity, view and accessibility, so names and free text aren't compared. A "Standard King" and a "Deluxe King" that agree on all four, and have no rival, are merged. An editor can split them again.
-- **What if a supplier changes a room after it was merged?** If a changed detail contradicts another description of that room type, the code moves to a room type of its own.
+None.
 
 ## Rules that must always hold
 1. Rooms with conflicting beds or accessibility features are never merged automatically. Nor are rooms that differ in capacity or view.
@@ -16,6 +13,10 @@
 7. Only an editor merges, only a supplier rewrites its descriptions, and only I and my supplier see my reservation.
 8. Whether I leave out what I don't know or send it as null, my room is treated the same.
 9. A null never counts as a "no", or as agreement.
+10. A room code is unique for its supplier, across all of that supplier's hotels.
+11. An editor may merge rooms whose beds or accessibility conflict, but only by naming each conflict.
+12. Names and free text aren't compared when rooms are paired.
+13. A code whose changed detail contradicts another description of its room type moves to a room type of its own.
 
 ## Other rules
 - A merged hotel keeps the name and address of its surviving listing. The duplicate's id, names and managers all lead to it. A merge of hotels can't be undone.

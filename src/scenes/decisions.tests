@@ -1,6 +1,6 @@
 import tasks
 import server/scenarios
-import ../samples { garden_king, king, king_of_unknown_view, twin }
+import ../samples { garden_king, king, king_of_unknown_view, roll_in_king, twin }
 import ./steps { duplicates, join, merge, room_type_of, send_listing, send_room, with_server }
 
 with scenarios
@@ -29,6 +29,18 @@ test "an editor has to accept each conflict, including one that arose since they
     _ = send_room(two.beacon, "K", twin)
     expect two.merge_rooms(ours, theirs, [:view]).text_at("error").contains("beds")
     expect two.merge_rooms(ours, theirs, [:beds]).status() == 200
+  })
+}
+
+test "an editor merges rooms whose beds and accessibility conflict, by naming both" {
+  with_server(() => {
+    two = duplicates()
+    (ours, theirs) = (send_room(two.atlas, "K", roll_in_king), send_room(two.beacon, "T", twin))
+    _ = two.merge()
+    expect two.merge_rooms(ours, theirs, [:beds]).text_at("code") == "unaccepted_conflict"
+    expect two.merge_rooms(ours, theirs, [:roll_in_shower]).text_at("code") == "unaccepted_conflict"
+    expect two.merge_rooms(ours, theirs, [:beds, :roll_in_shower]).status() == 200
+    expect room_type_of(two.beacon, "T") == ours
   })
 }
 

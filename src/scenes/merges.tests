@@ -1,3 +1,4 @@
+import json
 import tasks
 import server/scenarios
 import server/test_db
@@ -109,5 +110,20 @@ test "the database refuses a chain of merges, and a room type that spans two hot
       "listings_lead_to_survivors",
       "update listing set merged_into = {two.duplicate} where id = {two.survivor}",
     )
+  })
+}
+
+test "names and free text don't keep rooms apart" {
+  with_server(() => {
+    two = duplicates()
+    for (supplier, name, text) in [
+      (two.atlas, "Standard", "Snug"),
+      (two.beacon, "Deluxe", "Airy"),
+    ] {
+      body = json.object().put("listing", "H").put("name", name).put("description", text)
+      expect supplier.put("/supplier/rooms/K", body.put("details", king).finish()).status() == 200
+    }
+
+    expect two.merge().int_at("merged_rooms.size") == 1
   })
 }
