@@ -119,6 +119,11 @@ def check_largest_hotel():
     changed = timed("PUT", "/supplier/rooms/R0", room(9, 0), token=tokens[1])
     assert changed["room_type_id"] != survivor
 
+    # A supplier takes back what it said of a merged room, which stays merged.
+    shared = call(tokens[0], "GET", "/supplier/rooms/R1")["room_type_id"]
+    vague = timed("PUT", "/supplier/rooms/R1", {**room(1, 1), "details": None}, token=tokens[1])
+    assert (vague["room_type_id"], vague["details"]) == (shared, {"accessibility": {}})
+
     # Several suppliers change their beds at once, which leaves no doubt between those and the rest.
     def change_beds(supplier):
         body = room(supplier, ROOMS - 1)
