@@ -68,6 +68,8 @@ pub type Value = beds(Beds) | guests(Capacity) | view(View) | has_feature(Bool)
 pub Value is Json { tag = :untagged }
 
 pub fn Details.get(self, detail: Detail) -> Value? {
+  claim (result is none) == omits(self, detail)
+
   match detail {
     :beds => :beds(try @beds)
     :capacity => :guests(try @capacity)
@@ -88,7 +90,7 @@ pub fn compare(a: Details, b: Details, detail: Detail) -> Comparison {
   if ours == theirs { :agree } else { :conflict }
 }
 
-// These two name the fields themselves, so that a slip in `get` can't hide in a claim.
+// These name the fields themselves, so that a slip in `get` can't hide in a claim.
 pub spec fn states_everything(details: Details) -> Bool {
   details is Details {
     beds: some(_),
@@ -101,6 +103,19 @@ pub spec fn states_everything(details: Details) -> Bool {
       grab_bars: some(_),
       visual_alarm: some(_),
     },
+  }
+}
+
+pub spec fn omits(details: Details, detail: Detail) -> Bool {
+  match detail {
+    :beds => details.beds is none
+    :capacity => details.capacity is none
+    :view => details.view is none
+    :step_free => details.accessibility.step_free is none
+    :wide_doors => details.accessibility.wide_doors is none
+    :roll_in_shower => details.accessibility.roll_in_shower is none
+    :grab_bars => details.accessibility.grab_bars is none
+    :visual_alarm => details.accessibility.visual_alarm is none
   }
 }
 

@@ -47,8 +47,32 @@ pub fn keep_apart(editor: Editor, edit tx: Tx, a: Int, b: Int) {
     """)
 }
 
+spec fn needs_review(rooms: [Room], apart: Set<Pair>, i: Int, j: Int) -> Bool {
+  0 <= i < j < rooms.size
+    and pairing.may_be_one_room(rooms[i], rooms[j])
+    and not apart.has(Pair { low: rooms[i].id, high: rooms[j].id })
+}
+
+spec fn comes_before(a: (Int, Int), b: (Int, Int)) -> Bool {
+  a.0 < b.0 or (a.0 == b.0 and a.1 < b.1)
+}
+
+// Each pair is there once, and in the order that a page's cursor relies on.
+spec fn are_in_order(pairs: [(Int, Int)]) -> Bool {
+  every at in 1..pairs.size { comes_before(pairs[at - 1], pairs[at]) }
+}
+
 // Returns positions in `rooms`, which are in order of their ids.
 fn undecided_pairs(rooms: [Room], apart: Set<Pair>) -> List<(Int, Int)> {
+  claim every pair in result { needs_review(rooms, apart, pair.0, pair.1) }
+  claim every i in 0..rooms.size {
+    every j in 0..rooms.size {
+      if needs_review(rooms, apart, i, j) { result.has((i, j)) }
+    }
+  }
+
+  claim are_in_order(result)
+
   var pairs = List<(Int, Int)>()
   for i, room in rooms {
     for j in i + 1..rooms.size {
@@ -66,6 +90,18 @@ fn undecided_pairs(rooms: [Room], apart: Set<Pair>) -> List<(Int, Int)> {
 data Doubt is Json { room_types: [Int; 2], conflicts: List<Detail>, missing: List<Detail> }
 
 fn explain(a: Room, b: Room) -> Doubt {
+  claim result.room_types == [a.id, b.id]
+  claim every detail: Detail {
+    result.conflicts.has(detail) == pairing.are_in_conflict(a, b, detail)
+  }
+
+  claim every detail: Detail {
+    result.missing.has(detail) == (pairing.is_missing(a, detail) or pairing.is_missing(b, detail))
+  }
+
+  // An editor who is shown no conflict and nothing missing can trust that the rooms agree.
+  claim if result.conflicts.is_empty() and result.missing.is_empty() { pairing.are_identical(a, b) }
+
   Doubt {
     room_types: [a.id, b.id],
     conflicts: Detail.all.filter(detail => pairing.conflict(a, b, detail)),

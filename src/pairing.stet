@@ -1,6 +1,6 @@
 // Decides which room types are merged automatically, and which are left for an editor to review.
 // Nothing here touches the database.
-import ./details { Detail, Details, contradict, states_everything }
+import ./details { Detail, Details, contradict, omits, states_everything }
 
 // What one supplier code says about a room, and the listing that it came in.
 pub data Source { listing_id: Int, details: Details }
@@ -82,7 +82,13 @@ pub fn conflict(a: Room, b: Room, detail: Detail) -> Bool {
   })
 }
 
+pub spec fn is_missing(room: Room, detail: Detail) -> Bool {
+  any source in room.sources { omits(source.details, detail) }
+}
+
 pub fn Room.lacks(self, detail: Detail) -> Bool {
+  claim result == is_missing(self, detail)
+
   @sources.any(source => source.details.get(detail) is none)
 }
 
@@ -93,14 +99,33 @@ table is_decisive(detail: Detail) -> Bool {
   :beds or :step_free or :wide_doors or :roll_in_shower or :grab_bars or :visual_alarm => true
 }
 
+pub spec fn are_sold_separately(a: Room, b: Room) -> Bool {
+  any ours in a.sources {
+    any theirs in b.sources { ours.listing_id == theirs.listing_id }
+  }
+}
+
+pub spec fn may_be_one_room(a: Room, b: Room) -> Bool {
+  not are_sold_separately(a, b) and every detail: Detail {
+    if are_in_conflict(a, b, detail) { detail is :capacity | :view }
+  }
+}
+
 // Whether two separate room types of one hotel may be the same room. A listing that has both has
 // already said that they aren't.
 pub fn is_doubtful(a: Room, b: Room) -> Bool {
+  claim result == may_be_one_room(a, b)
+
+  // Twins that weren't merged, as in a tie, aren't left in the catalog with nobody asked.
+  claim if are_identical(a, b) and not are_sold_separately(a, b) { result }
+
   not share_a_listing(a, b)
     and not Detail.all.any(detail => is_decisive(detail) and conflict(a, b, detail))
 }
 
 pub fn share_a_listing(a: Room, b: Room) -> Bool {
+  claim result == are_sold_separately(a, b)
+
   a.sources.any(ours => b.sources.any(theirs => ours.listing_id == theirs.listing_id))
 }
 
