@@ -6,7 +6,7 @@ import server/http
 import server/verbs { Verbs }
 import ./access { HotelManager }
 import ./consensus
-import ./details { Detail, Details, Value }
+import ./details { Detail, Details, Value, omits, states }
 import ./hotels
 import ./sellers { Seller, SoldRoom }
 
@@ -44,7 +44,27 @@ data Combined is Json {
   room_types: List<RoomType>,
 }
 
+spec fn is_made_by(shown: Claim, seller: Seller, detail: Detail) -> Bool {
+  shown.supplier == seller.supplier
+    and shown.code == seller.code
+    and states(seller.details.value, detail, shown.value)
+}
+
+// Nobody is shown as saying what they didn't, and nobody who stated the detail is left out.
+spec fn quote_sellers(claims: [Claim], room: SoldRoom, detail: Detail) -> Bool {
+  claims.size == room.sellers.count(seller => not omits(seller.details.value, detail))
+    and (every shown in claims {
+      any seller in room.sellers { is_made_by(shown, seller, detail) }
+    })
+    and every seller in room.sellers {
+      omits(seller.details.value, detail)
+        or any shown in claims { is_made_by(shown, seller, detail) }
+    }
+}
+
 fn claims_about(room: SoldRoom, detail: Detail) -> List<Claim> {
+  claim quote_sellers(result, room, detail)
+
   room.sellers.filter_map(seller => {
     Claim {
       supplier: seller.supplier,
@@ -54,11 +74,13 @@ fn claims_about(room: SoldRoom, detail: Detail) -> List<Claim> {
   })
 }
 
-fn combine(room: SoldRoom) -> RoomType {
+fn disagreements_in(room: SoldRoom) -> List<Disagreement> {
   claim every detail: Detail {
-    result.disagreements.any(shown => shown.detail == detail)
+    result.any(shown => shown.detail == detail)
       == consensus.any_contradict(room.descriptions(), detail)
   }
+
+  claim every shown in result { quote_sellers(shown.claims, room, shown.detail) }
 
   descriptions = room.descriptions()
   disputed = Detail.all.filter(detail => consensus.is_disputed(descriptions, detail))
@@ -70,12 +92,42 @@ fn combine(room: SoldRoom) -> RoomType {
 
   prove every i, detail in disputed { disagreements[i].detail == detail }
 
+  disagreements
+}
+
+fn combine(room: SoldRoom) -> RoomType {
+  claim every detail: Detail {
+    result.disagreements.any(shown => shown.detail == detail)
+      == consensus.any_contradict(room.descriptions(), detail)
+  }
+
+  claim every shown in result.disagreements { quote_sellers(shown.claims, room, shown.detail) }
+  claim every detail: Detail {
+    result.unconfirmed.has(detail) == consensus.any_omit(room.descriptions(), detail)
+  }
+
+  claim every detail: Detail {
+    if result.agreed.get(detail) is some(value) {
+      every seller in room.sellers { states(seller.details.value, detail, value) }
+    }
+  }
+
+  // No detail goes unmentioned, and none that's disputed or missing is also shown as agreed.
+  claim every detail: Detail {
+    omits(result.agreed, detail)
+      == (result.unconfirmed.has(detail)
+        or result.disagreements.any(shown => shown.detail == detail))
+  }
+
+  claim result.id == room.id and result.sellers == room.sellers
+
+  descriptions = room.descriptions()
   RoomType {
     id: room.id,
     name: room.name(),
     agreed: consensus.agreed(descriptions),
-    disagreements,
-    unconfirmed: Detail.all.filter(detail => descriptions.any(one => one.get(detail) is none)),
+    disagreements: disagreements_in(room),
+    unconfirmed: Detail.all.filter(detail => consensus.is_unconfirmed(descriptions, detail)),
     sellers: room.sellers,
   }
 }

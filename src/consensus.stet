@@ -1,5 +1,5 @@
 // What all of a room type's suppliers say when they're taken together.
-import ./details { Accessibility, Detail, Details, contradict }
+import ./details { Accessibility, Detail, Details, contradict, omits }
 
 // Returns the details that every description states alike. The others are left out.
 pub fn agreed(descriptions: [Details]) -> Details {
@@ -10,6 +10,12 @@ pub fn agreed(descriptions: [Details]) -> Details {
     } else {
       result.get(detail) is none
     }
+  }
+
+  // A silence or a conflict is never agreement, and nothing else stands in its way.
+  claim every detail: Detail {
+    omits(result, detail)
+      == (any_omit(descriptions, detail) or any_contradict(descriptions, detail))
   }
 
   Details {
@@ -31,6 +37,16 @@ fn unanimous<T: Equal + Plain>(descriptions: [Details], stated: pure fn(Details)
 
   first = stated(descriptions[0])
   if descriptions.all(one => stated(one) == first) { first } else { none }
+}
+
+pub spec fn any_omit(descriptions: [Details], detail: Detail) -> Bool {
+  any one in descriptions { omits(one, detail) }
+}
+
+pub fn is_unconfirmed(descriptions: [Details], detail: Detail) -> Bool {
+  claim result == any_omit(descriptions, detail)
+
+  descriptions.any(one => one.get(detail) is none)
 }
 
 pub spec fn any_contradict(descriptions: [Details], detail: Detail) -> Bool {

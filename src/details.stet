@@ -69,6 +69,7 @@ pub Value is Json { tag = :untagged }
 
 pub fn Details.get(self, detail: Detail) -> Value? {
   claim (result is none) == omits(self, detail)
+  claim if result is some(value) { states(self, detail, value) }
 
   match detail {
     :beds => :beds(try @beds)
@@ -103,6 +104,21 @@ pub spec fn states_everything(details: Details) -> Bool {
       grab_bars: some(_),
       visual_alarm: some(_),
     },
+  }
+}
+
+pub spec fn states(details: Details, detail: Detail, value: Value) -> Bool {
+  features = details.accessibility
+  match (detail, value) {
+    (:beds, :beds(beds)) => details.beds == some(beds)
+    (:capacity, :guests(count)) => details.capacity == some(count)
+    (:view, :view(view)) => details.view == some(view)
+    (:step_free, :has_feature(answer)) => features.step_free == some(answer)
+    (:wide_doors, :has_feature(answer)) => features.wide_doors == some(answer)
+    (:roll_in_shower, :has_feature(answer)) => features.roll_in_shower == some(answer)
+    (:grab_bars, :has_feature(answer)) => features.grab_bars == some(answer)
+    (:visual_alarm, :has_feature(answer)) => features.visual_alarm == some(answer)
+    else => false
   }
 }
 

@@ -19,7 +19,12 @@ pub data SoldRoom { id: Int, sellers: List<Seller> } where sellers.size > 0
 
 pub fn SoldRoom.name(self) -> Str { @sellers[0].name }
 
-pub fn SoldRoom.descriptions(self) -> List<Details> { @sellers.map(seller => seller.details.value) }
+pub fn SoldRoom.descriptions(self) -> List<Details> {
+  claim result.size == @sellers.size
+  claim every i, seller in @sellers { result[i] == seller.details.value }
+
+  @sellers.map(seller => seller.details.value)
+}
 
 data SellerRow is Row { room_type_id: Int, seller: Seller }
 
