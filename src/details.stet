@@ -148,6 +148,11 @@ pub spec fn contradict(a: Details, b: Details, detail: Detail) -> Bool {
   }
 }
 
+// Stating a detail for the first time is a change too, and so is no longer stating it.
+pub spec fn has_changed(before: Details, after: Details, detail: Detail) -> Bool {
+  omits(before, detail) != omits(after, detail) or contradict(before, after, detail)
+}
+
 spec fn differ<T: Exact>(a: T?, b: T?) -> Bool { a is some(x) and b is some(y) and x != y }
 
 pub fn conflict(a: Details, b: Details, detail: Detail) -> Bool {

@@ -1,6 +1,6 @@
 // Decides which room types are merged automatically, and which are left for an editor to review.
 // Nothing here touches the database.
-import ./details { Detail, Details, contradict, omits, states_everything }
+import ./details { Detail, Details, contradict, has_changed, omits, states_everything }
 
 // What one supplier code says about a room, and the listing that it came in.
 pub data Source { listing_id: Int, details: Details }
@@ -47,19 +47,20 @@ fn find_only_match(room: Room, others: [Room]) -> Size? {
   if last == some(first) { first } else { none }
 }
 
+pub spec fn are_partners(ours: [Room], at: Int, theirs: [Room], partner: Int) -> Bool {
+  0 <= at < ours.size
+    and is_only_match(ours[at], theirs, partner)
+    and is_only_match(theirs[partner], ours, at)
+}
+
 // Returns the position in `theirs` of the room that `ours[at]` is merged with automatically. Each
 // has to be the other's only match. If a hotel has two rooms with the same details, they differ in
 // some other way, and it takes a person to tell which one is meant.
 pub fn find_partner(ours: [Room], at: Size, theirs: [Room]) -> Size? {
   require at < ours.size
-  claim if result is some(partner) {
-    is_only_match(ours[at], theirs, partner) and is_only_match(theirs[partner], ours, at)
-  }
-
+  claim if result is some(partner) { are_partners(ours, at, theirs, partner) }
   claim every partner in 0..theirs.size {
-    if is_only_match(ours[at], theirs, partner) and is_only_match(theirs[partner], ours, at) {
-      result == some(partner)
-    }
+    if are_partners(ours, at, theirs, partner) { result == some(partner) }
   }
 
   partner = try find_only_match(ours[at], theirs)
@@ -132,6 +133,10 @@ pub fn share_a_listing(a: Room, b: Room) -> Bool {
 // Whether a code has to leave its room type because its supplier has changed its description. A
 // conflict on a detail that hasn't changed was there before, so an editor has accepted it.
 pub fn must_leave(before: Details, after: Details, others: [Details]) -> Bool {
+  claim result == any detail: Detail {
+    has_changed(before, after, detail) and any other in others { contradict(after, other, detail) }
+  }
+
   // Staying never brings a new conflict into the room type.
   claim every other in others {
     every detail: Detail {
@@ -140,6 +145,15 @@ pub fn must_leave(before: Details, after: Details, others: [Details]) -> Bool {
   }
 
   claim if before == after or others.is_empty() { not result }
+
+  // A supplier who only takes back details, or comes round to what the others say, isn't split off.
+  claim if every detail: Detail {
+    omits(after, detail) or not has_changed(before, after, detail)
+  } {
+    not result
+  }
+
+  claim if every other in others { other == after } { not result }
 
   Detail.all.any(detail => {
     after.get(detail) != before.get(detail)

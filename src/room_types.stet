@@ -87,6 +87,29 @@ pub fn merge_partners(edit tx: Tx, ours: [Room], theirs: [Room]) -> List<Merged>
     every detail: Detail { not pairing.are_in_conflict(a, b, detail) }
   }
 
+  // A tie is never merged, and the survivor is always the surviving hotel's room.
+  claim before absorb(_, a, b) {
+    any i in 0..ours.size {
+      any j in 0..theirs.size {
+        pairing.are_partners(ours, i, theirs, j) and a == ours[i] and b == theirs[j]
+      }
+    }
+  }
+
+  // Every pair of partners is merged, and the report lists just the merges that were made.
+  claim every i in 0..ours.size {
+    every j in 0..theirs.size {
+      if pairing.are_partners(ours, i, theirs, j) {
+        result.has(Merged { survivor: ours[i].id, duplicate: theirs[j].id })
+      }
+    }
+  }
+
+  claim result.size == absorb.calls.size
+  claim every pair in result {
+    any absorb(_, a, b) returned _ { pair.survivor == a.id and pair.duplicate == b.id }
+  }
+
   var merged = List<Merged>()
   for at, room in ours {
     partner = pairing.find_partner(ours, at, theirs) else continue
@@ -108,6 +131,14 @@ pub fn merge_by_hand(
       if pairing.are_in_conflict(a, b, detail) { accepted.has(detail) }
     }
   }
+
+  // Naming each conflict is enough, and those two rooms are the ones that are merged.
+  claim succeeds == every detail: Detail {
+    if pairing.are_in_conflict(survivor, duplicate, detail) { accepted.has(detail) }
+  }
+
+  claim if succeeds { absorb(survivor: survivor, duplicate: duplicate) called }
+  claim absorb.calls.size <= 1
 
   for detail in Detail.all {
     if pairing.conflict(survivor, duplicate, detail) and not accepted.has(detail) {
