@@ -11,6 +11,7 @@ import server/http { SignedIn, Staff }
 import server/row_ids
 import server/tables
 import server/verbs { NoDatabase }
+import ./doubts { Recounted }
 
 // ## Callers
 
@@ -129,7 +130,9 @@ pub fn own_listings(supplier: Supplier) -> Writable<Listings, Everyone> {
   Listings.rows().restrict_to("supplier_id = {supplier.id}")
 }
 
-pub fn listings_to_merge(_editor: Editor) -> Writable<Listings, Everyone> { Listings.rows() }
+pub fn listings_to_merge(_editor: Editor, _into: Recounted) -> Writable<Listings, Everyone> {
+  Listings.rows()
+}
 
 // ## Managers
 
@@ -151,6 +154,8 @@ fn manages(edit tx: Tx, manager_id: Int, hotel_id: Int) -> Bool {
 }
 
 // ## Rooms
+// A write that can change a hotel's doubtful pairs needs a `Recounted`, and only reaches that
+// hotel.
 
 pub type RoomTypes {}
 RoomTypes is tables.Shared { name = "room_type" }
@@ -174,13 +179,38 @@ pub fn room_codes_of_hotel(hotel_id: Int) -> Rows<RoomCodes> {
   room_codes().where("listing_id in (select id from {listings()} where hotel_id = {hotel_id})")
 }
 
-pub fn own_room_codes(supplier: Supplier) -> Writable<RoomCodes, Everyone> {
-  RoomCodes.rows().restrict_to("supplier_id = {supplier.id}")
+fn room_codes_in(hotel: Recounted) -> Writable<RoomCodes, Everyone> {
+  RoomCodes.rows()
+    .restrict_to("listing_id in (select id from {listings()} where hotel_id = {hotel.id})")
+}
+
+pub fn own_room_codes(supplier: Supplier) -> Rows<RoomCodes> {
+  room_codes().where("supplier_id = {supplier.id}")
+}
+
+pub fn room_codes_to_describe(
+  supplier: Supplier,
+  hotel: Recounted,
+) -> Writable<RoomCodes, Everyone> {
+  room_codes_in(hotel).restrict_to("supplier_id = {supplier.id}")
+}
+
+// Pairing doesn't look at names or free text, so this is the one write that needs no recount.
+pub fn reword_room(supplier: Supplier, edit tx: Tx, id: Int, name: Str, description: Str) {
+  tx.must_change("""
+    update {RoomCodes.rows()} set name = {name}, description = {description}
+    where id = {id} and supplier_id = {supplier.id}
+    """)
 }
 
 // package.stet lets only room_types.stet change how codes are grouped.
-pub fn room_types_to_regroup() -> Writable<RoomTypes, Everyone> { RoomTypes.rows() }
-pub fn room_codes_to_regroup() -> Writable<RoomCodes, Everyone> { RoomCodes.rows() }
+pub fn room_types_to_regroup(_hotel: Recounted) -> Writable<RoomTypes, Everyone> {
+  RoomTypes.rows()
+}
+
+pub fn room_codes_to_regroup(hotel: Recounted) -> Writable<RoomCodes, Everyone> {
+  room_codes_in(hotel)
+}
 
 // ## Editors' decisions
 
@@ -189,8 +219,12 @@ KeptApart is tables.Shared { name = "kept_apart" }
 
 pub fn kept_apart() -> Rows<KeptApart> { KeptApart.rows().read_only() }
 
-pub fn kept_apart_by(editor: Editor) -> Writable<KeptApart, Everyone> {
-  KeptApart.rows().restrict_to("editor_id = {editor.id}")
+pub fn kept_apart_by(editor: Editor, hotel: Recounted) -> Writable<KeptApart, Everyone> {
+  KeptApart.rows()
+    .restrict_to("editor_id = {editor.id}")
+    .restrict_to(
+      "room_type_id in (select code.room_type_id from {room_codes_of_hotel(hotel.id)} code)"
+    )
 }
 
 pub type ReviewQueue {}

@@ -31,8 +31,9 @@ data KeepApart is Json { other: Int }
 
 fn keep_apart(editor: Editor, edit tx: Tx, id: Int, decision: KeepApart) {
   hotel_id = hotel_of_pair(edit tx, id, decision.other)
-  doubts.keep_apart(editor, edit tx, id, decision.other)
-  _ = doubts.recount(edit tx, hotel_id)
+  _ = doubts.change_rooms(edit tx, hotel_id, (same, hotel) => {
+    doubts.keep_apart(editor, edit same, hotel, id, decision.other)
+  })
 }
 
 // `accept` names the conflicts that the editor has seen. `overrule` is needed if a supplier sells
@@ -50,8 +51,10 @@ fn merge_rooms(editor: Editor, edit tx: Tx, id: Int, merge: Merge) -> Merged {
     fail error.conflict("a supplier or an editor keeps those rooms apart", code: "known_to_differ")
   }
 
-  merged = room_types.merge_by_hand(editor, edit tx, survivor, duplicate, merge.accept)
-  _ = doubts.recount(edit tx, hotel_id)
+  (merged, _) = doubts.change_rooms(edit tx, hotel_id, (same, hotel) => {
+    room_types.merge_by_hand(editor, edit same, hotel, survivor, duplicate, merge.accept)
+  })
+
   merged
 }
 
@@ -67,8 +70,11 @@ fn split_room(editor: Editor, edit tx: Tx, id: Int, split: Split) -> NewRoomType
     fail error.conflict("that's the room type's only code", code: "only_code")
   }
 
-  room_type_id = room_types.split_off(edit tx, split.room_code_id)
-  doubts.keep_apart(editor, edit tx, id, room_type_id)
-  _ = doubts.recount(edit tx, hotel_id)
+  (room_type_id, _) = doubts.change_rooms(edit tx, hotel_id, (same, hotel) => {
+    own = room_types.split_off(edit same, hotel, split.room_code_id)
+    doubts.keep_apart(editor, edit same, hotel, id, own)
+    own
+  })
+
   NewRoomType { room_type_id }
 }

@@ -39,9 +39,9 @@ pub fn are_kept_apart(edit tx: Tx, hotel_id: Int, a: Int, b: Int) -> Bool {
   pairs_kept_apart(edit tx, hotel_id).has(Pair { low: min(a, b), high: max(a, b) })
 }
 
-pub fn keep_apart(editor: Editor, edit tx: Tx, a: Int, b: Int) {
+pub fn keep_apart(editor: Editor, edit tx: Tx, hotel: Recounted, a: Int, b: Int) {
   tx.execute("""
-    insert into {access.kept_apart_by(editor)} (room_type_id, other_id, editor_id)
+    insert into {access.kept_apart_by(editor, hotel)} (room_type_id, other_id, editor_id)
     values ({min(a, b)}, {max(a, b)}, {editor.id})
     on conflict (room_type_id, other_id) do nothing
     """)
@@ -135,14 +135,33 @@ fn list_doubts(_: Editor, edit tx: Tx, id: Int, cursor: Cursor) -> Page<Doubt> {
   Page { items, next }
 }
 
-// Brings a hotel's entry in the review queue up to date, and returns its number of doubtful pairs.
-// Call this at the end of any change to its rooms' details, their grouping or a decision on them.
-pub fn recount(edit tx: Tx, hotel_id: Int) -> Int {
+// A surviving hotel whose doubtful pairs will be counted again before the transaction ends. Only
+// `change_rooms` makes one, and it can't outlive that call.
+pub check Recounted { pub id: Int }
+
+// Makes a change to a hotel's rooms' details, their grouping or a decision on them, and then brings
+// the review queue up to date. Returns the change's result, and the number of doubtful pairs.
+pub fn change_rooms<T: Owned>(
+  edit tx: Tx,
+  hotel_id: Int,
+  change: fn(edit Tx, Recounted) -> T fails error.Error,
+) -> (T, Int) {
+  claim if succeeds { recount(hotel_id: hotel_id) returned _ }
+
+  changed = change(edit tx, Recounted { id: hotel_id })
+  (changed, recount(edit tx, hotel_id))
+}
+
+fn recount(edit tx: Tx, hotel_id: Int) -> Int {
   rooms = room_types.of_hotel(edit tx, hotel_id)
   count = undecided_pairs(rooms, pairs_kept_apart(edit tx, hotel_id)).size
-  if count == 0 {
-    tx.execute("delete from {access.review_queue()} where hotel_id = {hotel_id}")
-  } else {
+
+  // This also takes out a duplicate that has just been merged into the hotel.
+  tx.execute("""
+    delete from {access.review_queue()}
+    where hotel_id in (select id from {access.listings()} where listing.hotel_id = {hotel_id})
+    """)
+  if count > 0 {
     tx.execute("""
       insert into {access.review_queue()} (hotel_id, doubtful_pairs) values ({hotel_id}, {count})
       on conflict (hotel_id) do update set doubtful_pairs = excluded.doubtful_pairs

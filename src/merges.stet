@@ -26,14 +26,15 @@ fn merge_hotels(editor: Editor, edit tx: Tx, id: Int, merge: Merge) -> Report {
   ours = room_types.of_hotel(edit tx, survivor)
   theirs = room_types.of_hotel(edit tx, duplicate)
 
-  // This includes the listings that were merged into the duplicate, so there are never chains.
-  tx.must_change("""
-    update {access.listings_to_merge(editor)} set merged_into = {survivor}
-    where hotel_id = {duplicate}
-    """)
-  room_types.check_size(edit tx, survivor)
+  (merged_rooms, doubtful_pairs) = doubts.change_rooms(edit tx, survivor, (same, hotel) => {
+    // This includes the listings that were merged into the duplicate, so there are never chains.
+    same.must_change("""
+      update {access.listings_to_merge(editor, hotel)} set merged_into = {hotel.id}
+      where hotel_id = {duplicate}
+      """)
+    room_types.check_size(edit same, hotel.id)
+    room_types.merge_partners(edit same, hotel, ours, theirs)
+  })
 
-  merged_rooms = room_types.merge_partners(edit tx, ours, theirs)
-  _ = doubts.recount(edit tx, duplicate)  // It has no rooms now, so it leaves the queue.
-  Report { hotel_id: survivor, merged_rooms, doubtful_pairs: doubts.recount(edit tx, survivor) }
+  Report { hotel_id: survivor, merged_rooms, doubtful_pairs }
 }

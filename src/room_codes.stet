@@ -9,7 +9,7 @@ import server/row_ids { Id }
 import server/verbs { Verbs }
 import ./access { RoomCodes, Supplier }
 import ./details { Accessibility, Beds, Capacity, Details, View }
-import ./doubts
+import ./doubts { Recounted }
 import ./pairing
 import ./room_types
 import ./texts { Code, Name, Prose }
@@ -87,15 +87,23 @@ fn put_room(supplier: Supplier, edit tx: Tx, code: Code, sent: SentRoom) -> Room
 
     revise(supplier, edit tx, known, sent.stated())
   } else {
-    add(supplier, edit tx, listing_id, code, sent.stated())
-    room_types.check_size(edit tx, hotel_id)
-    _ = doubts.recount(edit tx, hotel_id)
+    _ = doubts.change_rooms(edit tx, hotel_id, (same, hotel) => {
+      add(supplier, edit same, hotel, listing_id, code, sent.stated())
+      room_types.check_size(edit same, hotel.id)
+    })
   }
 
   row.required(find(supplier, edit tx, code))
 }
 
-fn add(supplier: Supplier, edit tx: Tx, listing_id: Int, code: Str, sent: StatedRoom) {
+fn add(
+  supplier: Supplier,
+  edit tx: Tx,
+  hotel: Recounted,
+  listing_id: Int,
+  code: Str,
+  sent: StatedRoom,
+) {
   codes = access.own_room_codes(supplier)
   count = row.required(tx.one<Int>("select count(*) from {codes} where listing_id = {listing_id}"))
   if count >= max_codes_per_listing {
@@ -105,9 +113,10 @@ fn add(supplier: Supplier, edit tx: Tx, listing_id: Int, code: Str, sent: Stated
     )
   }
 
-  room_type_id = room_types.add(edit tx)
+  room_type_id = room_types.add(edit tx, hotel)
   tx.execute("""
-    insert into {codes} (supplier_id, code, listing_id, room_type_id, name, description, details)
+    insert into {access.room_codes_to_describe(supplier, hotel)}
+      (supplier_id, code, listing_id, room_type_id, name, description, details)
     values ({supplier.id}, {code}, {listing_id}, {room_type_id},
       {sent.name}, {sent.description}, {AsText(sent.details)})
     """)
@@ -115,26 +124,34 @@ fn add(supplier: Supplier, edit tx: Tx, listing_id: Int, code: Str, sent: Stated
 
 fn revise(supplier: Supplier, edit tx: Tx, known: RoomCode, sent: StatedRoom) {
   // Feeds mostly repeat themselves, and a write would conflict with the hotel's other suppliers.
-  has_same_details = sent.details == known.details.value
-  if has_same_details and sent.name == known.name and sent.description == known.description {
-    return
+  if sent.name != known.name or sent.description != known.description {
+    access.reword_room(supplier, edit tx, known.id.value, sent.name, sent.description)
   }
 
+  if sent.details != known.details.value {
+    _ = doubts.change_rooms(edit tx, known.hotel_id, (same, hotel) => {
+      change_details(supplier, edit same, hotel, known, sent.details)
+    })
+  }
+}
+
+fn change_details(
+  supplier: Supplier,
+  edit tx: Tx,
+  hotel: Recounted,
+  known: RoomCode,
+  details: Details,
+) {
   tx.must_change("""
-    update {access.own_room_codes(supplier)}
-    set name = {sent.name}, description = {sent.description}, details = {AsText(sent.details)}
+    update {access.room_codes_to_describe(supplier, hotel)} set details = {AsText(details)}
     where id = {known.id}
     """)
-
-  if has_same_details { return }
 
   others = tx.all<AsText<Details>>("""
     select details from {access.room_codes()}
     where room_type_id = {known.room_type_id} and id <> {known.id}
     """)
-  if pairing.must_leave(known.details.value, sent.details, others.map(other => other.value)) {
-    _ = room_types.split_off(edit tx, known.id.value)
+  if pairing.must_leave(known.details.value, details, others.map(other => other.value)) {
+    _ = room_types.split_off(edit tx, hotel, known.id.value)
   }
-
-  _ = doubts.recount(edit tx, known.hotel_id)
 }

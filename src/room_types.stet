@@ -7,6 +7,7 @@ import server/db { Tx }
 import server/row
 import ./access { Editor }
 import ./details { Detail, Details }
+import ./doubts { Recounted }
 import ./pairing { Room, Source }
 
 // Each of a hotel's rooms is compared with every other, so their number needs a limit.
@@ -64,16 +65,16 @@ pub fn hotel_of(edit tx: Tx, id: Int) -> Int {
 }
 
 // Returns the id of a new room type, which has to be given a code before the transaction ends.
-pub fn add(edit tx: Tx) -> Int {
-  types = access.room_types_to_regroup()
+pub fn add(edit tx: Tx, hotel: Recounted) -> Int {
+  types = access.room_types_to_regroup(hotel)
   row.required(tx.execute_one<Int>("insert into {types} (merged_into) values (null) returning id"))
 }
 
 // Moves a code that shares its room type to a new one, and returns that one's id.
-pub fn split_off(edit tx: Tx, room_code_id: Int) -> Int {
-  id = add(edit tx)
+pub fn split_off(edit tx: Tx, hotel: Recounted, room_code_id: Int) -> Int {
+  id = add(edit tx, hotel)
   tx.must_change(
-    "update {access.room_codes_to_regroup()} set room_type_id = {id} where id = {room_code_id}"
+    "update {access.room_codes_to_regroup(hotel)} set room_type_id = {id} where id = {room_code_id}"
   )
   id
 }
@@ -81,14 +82,14 @@ pub fn split_off(edit tx: Tx, room_code_id: Int) -> Int {
 pub data Merged is Json { survivor: Int, duplicate: Int }
 
 // Merges each of `theirs` that has a partner in `ours` into that partner.
-pub fn merge_partners(edit tx: Tx, ours: [Room], theirs: [Room]) -> List<Merged> {
-  claim before absorb(_, a, b) { pairing.are_identical(a, b) }
-  claim before absorb(_, a, b) {
+pub fn merge_partners(edit tx: Tx, hotel: Recounted, ours: [Room], theirs: [Room]) -> List<Merged> {
+  claim before absorb(_, _, a, b) { pairing.are_identical(a, b) }
+  claim before absorb(_, _, a, b) {
     every detail: Detail { not pairing.are_in_conflict(a, b, detail) }
   }
 
   // A tie is never merged, and the survivor is always the surviving hotel's room.
-  claim before absorb(_, a, b) {
+  claim before absorb(_, _, a, b) {
     any i in 0..ours.size {
       any j in 0..theirs.size {
         pairing.are_partners(ours, i, theirs, j) and a == ours[i] and b == theirs[j]
@@ -107,13 +108,13 @@ pub fn merge_partners(edit tx: Tx, ours: [Room], theirs: [Room]) -> List<Merged>
 
   claim result.size == absorb.calls.size
   claim every pair in result {
-    any absorb(_, a, b) returned _ { pair.survivor == a.id and pair.duplicate == b.id }
+    any absorb(_, _, a, b) returned _ { pair.survivor == a.id and pair.duplicate == b.id }
   }
 
   var merged = List<Merged>()
   for at, room in ours {
     partner = pairing.find_partner(ours, at, theirs) else continue
-    merged.push(absorb(edit tx, room, theirs[partner]))
+    merged.push(absorb(edit tx, hotel, room, theirs[partner]))
   }
 
   merged
@@ -122,11 +123,12 @@ pub fn merge_partners(edit tx: Tx, ours: [Room], theirs: [Room]) -> List<Merged>
 pub fn merge_by_hand(
   _editor: Editor,
   edit tx: Tx,
+  hotel: Recounted,
   survivor: Room,
   duplicate: Room,
   accepted: [Detail],
 ) -> Merged {
-  claim before absorb(_, a, b) {
+  claim before absorb(_, _, a, b) {
     every detail: Detail {
       if pairing.are_in_conflict(a, b, detail) { accepted.has(detail) }
     }
@@ -146,16 +148,16 @@ pub fn merge_by_hand(
     }
   }
 
-  absorb(edit tx, survivor, duplicate)
+  absorb(edit tx, hotel, survivor, duplicate)
 }
 
-fn absorb(edit tx: Tx, survivor: Room, duplicate: Room) -> Merged {
+fn absorb(edit tx: Tx, hotel: Recounted, survivor: Room, duplicate: Room) -> Merged {
   tx.must_change("""
-    update {access.room_codes_to_regroup()} set room_type_id = {survivor.id}
+    update {access.room_codes_to_regroup(hotel)} set room_type_id = {survivor.id}
     where room_type_id = {duplicate.id}
     """)
   tx.must_change("""
-    update {access.room_types_to_regroup()} set merged_into = {survivor.id}
+    update {access.room_types_to_regroup(hotel)} set merged_into = {survivor.id}
     where survivor_id = {duplicate.id}
     """)
   Merged { survivor: survivor.id, duplicate: duplicate.id }

@@ -1,5 +1,10 @@
+import error
+import server/db
 import server/scenarios
+import server/test_db
 import ../details { Details }
+import ../doubts
+import ../room_types
 import ../samples { garden_king, king, king_of_unknown_view, roll_in_king, twin }
 import ./steps { duplicates, merge, send_listing, send_room, with_server }
 
@@ -76,4 +81,31 @@ test "a hotel's place in the review queue passes to its survivor" {
     expect merge(two.editor, two.survivor, two.duplicate).int_at("doubtful_pairs") == 1
     expect two.doubts() == [(ours, theirs)]
   })
+}
+
+test "rooms can't be changed while another hotel, or a merged listing, is the one being recounted" {
+  with_server(() => {
+    two = duplicates()
+    _ = (send_room(two.atlas, "K", king), send_room(two.beacon, "K", king), two.merge())
+    code = two.beacon.get("/supplier/rooms/K").int_at("id")
+    other = send_listing(two.atlas, "Ritz", "R")
+
+    with db.Pool = db.new_pool(), db.Db = test_db.of_scene() {
+      expect split_and_recount(code, other) fails error.Error { status: 404, .. }
+      expect split_and_recount(code, two.duplicate) fails error.Error { status: 404, .. }
+      expect split_and_recount(code, two.survivor) == 1
+    }
+
+    expect two.doubts().size == 1
+  })
+}
+
+fn split_and_recount(room_code_id: Int, hotel_id: Int) -> Int {
+  (_, count) = db.transaction(tx => {
+    doubts.change_rooms(edit tx, hotel_id, (same, hotel) => {
+      room_types.split_off(edit same, hotel, room_code_id)
+    })
+  })
+
+  count
 }
