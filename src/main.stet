@@ -28,6 +28,9 @@ import ./room_types
 // No route can merge rooms except through a function whose claims say when it may.
 claim never uses room_types.absorb except [room_types.merge_partners, room_types.merge_by_hand]
 
+// A reservation is only saved by the route whose claims tie it to the wording that its guest read.
+claim never uses reservations.save except [reservations.reserve]
+
 fn add_routes(edit router: http.Router<Text>) {
   accounts.add_routes(edit router)
   listings.add_routes(edit router)

@@ -64,7 +64,14 @@ pub data Promise is Row {
 pub Promise is Json { is_saved = true }
 
 // A guest sends this back with a reservation, to say which wording they've read.
-pub fn Promise.hash(self) -> Text { codec.hex(sha256.sha256(json.encode(self))) }
+pub fn Promise.hash(self) -> Text { codec.hex(sha256.sha256(@wording())) }
+
+// No part of a promise is left out of what's hashed.
+fn Promise.wording(self) -> Text {
+  claim json.try_decode<Promise>(result) == self
+
+  json.encode(self)
+}
 
 pub data Offer is Json {
   id: Int,
@@ -102,6 +109,10 @@ fn list_offers(
   filter: RoomFilter,
   paging: Paging,
 ) -> Page<Offer> {
+  claim if succeeds {
+    every offer in result.items { offer.promise_hash == offer.promise.hash() }
+  }
+
   codes = filter.room_codes(edit tx, id)
   rows = on_sale().where("room_code_id in (select id from {codes})")
   var page = tx.page<Offer>(rows, "id", paging.page())

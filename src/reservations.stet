@@ -47,6 +47,16 @@ fn located(rows: sql.Rows<Reservations>) -> sql.Rows<Reservation> {
 data NewReservation is Json { offer_id: Int, promise_hash: Text, check_in: Date, check_out: Date }
 
 fn reserve(guest: Guest, edit tx: Tx, new: NewReservation) -> Created<Reservation> {
+  // What's saved is the wording that the guest read, for the nights that they asked for.
+  claim before save(_, _, offer, stay) {
+    offer.promise.hash() == new.promise_hash
+      and stay.check_in == new.check_in
+      and stay.check_out == new.check_out
+      and stays.is_within(stay, offer.first_night, offer.last_night)
+  }
+
+  claim save.calls.size <= 1
+
   offer = tx.find<Offer>(offers.on_sale(), new.offer_id)
     else fail error.not_found("that offer isn't on sale")
   if offer.promise.hash() != new.promise_hash {
@@ -58,14 +68,19 @@ fn reserve(guest: Guest, edit tx: Tx, new: NewReservation) -> Created<Reservatio
     fail error.bad_request("those dates can't be reserved", code: "{refusal}")
   }
 
-  id = row.required(tx.execute_one<Int>("""
+  id = save(guest, edit tx, offer, stay)
+  Created(show_reservation(guest, edit tx, id))
+}
+
+// Returns the new reservation's id.
+fn save(guest: Guest, edit tx: Tx, offer: Offer, stay: Stay) -> Int {
+  row.required(tx.execute_one<Int>("""
     insert into {access.own_reservations(guest)}
       (guest_id, offer_id, room_code_id, check_in, check_out, nightly_price, currency, promise)
     values ({guest.id}, {offer.id}, {offer.room_code_id}, {stay.check_in}, {stay.check_out},
       {offer.nightly_price}, {offer.currency}, {AsText(offer.promise)})
     returning id
     """))
-  Created(show_reservation(guest, edit tx, id))
 }
 
 fn show_reservation(guest: Guest, edit tx: Tx, id: Int) -> Reservation {

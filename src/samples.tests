@@ -1,5 +1,5 @@
 // Descriptions of rooms that the tests share. Each differs from `king` in one detail.
-import ./details { Accessibility, Beds, Details }
+import ./details { Accessibility, Beds, Detail, Details }
 
 const no_features = Accessibility {
   step_free: false,
@@ -24,4 +24,20 @@ pub const king_of_unknown_view = Details { ..king, view: none }
 pub const roll_in_king = Details {
   ..king,
   accessibility: Accessibility { ..no_features, roll_in_shower: true },
+}
+
+pub fn king_but_for(detail: Detail) -> Details {
+  var other = king
+  match detail {
+    :beds => other.beds = twin.beds
+    :capacity => other.capacity = king_for_three.capacity
+    :view => other.view = garden_king.view
+    :step_free => other.accessibility.step_free = true
+    :wide_doors => other.accessibility.wide_doors = true
+    :roll_in_shower => other.accessibility.roll_in_shower = true
+    :grab_bars => other.accessibility.grab_bars = true
+    :visual_alarm => other.accessibility.visual_alarm = true
+  }
+
+  other
 }

@@ -1,6 +1,8 @@
+import json
 import tasks
 import server/scenarios
-import ../samples { king, roll_in_king }
+import ../details { Detail }
+import ../samples { king, king_but_for, roll_in_king }
 import ./steps {
   add_offer, duplicates, expect_refusal, join, reserve, send_listing, send_room, with_server,
 }
@@ -78,5 +80,68 @@ test "only its guest and its supplier see a reservation, and nobody can alter it
     expect two.beacon.get("/supplier/reservations").int_at("items.size") == 0
     expect_refusal("reservation_is_final", "update reservation set promise = '\{}'")
     expect_refusal("reservation_is_kept", "delete from reservation")
+  })
+}
+
+test "a change to any part of a promise stops its reservation, until it's changed back" {
+  with_server(() => {
+    (atlas, gail) = (join("atlas", :supplier), join("gail", :guest))
+    hotel = json.object().put("name", "Miramar").put("address", "Quay Street").finish()
+    room = json.object()
+      .put("listing", "H")
+      .put("name", "Deluxe")
+      .put("description", "Quiet")
+      .put("details", king)
+      .finish()
+    id = atlas.put("/supplier/listings/H", hotel).int_at("id")
+    _ = (atlas.put("/supplier/rooms/K", room), add_offer(atlas, "K"))
+    seen = gail.get("/hotels/{id}/offers")
+
+    var edits: List<(Text, Text)> = [
+      ("Miramar", "Ritz"),
+      ("Quay", "Hill"),
+      ("Deluxe", "Standard"),
+      ("Quiet", "Loud"),
+    ]
+    for detail in Detail.all {
+      edits.push((json.encode(king), json.encode(king_but_for(detail))))
+    }
+
+    for (was, now) in edits {
+      _ = atlas.put("/supplier/listings/H", hotel.replace(was, now))
+      _ = atlas.put("/supplier/rooms/K", room.replace(was, now))
+      expect reserve(gail, seen).text_at("code") == "promise_changed"
+
+      _ = (atlas.put("/supplier/listings/H", hotel), atlas.put("/supplier/rooms/K", room))
+      expect reserve(gail, seen).json_at("promise") == seen.json_at("items.0.promise")
+    }
+  })
+}
+
+test "the database refuses a reservation whose wording, price or room isn't its offer's" {
+  with_server(() => {
+    (atlas, gail) = (join("atlas", :supplier), join("gail", :guest))
+    hotel = send_listing(atlas, "Miramar")
+    _ = (send_room(atlas, "K", king), send_room(atlas, "K2", king), add_offer(atlas, "K"))
+    expect reserve(gail, gail.get("/hotels/{hotel}/offers")).status() == 201
+
+    for (other_code, surcharge, currency, reworded) in [
+      (1, 0, "EUR", "\{}"),
+      (0, 1, "EUR", "\{}"),
+      (0, 0, "USD", "\{}"),
+      (0, 0, "EUR", `{"hotel_name":"Ritz"}`),
+      (0, 0, "EUR", `{"details":{"accessibility":{}}}`),
+    ] {
+      expect_refusal(
+        "reservation_copies_its_offer",
+        """
+          insert into reservation
+            (guest_id, offer_id, room_code_id, check_in, check_out, nightly_price, currency, promise)
+          select guest_id, offer_id, room_code_id + {other_code}, check_in, check_out,
+            nightly_price + {surcharge}, {currency}, promise || {reworded}::text::jsonb
+          from reservation
+          """,
+      )
+    }
   })
 }
