@@ -10,7 +10,7 @@ None.
 4. My reservation keeps the description that I was promised.
 5. A merge loses no supplier code, offer or guest review, and is never left half done.
 6. A hotel manager is shown every detail on which a room's suppliers disagree.
-7. Only an editor merges, only a supplier rewrites its descriptions, and only I and my supplier see my reservation.
+7. Only an editor merges, only a supplier rewrites its descriptions, and only I and my supplier see my reservation. Nobody else can tell that it exists, unless I review it.
 8. Whether I leave out what I don't know or send it as null, my room is treated the same.
 9. A null never counts as a "no", or as agreement.
 10. A room code is unique for its supplier, across all of that supplier's hotels.
@@ -32,6 +32,7 @@ None.
 - If the description has changed since the guest read the offer, the reservation gets 409.
 - The catalog doesn't count vacant rooms, take payment or cancel reservations.
 - A night is past once its date has ended everywhere, which is noon UTC on the next day.
+- A new reservation's id is a random number of 15 digits. Reservations are listed oldest first.
 - A reservation has one review, which its guest may write or replace from the day of check-in, in UTC. Reviews don't name their authors.
 - A supplier sees the reservations of its own offers, without who made them.
 - A listing has at most 200 room codes, and a hotel 2,000. A room sleeps at most 200, with at most 100 beds of a kind. A code has at most 100 characters, a name 200, an address 500, and a description or a review 4,000.

@@ -186,5 +186,19 @@ pub Migrations is db.Schema {
               'details', room_code.details))
         """,
     ),
+
+    // A reservation's id is now random, so lists go by the time that it was made.
+    db.step(
+      "add_reservation_created_at",
+      "alter table reservation add column created_at timestamptz not null default now()",
+    ),
+    db.step(
+      "index_reservation_by_guest_and_time",
+      """
+        create index concurrently if not exists reservation_by_guest_and_time
+        on reservation (guest_id, created_at, id)
+        """,
+    ),
+    db.step("drop_reservation_by_guest", "drop index concurrently if exists reservation_by_guest"),
   ]
 }

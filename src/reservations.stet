@@ -1,18 +1,25 @@
 // A guest takes an offer. The reservation gets its own copy of what was promised, and the database
 // refuses to change or delete it afterward.
+import clock
 import error
 import json { AsText, Json }
 import sql { Row }
 import time { Date }
 import server/db { Page, Tx }
 import server/http { Created }
-import server/row
 import server/row_ids { Id }
 import server/verbs { Verbs }
 import ./access { Guest, Reservations, Supplier }
 import ./hotels { Paging }
 import ./offers { Offer, Promise }
 import ./stays { Stay }
+
+// Ids are drawn at random, since a counter would show how many reservations others have made. They
+// have 15 digits, which JavaScript reads exactly, and which no id from the old counter has.
+const lowest_id = 100_000_000_000_000
+
+// The oldest comes first. Those from before `created_at` was kept all have the same time.
+const in_order: sql.Order<Reservation> = "created_at, id"
 
 pub fn add_routes(edit router: http.Router<Text>) {
   router.change("POST /reservations", reserve)
@@ -22,7 +29,7 @@ pub fn add_routes(edit router: http.Router<Text>) {
 }
 
 // The hotel and the room type are where the room is found today. The rest never changes.
-data Reservation is Json, Row {
+data Reservation is Row {
   id: Id<Reservations>,
   hotel_id: Int,
   room_type_id: Int,
@@ -32,8 +39,10 @@ data Reservation is Json, Row {
   nightly_price: Int,
   currency: Text,
   promise: AsText<Promise>,
+  created_at: Moment = Moment.epoch(),
 }
 
+Reservation is Json { skip created_at }
 Reservation is row_ids.Searchable { skip promise }
 
 fn located(rows: sql.Rows<Reservations>) -> sql.Rows<Reservation> {
@@ -74,13 +83,14 @@ fn reserve(guest: Guest, edit tx: Tx, new: NewReservation) -> Created<Reservatio
 
 // Returns the new reservation's id.
 fn save(guest: Guest, edit tx: Tx, offer: Offer, stay: Stay) -> Int {
-  row.required(tx.execute_one<Int>("""
+  id = lowest_id + clock.random_id(9 * lowest_id)
+  tx.execute("""
     insert into {access.own_reservations(guest)}
-      (guest_id, offer_id, room_code_id, check_in, check_out, nightly_price, currency, promise)
-    values ({guest.id}, {offer.id}, {offer.room_code_id}, {stay.check_in}, {stay.check_out},
+      (id, guest_id, offer_id, room_code_id, check_in, check_out, nightly_price, currency, promise)
+    values ({id}, {guest.id}, {offer.id}, {offer.room_code_id}, {stay.check_in}, {stay.check_out},
       {offer.nightly_price}, {offer.currency}, {AsText(offer.promise)})
-    returning id
-    """))
+    """)
+  id
 }
 
 fn show_reservation(guest: Guest, edit tx: Tx, id: Int) -> Reservation {
@@ -88,9 +98,9 @@ fn show_reservation(guest: Guest, edit tx: Tx, id: Int) -> Reservation {
 }
 
 fn list_own(guest: Guest, paging: Paging) -> Page<Reservation> {
-  db.page<Reservation>(located(access.own_reservations(guest).read_only()), "id", paging.page())
+  db.page<Reservation>(located(access.own_reservations(guest).read_only()), in_order, paging.page())
 }
 
 fn list_sold(supplier: Supplier, paging: Paging) -> Page<Reservation> {
-  db.page<Reservation>(located(access.reservations_sold_by(supplier)), "id", paging.page())
+  db.page<Reservation>(located(access.reservations_sold_by(supplier)), in_order, paging.page())
 }

@@ -1,17 +1,12 @@
-import json
 import tasks
 import server/scenarios { Reply }
 import ../samples { garden_king, king, king_of_unknown_view, roll_in_king, twin }
-import ./steps { Duplicates, duplicates, room_type_of, send_room, with_server }
+import ./steps { Duplicates, duplicates, room_type_of, send_room, split, with_server }
 
 with scenarios
 
 fn split_beacon(two: Duplicates, room: Int) -> Reply {
-  room_code_id = two.beacon.get("/supplier/rooms/K").int_at("id")
-  two.editor.post(
-    "/room-types/{room}/split",
-    json.object().put("room_code_id", room_code_id).finish(),
-  )
+  split(two.editor, room, two.beacon.get("/supplier/rooms/K").int_at("id"))
 }
 
 test "an editor splits a code from its room type, and isn't asked about the pair again" {

@@ -17,6 +17,12 @@ pub fn with_server(scene: fn()) {
   test_db.run(main.main, database.Migrations.steps, settings: ["ADMIN_TOKEN={admin_token}"], scene)
 }
 
+// Starts the server on an earlier release's database, which has run `step_count` migrations.
+pub fn with_upgraded_server(step_count: Size, inserts: [Sql], scene: fn()) {
+  steps = database.Migrations.steps[..step_count]
+  test_db.run(main.main, steps, settings: ["ADMIN_TOKEN={admin_token}"], inserts: inserts, scene)
+}
+
 fn with_token(name: Str, token: Str) -> TestClient {
   as_user(name).with_header("authorization", "Bearer {token}")
 }
@@ -121,6 +127,10 @@ pub fn Duplicates.doubts(self) -> List<(Int, Int)> {
 
 pub fn merge(editor: TestClient, survivor: Int, duplicate: Int) -> Reply {
   editor.post("/hotels/{survivor}/merge", json.object().put("duplicate", duplicate).finish())
+}
+
+pub fn split(editor: TestClient, room: Int, room_code_id: Int) -> Reply {
+  editor.post("/room-types/{room}/split", json.object().put("room_code_id", room_code_id).finish())
 }
 
 // Sends a statement that no route would, and expects the database to refuse it by the named rule.
