@@ -1,100 +1,251 @@
-// Sends random feeds and merges to the server and to a plain model, and expects both to group the
-// codes alike. The model calls nothing of the server's.
-import random
-import sim
-import server/scenarios { TestClient }
-import ../details { Details }
-import ../samples
-import ./steps { join, merge, room_type_of, send_listing, send_room, with_server }
+// A plain model of the catalog, written from README.md and NOTES.md. It shares the server's types
+// for details, but calls none of its functions. drawn.tests compares the two.
+import json { Json }
+import server/scenarios { Reply }
+import ../details { Accessibility, Beds, Capacity, Detail, Details, View }
 
-with scenarios
+// Two values of each detail are enough for rooms to agree or conflict on it.
+pub type Answer = unknown | first | second
 
-type Kind = sea_king | garden_king | vague_king | roll_in_king | twin
+// What a supplier says of each Detail.
+pub type Said = [Answer; 8]
 
-table description(kind: Kind) -> Details {
-  :sea_king     => samples.king
-  :garden_king  => samples.garden_king
-  :vague_king   => samples.king_of_unknown_view
-  :roll_in_king => samples.roll_in_king
-  :twin         => samples.twin
-}
-
-table clash(a: Kind, b: Kind) -> Bool {
-  :vague_king               | :sea_king or :garden_king => false
-  :sea_king or :garden_king | :vague_king               => false
-  _                         | _                         => a != b
-}
-
-data Code { supplier: Int, code: Text, kind: Kind, room: Int }
-
-// Each supplier has one listing, and `hotels` says which hotel that's in.
-data Model { hotels: List<Int>, codes: List<Code> = [], rooms_made: Int = 0 }
-
-fn Model.send(edit self, supplier: Int, code: Str, kind: Kind) {
-  @rooms_made += 1
-  var room = @rooms_made
-  if @codes.find_where(known => known.supplier == supplier and known.code == code) is some(at) {
-    was = @codes.remove(at).room
-    if not @codes.any(other => other.room == was and clash(kind, other.kind)) { room = was }
+fn pick<T: Plain>(answer: Answer, first: T, second: T) -> T? {
+  match answer {
+    :unknown => none
+    :first => first
+    :second => second
   }
+}
 
-  @codes.push(Code { supplier, code, kind, room })
+pub fn as_details(said: Said) -> Details {
+  Details {
+    beds: pick(said[0], Beds { king: 1 }, Beds { single: 2 }),
+    capacity: pick<Capacity>(said[1], 2, 3),
+    view: pick(said[2], View.sea, View.garden),
+    accessibility: Accessibility {
+      step_free: pick(said[3], true, false),
+      wide_doors: pick(said[4], true, false),
+      roll_in_shower: pick(said[5], true, false),
+      grab_bars: pick(said[6], true, false),
+      visual_alarm: pick(said[7], true, false),
+    },
+  }
+}
+
+// The numbers are the server's ids, which the model learns from its replies. `supplier` is a
+// position in the test's own list.
+pub data Listing { id: Int, supplier: Int, code: Text, hotel: Int }
+pub data Code { id: Int, listing: Int, code: Text, said: Said, room: Int }
+
+pub data Model {
+  listings: List<Listing>,
+  codes: List<Code> = [],
+  survivors: Map<Int, Int> = Map(),  // of the room types that have been merged away
+  kept_apart: List<(Int, Int)> = [],
+}
+
+pub type Step =
+  | send_room(listing: Int, code: Text, said: Said)
+  | merge_hotels(survivor: Int, duplicate: Int)
+  | merge_rooms(survivor: Int, duplicate: Int, accept: List<Detail>, overrule: Bool)
+  | keep_apart(room: Int, other: Int)
+  | split(room: Int, code_id: Int)
+
+// ## Questions
+
+pub fn Model.listing(self, id: Int) -> Listing {
+  @listings.first_where(listing => listing.id == id) else panic("steps only name known listings")
+}
+
+fn Model.codes_of(self, room: Int) -> List<Code> { @codes.filter(code => code.room == room) }
+fn Model.hotel_of(self, room: Int) -> Int { @listing(@codes_of(room)[0].listing).hotel }
+
+pub fn Model.rooms_in(self, hotel: Int) -> List<Int> {
+  codes = @codes.filter(code => @listing(code.listing).hotel == hotel)
+  Set.of(codes.map(code => code.room)).keys().sorted()
+}
+
+fn Model.answers(self, rooms: [Int], detail: Detail) -> List<Answer> {
+  @codes.filter(code => rooms.has(code.room)).map(code => code.said[Int(detail)])
+}
+
+fn clashes(answer: Answer, others: [Answer]) -> Bool {
+  answer != :unknown and others.any(other => other != :unknown and other != answer)
+}
+
+pub fn Model.conflicts(self, a: Int, b: Int) -> List<Detail> {
+  Detail.all.filter(
+    detail => @answers([a], detail).any(ours => clashes(ours, @answers([b], detail)))
+  )
+}
+
+fn Model.missing(self, rooms: [Int]) -> List<Detail> {
+  Detail.all.filter(detail => @answers(rooms, detail).has(:unknown))
+}
+
+fn Model.are_known_to_differ(self, a: Int, b: Int) -> Bool {
+  @kept_apart.has((a, b))
+    or @kept_apart.has((b, a))
+    or @codes_of(a).any(ours => @codes_of(b).any(theirs => ours.listing == theirs.listing))
 }
 
 // Returns the hotel's rooms that are described just as `room` is, and in full.
 fn Model.lookalikes(self, room: Int, hotel: Int) -> List<Int> {
-  rooms = Set.of(@codes.filter(code => @hotels[code.supplier] == hotel).map(code => code.room))
-  rooms.keys().filter(other => {
-    kinds = @codes.filter(code => code.room == room or code.room == other).map(code => code.kind)
-    Set.of(kinds).size == 1 and not kinds.has(:vague_king)
+  @rooms_in(hotel).filter(other => {
+    @missing([room, other]).is_empty() and @conflicts(room, other).is_empty()
   })
 }
 
-fn Model.merge(edit self, survivor: Int, duplicate: Int) {
-  before = copy self
-  for edit code in @codes {
-    if before.hotels[code.supplier] == duplicate
-        and before.lookalikes(code.room, survivor) is [partner]
-        and before.lookalikes(partner, duplicate).size == 1 {
-      code.room = partner
-    }
-  }
+// ## Steps
 
-  @hotels = @hotels.map(hotel => if hotel == duplicate { survivor } else { hotel })
+fn Model.pair_refusal(self, a: Int, b: Int) -> Int? {
+  if a == b { return 400 }
+  if @survivors.has(a) or @survivors.has(b) or @hotel_of(a) != @hotel_of(b) { return 409 }
+  none
 }
 
-fn Model.expect_same_rooms(self, suppliers: [TestClient]) {
-  served = @codes.map(code => room_type_of(suppliers[code.supplier], code.code))
-  for i, code in @codes {
-    for j in 0..i {
-      expect (served[i] == served[j]) == (code.room == @codes[j].room)
+// Returns the status that a step is refused with.
+fn Model.refusal(self, step: Step) -> Int? {
+  match step {
+    :send_room(_, _, _) => none
+    :merge_hotels(a, b) => if @listing(a).hotel == @listing(b).hotel { 409 } else { none }
+    :merge_rooms(a, b, accept, overrule) => {
+      if @pair_refusal(a, b) is some(status) { return status }
+      if @are_known_to_differ(a, b) and not overrule { return 409 }
+      if @conflicts(a, b).all(detail => accept.has(detail)) { none } else { 409 }
+    }
+    :keep_apart(a, b) => @pair_refusal(a, b)
+    :split(room, code_id) => {
+      if @survivors.has(room) { return 409 }
+      if not @codes_of(room).any(code => code.id == code_id) { return 404 }
+      if @codes_of(room).size == 1 { 409 } else { none }
     }
   }
 }
 
-test "the server groups codes as the model does" (seed: sim.Seed) {
-  set_time_limit(2m)
-  with_server(() => {
-    editor = join("eve", :editor)
-    suppliers = List.filled_by(4, n => join("supplier {n}", :supplier))
-    var model = Model { hotels: suppliers.map(supplier => send_listing(supplier, "Miramar")) }
-    var rng = random.new(seed)
+// Takes a step, and returns whether the server's reply to it is the right one.
+pub fn Model.follow(edit self, step: Step, reply: Reply) -> Bool {
+  if @refusal(step) is some(status) { return reply.status() == status }
+  if reply.status() >= 300 { return false }
 
-    for _ in 0..4 {
-      for _ in 0..10 {
-        (supplier, code) = (rng.below(4), "R{rng.below(3)}")
-        kind = Kind.all[rng.below(Kind.all.size)]
-        _ = send_room(suppliers[supplier], code, description(kind))
-        model.send(supplier, code, kind)
+  match step {
+    :send_room(listing, code, said) => return @send_room(listing, code, said, reply)
+    :merge_hotels(a, b) => return @merge_hotels(@listing(a).hotel, @listing(b).hotel, reply)
+    :merge_rooms(a, b, _, _) => @merge_rooms(a, b)
+    :keep_apart(a, b) => @kept_apart.push((a, b))
+    :split(room, code_id) => {
+      own = reply.int_at("room_type_id")
+      if not @is_new_room(own) { return false }
+      for edit code in @codes {
+        if code.id == code_id { code.room = own }
       }
 
-      model.expect_same_rooms(suppliers)
-
-      (survivor, duplicate) = (model.hotels[rng.below(4)], model.hotels[rng.below(4)])
-      if survivor == duplicate { continue }
-      expect merge(editor, survivor, duplicate).status() == 200
-      model.merge(survivor, duplicate)
-      model.expect_same_rooms(suppliers)
+      @kept_apart.push((room, own))
     }
-  })
+  }
+
+  true
+}
+
+fn Model.is_new_room(self, room: Int) -> Bool {
+  @codes_of(room).is_empty() and not @survivors.has(room)
+}
+
+fn Model.send_room(edit self, listing: Int, code: Str, said: Said, reply: Reply) -> Bool {
+  sent = Code { id: reply.int_at("id"), listing, code, said, room: reply.int_at("room_type_id") }
+  var fits = @is_new_room(sent.room)
+  if @codes.find_where(known => known.listing == listing and known.code == code) is some(at) {
+    was = @codes.remove(at)
+    leaves = Detail.all.any(detail => {
+      answer = said[Int(detail)]
+      answer != was.said[Int(detail)] and clashes(answer, @answers([was.room], detail))
+    })
+
+    fits = sent.id == was.id and if leaves { fits } else { sent.room == was.room }
+  }
+
+  @codes.push(sent)
+  fits
+}
+
+data Merged is Json { survivor: Int, duplicate: Int }
+
+fn Model.merge_hotels(edit self, survivor: Int, duplicate: Int, reply: Reply) -> Bool {
+  var pairs = List<Merged>()
+  for room in @rooms_in(survivor) {
+    if @lookalikes(room, duplicate) is [partner] and @lookalikes(partner, survivor).size == 1 {
+      pairs.push(Merged { survivor: room, duplicate: partner })
+    }
+  }
+
+  for pair in pairs { @merge_rooms(pair.survivor, pair.duplicate) }
+  for edit listing in @listings {
+    if listing.hotel == duplicate { listing.hotel = survivor }
+  }
+
+  reply.json_at("merged_rooms") == json.encode(pairs)
+    and reply.int_at("doubtful_pairs") == @doubts(survivor).size
+}
+
+fn Model.merge_rooms(edit self, survivor: Int, duplicate: Int) {
+  for edit code in @codes {
+    if code.room == duplicate { code.room = survivor }
+  }
+
+  for _, edit room in @survivors {
+    if room == duplicate { room = survivor }
+  }
+
+  @survivors[duplicate] = survivor
+  @kept_apart = @kept_apart.map(((a, b)) => (@survivors.get(a) else a, @survivors.get(b) else b))
+}
+
+// ## What callers should be shown
+// These records have the parts of a reply that the model knows.
+
+pub data Doubt is Json { room_types: [Int; 2], conflicts: List<Detail>, missing: List<Detail> }
+pub data QueueEntry is Json { hotel_id: Int, doubtful_pairs: Int }
+pub data Seller is Json { room_code_id: Int, details: Details }
+pub data Room is Json { id: Int, sellers: List<Seller> }
+pub data Hotel { id: Int, rooms: List<Room>, doubts: List<Doubt> }
+pub data Catalog { hotels: List<Hotel>, queue: List<QueueEntry> }
+
+pub fn Model.doubts(self, hotel: Int) -> List<Doubt> {
+  var doubts = List<Doubt>()
+  for a in @rooms_in(hotel) {
+    for b in @rooms_in(hotel).filter(b => a < b and not @are_known_to_differ(a, b)) {
+      conflicts = @conflicts(a, b)
+      if conflicts.all(detail => detail is :capacity | :view) {
+        doubts.push(Doubt { room_types: [a, b], conflicts, missing: @missing([a, b]) })
+      }
+    }
+  }
+
+  doubts
+}
+
+pub fn Model.hotel_ids(self) -> List<Int> {
+  Set.of(@listings.map(one => one.hotel)).keys().sorted()
+}
+
+pub fn Model.queue(self) -> List<QueueEntry> {
+  entries = @hotel_ids().map(id => QueueEntry { hotel_id: id, doubtful_pairs: @doubts(id).size })
+  entries.filter(entry => entry.doubtful_pairs > 0)
+}
+
+fn Model.room(self, id: Int) -> Room {
+  codes = @codes_of(id).sorted_by(code => (code.listing != @hotel_of(id), code.id))
+  Room {
+    id,
+    sellers: codes.map(code => Seller { room_code_id: code.id, details: as_details(code.said) }),
+  }
+}
+
+fn Model.hotel(self, id: Int) -> Hotel {
+  Hotel { id, rooms: @rooms_in(id).map(room => @room(room)), doubts: @doubts(id) }
+}
+
+pub fn Model.catalog(self) -> Catalog {
+  Catalog { hotels: @hotel_ids().map(id => @hotel(id)), queue: @queue() }
 }

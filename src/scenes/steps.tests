@@ -105,13 +105,10 @@ pub fn Duplicates.merge_rooms(
   accept: List<Detail> = [],
   overrule: Bool = false,
 ) -> Reply {
-  body = json.object().put("duplicate", duplicate).put("accept", accept).put("overrule", overrule)
-  @editor.post("/room-types/{survivor}/merge", body.finish())
+  merge_rooms(@editor, survivor, duplicate, accept, overrule)
 }
 
-pub fn Duplicates.keep_apart(self, a: Int, b: Int) -> Reply {
-  @editor.post("/room-types/{a}/keep-apart", json.object().put("other", b).finish())
-}
+pub fn Duplicates.keep_apart(self, a: Int, b: Int) -> Reply { keep_apart(@editor, a, b) }
 
 // Returns the survivor's doubtful pairs, and expects the review queue to count the same.
 pub fn Duplicates.doubts(self) -> List<(Int, Int)> {
@@ -127,6 +124,21 @@ pub fn Duplicates.doubts(self) -> List<(Int, Int)> {
 
 pub fn merge(editor: TestClient, survivor: Int, duplicate: Int) -> Reply {
   editor.post("/hotels/{survivor}/merge", json.object().put("duplicate", duplicate).finish())
+}
+
+pub fn merge_rooms(
+  editor: TestClient,
+  survivor: Int,
+  duplicate: Int,
+  accept: List<Detail>,
+  overrule: Bool,
+) -> Reply {
+  body = json.object().put("duplicate", duplicate).put("accept", accept).put("overrule", overrule)
+  editor.post("/room-types/{survivor}/merge", body.finish())
+}
+
+pub fn keep_apart(editor: TestClient, a: Int, b: Int) -> Reply {
+  editor.post("/room-types/{a}/keep-apart", json.object().put("other", b).finish())
 }
 
 pub fn split(editor: TestClient, room: Int, room_code_id: Int) -> Reply {
