@@ -4,8 +4,13 @@ import random { Rng }
 import sim
 import server/scenarios { Reply, TestClient }
 import ../details { Detail }
-import ./model { Answer, Catalog, Doubt, Hotel, Listing, Model, QueueEntry, Room, Said, Step }
-import ./steps { join, merge, merge_rooms, keep_apart, put_room, send_listing, split, with_server }
+import ./model {
+  Answer, Catalog, Doubt, Hotel, Listing, Model, QueueEntry, Room, Said, ShownOffer,
+  ShownReservation, ShownReview, Step, guest_count, supplier_count,
+}
+import ./steps {
+  join, merge, merge_rooms, keep_apart, put_room, reserve_offer, send_listing, split, with_server,
+}
 
 with scenarios
 
@@ -70,19 +75,50 @@ fn Drawer.room_step(edit self, model: Model) -> Step {
   }
 }
 
+// A guest reserves from the offers that were last read, which may have changed since.
+fn Drawer.sale_step(edit self, model: Model, read: [ReadOffer]) -> Step {
+  guest = @rng.below(guest_count)
+  match @rng.below(10) {
+    0..=3 if not read.is_empty() => {
+      ReadOffer { offer, promise_hash } = @one_of(read)
+      :reserve(guest, offer, promise_hash)
+    }
+    4..=6 if not model.reservations.is_empty() => {
+      reserved = @one_of(model.reservations)
+      :review(if @one_in(4) { guest } else { reserved.guest }, reserved.id, 1 + @rng.below(5))
+    }
+    7 if not model.offers.is_empty() => :withdraw(@one_of(model.offers).id)
+    8 => :rename(@one_of(model.listings).id, @one_of(["Miramar", "Ritz"]))
+    else => @new_offer(model)
+  }
+}
+
+fn Drawer.new_offer(edit self, model: Model) -> Step {
+  :add_offer(@one_of(model.codes).id, @rng.below(1000))
+}
+
 // ## Taking them
 
-data Scene { editor: TestClient, suppliers: List<TestClient>, model: Model }
+data ReadOffer { offer: ShownOffer, promise_hash: Text }
+
+data Scene {
+  editor: TestClient,
+  suppliers: List<TestClient>,
+  guests: List<TestClient>,
+  model: Model,
+}
 
 // The first supplier has listed the hotel twice.
 fn Scene.new() -> Scene {
-  suppliers = List.filled_by(3, n => join("supplier {n}", :supplier))
+  suppliers = List.filled_by(supplier_count, n => join("supplier {n}", :supplier))
   listings = List.filled_by(4, n => {
-    id = send_listing(suppliers[n % 3], "Miramar", "H{n}")
-    Listing { id, supplier: n % 3, code: "H{n}", hotel: id }
+    supplier = n % supplier_count
+    id = send_listing(suppliers[supplier], "Miramar", "H{n}")
+    Listing { id, supplier, code: "H{n}", name: "Miramar", hotel: id }
   })
 
-  Scene { editor: join("eve", :editor), suppliers, model: Model { listings } }
+  guests = List.filled_by(guest_count, n => join("guest {n}", :guest))
+  Scene { editor: join("eve", :editor), suppliers, guests, model: Model { listings } }
 }
 
 fn Scene.send(self, step: Step) -> Reply {
@@ -95,6 +131,23 @@ fn Scene.send(self, step: Step) -> Reply {
     :merge_rooms(a, b, accept, overrule) => merge_rooms(@editor, a, b, accept, overrule)
     :keep_apart(a, b) => keep_apart(@editor, a, b)
     :split(room, code_id) => split(@editor, room, code_id)
+    :rename(id, name) => {
+      listing = @model.listing(id)
+      body = json.object().put("name", name).put("address", "1 Quay Street, Porto")
+      @suppliers[listing.supplier].put("/supplier/listings/{listing.code}", body.finish())
+    }
+    :add_offer(code_id, price) => @suppliers[@model.seller_of(code_id)].post(
+      "/supplier/rooms/{@model.code(code_id).code}/offers",
+      steps.march_offer.replace("12000", "{price}"),
+    )
+    :withdraw(id) => {
+      @suppliers[@model.seller_of(@model.offer(id).code_id)].delete("/supplier/offers/{id}")
+    }
+    :reserve(guest, seen, hash) => reserve_offer(@guests[guest], seen.id, hash, "2027-03-01")
+    :review(guest, id, rating) => {
+      body = json.object().put("rating", rating).put("text", "{id}")
+      @guests[guest].put("/reservations/{id}/review", body.finish())
+    }
   }
 }
 
@@ -110,11 +163,31 @@ fn list<T: Json + Owned>(client: TestClient, path: Str, field: Str = "items") ->
 
 data Listed is Json { id: Int }
 
+fn Scene.read_offers(self) -> List<ReadOffer> {
+  @model.hotel_ids().flat_map(id => {
+    page = @guests[0].get("/hotels/{id}/offers")
+    List.filled_by(page.int_at("items.size"), i => ReadOffer {
+      offer: json.decode<ShownOffer>(page.json_at("items.{i}")),
+      promise_hash: page.text_at("items.{i}.promise_hash"),
+    })
+  })
+}
+
+fn read_reviews(client: TestClient, path: Str) -> List<ShownReview> {
+  list<ShownReview>(client, path).sorted_by(review => review.text[..])
+}
+
+fn read_reservations(client: TestClient, path: Str) -> List<ShownReservation> {
+  list<ShownReservation>(client, path).sorted_by(one => one.id)
+}
+
 fn Scene.read_hotel(self, id: Int) -> Hotel {
   Hotel {
     id,
     rooms: list<Room>(@editor, "/hotels/{id}/combined", "room_types"),
     doubts: list<Doubt>(@editor, "/hotels/{id}/doubtful-pairs"),
+    offers: list<ShownOffer>(@guests[0], "/hotels/{id}/offers"),
+    reviews: read_reviews(@guests[0], "/hotels/{id}/reviews"),
   }
 }
 
@@ -122,6 +195,20 @@ fn Scene.read_catalog(self) -> Catalog {
   Catalog {
     hotels: list<Listed>(@editor, "/hotels").map(hotel => @read_hotel(hotel.id)),
     queue: list<QueueEntry>(@editor, "/review-queue"),
+    reserved: @guests.map(guest => read_reservations(guest, "/reservations")),
+    sold: @suppliers.map(supplier => read_reservations(supplier, "/supplier/reservations")),
+  }
+}
+
+// However often its room type has been merged, an old id finds the survivor's offers and reviews.
+fn Scene.expect_old_ids_to_work(self) {
+  for merged, room in @model.survivors {
+    hotel = @model.hotel_of(room)
+    newest =
+      @model.listings.last_where(one => one.hotel == hotel) else panic("a hotel has listings")
+    (path, filter) = ("/hotels/{newest.id}", "room_type_id={merged}")
+    expect list<ShownOffer>(@guests[0], "{path}/offers?{filter}") == @model.offers_in([room])
+    expect read_reviews(@guests[0], "{path}/reviews?{filter}") == @model.reviews_in([room])
   }
 }
 
@@ -131,10 +218,18 @@ test "the server answers drawn steps as the model does" (seed: sim.Seed) {
     var scene = Scene.new(), drawer = Drawer(seed)
     for round in 0..4 {
       for _ in 0..(if round == 0 { 10 } else { 4 }) { scene.take_step(drawer.feed(scene.model)) }
+      for _ in 0..2 { scene.take_step(drawer.new_offer(scene.model)) }
+      read = scene.read_offers()
+
       scene.take_step(drawer.hotel_merge(scene.model))
-      for _ in 0..6 { scene.take_step(drawer.room_step(scene.model)) }
+      for _ in 0..6 {
+        scene.take_step(drawer.room_step(scene.model))
+        scene.take_step(drawer.sale_step(scene.model, read))
+      }
 
       expect scene.read_catalog() == scene.model.catalog()
     }
+
+    scene.expect_old_ids_to_work()
   })
 }

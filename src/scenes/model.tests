@@ -1,6 +1,6 @@
 // A plain model of the catalog, written from README.md and NOTES.md. It shares the server's types
 // for details, but calls none of its functions. drawn.tests compares the two.
-import json { Json }
+import json { Json, Tree }
 import server/scenarios { Reply }
 import ../details { Accessibility, Beds, Capacity, Detail, Details, View }
 
@@ -33,16 +33,24 @@ pub fn as_details(said: Said) -> Details {
   }
 }
 
-// The numbers are the server's ids, which the model learns from its replies. `supplier` is a
-// position in the test's own list.
-pub data Listing { id: Int, supplier: Int, code: Text, hotel: Int }
+// The numbers are the server's ids, which the model learns from its replies. But a supplier or a
+// guest is a position in the test's own list, and is named after it.
+pub data Listing { id: Int, supplier: Int, code: Text, name: Text, hotel: Int }
 pub data Code { id: Int, listing: Int, code: Text, said: Said, room: Int }
+pub data Offer { id: Int, code_id: Int, price: Int, is_withdrawn: Bool = false }
+pub data Reservation { id: Int, guest: Int, offer_id: Int, promise: Promise, rating: Int? = none }
+pub data Promise is Json { supplier: Text, hotel_name: Text, room_code: Text, details: Details }
+
+pub const supplier_count = 3
+pub const guest_count = 2
 
 pub data Model {
   listings: List<Listing>,
   codes: List<Code> = [],
   survivors: Map<Int, Int> = Map(),  // of the room types that have been merged away
   kept_apart: List<(Int, Int)> = [],
+  offers: List<Offer> = [],
+  reservations: List<Reservation> = [],
 }
 
 pub type Step =
@@ -51,6 +59,11 @@ pub type Step =
   | merge_rooms(survivor: Int, duplicate: Int, accept: List<Detail>, overrule: Bool)
   | keep_apart(room: Int, other: Int)
   | split(room: Int, code_id: Int)
+  | rename(listing: Int, name: Text)
+  | add_offer(code_id: Int, price: Int)
+  | withdraw(offer_id: Int)
+  | reserve(guest: Int, seen: ShownOffer, promise_hash: Text)
+  | review(guest: Int, reservation_id: Int, rating: Int)
 
 // ## Questions
 
@@ -58,8 +71,29 @@ pub fn Model.listing(self, id: Int) -> Listing {
   @listings.first_where(listing => listing.id == id) else panic("steps only name known listings")
 }
 
+pub fn Model.code(self, id: Int) -> Code {
+  @codes.first_where(code => code.id == id) else panic("steps only name known codes")
+}
+
+pub fn Model.offer(self, id: Int) -> Offer {
+  @offers.first_where(offer => offer.id == id) else panic("steps only name known offers")
+}
+
+pub fn Model.seller_of(self, code_id: Int) -> Int { @listing(@code(code_id).listing).supplier }
+
+// What an offer of this code promises today.
+fn Model.promise(self, code_id: Int) -> Promise {
+  code = @code(code_id)
+  Promise {
+    supplier: "supplier {@seller_of(code_id)}",
+    hotel_name: @listing(code.listing).name,
+    room_code: code.code,
+    details: as_details(code.said),
+  }
+}
+
 fn Model.codes_of(self, room: Int) -> List<Code> { @codes.filter(code => code.room == room) }
-fn Model.hotel_of(self, room: Int) -> Int { @listing(@codes_of(room)[0].listing).hotel }
+pub fn Model.hotel_of(self, room: Int) -> Int { @listing(@codes_of(room)[0].listing).hotel }
 
 pub fn Model.rooms_in(self, hotel: Int) -> List<Int> {
   codes = @codes.filter(code => @listing(code.listing).hotel == hotel)
@@ -108,7 +142,7 @@ fn Model.pair_refusal(self, a: Int, b: Int) -> Int? {
 // Returns the status that a step is refused with.
 fn Model.refusal(self, step: Step) -> Int? {
   match step {
-    :send_room(_, _, _) => none
+    :send_room(_, _, _) | :rename(_, _) | :add_offer(_, _) | :withdraw(_) => none
     :merge_hotels(a, b) => if @listing(a).hotel == @listing(b).hotel { 409 } else { none }
     :merge_rooms(a, b, accept, overrule) => {
       if @pair_refusal(a, b) is some(status) { return status }
@@ -120,6 +154,13 @@ fn Model.refusal(self, step: Step) -> Int? {
       if @survivors.has(room) { return 409 }
       if not @codes_of(room).any(code => code.id == code_id) { return 404 }
       if @codes_of(room).size == 1 { 409 } else { none }
+    }
+    :reserve(_, seen, _) => {
+      if @offer(seen.id).is_withdrawn { return 404 }
+      if @promise(@offer(seen.id).code_id) == seen.promise { none } else { 409 }
+    }
+    :review(guest, id, _) => {
+      if @reservations.any(one => one.id == id and one.guest == guest) { none } else { 404 }
     }
   }
 }
@@ -142,6 +183,20 @@ pub fn Model.follow(edit self, step: Step, reply: Reply) -> Bool {
       }
 
       @kept_apart.push((room, own))
+    }
+    :rename(id, name) => for edit listing in @listings {
+      if listing.id == id { listing.name = name }
+    }
+    :add_offer(code_id, price) => @offers.push(Offer { id: reply.int_at("id"), code_id, price })
+    :withdraw(id) => for edit offer in @offers {
+      if offer.id == id { offer.is_withdrawn = true }
+    }
+    :reserve(guest, seen, _) => {
+      id = reply.int_at("id")
+      @reservations.push(Reservation { id, guest, offer_id: seen.id, promise: seen.promise })
+    }
+    :review(_, id, rating) => for edit one in @reservations {
+      if one.id == id { one.rating = rating }
     }
   }
 
@@ -207,9 +262,52 @@ fn Model.merge_rooms(edit self, survivor: Int, duplicate: Int) {
 pub data Doubt is Json { room_types: [Int; 2], conflicts: List<Detail>, missing: List<Detail> }
 pub data QueueEntry is Json { hotel_id: Int, doubtful_pairs: Int }
 pub data Seller is Json { room_code_id: Int, details: Details }
-pub data Room is Json { id: Int, sellers: List<Seller> }
-pub data Hotel { id: Int, rooms: List<Room>, doubts: List<Doubt> }
-pub data Catalog { hotels: List<Hotel>, queue: List<QueueEntry> }
+pub data Claim is Json { supplier: Text, code: Text, value: Tree }
+pub data Disagreement is Json { detail: Detail, claims: List<Claim> }
+
+pub data Room is Json {
+  id: Int,
+  sellers: List<Seller>,
+  agreed: Details,
+  disagreements: List<Disagreement>,
+  unconfirmed: List<Detail>,
+}
+
+pub data ShownOffer is Json {
+  id: Int,
+  hotel_id: Int,
+  room_type_id: Int,
+  nightly_price: Int,
+  promise: Promise,
+}
+
+pub data ShownReservation is Json {
+  id: Int,
+  offer_id: Int,
+  hotel_id: Int,
+  room_type_id: Int,
+  nightly_price: Int,
+  promise: Promise,
+}
+
+// A review's text is its reservation's id.
+pub data ShownReview is Json { text: Text, rating: Int, room_type_id: Int }
+
+pub data Hotel {
+  id: Int,
+  rooms: List<Room>,
+  doubts: List<Doubt>,
+  offers: List<ShownOffer>,
+  reviews: List<ShownReview>,
+}
+
+// Each guest and each supplier has a list of reservations.
+pub data Catalog {
+  hotels: List<Hotel>,
+  queue: List<QueueEntry>,
+  reserved: List<List<ShownReservation>>,
+  sold: List<List<ShownReservation>>,
+}
 
 pub fn Model.doubts(self, hotel: Int) -> List<Doubt> {
   var doubts = List<Doubt>()
@@ -234,18 +332,102 @@ pub fn Model.queue(self) -> List<QueueEntry> {
   entries.filter(entry => entry.doubtful_pairs > 0)
 }
 
+table as_json(detail: Detail, is_first: Bool) -> Str {
+  :beds     | true  => `{"king":1}`
+  :beds     | false => `{"single":2}`
+  :capacity | true  => "2"
+  :capacity | false => "3"
+  :view     | true  => `"sea"`
+  :view     | false => `"garden"`
+  _         | true  => "true"
+  _         | false => "false"
+}
+
+fn Model.disagreement(self, codes: [Code], detail: Detail) -> Disagreement {
+  stating = codes.filter(code => code.said[Int(detail)] != :unknown)
+  claims = stating.map(code => Claim {
+    supplier: "supplier {@seller_of(code.id)}",
+    code: code.code,
+    value: json.decode<Tree>(as_json(detail, code.said[Int(detail)] == :first)),
+  })
+
+  Disagreement { detail, claims }
+}
+
 fn Model.room(self, id: Int) -> Room {
   codes = @codes_of(id).sorted_by(code => (code.listing != @hotel_of(id), code.id))
+  (disputed, unconfirmed) = (@conflicts(id, id), @missing([id]))
+  var agreed = copy codes[0].said
+  for detail in disputed + unconfirmed { agreed[Int(detail)] = :unknown }
+
   Room {
     id,
     sellers: codes.map(code => Seller { room_code_id: code.id, details: as_details(code.said) }),
+    agreed: as_details(agreed),
+    disagreements: disputed.map(detail => @disagreement(codes, detail)),
+    unconfirmed,
   }
 }
 
+fn Model.shown_offer(self, id: Int) -> ShownOffer {
+  offer = @offer(id)
+  room_type_id = @code(offer.code_id).room
+  ShownOffer {
+    id,
+    hotel_id: @hotel_of(room_type_id),
+    room_type_id,
+    nightly_price: offer.price,
+    promise: @promise(offer.code_id),
+  }
+}
+
+pub fn Model.offers_in(self, rooms: [Int]) -> List<ShownOffer> {
+  on_sale = @offers.filter(offer => not offer.is_withdrawn).map(offer => @shown_offer(offer.id))
+  on_sale.filter(offer => rooms.has(offer.room_type_id)).sorted_by(offer => offer.id)
+}
+
+pub fn Model.reviews_in(self, rooms: [Int]) -> List<ShownReview> {
+  reviews = @reservations.filter_map(one => ShownReview {
+    text: "{one.id}",
+    rating: try one.rating,
+    room_type_id: @shown_offer(one.offer_id).room_type_id,
+  })
+
+  reviews.filter(review => rooms.has(review.room_type_id)).sorted_by(review => review.text[..])
+}
+
+fn Model.reservations_where(self, is_theirs: fn(Reservation) -> Bool) -> List<ShownReservation> {
+  @reservations.filter(is_theirs).sorted_by(one => one.id).map(one => {
+    ShownOffer { hotel_id, room_type_id, nightly_price, .. } = @shown_offer(one.offer_id)
+    ShownReservation {
+      id: one.id,
+      offer_id: one.offer_id,
+      hotel_id,
+      room_type_id,
+      nightly_price,
+      promise: one.promise,
+    }
+  })
+}
+
 fn Model.hotel(self, id: Int) -> Hotel {
-  Hotel { id, rooms: @rooms_in(id).map(room => @room(room)), doubts: @doubts(id) }
+  rooms = @rooms_in(id)
+  Hotel {
+    id,
+    rooms: rooms.map(room => @room(room)),
+    doubts: @doubts(id),
+    offers: @offers_in(rooms),
+    reviews: @reviews_in(rooms),
+  }
 }
 
 pub fn Model.catalog(self) -> Catalog {
-  Catalog { hotels: @hotel_ids().map(id => @hotel(id)), queue: @queue() }
+  Catalog {
+    hotels: @hotel_ids().map(id => @hotel(id)),
+    queue: @queue(),
+    reserved: List.filled_by(guest_count, n => @reservations_where(one => one.guest == n)),
+    sold: List.filled_by(supplier_count, n => {
+      @reservations_where(one => @seller_of(@offer(one.offer_id).code_id) == n)
+    }),
+  }
 }

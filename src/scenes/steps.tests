@@ -72,9 +72,18 @@ pub fn add_offer(supplier: TestClient, code: Str) -> Int {
 
 // Reserves the first of a page of offers, until March 12.
 pub fn reserve(guest: TestClient, offers: Reply, check_in: Str = "2027-03-10") -> Reply {
+  reserve_offer(
+    guest,
+    offers.int_at("items.0.id"),
+    offers.text_at("items.0.promise_hash"),
+    check_in,
+  )
+}
+
+pub fn reserve_offer(guest: TestClient, offer_id: Int, promise_hash: Str, check_in: Str) -> Reply {
   body = json.object()
-    .put("offer_id", offers.int_at("items.0.id"))
-    .put("promise_hash", offers.text_at("items.0.promise_hash"))
+    .put("offer_id", offer_id)
+    .put("promise_hash", promise_hash)
     .put("check_in", check_in)
     .put("check_out", "2027-03-12")
   guest.post("/reservations", body.finish())
