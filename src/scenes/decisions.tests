@@ -1,7 +1,7 @@
-import tasks
+import sim
 import server/scenarios
 import ../samples { garden_king, king, king_of_unknown_view, roll_in_king, twin }
-import ./steps { duplicates, join, merge, room_type_of, send_listing, send_room, with_server }
+import ./steps { duplicates, join, merge, room_type_of, send_listing, send_room, race, with_server }
 
 with scenarios
 
@@ -44,15 +44,16 @@ test "an editor merges rooms whose beds and accessibility conflict, by naming bo
   })
 }
 
-test "two editors who settle a tie differently don't join the rooms that tied" {
+test "two editors who settle a tie differently don't join the rooms that tied" (seed: sim.Seed) {
+  set_time_limit(2m)
   with_server(() => {
     two = duplicates()
     tied = [send_room(two.atlas, "S", king), send_room(two.atlas, "D", king)]
     theirs = send_room(two.beacon, "K", king)
     _ = two.merge()
-    statuses =
-      simulate(only: [], () => tasks.map_index(2, i => two.merge_rooms(theirs, tied[i]).status()))
-    expect statuses.sorted() == [200, 409]
+    replies =
+      race(seed, () => two.merge_rooms(theirs, tied[0]), () => two.merge_rooms(theirs, tied[1]))
+    expect replies.map(reply => reply.status()).sorted() == [200, 409]
     expect room_type_of(two.atlas, "S") != room_type_of(two.atlas, "D")
   })
 }

@@ -1,10 +1,10 @@
 import json
-import tasks
+import sim
 import server/scenarios
 import server/test_db
 import ../samples { king, king_of_unknown_view, roll_in_king, twin }
 import ./steps {
-  duplicates, expect_refusal, merge, room_type_of, send_listing, send_room, with_server,
+  duplicates, expect_refusal, merge, room_type_of, send_listing, send_room, race, with_server,
 }
 
 with scenarios
@@ -61,16 +61,13 @@ test "a merge needs an editor and two different hotels" {
   })
 }
 
-test "of two opposite merges at once, one wins" {
+test "of two opposite merges at once, one wins" (seed: sim.Seed) {
+  set_time_limit(2m)
   with_server(() => {
     two = duplicates()
     _ = (send_room(two.atlas, "K", king), send_room(two.beacon, "K", king))
-    ids = [two.survivor, two.duplicate]
-    statuses = simulate(
-      only: [],
-      () => tasks.map_index(2, i => merge(two.editor, ids[i], ids[1 - i]).status()),
-    )
-    expect statuses.sorted() == [200, 409]
+    replies = race(seed, () => two.merge(), () => merge(two.editor, two.duplicate, two.survivor))
+    expect replies.map(reply => reply.status()).sorted() == [200, 409]
     expect two.editor.get("/hotels").int_at("items.size") == 1
     expect room_type_of(two.atlas, "K") == room_type_of(two.beacon, "K")
   })

@@ -1,12 +1,12 @@
 import json
+import sim
 import sql
-import tasks
 import server/scenarios
 import ../details { Detail }
 import ../samples { king, king_but_for, roll_in_king }
 import ./steps {
-  add_offer, duplicates, expect_refusal, join, reserve, send_listing, send_room, sign_in,
-  with_server, with_upgraded_server,
+  add_offer, duplicates, expect_refusal, join, put_room, reserve, send_listing, send_room, sign_in,
+  race, with_server, with_upgraded_server,
 }
 
 with scenarios
@@ -34,17 +34,17 @@ test "a reservation keeps its promise through a merge, new descriptions and a wi
   })
 }
 
-test "a guest gets the description that they read, or no reservation" {
+test "a guest gets the description that they read, or no reservation" (seed: sim.Seed) {
+  set_time_limit(2m)
   with_server(() => {
     (atlas, gail) = (join("atlas", :supplier), join("gail", :guest))
     hotel = send_listing(atlas, "Miramar")
     _ = (send_room(atlas, "K", roll_in_king), add_offer(atlas, "K"))
     seen = gail.get("/hotels/{hotel}/offers")
 
-    (reply, _) = simulate(
-      only: [],
-      () => tasks.all(() => reserve(gail, seen), () => send_room(atlas, "K", king)),
-    )
+    replies = race(seed, () => reserve(gail, seen), () => put_room(atlas, "K", king))
+    expect replies[1].status() == 200
+    reply = replies[0]
     if reply.status() == 201 {
       expect reply.json_at("promise") == seen.json_at("items.0.promise")
     } else {

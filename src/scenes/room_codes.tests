@@ -1,9 +1,9 @@
 import json
-import tasks
+import sim
 import server/scenarios
 import ../samples { king, twin }
 import ./steps {
-  expect_refusal, join, put_room, room_type_of, send_listing, send_room, with_server,
+  expect_refusal, join, put_room, room_type_of, send_listing, send_room, race, with_server,
 }
 
 with scenarios
@@ -65,12 +65,13 @@ test "a detail that can't be understood is refused, and not taken as missing" {
   })
 }
 
-test "a code that's sent twice at once gets one room type" {
+test "a code that's sent twice at once gets one room type" (seed: sim.Seed) {
+  set_time_limit(2m)
   with_server(() => {
     atlas = join("atlas", :supplier)
     _ = send_listing(atlas, "Miramar")
-    rooms = simulate(only: [], () => tasks.map_index(2, _ => send_room(atlas, "K", king)))
-    expect rooms[0] == rooms[1]
+    replies = race(seed, () => put_room(atlas, "K", king), () => put_room(atlas, "K", king))
+    expect replies[0].int_at("room_type_id") == replies[1].int_at("room_type_id")
   })
 }
 

@@ -1,7 +1,9 @@
-import tasks
+import sim
 import server/scenarios { Reply }
 import ../samples { garden_king, king, king_of_unknown_view, roll_in_king, twin }
-import ./steps { Duplicates, duplicates, room_type_of, send_room, split, with_server }
+import ./steps {
+  Duplicates, duplicates, put_room, room_type_of, send_room, split, race, with_server,
+}
 
 with scenarios
 
@@ -42,13 +44,13 @@ test "a conflict that an editor accepted outlasts the supplier's next feed" {
   })
 }
 
-test "beds that change during a merge end up apart, whichever comes first" {
+test "beds that change during a merge end up apart, whichever comes first" (seed: sim.Seed) {
+  set_time_limit(2m)
   with_server(() => {
     two = duplicates()
     _ = (send_room(two.atlas, "K", king), send_room(two.beacon, "K", king))
-    (merged, _) =
-      simulate(only: [], () => tasks.all(() => two.merge(), () => send_room(two.beacon, "K", twin)))
-    expect merged.status() == 200
+    replies = race(seed, () => two.merge(), () => put_room(two.beacon, "K", twin))
+    expect replies.all(reply => reply.status() == 200)
     expect room_type_of(two.atlas, "K") != room_type_of(two.beacon, "K")
   })
 }

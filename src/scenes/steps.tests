@@ -2,7 +2,9 @@
 // 2027-03-01.
 import error
 import json
+import sim
 import sql
+import tasks
 import server/db { Schema }
 import server/scenarios { Reply, TestClient, as_user }
 import server/test_db
@@ -152,6 +154,19 @@ pub fn keep_apart(editor: TestClient, a: Int, b: Int) -> Reply {
 
 pub fn split(editor: TestClient, room: Int, room_code_id: Int) -> Reply {
   editor.post("/room-types/{room}/split", json.object().put("room_code_id", room_code_id).finish())
+}
+
+// Sends two requests at once. A simulation this long tries few orders, so each seed also gives one
+// of them another head start, from none up to about the time that a merge takes.
+pub fn race(
+  seed: sim.Seed,
+  first: concurrent fn() -> Reply,
+  second: concurrent fn() -> Reply,
+) -> List<Reply> {
+  simulate(only: [], () => tasks.map_index(2, i => {
+    if i == seed % 2 { sim.sleep(1500us * (seed / 2)) }
+    if i == 0 { first() } else { second() }
+  }))
 }
 
 // Sends a statement that no route would, and expects the database to refuse it by the named rule.
