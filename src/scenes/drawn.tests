@@ -2,6 +2,7 @@
 import json { Json }
 import random { Rng }
 import sim
+import tasks
 import server/scenarios { Reply, TestClient }
 import ../details { Detail }
 import ./model {
@@ -231,5 +232,51 @@ test "the server answers drawn steps as the model does" (seed: sim.Seed) {
     }
 
     scene.expect_old_ids_to_work()
+  })
+}
+
+// Takes the steps in the model, in whichever order explains their replies and what's now shown.
+fn explained(model: Model, calls: [(Step, Reply)], shown: Catalog) -> Model? {
+  if calls.is_empty() {
+    return if model.catalog() == shown { model } else { none }
+  }
+
+  for at, (step, reply) in calls {
+    var next = copy model
+    if next.follow(step, reply)
+        and explained(next, calls[..at] + calls[at + 1..], shown) is some(last) {
+      return last
+    }
+  }
+
+  none
+}
+
+test "drawn steps that are sent at once act as if they came in some order" (seed: sim.Seed) {
+  set_time_limit(5m)
+  with_server(() => {
+    var scene = Scene.new(), drawer = Drawer(seed)
+    for _ in 0..8 { scene.take_step(drawer.feed(scene.model)) }
+    for _ in 0..2 { scene.take_step(drawer.new_offer(scene.model)) }
+    for _ in 0..2 { scene.take_step(drawer.hotel_merge(scene.model)) }
+    read = scene.read_offers()
+
+    for round in 0..3 {
+      steps = [
+        if round == 1 { drawer.hotel_merge(scene.model) } else { drawer.feed(scene.model) },
+        drawer.room_step(scene.model),
+        drawer.room_step(scene.model),
+        drawer.sale_step(scene.model, read),
+      ]
+
+      delays = steps.map(_ => 1ms * drawer.rng.below(40))
+      calls = tasks.map_index(steps.size, i => {
+        sim.sleep(delays[i])
+        (copy steps[i], scene.send(steps[i]))
+      })
+
+      scene.model = explained(scene.model, calls, scene.read_catalog())
+        else panic("no order of these steps explains the server's replies")
+    }
   })
 }
