@@ -4,9 +4,11 @@ import server/access_test { Customer }
 import server/request_search
 import server/scenarios
 import server/test_db
+import ../details { Detail }
 import ../samples { garden_king, king, twin }
 import ./steps {
-  add_account, add_offer, admin, join, merge, send_listing, send_room, sign_in, with_server,
+  add_account, add_offer, admin, join, merge, merge_rooms, send_listing, send_room, sign_in,
+  with_server,
 }
 
 with scenarios
@@ -30,6 +32,16 @@ fn set_up(name: Str) -> Customer {
   extra = [3, 4, 5].map(n => send_room(supplier, "{name}-A-{n}", garden_king, "{name}-A"))
   decision = json.object().put("duplicate", extra[1]).put("accept", ["view"]).put("overrule", true)
   _ = editor.post("/room-types/{extra[0]}/merge", decision.finish())
+
+  // A merge only works once, so the test can't find one for each `accept` and `overrule` by itself.
+  for detail in Detail.all.filter(detail => detail != :view) {
+    room = send_room(supplier, "{name}-A-{detail}", garden_king, "{name}-A")
+    _ = merge_rooms(editor, extra[0], room, [detail], overrule: true)
+  }
+
+  late = send_room(supplier, "{name}-B-3", twin, "{name}-B")
+  _ = merge_rooms(editor, extra[0], late, [:beds, :view], overrule: false)
+
   _ = editor.post(
     "/room-types/{extra[0]}/keep-apart",
     json.object().put("other", extra[2]).finish(),
@@ -66,10 +78,15 @@ fn set_up(name: Str) -> Customer {
       (editor, "/reservations/*"),
       (supplier, "/reservations/*"),
       (manager, "/reservations/*"),
+      (guest, "/hotels/:id/combined"),
+      (supplier, "/hotels/:id/combined"),
     ],
     never_changes: [
       ([guest, manager], "select * from room_code"),
+      ([editor], "select id, name, description, details from room_code"),
+      ([guest, manager, editor], "select id, name, address from listing"),
       ([guest, manager, editor], "select * from offer"),
+      ([supplier, manager, editor], "select * from reservation"),
       ([supplier, manager, editor], "select * from review"),
     ],
   }

@@ -1,10 +1,12 @@
 import json
 import sim
-import server/scenarios
+import sql
+import server/scenarios { Reply, TestClient, anonymous }
 import server/test_db
 import ../samples { king, king_of_unknown_view, roll_in_king, twin }
 import ./steps {
-  duplicates, expect_refusal, merge, room_type_of, send_listing, send_room, race, with_server,
+  add_account, add_offer, admin, duplicates, expect_refusal, join, keep_apart, merge, merge_rooms,
+  reserve, sign_in, split, room_type_of, send_listing, send_room, race, with_server,
 }
 
 with scenarios
@@ -58,6 +60,60 @@ test "a merge needs an editor and two different hotels" {
     expect merge(two.editor, two.survivor, two.survivor).status() == 409
     expect two.merge().status() == 200
     expect two.merge().text_at("code") == "already_merged"
+  })
+}
+
+// What suppliers and guests have written, and then what's an editor's to decide.
+const written: [Sql] = [
+  "select id, supplier_id, code, name, address from listing order by id",
+  "select id, supplier_id, code, listing_id, name, description, details from room_code order by id",
+  "select * from offer order by id",
+  "select * from reservation order by id",
+  "select * from review order by id",
+]
+
+const decided: [Sql] = [
+  "select id, merged_into from listing order by id",
+  "select id, room_type_id from room_code order by id",
+  "select * from room_type order by id",
+  "select * from kept_apart",
+]
+
+fn rows_of(queries: [Sql]) -> List<List<List<Text?>>> { queries.map(query => test_db.rows(query)) }
+
+// The access test can't try this, since each of these requests only works once.
+fn expect_editors_alone(editor: TestClient, others: [TestClient], send: fn(TestClient) -> Reply) {
+  (written_before, decided_before) = (rows_of(written), rows_of(decided))
+  for other in others { expect send(other).status() == 403 }
+  expect send(anonymous()).status() == 401
+  expect rows_of(decided) == decided_before
+
+  expect send(editor).status() is 200 | 204
+  expect rows_of(decided) != decided_before
+  expect rows_of(written) == written_before
+}
+
+test "only an editor merges or splits, which changes nothing that a supplier or a guest wrote" {
+  with_server(() => {
+    (two, gail, manager_id) = (duplicates(), join("gail", :guest), add_account("mia", :manager))
+    for (supplier, hotel) in [(two.atlas, two.survivor), (two.beacon, two.duplicate)] {
+      _ = (send_room(supplier, "K", king), send_room(supplier, "U", king_of_unknown_view))
+      _ = (add_offer(supplier, "K"), two.editor.put("/hotels/{hotel}/managers/{manager_id}", ""))
+      id = reserve(gail, gail.get("/hotels/{hotel}/offers"), "2027-03-01").int_at("id")
+      expect gail.put("/reservations/{id}/review", `{"rating":4}`).status() == 204
+    }
+
+    (editor, others) =
+      (each(two.editor, admin()), [two.atlas, two.beacon, gail, sign_in("mia", manager_id)])
+    expect_editors_alone(editor, others, caller => merge(caller, two.survivor, two.duplicate))
+
+    (ours, theirs) = (room_type_of(two.atlas, "U"), room_type_of(two.beacon, "U"))
+    code = two.beacon.get("/supplier/rooms/K")
+    (shared, code_id) = (code.int_at("room_type_id"), code.int_at("id"))
+    expect_editors_alone(editor, others, caller => keep_apart(caller, shared, ours))
+    expect_editors_alone(editor, others, caller => merge_rooms(caller, ours, theirs, [], false))
+    expect_editors_alone(editor, others, caller => merge_rooms(caller, ours, shared, [], true))
+    expect_editors_alone(editor, others, caller => split(caller, ours, code_id))
   })
 }
 
