@@ -200,5 +200,28 @@ pub Migrations is db.Schema {
         """,
     ),
     db.step("drop_reservation_by_guest", "drop index concurrently if exists reservation_by_guest"),
+
+    // Whatever a route does with a room, its offers and reviews stay with its code.
+    db_rules.on_delete("offer_is_kept", "offer", "false"),
+    db_rules.on_update(
+      "offer_is_only_withdrawn",
+      "offer",
+      """
+        new.is_withdrawn and new.room_code_id = old.room_code_id
+          and new.nightly_price = old.nightly_price and new.currency = old.currency
+          and new.first_night = old.first_night and new.last_night = old.last_night
+        """,
+    ),
+    db_rules.on_delete("review_is_kept", "review", "false"),
+    db_rules.always(
+      "review_is_of_the_reserved_room",
+      "review",
+      """
+        exists (
+          select 1 from reservation
+          where reservation.id = review.reservation_id
+            and reservation.room_code_id = review.room_code_id)
+        """,
+    ),
   ]
 }

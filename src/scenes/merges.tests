@@ -133,16 +133,22 @@ test "whatever fails, a merge is done in full or not at all" {
   set_time_limit(5m)
   with_server(() => {
     two = duplicates()
-    _ = (send_room(two.atlas, "K", king), send_room(two.beacon, "K", king))
-    _ = simulate(() => two.merge())
+    for supplier in [two.atlas, two.beacon] {
+      _ = (send_room(supplier, "K", king), send_room(supplier, "U", king_of_unknown_view))
+    }
 
-    // Either both counts are 2, or both are 1.
+    reply = simulate(() => two.merge())
     [counts] = test_db.rows("""
       select (select count(distinct hotel_id) from listing),
-        (select count(distinct room_type_id) from room_code)
+        (select count(distinct room_type_id) from room_code),
+        (select count(*) from review_queue)
       """)
       else panic("that's one row")
-    expect counts[0] == counts[1]
+
+    // The hotels, one pair of rooms and the queue's entry for the other pair all go together.
+    is_done = counts == [some("1"), some("3"), some("1")]
+    is_undone = counts == [some("2"), some("4"), some("0")]
+    expect is_done or (is_undone and reply.end is not :status(200))
   })
 }
 

@@ -1,6 +1,6 @@
 import server/scenarios { day, move_clock }
 import ../samples { king, twin }
-import ./steps { add_offer, duplicates, join, reserve, send_room, with_server }
+import ./steps { add_offer, duplicates, expect_refusal, join, reserve, send_room, with_server }
 
 with scenarios
 
@@ -41,5 +41,27 @@ test "a stay gets one review, from its own guest, once it has begun" {
 
     listed = gail.get("/hotels/{two.survivor}/reviews")
     expect listed.int_at("items.size") == 1 and listed.int_at("items.0.rating") == 3
+  })
+}
+
+test "the database refuses to lose an offer or a review, or to move one to another code" {
+  with_server(() => {
+    (two, gail) = (duplicates(), join("gail", :guest))
+    _ = (send_room(two.atlas, "K", king), send_room(two.atlas, "T", twin))
+    (_, unsold) = (add_offer(two.atlas, "K"), add_offer(two.atlas, "K"))
+    id = reserve(gail, gail.get("/hotels/{two.survivor}/offers"), "2027-03-01").int_at("id")
+    expect gail.put("/reservations/{id}/review", `{"rating":5}`).status() == 204
+
+    expect_refusal("offer_is_kept", "delete from offer where id = {unsold}")
+    expect_refusal("review_is_kept", "delete from review")
+    expect_refusal("review_is_of_the_reserved_room", "update review set room_code_id = 2")
+    expect_refusal(
+      "offer_is_only_withdrawn",
+      "update offer set is_withdrawn = true, room_code_id = 2",
+    )
+    expect_refusal(
+      "offer_is_only_withdrawn",
+      "update offer set is_withdrawn = true, nightly_price = 1",
+    )
   })
 }
