@@ -258,8 +258,27 @@ pub Reservations is row_ids.Table {
   fn column() -> row_ids.Column { Reservations.whole().ids_in("id") }
 }
 
-pub fn own_reservations(guest: Guest) -> Writable<Reservations, Everyone> {
-  Reservations.rows().restrict_to("guest_id = {guest.id}")
+pub fn own_reservations(guest: Guest) -> Rows<Reservations> {
+  Reservations.rows().where("guest_id = {guest.id}").read_only()
+}
+
+// A new reservation has to have its offer's room and price, and the supplier's wording of today.
+// As a step from db_rules, this check doubled the time that a reservation takes.
+pub fn reservations_to_add(guest: Guest) -> Writable<Reservations, Everyone> {
+  Reservations.rows().restrict_to("""
+    guest_id = {guest.id} and exists (
+      select 1 from {offers()}
+      join {room_codes()} on room_code.id = offer.room_code_id
+      join {listings()} on listing.id = room_code.listing_id
+      join {supplier_names()} supplier on supplier.id = room_code.supplier_id
+      where offer.id = reservation.offer_id and offer.room_code_id = reservation.room_code_id
+        and offer.nightly_price = reservation.nightly_price
+        and offer.currency = reservation.currency
+        and reservation.promise = jsonb_build_object(
+          'supplier', supplier.name, 'hotel_name', listing.name, 'hotel_address', listing.address,
+          'room_code', room_code.code, 'room_name', room_code.name,
+          'description', room_code.description, 'details', room_code.details))
+    """)
 }
 
 pub fn reservations_sold_by(supplier: Supplier) -> Rows<Reservations> {

@@ -168,24 +168,6 @@ pub Migrations is db.Schema {
         create index review_by_room_code on review (room_code_id, id)
         """,
     ),
-    db_rules.on_insert(
-      "reservation_copies_its_offer",
-      "reservation",
-      """
-        exists (
-          select 1 from offer
-          join room_code on room_code.id = offer.room_code_id
-          join listing on listing.id = room_code.listing_id
-          join account on account.id = room_code.supplier_id
-          where offer.id = new.offer_id and offer.room_code_id = new.room_code_id
-            and offer.nightly_price = new.nightly_price and offer.currency = new.currency
-            and new.promise = jsonb_build_object(
-              'supplier', account.name, 'hotel_name', listing.name,
-              'hotel_address', listing.address, 'room_code', room_code.code,
-              'room_name', room_code.name, 'description', room_code.description,
-              'details', room_code.details))
-        """,
-    ),
 
     // A reservation's id is now random, so lists go by the time that it was made.
     db.step(

@@ -29,6 +29,7 @@ import ./room_types
 claim never uses room_types.absorb except [room_types.merge_partners, room_types.merge_by_hand]
 
 // A reservation is only saved by the route whose claims tie it to the wording that its guest read.
+claim never uses access.reservations_to_add except [reservations.save]
 claim never uses reservations.save except [reservations.reserve]
 
 fn add_routes(edit router: http.Router<Text>) {

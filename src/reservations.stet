@@ -85,7 +85,7 @@ fn reserve(guest: Guest, edit tx: Tx, new: NewReservation) -> Created<Reservatio
 fn save(guest: Guest, edit tx: Tx, offer: Offer, stay: Stay) -> Int {
   id = lowest_id + clock.random_id(9 * lowest_id)
   tx.execute("""
-    insert into {access.own_reservations(guest)}
+    insert into {access.reservations_to_add(guest)}
       (id, guest_id, offer_id, room_code_id, check_in, check_out, nightly_price, currency, promise)
     values ({id}, {guest.id}, {offer.id}, {offer.room_code_id}, {stay.check_in}, {stay.check_out},
       {offer.nightly_price}, {offer.currency}, {AsText(offer.promise)})
@@ -94,11 +94,11 @@ fn save(guest: Guest, edit tx: Tx, offer: Offer, stay: Stay) -> Int {
 }
 
 fn show_reservation(guest: Guest, edit tx: Tx, id: Int) -> Reservation {
-  error.found(tx.find<Reservation>(located(access.own_reservations(guest).read_only()), id))
+  error.found(tx.find<Reservation>(located(access.own_reservations(guest)), id))
 }
 
 fn list_own(guest: Guest, paging: Paging) -> Page<Reservation> {
-  db.page<Reservation>(located(access.own_reservations(guest).read_only()), in_order, paging.page())
+  db.page<Reservation>(located(access.own_reservations(guest)), in_order, paging.page())
 }
 
 fn list_sold(supplier: Supplier, paging: Paging) -> Page<Reservation> {

@@ -162,31 +162,3 @@ test "a change to any part of a promise stops its reservation, until it's change
     }
   })
 }
-
-test "the database refuses a reservation whose wording, price or room isn't its offer's" {
-  with_server(() => {
-    (atlas, gail) = (join("atlas", :supplier), join("gail", :guest))
-    hotel = send_listing(atlas, "Miramar")
-    _ = (send_room(atlas, "K", king), send_room(atlas, "K2", king), add_offer(atlas, "K"))
-    expect reserve(gail, gail.get("/hotels/{hotel}/offers")).status() == 201
-
-    for (other_code, surcharge, currency, reworded) in [
-      (1, 0, "EUR", "\{}"),
-      (0, 1, "EUR", "\{}"),
-      (0, 0, "USD", "\{}"),
-      (0, 0, "EUR", `{"hotel_name":"Ritz"}`),
-      (0, 0, "EUR", `{"details":{"accessibility":{}}}`),
-    ] {
-      expect_refusal(
-        "reservation_copies_its_offer",
-        """
-          insert into reservation
-            (guest_id, offer_id, room_code_id, check_in, check_out, nightly_price, currency, promise)
-          select guest_id, offer_id, room_code_id + {other_code}, check_in, check_out,
-            nightly_price + {surcharge}, {currency}, promise || {reworded}::text::jsonb
-          from reservation
-          """,
-      )
-    }
-  })
-}
