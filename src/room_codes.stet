@@ -8,7 +8,7 @@ import server/row
 import server/row_ids { Id }
 import server/verbs { Verbs }
 import ./access { RoomCodes, Supplier }
-import ./details { Accessibility, Beds, Capacity, Details, View }
+import ./details { Accessibility, Beds, Capacity, Detail, Details, View, omits }
 import ./doubts { Recounted }
 import ./pairing
 import ./room_types
@@ -64,6 +64,22 @@ data SentDetails {
 data StatedRoom { name: Name, description: Prose, details: Details }
 
 fn SentRoom.stated(self) -> StatedRoom {
+  // Whatever wasn't sent stays unknown, and nothing that was sent is lost.
+  claim if @details is some(sent) {
+    result.details.beds == sent.beds
+      and result.details.capacity == sent.capacity
+      and result.details.view == sent.view
+      and if sent.accessibility is some(features) {
+        result.details.accessibility == features
+      } else {
+        every detail: Detail {
+          detail is :beds | :capacity | :view or omits(result.details, detail)
+        }
+      }
+  } else {
+    every detail: Detail { omits(result.details, detail) }
+  }
+
   SentDetails { beds, capacity, view, accessibility } = (@details else SentDetails {})
   StatedRoom {
     name: @name,
