@@ -58,15 +58,19 @@ test "a pair that's kept apart isn't asked about again" {
 test "doubtful pairs come a hundred at a time" {
   with_server(() => {
     two = duplicates()
-    for supplier in [two.atlas, two.beacon] {
-      for n in 0..11 { _ = send_room(supplier, "R{n}", Details {}) }
-    }
+    ours = List.filled_by(11, n => send_room(two.atlas, "R{n}", Details {}))
+    theirs = List.filled_by(11, n => send_room(two.beacon, "R{n}", Details {}))
 
     _ = two.merge()
     path = "/hotels/{two.survivor}/doubtful-pairs"
     first = two.editor.get(path)
     second = two.editor.get("{path}?after={first.text_at("next")}")
     expect first.int_at("items.size") == 100 and second.int_at("items.size") == 21
+    for i in 0..121 {
+      page = if i < 100 { first } else { second }
+      expect page.json_at("items.{i % 100}.room_types") == "[{ours[i / 11]},{theirs[i % 11]}]"
+    }
+
     expect two.editor.get("{path}?after=7").status() == 400
   })
 }
