@@ -23,7 +23,7 @@ None.
 - A room type is named by its code in the surviving listing, or else by its oldest code. Guests see only the details that all of its suppliers state alike, and each offer in its own supplier's words.
 - Rooms are merged automatically only when their hotels are. A room that arrives or changes later can at most become part of a doubtful pair.
 - A merged room type's id still filters offers and reviews, but an editor's decision that names it gets 409.
-- A decision to keep two rooms apart passes to their survivors, and outlasts new descriptions. An editor's split counts as one.
+- A decision to keep two rooms apart passes to their survivors, and outlasts new descriptions. An editor's split counts as one. A code that leaves its room type takes no earlier decision with it, so it can come up for review again.
 - Offers, reservations and reviews go with their room code, in a split too.
 - A room code can't be deleted or moved to another listing. Codes are case-sensitive, and can't contain a slash.
 - Sending a room replaces its whole description. A null `listing` or `name` gets 400. So does an unknown view, and an unknown field, kind of bed or feature, even if it's null.

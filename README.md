@@ -70,15 +70,30 @@ To merge rooms that conflict, an editor lists each conflict, as in `"accept": ["
 
 ## What's proved, checked and tested
 
-**Proved,** for whatever descriptions are read from the database:
+**Proved,** for whatever is read from the database:
 - Rooms are merged automatically only if every supplier of both states every detail, and states it alike. So neither a conflict nor a missing detail gets through.
-- Two such rooms are chosen as partners exactly when each is the other's only match, and no room is chosen twice.
-- The function that merges rooms has just one other caller, which needs an editor who has accepted every conflict.
-- The rule that lets a changed description stay in its room type never lets in a new conflict.
-- A detail counts as agreed exactly when all of a room's suppliers state it alike. A room in the combined listing has a disagreement on exactly the details where two of them conflict.
+- When hotels are merged, two such rooms are merged exactly when each is the other's only match. So a tie never is, and no room is chosen twice. The report lists those merges and no others.
+- The function that merges rooms has just one other caller, which needs an editor. It merges exactly when they've accepted every conflict. Whether they also had to overrule is only tested.
+- A pair is doubtful exactly when no listing has both rooms, they conflict on nothing but capacity or view, and they haven't been kept apart. Each is found once, with exactly its conflicts and missing details. Cutting that list into pages is only tested.
+- The rule for a changed description says to leave the room type exactly when a changed detail contradicts another of its descriptions. So staying never brings in a new conflict.
+- In the combined listing, a detail is agreed exactly when all of a room's suppliers state it alike, unconfirmed exactly when one omits it, and disputed exactly when two conflict. A dispute quotes each code that states the detail, with its own supplier and value, and nobody else.
+- A detail that a supplier didn't send stays unknown. That null is read as not sent is only tested.
+- An offer is listed with its promise's hash. A reservation is saved only if the guest sent the hash of the promise that's being saved, and only for the nights that they asked for, all within the offer's dates. The text that's hashed has every part of the promise. That the hash changes with that text is only tested.
 
-**Checked by Postgres** at every commit:
+These proofs stop at the SQL. They don't show that a decision is given the right rows, or that the statements which carry it out are right.
+
+**Checked by the compiler,** for every route: a write to a room's details, its grouping or a decision on it, or an editor's merge of hotels, can only be made inside `doubts.change_rooms`, which then recounts the review queue.
+
+**Checked by Postgres** as the program runs:
 - Every supplier code leads to exactly one surviving room type, whose codes are all in one hotel.
 - A reservation is never changed or deleted.
+- An offer or a review is never deleted, or moved to another room code. An offer can only be withdrawn.
+- A new reservation has its offer's room and price, and its supplier's current wording. A code's details and room type, and a decision to keep rooms apart, are only written in the hotel that's being recounted. These two are part of this program's statements, so they don't bind another program.
 
-**Only tested:** all of the SQL, and so that those decisions are given the right rows and are carried out; that a null in a room is read as if it were left out; which pairs are doubtful; who is shown as saying what in a disagreement; that offers and reviews follow a merge; that a reservation copies the description its guest read; who may call what; and races, retries and crashes. Those tests are in src/scenes/, and test/largest_hotel.py takes two copies of the built program to the size limits.
+**Only tested,** in src/scenes/:
+- All of the SQL, and so that offers and reviews follow a merge, and that the queue's counts are right. A plain model takes drawn feeds, merges, decisions, offers, reservations and reviews beside the server, with every detail varied.
+- Who may call what. The access test can't try its rules about unchanged rows on the two merge routes, and says so. A scene in merges.tests does that.
+- That no reply to anyone but its guest and its supplier depends on an unreviewed reservation, and that the supplier can't tell whose it is. How long a reply takes isn't compared.
+- Races, retries and crashes. Five chosen races each run with 128 head starts, and drawn steps are sent four at once. A plain `stet test` tries only a few of those, and `--thorough` all.
+
+test/largest_hotel.py takes two copies of the built program to the size limits.
