@@ -2,7 +2,8 @@ import sim
 import server/scenarios { Reply }
 import ../samples { garden_king, king, king_of_unknown_view, roll_in_king, twin }
 import ./steps {
-  Duplicates, duplicates, put_room, room_type_of, send_room, split, race, with_server,
+  Duplicates, duplicates, join, merge, put_room, room_type_of, send_listing, send_room, split, race,
+  with_server,
 }
 
 with scenarios
@@ -21,6 +22,23 @@ test "an editor splits a code from its room type, and isn't asked about the pair
     expect room_type_of(two.atlas, "K") == room and two.doubts() == []
     expect split_beacon(two, room).status() == 404
     expect split_beacon(two, own).text_at("code") == "only_code"
+  })
+}
+
+test "undoing a wrong merge leaves an earlier decision with the rooms that it was about" {
+  with_server(() => {
+    (two, compass) = (duplicates(), join("compass", :supplier))
+    _ = (two.merge(), merge(two.editor, two.survivor, send_listing(compass, "Miramar")))
+    [a, b, c] = [two.atlas, two.beacon, compass].map(supplier => send_room(supplier, "K", king))
+      else panic("that's three rooms")
+
+    expect two.keep_apart(b, c).status() == 204
+    expect two.merge_rooms(a, b).status() == 200
+    own = split_beacon(two, a).int_at("room_type_id")
+
+    expect two.doubts() == [(a, c)]
+    expect two.merge_rooms(own, c).text_at("code") == "known_to_differ"
+    expect two.merge_rooms(a, c).status() == 200
   })
 }
 
