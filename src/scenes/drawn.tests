@@ -235,6 +235,88 @@ test "the server answers drawn steps as the model does" (seed: sim.Seed) {
   })
 }
 
+// ## Editors' decisions
+
+// One hotel, with a code from each listing. They differ in view at most, so only a decision can
+// keep a pair of them out of review.
+fn Scene.with_lookalikes() -> Scene {
+  var scene = Scene.new()
+  for listing in copy scene.model.listings {
+    scene.take_step(:send_room(listing.id, listing.code, [Answer.first; 8]))
+    scene.take_step(:merge_hotels(scene.model.listings[0].id, listing.id))
+  }
+
+  scene
+}
+
+fn Drawer.regrouping(edit self, model: Model) -> Step {
+  code = @one_of(model.codes)
+  other = @one_of(model.codes.filter(one => one != code)).room
+  if other != code.room {
+    if @one_in(4) { return :keep_apart(code.room, other) }
+    return :merge_rooms(code.room, other, [:view], @one_in(3))
+  }
+
+  if @one_in(2) { return :split(code.room, code.id) }
+  var said = copy code.said
+  said[Int(Detail.view)] = if said[Int(Detail.view)] == :first { :second } else { :first }
+  :send_room(code.listing, code.code, said)
+}
+
+// The pairs of codes that an editor was looking at when they said that two rooms differ.
+data Ruling { pairs: List<(Int, Int)>, may_be_overruled: Bool = false }
+
+fn ruling_on(model: Model, a: Int, b: Int) -> Ruling {
+  Ruling {
+    pairs: model.code_ids(a).flat_map(ours => model.code_ids(b).map(theirs => (ours, theirs))),
+  }
+}
+
+// The pairs of room types that those codes are in now.
+fn Ruling.rooms(self, model: Model) -> List<[Int; 2]> {
+  @pairs.map(((ours, theirs)) => {
+    (a, b) = (model.code(ours).room, model.code(theirs).room)
+    [min(a, b), max(a, b)]
+  })
+}
+
+test "however rooms are regrouped, no decision is lost and none is made up" (seed: sim.Seed) {
+  set_time_limit(5m)
+  with_server(() => {
+    var scene = Scene.with_lookalikes(), drawer = Drawer(seed), rulings = List<Ruling>()
+    hotel = scene.model.listings[0].id
+    for _ in 0..25 {
+      step = drawer.regrouping(scene.model)
+      scene.take_step(step)
+      match step {
+        :keep_apart(a, b) => rulings.push(ruling_on(scene.model, a, b))
+        :split(a, code_id) => {
+          rulings.push(ruling_on(scene.model, a, scene.model.code(code_id).room))
+        }
+        :merge_rooms(a, _, _, true) => for edit ruling in rulings {
+          if ruling.rooms(scene.model).has([a, a]) { ruling.may_be_overruled = true }
+        }
+        else => {}
+      }
+
+      rooms = scene.model.rooms_in(hotel)
+      asked = list<Doubt>(scene.editor, "/hotels/{hotel}/doubtful-pairs").map(one => one.room_types)
+      pairs = rooms.flat_map(a => rooms.filter(b => a < b).map(b => [a, b]))
+      hidden = pairs.filter(pair => not asked.has(pair))
+
+      for pair in hidden {
+        expect rulings.any(ruling => ruling.rooms(scene.model).has(pair))
+      }
+
+      for ruling in rulings.filter(one => not one.may_be_overruled) {
+        expect ruling.rooms(scene.model).any(pair => hidden.has(pair))
+      }
+    }
+  })
+}
+
+// ## Steps at once
+
 // Takes the steps in the model, in whichever order explains their replies and what's now shown.
 fn explained(model: Model, calls: [(Step, Reply)], shown: Catalog) -> Model? {
   if calls.is_empty() {

@@ -41,6 +41,9 @@ pub data Offer { id: Int, code_id: Int, price: Int, is_withdrawn: Bool = false }
 pub data Reservation { id: Int, guest: Int, offer_id: Int, promise: Promise, rating: Int? = none }
 pub data Promise is Json { supplier: Text, hotel_name: Text, room_code: Text, details: Details }
 
+// The ids of the codes that a decision is still about, on each of its two sides.
+pub type Decision = [List<Int>; 2]
+
 pub const supplier_count = 3
 pub const guest_count = 2
 
@@ -48,7 +51,7 @@ pub data Model {
   listings: List<Listing>,
   codes: List<Code> = [],
   survivors: Map<Int, Int> = Map(),  // of the room types that have been merged away
-  kept_apart: List<(Int, Int)> = [],
+  kept_apart: List<Decision> = [],
   offers: List<Offer> = [],
   reservations: List<Reservation> = [],
 }
@@ -93,6 +96,7 @@ fn Model.promise(self, code_id: Int) -> Promise {
 }
 
 fn Model.codes_of(self, room: Int) -> List<Code> { @codes.filter(code => code.room == room) }
+pub fn Model.code_ids(self, room: Int) -> List<Int> { @codes_of(room).map(code => code.id) }
 pub fn Model.hotel_of(self, room: Int) -> Int { @listing(@codes_of(room)[0].listing).hotel }
 
 pub fn Model.rooms_in(self, hotel: Int) -> List<Int> {
@@ -118,9 +122,12 @@ fn Model.missing(self, rooms: [Int]) -> List<Detail> {
   Detail.all.filter(detail => @answers(rooms, detail).has(:unknown))
 }
 
+fn Model.is_between(self, decision: Decision, a: Int, b: Int) -> Bool {
+  decision.map(side => @code(side[0]).room).sorted() == [min(a, b), max(a, b)]
+}
+
 fn Model.are_known_to_differ(self, a: Int, b: Int) -> Bool {
-  @kept_apart.has((a, b))
-    or @kept_apart.has((b, a))
+  @kept_apart.any(decision => @is_between(decision, a, b))
     or @codes_of(a).any(ours => @codes_of(b).any(theirs => ours.listing == theirs.listing))
 }
 
@@ -174,7 +181,7 @@ pub fn Model.follow(edit self, step: Step, reply: Reply) -> Bool {
     :send_room(listing, code, said) => return @send_room(listing, code, said, reply)
     :merge_hotels(a, b) => return @merge_hotels(@listing(a).hotel, @listing(b).hotel, reply)
     :merge_rooms(a, b, _, _) => @merge_rooms(a, b)
-    :keep_apart(a, b) => @kept_apart.push((a, b))
+    :keep_apart(a, b) => @keep_apart(a, b)
     :split(room, code_id) => {
       own = reply.int_at("room_type_id")
       if not @is_new_room(own) { return false }
@@ -182,7 +189,8 @@ pub fn Model.follow(edit self, step: Step, reply: Reply) -> Bool {
         if code.id == code_id { code.room = own }
       }
 
-      @kept_apart.push((room, own))
+      @leave_decisions(code_id)
+      @keep_apart(room, own)
     }
     :rename(id, name) => for edit listing in @listings {
       if listing.id == id { listing.name = name }
@@ -203,6 +211,17 @@ pub fn Model.follow(edit self, step: Step, reply: Reply) -> Bool {
   true
 }
 
+fn Model.keep_apart(edit self, a: Int, b: Int) { @kept_apart.push([@code_ids(a), @code_ids(b)]) }
+
+// A code that leaves its room type stays in a decision only if it's all that's left of its side.
+fn Model.leave_decisions(edit self, code_id: Int) {
+  for edit decision in @kept_apart {
+    for edit side in decision {
+      if side.size > 1 { side.retain(id => id != code_id) }
+    }
+  }
+}
+
 fn Model.is_new_room(self, room: Int) -> Bool {
   @codes_of(room).is_empty() and not @survivors.has(room)
 }
@@ -217,6 +236,7 @@ fn Model.send_room(edit self, listing: Int, code: Str, said: Said, reply: Reply)
       answer != was.said[Int(detail)] and clashes(answer, @answers([was.room], detail))
     })
 
+    if leaves { @leave_decisions(was.id) }
     fits = sent.id == was.id and if leaves { fits } else { sent.room == was.room }
   }
 
@@ -244,6 +264,7 @@ fn Model.merge_hotels(edit self, survivor: Int, duplicate: Int, reply: Reply) ->
 }
 
 fn Model.merge_rooms(edit self, survivor: Int, duplicate: Int) {
+  @kept_apart = @kept_apart.filter(decision => not @is_between(decision, survivor, duplicate))
   for edit code in @codes {
     if code.room == duplicate { code.room = survivor }
   }
@@ -253,7 +274,6 @@ fn Model.merge_rooms(edit self, survivor: Int, duplicate: Int) {
   }
 
   @survivors[duplicate] = survivor
-  @kept_apart = @kept_apart.map(((a, b)) => (@survivors.get(a) else a, @survivors.get(b) else b))
 }
 
 // ## What callers should be shown
