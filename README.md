@@ -86,12 +86,14 @@ These proofs stop at the SQL. They don't show that a decision is given the right
 
 **Checked by Postgres** as the program runs:
 - Every supplier code leads to exactly one surviving room type, whose codes are all in one hotel.
+- A decision to keep rooms apart never spreads to a third room type.
 - A reservation is never changed or deleted.
 - An offer or a review is never deleted, or moved to another room code. An offer can only be withdrawn.
 - A new reservation has its offer's room and price, and its supplier's current wording. A code's details and room type, and a decision to keep rooms apart, are only written in the hotel that's being recounted. These two are part of this program's statements, so they don't bind another program.
 
 **Only tested,** in src/scenes/:
 - All of the SQL, and so that offers and reviews follow a merge, and that the queue's counts are right. A plain model takes drawn feeds, merges, decisions, offers, reservations and reviews beside the server, with every detail varied.
+- That no decision to keep rooms apart is lost or made up, through drawn merges, splits and changed descriptions.
 - Who may call what. The access test can't try its rules about unchanged rows on the two merge routes, and says so. A scene in merges.tests does that.
 - That no reply to anyone but its guest and its supplier depends on an unreviewed reservation, and that the supplier can't tell whose it is. How long a reply takes isn't compared.
 - Races, retries and crashes. Five chosen races each run with 128 head starts, and drawn steps are sent four at once. A plain `stet test` tries only a few of those, and `--thorough` all.

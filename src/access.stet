@@ -214,17 +214,22 @@ pub fn room_codes_to_regroup(hotel: Recounted) -> Writable<RoomCodes, Everyone> 
 
 // ## Editors' decisions
 
-pub type KeptApart {}
-KeptApart is tables.Shared { name = "kept_apart" }
+pub type Decisions {}
+Decisions is tables.Shared { name = "decision" }
 
-pub fn kept_apart() -> Rows<KeptApart> { KeptApart.rows().read_only() }
+pub fn decisions_by(editor: Editor) -> Writable<Decisions, Everyone> {
+  Decisions.rows().restrict_to("editor_id = {editor.id}")
+}
 
-pub fn kept_apart_by(editor: Editor, hotel: Recounted) -> Writable<KeptApart, Everyone> {
-  KeptApart.rows()
-    .restrict_to("editor_id = {editor.id}")
-    .restrict_to(
-      "room_type_id in (select code.room_type_id from {room_codes_of_hotel(hotel.id)} code)"
-    )
+pub type DecisionCodes {}
+DecisionCodes is tables.Shared { name = "decision_code" }
+
+pub fn decision_codes() -> Rows<DecisionCodes> { DecisionCodes.rows().read_only() }
+
+// package.stet lets only doubts.stet call this.
+pub fn decision_codes_in(hotel: Recounted) -> Writable<DecisionCodes, Everyone> {
+  DecisionCodes.rows()
+    .restrict_to("room_code_id in (select id from {room_codes_of_hotel(hotel.id)})")
 }
 
 pub type ReviewQueue {}

@@ -205,5 +205,43 @@ pub Migrations is db.Schema {
             and reservation.room_code_id = review.room_code_id)
         """,
     ),
+
+    // A decision to keep two room types apart lists the codes of both, and holds for whichever room
+    // types those are in now. These tables replace kept_apart, which a later release can drop.
+    db.step(
+      "create_decision",
+      """
+        create table decision (
+          id bigserial primary key,
+          editor_id bigint not null references account);
+        create table decision_code (
+          decision_id bigint not null references decision,
+          room_code_id bigint not null references room_code,
+          primary key (decision_id, room_code_id));
+        create index decision_code_by_room_code on decision_code (room_code_id)
+        """,
+    ),
+    db_rules.on_insert("kept_apart_is_retired", "kept_apart", "false"),
+    db.step(
+      "copy_kept_apart",
+      """
+        with kept as (select nextval('decision_id_seq') as id, * from kept_apart),
+          added as (insert into decision (id, editor_id) select id, editor_id from kept)
+        insert into decision_code (decision_id, room_code_id)
+        select distinct kept.id, room_code.id from kept
+        join room_type on room_type.id in (kept.room_type_id, kept.other_id)
+        join room_code on room_code.room_type_id = room_type.survivor_id
+        """,
+    ).block_rollback(),
+    db_rules.always(
+      "decision_is_about_one_pair",
+      "decision",
+      """
+        2 >= (
+          select count(distinct room_code.room_type_id)
+          from decision_code join room_code on room_code.id = decision_code.room_code_id
+          where decision_code.decision_id = decision.id)
+        """,
+    ),
   ]
 }

@@ -6,6 +6,7 @@ import json { Json }
 import sql { Row }
 import server/db { Page, Tx }
 import server/http
+import server/row
 import server/verbs { Verbs }
 import ./access { Editor }
 import ./details { Detail }
@@ -23,15 +24,13 @@ pub fn add_routes(edit router: http.Router<Text>) {
 // The ids of two room types.
 data Pair is Row { low: Int, high: Int }
 
-// A decision about a room type that has since been merged holds for its survivor.
+// A decision's codes are in two room types, or in one once it has been overruled.
 fn pairs_kept_apart(edit tx: Tx, hotel_id: Int) -> Set<Pair> {
   Set.of(tx.all<Pair>("""
-    select least(one.survivor_id, other.survivor_id) as low,
-      greatest(one.survivor_id, other.survivor_id) as high
-    from {access.kept_apart()}
-    join {access.room_types()} one on one.id = kept_apart.room_type_id
-    join {access.room_types()} other on other.id = kept_apart.other_id
-    where one.survivor_id in (select room_type_id from {access.room_codes_of_hotel(hotel_id)})
+    select min(room_code.room_type_id) as low, max(room_code.room_type_id) as high
+    from {access.decision_codes()}
+    join {access.room_codes_of_hotel(hotel_id)} on room_code.id = decision_code.room_code_id
+    group by decision_code.decision_id
     """))
 }
 
@@ -40,10 +39,29 @@ pub fn are_kept_apart(edit tx: Tx, hotel_id: Int, a: Int, b: Int) -> Bool {
 }
 
 pub fn keep_apart(editor: Editor, edit tx: Tx, hotel: Recounted, a: Int, b: Int) {
+  id = row.required(
+    tx.execute_one<Int>(
+      "insert into {access.decisions_by(editor)} (editor_id) values ({editor.id}) returning id"
+    )
+  )
+
   tx.execute("""
-    insert into {access.kept_apart_by(editor, hotel)} (room_type_id, other_id, editor_id)
-    values ({min(a, b)}, {max(a, b)}, {editor.id})
-    on conflict (room_type_id, other_id) do nothing
+    insert into {access.decision_codes_in(hotel)} (decision_id, room_code_id)
+    select {id}, id from {access.room_codes()} where room_type_id in ({a}, {b})
+    """)
+}
+
+// Call this before a code leaves its room type. A decision stays with the room type if another of
+// its codes does, and otherwise goes with this one.
+pub fn leave_decisions(edit tx: Tx, hotel: Recounted, room_code_id: Int) {
+  tx.execute("""
+    delete from {access.decision_codes_in(hotel)}
+    where room_code_id = {room_code_id} and decision_id in (
+      select other.decision_id from {access.room_codes()} leaving
+      join {access.room_codes()} staying
+        on staying.room_type_id = leaving.room_type_id and staying.id <> leaving.id
+      join {access.decision_codes()} other on other.room_code_id = staying.id
+      where leaving.id = {room_code_id})
     """)
 }
 

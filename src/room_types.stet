@@ -72,6 +72,7 @@ pub fn add(edit tx: Tx, hotel: Recounted) -> Int {
 
 // Moves a code that shares its room type to a new one, and returns that one's id.
 pub fn split_off(edit tx: Tx, hotel: Recounted, room_code_id: Int) -> Int {
+  doubts.leave_decisions(edit tx, hotel, room_code_id)
   id = add(edit tx, hotel)
   tx.must_change(
     "update {access.room_codes_to_regroup(hotel)} set room_type_id = {id} where id = {room_code_id}"

@@ -1,7 +1,11 @@
 import sim
+import sql
 import server/scenarios
 import ../samples { garden_king, king, king_of_unknown_view, roll_in_king, twin }
-import ./steps { duplicates, join, merge, room_type_of, send_listing, send_room, race, with_server }
+import ./steps {
+  admin, duplicates, expect_refusal, join, merge, merge_rooms, room_type_of, send_listing,
+  send_room, race, with_server, with_upgraded_server,
+}
 
 with scenarios
 
@@ -70,5 +74,32 @@ test "a decision to keep rooms apart follows the survivor, until it's overruled"
     expect two.doubts() == []
     expect two.merge_rooms(a, c).text_at("code") == "known_to_differ"
     expect two.merge_rooms(a, c, overrule: true).status() == 200
+  })
+}
+
+// One hotel, with a code from each of five listings. Room type 2 was kept apart from 3 and merged
+// into 1, and 5 was kept apart from 4 and then merged into it.
+const old_rows: Sql = `
+  insert into account (name, role) values ('atlas', 'supplier');
+  insert into listing (supplier_id, code, name, address, merged_into)
+  select 2, n, 'Miramar', 'Porto', case when n > 1 then 1 end from generate_series(1, 5) n;
+  with added as (insert into room_type (merged_into) values (null), (1), (null), (null), (4))
+  insert into room_code (supplier_id, code, listing_id, room_type_id, name, description, details)
+  select 2, n, n, (array[1, 1, 3, 4, 4])[n], 'King', '', '{"accessibility":{}}'
+  from generate_series(1, 5) n;
+  insert into kept_apart values (2, 3, 1), (4, 5, 1)
+  `
+
+test "decisions from before they listed their codes still hold" {
+  with_upgraded_server(24, [old_rows], () => {
+    listed = admin().get("/hotels/1/doubtful-pairs")
+    expect listed.int_at("items.size") == 2
+    expect [0, 1].map(i => listed.json_at("items.{i}.room_types")) == ["[1,4]", "[3,4]"]
+    expect merge_rooms(admin(), 1, 3, [], overrule: false).text_at("code") == "known_to_differ"
+    expect steps.keep_apart(admin(), 3, 4).status() == 204
+
+    // An older copy of the server can't make a decision that this one wouldn't see.
+    expect_refusal("kept_apart_is_retired", "insert into kept_apart values (1, 4, 1)")
+    expect_refusal("decision_is_about_one_pair", "insert into decision_code values (1, 4)")
   })
 }

@@ -76,7 +76,8 @@ const decided: [Sql] = [
   "select id, merged_into from listing order by id",
   "select id, room_type_id from room_code order by id",
   "select * from room_type order by id",
-  "select * from kept_apart",
+  "select * from decision order by id",
+  "select * from decision_code order by decision_id, room_code_id",
 ]
 
 fn rows_of(queries: [Sql]) -> List<List<List<Text?>>> { queries.map(query => test_db.rows(query)) }
