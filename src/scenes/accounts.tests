@@ -15,3 +15,10 @@ test "only the admin hands out tokens, and a new token ends the last one" {
     expect atlas.put(path, body).status() == 401
   })
 }
+
+test "the first admin isn't told that ADMIN_TOKEN has been replaced, since it's a setting" {
+  with_server(() => {
+    expect admin().post("/accounts/1/token", "").status() == 409
+    expect admin().get("/review-queue").status() == 200
+  })
+}
