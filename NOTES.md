@@ -18,6 +18,7 @@ None.
 12. Names and free text aren't compared when rooms are paired.
 13. A code whose changed detail contradicts another description of its room type moves to a room type of its own.
 14. An editor's decision to keep rooms apart holds until it's overruled, and never passes to a room that has none of the codes they decided on.
+15. An account has one token at a time, so once mine is replaced, the old one is refused.
 
 ## Other rules
 - A merged hotel keeps the name and address of its surviving listing. The duplicate's id, names and managers all lead to it. A merge of hotels can't be undone.

@@ -43,7 +43,7 @@ Every route but `GET /healthz` needs a bearer token. A `?` marks an optional fie
 | Who | Route | Body or purpose |
 |-|-|-|
 | admin | `POST /accounts` | `name`, `role`: guest, supplier, manager, editor or admin |
-| | `POST /accounts/:id/token` | Replaces the account's token |
+| | `POST /accounts/:id/token` | Replaces the account's token. Account 1 gets 409, since its token is ADMIN_TOKEN |
 | supplier | `PUT /supplier/listings/:code` | `name`, `address` |
 | | `PUT /supplier/rooms/:code` | `listing`, `name`, `description?`, `details?` |
 | | `GET /supplier/rooms/:code` | The room type and hotel that the code leads to |

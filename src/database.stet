@@ -243,5 +243,14 @@ pub Migrations is db.Schema {
           where decision_code.decision_id = decision.id)
         """,
     ),
+
+    // The first admin's token is a setting, which a stored token couldn't replace.
+    db.step("end_first_admins_token", "update account set token_hash = null where id = 1"),
+    db_rules.always(
+      "first_admin_has_no_stored_token",
+      "account",
+      "id <> 1 or token_hash is null",
+      message: "that account's token is the setting ADMIN_TOKEN, so change it there",
+    ),
   ]
 }
