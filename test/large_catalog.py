@@ -1,0 +1,142 @@
+#!/usr/bin/env python3
+"""Checks that a request about one hotel doesn't read the rest of a large catalog.
+
+Postgres counts the rows that are read, so the result doesn't depend on the machine's speed.
+"""
+import contextlib
+import json
+import os
+import shutil
+import subprocess
+import time
+import urllib.request
+
+ADMIN = "the-admin-token-for-this-script"
+URL = os.environ["URL"]
+
+# Postgres may change a statement's plan after five runs, so each request is sent more often.
+REPEATS = 12
+
+# A page has 100 items, each joined to a few other rows. A supplier has 20,000 room codes.
+MAX_ROWS = 2000
+
+# Two suppliers list the same 4,000 hotels, with five rooms each. Atlas has the odd listings, which
+# are the survivors. Each room has an offer, and each of two guests has reserved it.
+ATLAS, GAIL = 2, 4
+CATALOG = """
+begin;
+insert into account (name, role) values
+  ('atlas', 'supplier'), ('beacon', 'supplier'), ('gail', 'guest'), ('hugo', 'guest');
+insert into listing (supplier_id, code, name, address, merged_into)
+  select 3 - n % 2, 'H' || n, 'Hotel ' || n, 'Porto', case when n % 2 = 0 then n - 1 end
+  from generate_series(1, 8000) n;
+insert into room_type (merged_into) select null from generate_series(1, 40000);
+insert into room_code (supplier_id, code, listing_id, room_type_id, name, description, details)
+  select 3 - (n + 4) / 5 % 2, 'R' || n, (n + 4) / 5, n, 'King', '', '{"accessibility":{}}'
+  from generate_series(1, 40000) n;
+insert into offer (room_code_id, nightly_price, currency, first_night, last_night)
+  select n, 100, 'EUR', '2020-01-01', '2999-12-31' from generate_series(1, 40000) n;
+insert into reservation
+    (guest_id, offer_id, room_code_id, check_in, check_out, nightly_price, currency, promise)
+  select 5 - n % 2, (n + 1) / 2, (n + 1) / 2, '2020-01-01', '2020-01-02', 100, 'EUR',
+    '{"supplier":"atlas","hotel_name":"Hotel","hotel_address":"Porto","room_code":"R",
+      "room_name":"King","description":"","details":{"accessibility":{}}}'
+  from generate_series(1, 80000) n;
+commit;
+set client_min_messages = error;
+analyze;
+"""
+
+ROWS_READ = """
+select (select sum(seq_tup_read) from pg_stat_user_tables)
+  + (select sum(idx_tup_read) from pg_stat_user_indexes)
+"""
+
+OTHER_SESSIONS = """
+select count(*) from pg_stat_activity
+where datname = current_database() and backend_type = 'client backend' and pid <> pg_backend_pid()
+"""
+
+
+def psql(statements):
+    command = ["psql", "-XqAt", "-v", "ON_ERROR_STOP=1", os.environ["DATABASE_URL"]]
+    return subprocess.run(command, input=statements, text=True, stdout=subprocess.PIPE, check=True).stdout
+
+
+def call(token, method, path, body=None):
+    request = urllib.request.Request(
+        URL + path,
+        data=None if body is None else json.dumps(body).encode(),
+        headers={"authorization": f"Bearer {token}", "content-type": "application/json"},
+        method=method,
+    )
+    text = urllib.request.urlopen(request, timeout=60).read()
+    return json.loads(text) if text else None
+
+
+def wait_until(is_ready):
+    for _ in range(1200):
+        with contextlib.suppress(OSError):
+            if is_ready():
+                return
+        time.sleep(0.05)
+    raise SystemExit("waited for a minute")
+
+
+@contextlib.contextmanager
+def server():
+    with open("server.log", "a") as log:
+        settings = {**os.environ, "ADMIN_TOKEN": ADMIN}
+        process = subprocess.Popen([os.environ["PROGRAM"]], env=settings, stdout=log, stderr=log)
+    try:
+        wait_until(lambda: urllib.request.urlopen(f"{URL}/healthz", timeout=5))
+        yield
+    finally:
+        process.terminate()
+        process.wait()
+
+
+def rows_read():
+    """A session's counts are only sure to be in once it has ended."""
+    wait_until(lambda: int(psql(OTHER_SESSIONS)) == 0)
+    return int(psql(ROWS_READ))
+
+
+def requests_about(n, atlas, gail):
+    """Returns requests about the nth hotel, which Atlas lists and Gail has stayed in."""
+    room = 10 * n + 1
+    offer = {"nightly_price": 1, "currency": "EUR", "first_night": "2020-01-01", "last_night": "2999-12-31"}
+    return [
+        (atlas, "POST", f"/supplier/rooms/R{room}/offers", offer),
+        (atlas, "DELETE", f"/supplier/offers/{room}"),
+        (atlas, "GET", "/supplier/reservations"),
+    ]
+
+
+def check_large_catalog():
+    with server():
+        psql(CATALOG)
+        tokens = [call(ADMIN, "POST", f"/accounts/{id}/token")["token"] for id in (ATLAS, GAIL)]
+        hotels = [requests_about(3000 + n, *tokens) for n in range(REPEATS)]
+
+    too_costly = []
+    for requests in zip(*hotels):
+        before = rows_read()
+        with server():
+            for request in requests:
+                call(*request)
+        rows = (rows_read() - before) // REPEATS
+        line = f"{rows:6} rows  {' '.join(requests[0][1:3])}"
+        print(line)
+        assert rows > 0, "Postgres isn't counting"
+        if rows > MAX_ROWS:
+            too_costly.append(line)
+
+    assert not too_costly, too_costly
+
+
+if shutil.which("psql"):
+    check_large_catalog()
+else:
+    with open(os.environ["SKIP_FILE"], "w") as reason:
+        reason.write("psql isn't installed")
