@@ -21,12 +21,14 @@ REPEATS = 12
 MAX_ROWS = 2000
 
 # Two suppliers list the same 4,000 hotels, with five rooms each. Atlas has the odd listings, which
-# are the survivors. Each room has an offer, and each of two guests has reserved it.
-ATLAS, GAIL = 2, 4
+# are the survivors. Each room has an offer, and each of two guests has reserved it. Hugo has
+# reviewed his stays, and each hotel has a decision and a place in the review queue.
+ATLAS, BEACON, GAIL, MIA = 2, 3, 4, 6
 CATALOG = """
 begin;
 insert into account (name, role) values
-  ('atlas', 'supplier'), ('beacon', 'supplier'), ('gail', 'guest'), ('hugo', 'guest');
+  ('atlas', 'supplier'), ('beacon', 'supplier'), ('gail', 'guest'), ('hugo', 'guest'),
+  ('mia', 'manager');
 insert into listing (supplier_id, code, name, address, merged_into)
   select 3 - n % 2, 'H' || n, 'Hotel ' || n, 'Porto', case when n % 2 = 0 then n - 1 end
   from generate_series(1, 8000) n;
@@ -42,6 +44,11 @@ insert into reservation
     '{"supplier":"atlas","hotel_name":"Hotel","hotel_address":"Porto","room_code":"R",
       "room_name":"King","description":"","details":{"accessibility":{}}}'
   from generate_series(1, 80000) n;
+insert into review (reservation_id, room_code_id, rating, text)
+  select 2 * n, n, 3, '' from generate_series(1, 40000) n;
+insert into decision (editor_id) select 1 from generate_series(1, 4000);
+insert into decision_code select (n + 1) / 2, 5 * n - 4 from generate_series(1, 8000) n;
+insert into review_queue select 2 * n - 1, 24 from generate_series(1, 4000) n;
 commit;
 set client_min_messages = error;
 analyze;
@@ -102,11 +109,41 @@ def rows_read():
     return int(psql(ROWS_READ))
 
 
-def requests_about(n, atlas, gail):
-    """Returns requests about the nth hotel, which Atlas lists and Gail has stayed in."""
-    room = 10 * n + 1
+def requests_about(n, atlas, gail, mia):
+    """Returns a request for each route, about the nth hotel. Gail has stayed in each of its rooms.
+
+    A search by name is left out, since it does read every listing.
+    """
+    hotel, room, twin = 2 * n + 1, 10 * n + 1, 10 * n + 7
     offer = {"nightly_price": 1, "currency": "EUR", "first_night": "2020-01-01", "last_night": "2999-12-31"}
+    sent = {"listing": f"H{hotel}", "name": "King"}
+    seen = call(gail, "GET", f"/hotels/{hotel}/offers")["items"][0]
+    stay = {"check_in": "2999-01-01", "check_out": "2999-01-02"}
     return [
+        (ADMIN, "POST", "/accounts", {"name": "ivy", "role": "guest"}),
+        (ADMIN, "POST", f"/accounts/{BEACON}/token"),
+        (gail, "GET", "/hotels"),
+        (gail, "GET", f"/hotels/{hotel}"),
+        (gail, "GET", f"/hotels/{hotel}/offers"),
+        (gail, "GET", f"/hotels/{hotel}/reviews?room_type_id={room}"),
+        (gail, "POST", "/reservations", {"offer_id": seen["id"], "promise_hash": seen["promise_hash"], **stay}),
+        (gail, "GET", "/reservations"),
+        (gail, "GET", f"/reservations/{2 * room - 1}"),
+        (gail, "PUT", f"/reservations/{2 * room - 1}/review", {"rating": 4}),
+        (gail, "PUT", f"/reservations/{2 * room - 1}/review", {"rating": 5}),
+        (ADMIN, "PUT", f"/hotels/{hotel}/managers/{MIA}"),
+        (mia, "GET", f"/hotels/{hotel}/combined"),
+        (ADMIN, "DELETE", f"/hotels/{hotel}/managers/{MIA}"),
+        (ADMIN, "GET", "/review-queue"),
+        (ADMIN, "GET", f"/hotels/{hotel}/doubtful-pairs"),
+        (ADMIN, "POST", f"/room-types/{room}/keep-apart", {"other": twin + 1}),
+        (ADMIN, "POST", f"/room-types/{room}/merge", {"duplicate": twin}),
+        (ADMIN, "POST", f"/room-types/{room}/split", {"room_code_id": room}),
+        (ADMIN, "POST", f"/hotels/{hotel}/merge", {"duplicate": hotel + 1000}),
+        (atlas, "PUT", f"/supplier/listings/H{hotel}", {"name": "Miramar", "address": "Porto"}),
+        (atlas, "PUT", f"/supplier/rooms/new-{n}", sent),
+        (atlas, "PUT", f"/supplier/rooms/R{room}", {**sent, "description": "Airy", "details": {"capacity": 2}}),
+        (atlas, "GET", f"/supplier/rooms/R{room}"),
         (atlas, "POST", f"/supplier/rooms/R{room}/offers", offer),
         (atlas, "DELETE", f"/supplier/offers/{room}"),
         (atlas, "GET", "/supplier/reservations"),
@@ -116,7 +153,7 @@ def requests_about(n, atlas, gail):
 def check_large_catalog():
     with server():
         psql(CATALOG)
-        tokens = [call(ADMIN, "POST", f"/accounts/{id}/token")["token"] for id in (ATLAS, GAIL)]
+        tokens = [call(ADMIN, "POST", f"/accounts/{id}/token")["token"] for id in (ATLAS, GAIL, MIA)]
         hotels = [requests_about(3000 + n, *tokens) for n in range(REPEATS)]
 
     too_costly = []
