@@ -98,4 +98,4 @@ These proofs stop at the SQL. They don't show that a decision is given the right
 - That no reply to anyone but its guest and its supplier depends on an unreviewed reservation, and that the supplier can't tell whose it is. How long a reply takes isn't compared.
 - Races, retries and crashes. Five chosen races each run with 128 head starts, and drawn steps are sent four at once. A plain `stet test` tries only a few of those, and `--thorough` all.
 
-test/largest_hotel.py takes two copies of the built program to the size limits.
+test/largest_hotel.py takes two copies of the built program to the size limits. test/large_catalog.py, which needs psql, checks that a request to each route reads few rows in a catalog of 4,000 hotels. A search by name is the exception, and may read every listing.

@@ -249,8 +249,12 @@ Offers is tables.Shared {
 
 pub fn offers() -> Rows<Offers> { Offers.rows().read_only() }
 
+// Postgres would check a written row against `in (select …)` by reading all of the supplier's
+// codes.
 pub fn own_offers(supplier: Supplier) -> Writable<Offers, Everyone> {
-  Offers.rows().restrict_to("room_code_id in (select id from {own_room_codes(supplier)})")
+  codes = own_room_codes(supplier)
+  Offers.rows()
+    .restrict_to("exists (select 1 from {codes} where room_code.id = offer.room_code_id)")
 }
 
 // ## Reservations
@@ -303,5 +307,7 @@ Reviews is tables.Shared {
 pub fn reviews() -> Rows<Reviews> { Reviews.rows().read_only() }
 
 pub fn own_reviews(guest: Guest) -> Writable<Reviews, Everyone> {
-  Reviews.rows().restrict_to("reservation_id in (select id from {own_reservations(guest)})")
+  Reviews.rows().restrict_to("""
+    exists (select 1 from {own_reservations(guest)} where reservation.id = review.reservation_id)
+    """)
 }

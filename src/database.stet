@@ -252,5 +252,11 @@ pub Migrations is db.Schema {
       "id <> 1 or token_hash is null",
       message: "that account's token is the setting ADMIN_TOKEN, so change it there",
     ),
+
+    // Without this, each page of a large supplier's reservations would sort all of them.
+    db.step(
+      "index_reservation_by_time",
+      "create index concurrently if not exists reservation_by_time on reservation (created_at, id)",
+    ),
   ]
 }
