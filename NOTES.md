@@ -1,7 +1,11 @@
 # Notes
 
 ## Open questions
-None.
+- **Should a wrong merge of hotels be undoable?** Today it's final, and the duplicate's managers see the whole merged hotel. An id that has already been merged stands for its survivor, so an editor with a stale list can merge away a hotel that they never looked at. The smallest change is to refuse such an id with 409, as for room types.
+- **Should a supplier be able to retire or move a room code?** Today it can't. A code that was sent under the wrong listing stays on show there, and a listing that has ever had 200 codes takes no more.
+- **Who may review?** Reservations are free and unlimited, and can be reviewed from the day of check-in. So one guest can reserve tonight 300 times and leave 300 one-star reviews, which nobody can remove. The alternatives are one review for each guest and hotel, or a stay that the supplier confirms.
+- **Does an editor accept a conflict, or the two values that they saw?** Today it's the conflict. If they saw `sea` against `partial_sea`, and the supplier has since sent `no_view`, `"accept": ["view"]` still merges. The alternative is to send back a hash of what they read, as a guest does.
+- **Should a code stay in its room type when a detail changes and the others are silent on it?** Today it does. If one supplier stops stating beds, and the other then changes a king to two singles, they stay one room type, with beds unconfirmed and no review. The alternative is to split it off as a doubtful pair.
 
 ## Rules that must always hold
 1. Rooms with conflicting beds or accessibility features are never merged automatically. Nor are rooms that differ in capacity or view.
@@ -35,6 +39,6 @@ None.
 - The catalog doesn't count vacant rooms, take payment or cancel reservations.
 - A night is past once its date has ended everywhere, which is noon UTC on the next day.
 - A new reservation's id is a random number of 15 digits. Reservations are listed oldest first.
-- A reservation has one review, which its guest may write or replace from the day of check-in, in UTC. Reviews don't name their authors.
+- A reservation has one review, which its guest may write or replace from the day of check-in, in UTC. Reviews don't name their authors. A review's `text` may be left out, but null gets 400.
 - A supplier sees the reservations of its own offers, without who made them.
 - A listing has at most 200 room codes, and a hotel 2,000. A room sleeps at most 200, with at most 100 beds of a kind. A code has at most 100 characters, a name 200, an address 500, and a description or a review 4,000.

@@ -36,6 +36,8 @@ api $ADMIN_TOKEN POST /hotels/1/merge '{"duplicate": 2}'
 api $ADMIN_TOKEN GET /hotels/1/combined | jq
 ```
 
+Stop any copy that predates the `decision` table before you start this build, since it wouldn't see editors' new decisions.
+
 ## Routes
 
 Every route but `GET /healthz` needs a bearer token. A `?` marks an optional field. A list returns up to 100 `items`, and a `next` to pass as `?after=`. A write that repeats an `Idempotency-Key` header isn't done again, except that a request for a token always gets a new one.
@@ -82,7 +84,7 @@ To merge rooms that conflict, an editor lists each conflict, as in `"accept": ["
 
 These proofs stop at the SQL. They don't show that a decision is given the right rows, or that the statements which carry it out are right.
 
-**Checked by the compiler,** for every route: a write to a room's details, its grouping or a decision on it, or an editor's merge of hotels, can only be made inside `doubts.change_rooms`, which then recounts the review queue.
+**Checked by the compiler,** for every route: a write to a room's details, its grouping or a decision on it, or an editor's merge of hotels, can only be made inside `doubts.change_rooms`, which is proved to recount the review queue. That it counts after the write is only tested.
 
 **Checked by Postgres** as the program runs:
 - Every supplier code leads to exactly one surviving room type, whose codes are all in one hotel.
