@@ -63,6 +63,38 @@ test "a merge needs an editor and two different hotels" {
   })
 }
 
+test "an old hotel id is refused on either side of a merge, and its survivor is named" {
+  with_server(() => {
+    two = duplicates()
+    (editor, x, y) = (two.editor, two.survivor, two.duplicate)
+    z = send_listing(two.atlas, "Ritz", "R")
+    expect two.merge().status() == 200
+
+    before = rows_of(decided)
+    for (survivor, duplicate) in [(z, y), (y, z), (x, y), (y, x), (y, y)] {
+      refusal = merge(editor, survivor, duplicate)
+      expect refusal.status() == 409 and refusal.text_at("code") == "already_merged"
+      expect refusal.text_at("error").contains("hotel {y} was merged into {x}")
+    }
+
+    expect merge(editor, y, 99).status() == 404 and merge(editor, 99, y).status() == 404
+    expect rows_of(decided) == before
+    expect editor.get("/hotels").int_at("items.size") == 2
+    expect editor.get("/hotels/{y}").int_at("id") == x
+    expect merge(editor, z, x).status() == 200
+  })
+}
+
+test "a merge of two old hotel ids names both survivors" {
+  with_server(() => {
+    two = duplicates()
+    (ritz, annex) = (send_listing(two.atlas, "Ritz", "R"), send_listing(two.beacon, "Ritz", "R"))
+    _ = (two.merge(), merge(two.editor, ritz, annex))
+    expect merge(two.editor, annex, two.duplicate).text_at("error")
+      == "hotel {annex} was merged into {ritz}, and {two.duplicate} into {two.survivor}"
+  })
+}
+
 // What suppliers and guests have written, and then what's an editor's to decide.
 const written: [Sql] = [
   "select id, supplier_id, code, name, address from listing order by id",
