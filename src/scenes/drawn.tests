@@ -45,9 +45,12 @@ fn Drawer.feed(edit self, model: Model) -> Step {
   :send_room(listing.id, "{listing.code}-{@rng.below(3)}", @usual[@rng.below(@usual.size)])
 }
 
+// Usually names each listing's hotel, but sometimes the listing, which may have been merged away.
 fn Drawer.hotel_merge(edit self, model: Model) -> Step {
   survivor = @one_of(model.listings)
-  :merge_hotels(survivor.id, @one_of(model.listings.filter(other => other != survivor)).id)
+  duplicate = @one_of(model.listings.filter(other => other != survivor))
+  if @one_in(4) { return :merge_hotels(survivor.id, duplicate.id) }
+  :merge_hotels(survivor.hotel, duplicate.hotel)
 }
 
 // Usually a room in the same hotel, but it may be in another, or have been merged away.
@@ -232,6 +235,29 @@ test "the server answers drawn steps as the model does" (seed: sim.Seed) {
     }
 
     scene.expect_old_ids_to_work()
+  })
+}
+
+// ## Merges of hotels
+
+fn Scene.listed_hotels(self) -> List<Int> { list<Listed>(@editor, "/hotels").map(one => one.id) }
+
+test "whichever ids an editor sends, only the hotels that they named are merged" (seed: sim.Seed) {
+  set_time_limit(2m)
+  with_server(() => {
+    var drawer = Drawer(seed)
+    scene = Scene.new()
+    ids = scene.listed_hotels()
+    for _ in 0..10 {
+      (survivor, duplicate) = (drawer.one_of(ids), drawer.one_of(ids))
+      before = scene.listed_hotels()
+      if merge(scene.editor, survivor, duplicate).status() == 200 {
+        expect scene.listed_hotels() == before.filter(id => id != duplicate)
+        expect scene.editor.get("/hotels/{duplicate}").int_at("id") == survivor
+      } else {
+        expect scene.listed_hotels() == before
+      }
+    }
   })
 }
 

@@ -150,7 +150,7 @@ fn Model.pair_refusal(self, a: Int, b: Int) -> Int? {
 fn Model.refusal(self, step: Step) -> Int? {
   match step {
     :send_room(_, _, _) | :rename(_, _) | :add_offer(_, _) | :withdraw(_) => none
-    :merge_hotels(a, b) => if @listing(a).hotel == @listing(b).hotel { 409 } else { none }
+    :merge_hotels(a, b) => if a != b and @hotel_ids().has(a) and @hotel_ids().has(b) { none } else { 409 }
     :merge_rooms(a, b, accept, overrule) => {
       if @pair_refusal(a, b) is some(status) { return status }
       if @are_known_to_differ(a, b) and not overrule { return 409 }
@@ -179,7 +179,7 @@ pub fn Model.follow(edit self, step: Step, reply: Reply) -> Bool {
 
   match step {
     :send_room(listing, code, said) => return @send_room(listing, code, said, reply)
-    :merge_hotels(a, b) => return @merge_hotels(@listing(a).hotel, @listing(b).hotel, reply)
+    :merge_hotels(a, b) => return @merge_hotels(a, b, reply)
     :merge_rooms(a, b, _, _) => @merge_rooms(a, b)
     :keep_apart(a, b) => @keep_apart(a, b)
     :split(room, code_id) => {
