@@ -1,7 +1,6 @@
 # Notes
 
 ## Open questions
-- **Should a wrong merge of hotels be undoable?** Today it's final, and the duplicate's managers see the whole merged hotel. An id that has already been merged stands for its survivor, so an editor with a stale list can merge away a hotel that they never looked at. The smallest change is to refuse such an id with 409, as for room types.
 - **Should a supplier be able to retire or move a room code?** Today it can't. A code that was sent under the wrong listing stays on show there, and a listing that has ever had 200 codes takes no more.
 - **Who may review?** Reservations are free and unlimited, and can be reviewed from the day of check-in. So one guest can reserve tonight 300 times and leave 300 one-star reviews, which nobody can remove. The alternatives are one review for each guest and hotel, or a stay that the supplier confirms.
 - **Does an editor accept a conflict, or the two values that they saw?** Today it's the conflict. If they saw `sea` against `partial_sea`, and the supplier has since sent `no_view`, `"accept": ["view"]` still merges. The alternative is to send back a hash of what they read, as a guest does.
@@ -23,9 +22,11 @@
 13. A code whose changed detail contradicts another description of its room type moves to a room type of its own.
 14. An editor's decision to keep rooms apart holds until it's overruled, and never passes to a room that has none of the codes they decided on.
 15. An account has one token at a time, so once mine is replaced, the old one is refused.
+16. A hotel is merged away only if the editor named it by its own id.
 
 ## Other rules
 - A merged hotel keeps the name and address of its surviving listing. The duplicate's id, names and managers all lead to it. A merge of hotels can't be undone.
+- A hotel merge that names an id which has been merged away gets 409 `already_merged`, and the message names its survivor. An unknown id gets 404 first. Every other route follows an old hotel id to its survivor.
 - A room type is named by its code in the surviving listing, or else by its oldest code. Guests see only the details that all of its suppliers state alike, and each offer in its own supplier's words.
 - Rooms are merged automatically only when their hotels are. A room that arrives or changes later can at most become part of a doubtful pair.
 - A merged room type's id still filters offers and reviews, but an editor's decision that names it gets 409.

@@ -52,7 +52,7 @@ Every route but `GET /healthz` needs a bearer token. A `?` marks an optional fie
 | | `POST /supplier/rooms/:code/offers` | `nightly_price`, `currency`, `first_night`, `last_night` |
 | | `DELETE /supplier/offers/:id` | Withdraws it |
 | | `GET /supplier/reservations` | What they've sold |
-| editor or admin | `POST /hotels/:id/merge` | `duplicate`, which is merged into `:id` |
+| editor or admin | `POST /hotels/:id/merge` | `duplicate`, which is merged into `:id`. If either has been merged away, it's 409 |
 | | `GET /review-queue` | The hotels that have doubtful pairs |
 | | `GET /hotels/:id/doubtful-pairs` | Each pair, with its `conflicts` and what's `missing` |
 | | `POST /room-types/:id/merge` | `duplicate`, `accept?`, `overrule?` |
@@ -95,6 +95,7 @@ These proofs stop at the SQL. They don't show that a decision is given the right
 
 **Only tested,** in src/scenes/:
 - All of the SQL, and so that offers and reviews follow a merge, and that the queue's counts are right. A plain model takes drawn feeds, merges, decisions, offers, reservations and reviews beside the server, with every detail varied.
+- That a hotel is only merged by its own id.
 - That no decision to keep rooms apart is lost or made up, through drawn merges, splits and changed descriptions.
 - Who may call what. The access test can't try its rules about unchanged rows on the two merge routes, and says so. A scene in merges.tests does that.
 - That no reply to anyone but its guest and its supplier depends on an unreviewed reservation, and that the supplier can't tell whose it is. How long a reply takes isn't compared.

@@ -16,13 +16,28 @@ pub fn add_routes(edit router: http.Router<Text>) {
 data Merge is Json { duplicate: Int }
 data Report is Json { hotel_id: Int, merged_rooms: List<Merged>, doubtful_pairs: Int }
 
-fn merge_hotels(editor: Editor, edit tx: Tx, id: Int, merge: Merge) -> Report {
-  survivor = hotels.find(edit tx, id).id
-  duplicate = hotels.find(edit tx, merge.duplicate).id
-  if survivor == duplicate {
-    fail error.conflict("those are already one hotel", code: "already_merged")
+// Fails unless these are two hotels' own ids. Whoever names one that has been merged away is
+// working from a list that's out of date, and may never have looked at its survivor.
+fn check_pair(edit tx: Tx, a: Int, b: Int) {
+  (hotel_a, hotel_b) = (hotels.find(edit tx, a).id, hotels.find(edit tx, b).id)
+  reason: error.Sentence = if hotel_a != a and hotel_b != b and hotel_a != hotel_b {
+    "hotel {a} was merged into {hotel_a}, and {b} into {hotel_b}"
+  } else if hotel_a != a {
+    "hotel {a} was merged into {hotel_a}"
+  } else if hotel_b != b {
+    "hotel {b} was merged into {hotel_b}"
+  } else if a == b {
+    "those are already one hotel"
+  } else {
+    return
   }
 
+  fail error.conflict(reason, code: "already_merged")
+}
+
+fn merge_hotels(editor: Editor, edit tx: Tx, id: Int, merge: Merge) -> Report {
+  (survivor, duplicate) = (id, merge.duplicate)
+  check_pair(edit tx, survivor, duplicate)
   ours = room_types.of_hotel(edit tx, survivor)
   theirs = room_types.of_hotel(edit tx, duplicate)
 

@@ -6,7 +6,7 @@ import ../details { Details }
 import ../doubts
 import ../room_types
 import ../samples { garden_king, king, king_of_unknown_view, roll_in_king, twin }
-import ./steps { duplicates, merge, send_listing, send_room, with_server }
+import ./steps { duplicates, send_listing, send_room, with_server }
 
 with scenarios
 
@@ -81,8 +81,9 @@ test "a hotel's place in the review queue passes to its survivor" {
     (ours, theirs) = (send_room(two.atlas, "K", king), send_room(two.beacon, "G", garden_king))
     expect two.merge().int_at("doubtful_pairs") == 1
 
+    two.duplicate = two.survivor
     two.survivor = send_listing(two.atlas, "Miramar Porto", "H2")
-    expect merge(two.editor, two.survivor, two.duplicate).int_at("doubtful_pairs") == 1
+    expect two.merge().int_at("doubtful_pairs") == 1
     expect two.doubts() == [(ours, theirs)]
   })
 }

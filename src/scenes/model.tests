@@ -150,7 +150,11 @@ fn Model.pair_refusal(self, a: Int, b: Int) -> Int? {
 fn Model.refusal(self, step: Step) -> Int? {
   match step {
     :send_room(_, _, _) | :rename(_, _) | :add_offer(_, _) | :withdraw(_) => none
-    :merge_hotels(a, b) => if a != b and @hotel_ids().has(a) and @hotel_ids().has(b) { none } else { 409 }
+    :merge_hotels(a, b) => if a != b and @hotel_ids().has(a) and @hotel_ids().has(b) {
+      none
+    } else {
+      409
+    }
     :merge_rooms(a, b, accept, overrule) => {
       if @pair_refusal(a, b) is some(status) { return status }
       if @are_known_to_differ(a, b) and not overrule { return 409 }
