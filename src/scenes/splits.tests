@@ -1,9 +1,10 @@
 import sim
 import server/scenarios { Reply }
-import ../samples { garden_king, king, king_of_unknown_view, roll_in_king, twin }
+import ../details { Details }
+import ../samples { garden_king, king, king_but_for, king_of_unknown_view, roll_in_king, twin }
 import ./steps {
-  Duplicates, duplicates, join, merge, put_room, room_type_of, send_listing, send_room, split, race,
-  with_server,
+  Duplicates, add_offer, duplicates, join, merge, put_room, reserve, room_type_of, send_listing,
+  send_room, split, race, with_server,
 }
 
 with scenarios
@@ -50,6 +51,76 @@ test "a code leaves its room type when its supplier starts to contradict the oth
     expect send_room(two.beacon, "K", king_of_unknown_view) == room
     expect send_room(two.beacon, "K", each(twin, roll_in_king, garden_king)) != room
     expect room_type_of(two.atlas, "K") == room
+  })
+}
+
+test "a code that changes its beds leaves a room type that's silent on beds" {
+  with_server(() => {
+    (two, gail) = (duplicates(), join("gail", :guest))
+    (room, _, _) = (send_room(two.atlas, "K", king), send_room(two.beacon, "K", king), two.merge())
+    (offer, hotel) = (add_offer(two.beacon, "K"), "/hotels/{two.survivor}")
+    id = reserve(gail, gail.get("{hotel}/offers"), "2027-03-01").int_at("id")
+    expect gail.put("/reservations/{id}/review", `{"rating":4}`).status() == 204
+
+    expect send_room(two.atlas, "K", Details { ..king, beds: none }) == room
+    own = send_room(two.beacon, "K", twin)
+    expect own != room and two.doubts() == [(room, own)]
+    expect gail.get("{hotel}/offers?room_type_id={own}").int_at("items.0.id") == offer
+    expect gail.get("{hotel}/reviews?room_type_id={own}").int_at("items.0.rating") == 4
+    expect gail.get("/reservations/{id}").json_at("promise.details.beds") == `{"king":1}`
+
+    listed = two.editor.get("{hotel}/doubtful-pairs")
+    expect listed.json_at("items.0.conflicts") == "[]"
+    expect listed.json_at("items.0.missing") == `["beds"]`
+  })
+}
+
+test "where the others are silent, a changed feature moves a code, but capacity and view don't" {
+  with_server(() => {
+    two = duplicates()
+    step_free = king_but_for(:step_free)
+    room = send_room(two.atlas, "K", step_free)
+    vague = send_room(two.beacon, "K", Details { beds: king.beds })
+    _ = two.merge()
+    expect two.merge_rooms(room, vague).status() == 200
+
+    expect send_room(two.atlas, "K", Details { ..step_free, capacity: 3, view: :garden }) == room
+    own = send_room(two.atlas, "K", Details { ..garden_king, capacity: 3 })
+    expect own != room and two.doubts() == [(room, own)]
+
+    listed = two.editor.get("/hotels/{two.survivor}/doubtful-pairs")
+    expect listed.json_at("items.0.conflicts") == "[]"
+    expect listed.json_at("items.0.missing")
+      == `["capacity","view","step_free","wide_doors","roll_in_shower","grab_bars","visual_alarm"]`
+  })
+}
+
+test "a code stays if its new beds are the ones that another code states" {
+  with_server(() => {
+    two = duplicates()
+    (_, compass) = (two.merge(), two.add_supplier("compass"))
+    room = send_room(two.atlas, "K", king)
+    for other in [send_room(two.beacon, "K", twin), send_room(compass, "K", Details {})] {
+      expect two.merge_rooms(room, other, [:beds]).status() == 200
+    }
+
+    expect send_room(two.atlas, "K", twin) == room
+    expect send_room(compass, "K", Details { beds: twin.beds }) == room
+    combined = two.editor.get("/hotels/{two.survivor}/combined")
+    expect combined.int_at("room_types.size") == 1
+    expect combined.json_at("room_types.0.agreed.beds") == `{"single":2}`
+  })
+}
+
+test "a code's new beds are only compared with its previous description" {
+  with_server(() => {
+    two = duplicates()
+    (room, _, _) = (send_room(two.atlas, "K", king), send_room(two.beacon, "K", king), two.merge())
+    for supplier in [two.atlas, two.beacon] {
+      expect send_room(supplier, "K", Details { ..king, beds: none }) == room
+    }
+
+    expect send_room(two.beacon, "K", twin) == room
   })
 }
 

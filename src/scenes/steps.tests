@@ -109,6 +109,13 @@ pub fn duplicates() -> Duplicates {
 
 pub fn Duplicates.merge(self) -> Reply { merge(@editor, @survivor, @duplicate) }
 
+// Returns another supplier, whose listing has been merged into the survivor.
+pub fn Duplicates.add_supplier(self, name: Str) -> TestClient {
+  supplier = join(name, :supplier)
+  expect merge(@editor, @survivor, send_listing(supplier, "Miramar")).status() == 200
+  supplier
+}
+
 pub fn Duplicates.merge_rooms(
   self,
   survivor: Int,
