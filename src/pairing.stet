@@ -144,6 +144,13 @@ pub fn must_leave(before: Details, after: Details, others: [Details]) -> Bool {
     }
   }
 
+  // New beds or accessibility only stay among other codes on the word of one of them.
+  claim every detail: Detail {
+    if not result and not others.is_empty() and detail is not :capacity | :view and contradict(before, after, detail) {
+      any other in others { not omits(other, detail) and not contradict(after, other, detail) }
+    }
+  }
+
   claim if before == after or others.is_empty() { not result }
 
   // A supplier who only takes back details, or comes round to what the others say, isn't split off.

@@ -341,6 +341,28 @@ test "however rooms are regrouped, no decision is lost and none is made up" (see
   })
 }
 
+// ## Changed descriptions
+
+// Drawn over all eight details, a code would seldom change the one that the others are silent on.
+test "as suppliers state, change and drop one detail, codes move as in the model" (seed: sim.Seed) {
+  set_time_limit(5m)
+  with_server(() => {
+    var scene = Scene.with_lookalikes(), drawer = Drawer(seed)
+    detail = Detail.all[seed % Detail.all.size]
+    for _ in 0..24 {
+      code = drawer.one_of(scene.model.codes)
+      if scene.model.code_ids(code.room).size == 1 {
+        other = drawer.one_of(scene.model.codes.filter(one => one != code))
+        scene.take_step(:merge_rooms(other.room, code.room, [detail], true))
+      } else {
+        var said = copy code.said
+        said[Int(detail)] = drawer.one_of(Answer.all.filter(answer => answer != said[Int(detail)]))
+        scene.take_step(:send_room(code.listing, code.code, said))
+      }
+    }
+  })
+}
+
 // ## Steps at once
 
 // Takes the steps in the model, in whichever order explains their replies and what's now shown.
