@@ -4,7 +4,6 @@
 - **Should a supplier be able to retire or move a room code?** Today it can't. A code that was sent under the wrong listing stays on show there, and a listing that has ever had 200 codes takes no more.
 - **Who may review?** Reservations are free and unlimited, and can be reviewed from the day of check-in. So one guest can reserve tonight 300 times and leave 300 one-star reviews, which nobody can remove. The alternatives are one review for each guest and hotel, or a stay that the supplier confirms.
 - **Does an editor accept a conflict, or the two values that they saw?** Today it's the conflict. If they saw `sea` against `partial_sea`, and the supplier has since sent `no_view`, `"accept": ["view"]` still merges. The alternative is to send back a hash of what they read, as a guest does.
-- **Should a code stay in its room type when a detail changes and the others are silent on it?** Today it does. If one supplier stops stating beds, and the other then changes a king to two singles, they stay one room type, with beds unconfirmed and no review. The alternative is to split it off as a doubtful pair.
 
 ## Rules that must always hold
 1. Rooms with conflicting beds or accessibility features are never merged automatically. Nor are rooms that differ in capacity or view.
@@ -19,7 +18,7 @@
 10. A room code is unique for its supplier, across all of that supplier's hotels.
 11. An editor may merge rooms whose beds or accessibility conflict, but only by naming each conflict.
 12. Names and free text aren't compared when rooms are paired.
-13. A code whose changed detail contradicts another description of its room type moves to a room type of its own.
+13. A code whose changed detail contradicts another description of its room type moves to a room type of its own. So does one that replaces its stated beds or an accessibility feature, if the room type has other codes and none of them states that detail.
 14. An editor's decision to keep rooms apart holds until it's overruled, and never passes to a room that has none of the codes they decided on.
 15. An account has one token at a time, so once mine is replaced, the old one is refused.
 16. A hotel is merged away only if the editor named it by its own id.

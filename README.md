@@ -10,6 +10,8 @@ When an editor merges two hotels, each pair of their room types ends up in one o
 | Conflict on beds or accessibility, or are sold separately in one listing | They stay apart |
 | Anything else: a missing detail, another capacity or view, or a tie | They stay apart, as a doubtful pair for an editor to review |
 
+When a supplier changes a room's description, its code moves to a room type of its own if a changed detail contradicts another code there. It also moves if its beds or an accessibility feature go from one stated value to another, and the other codes are all silent on that detail. Only the previous description is compared, so a code that drops its beds in one request and states different ones in the next isn't moved for the others' silence.
+
 ## Running it
 
     stet build
@@ -77,7 +79,7 @@ To merge rooms that conflict, an editor lists each conflict, as in `"accept": ["
 - When hotels are merged, two such rooms are merged exactly when each is the other's only match. So a tie never is, and no room is chosen twice. The report lists those merges and no others.
 - The function that merges rooms has just one other caller, which needs an editor. It merges exactly when they've accepted every conflict. Whether they also had to overrule is only tested.
 - A pair is doubtful exactly when no listing has both rooms, they conflict on nothing but capacity or view, and they haven't been kept apart. Each is found once, with exactly its conflicts and missing details. Cutting that list into pages is only tested.
-- The rule for a changed description says to leave the room type exactly when a changed detail contradicts another of its descriptions. So staying never brings in a new conflict.
+- The rule for a changed description says to leave the room type in just the two cases above. So staying never brings in a new conflict, and a code that replaces its stated beds or accessibility only stays among others if one of them states the new value.
 - In the combined listing, a detail is agreed exactly when all of a room's suppliers state it alike, unconfirmed exactly when one omits it, and disputed exactly when two conflict. A dispute quotes each code that states the detail, with its own supplier and value, and nobody else.
 - A detail that a supplier didn't send stays unknown. That null is read as not sent is only tested.
 - An offer is listed with its promise's hash. A reservation is saved only if the guest sent the hash of the promise that's being saved, and only for the nights that they asked for, all within the offer's dates. The text that's hashed has every part of the promise. That the hash changes with that text is only tested.

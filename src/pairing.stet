@@ -130,11 +130,19 @@ pub fn share_a_listing(a: Room, b: Room) -> Bool {
   a.sources.any(ours => b.sources.any(theirs => ours.listing_id == theirs.listing_id))
 }
 
+spec fn are_silent(others: [Details], detail: Detail) -> Bool {
+  others.size > 0 and every other in others { omits(other, detail) }
+}
+
 // Whether a code has to leave its room type because its supplier has changed its description. A
 // conflict on a detail that hasn't changed was there before, so an editor has accepted it.
 pub fn must_leave(before: Details, after: Details, others: [Details]) -> Bool {
   claim result == any detail: Detail {
-    has_changed(before, after, detail) and any other in others { contradict(after, other, detail) }
+    (has_changed(before, after, detail)
+        and any other in others { contradict(after, other, detail) })
+      or (detail is not :capacity | :view
+        and contradict(before, after, detail)
+        and are_silent(others, detail))
   }
 
   // Staying never brings a new conflict into the room type.
@@ -146,8 +154,13 @@ pub fn must_leave(before: Details, after: Details, others: [Details]) -> Bool {
 
   // New beds or accessibility only stay among other codes on the word of one of them.
   claim every detail: Detail {
-    if not result and not others.is_empty() and detail is not :capacity | :view and contradict(before, after, detail) {
-      any other in others { not omits(other, detail) and not contradict(after, other, detail) }
+    if not result
+        and not others.is_empty()
+        and detail is not :capacity | :view
+        and contradict(before, after, detail) {
+      any other in others {
+        not omits(other, detail) and not contradict(after, other, detail)
+      }
     }
   }
 
@@ -163,7 +176,11 @@ pub fn must_leave(before: Details, after: Details, others: [Details]) -> Bool {
   claim if every other in others { other == after } { not result }
 
   Detail.all.any(detail => {
-    after.get(detail) != before.get(detail)
-      and others.any(other => details.conflict(after, other, detail))
+    if others.all(other => other.get(detail) is none) {
+      not others.is_empty() and is_decisive(detail) and details.conflict(before, after, detail)
+    } else {
+      after.get(detail) != before.get(detail)
+        and others.any(other => details.conflict(after, other, detail))
+    }
   })
 }

@@ -236,7 +236,8 @@ fn Model.send_room(edit self, listing: Int, code: Str, said: Said, reply: Reply)
   if @codes.find_where(known => known.listing == listing and known.code == code) is some(at) {
     was = @codes.remove(at)
     leaves = Detail.all.any(detail => {
-      (answer, earlier, others) = (said[Int(detail)], was.said[Int(detail)], @answers([was.room], detail))
+      (answer, earlier, others) =
+        (said[Int(detail)], was.said[Int(detail)], @answers([was.room], detail))
       is_alone_in_saying = others.size > 0 and others.all(other => other == :unknown)
       (answer != earlier and clashes(answer, others))
         or (detail is not :capacity | :view and clashes(answer, [earlier]) and is_alone_in_saying)
