@@ -1,10 +1,11 @@
 import sim
 import sql
-import server/scenarios
-import ../samples { garden_king, king, king_of_unknown_view, roll_in_king, twin }
+import server/scenarios { TestClient }
+import ../details { Details }
+import ../samples { garden_king, king, king_for_three, king_of_unknown_view, roll_in_king, twin }
 import ./steps {
-  admin, duplicates, expect_refusal, join, merge, merge_rooms, room_type_of, send_listing,
-  send_room, race, with_server, with_upgraded_server,
+  Duplicates, admin, split, duplicates, expect_refusal, join, merge, merge_rooms, room_type_of,
+  send_listing, send_room, race, with_server, with_upgraded_server,
 }
 
 with scenarios
@@ -77,6 +78,102 @@ test "a decision to keep rooms apart follows the survivor, until it's overruled"
   })
 }
 
+// Atlas's and Beacon's kings are the room type `a`, which is kept apart from Compass's `c`.
+data Decided { two: Duplicates, compass: TestClient, a: Int, c: Int }
+
+fn decided() -> Decided {
+  two = duplicates()
+  (a, _, _) = (send_room(two.atlas, "K", king), send_room(two.beacon, "K", king), two.merge())
+  compass = two.add_supplier("compass")
+  c = send_room(compass, "K", garden_king)
+  expect two.keep_apart(a, c).status() == 204
+  Decided { two, compass, a, c }
+}
+
+// Splits off the supplier's code K, and returns its new room type.
+fn split_king(two: Duplicates, supplier: TestClient) -> Int {
+  code = supplier.get("/supplier/rooms/K")
+  split(two.editor, code.int_at("room_type_id"), code.int_at("id")).int_at("room_type_id")
+}
+
+test "a decision outlasts a new description, and an overrule ends only its own part" {
+  with_server(() => {
+    Decided { two, a, c, .. } = decided()
+    b = send_room(two.beacon, "K", king_for_three)
+    expect b != a and two.doubts() == [(a, b)]
+
+    refusal = two.merge_rooms(b, c, [:capacity, :view])
+    expect refusal.status() == 409 and refusal.text_at("code") == "known_to_differ"
+    expect two.merge_rooms(b, c, [:capacity, :view], overrule: true).status() == 200
+    expect two.doubts() == []
+    expect two.merge_rooms(a, b, [:capacity, :view]).text_at("code") == "known_to_differ"
+    expect two.merge_rooms(a, b, [:capacity, :view], overrule: true).status() == 200
+  })
+}
+
+test "a decision outlasts a move that's for the others' silence" {
+  with_server(() => {
+    Decided { two, a, c, .. } = decided()
+    expect send_room(two.atlas, "K", Details { ..king, beds: none }) == a
+    b = send_room(two.beacon, "K", twin)
+    expect send_room(two.beacon, "K", king) == b
+    expect b != a and two.doubts() == [(a, b)]
+    expect two.merge_rooms(b, c, [:view]).text_at("code") == "known_to_differ"
+  })
+}
+
+test "a code that joined after a decision takes nothing with it, and isn't left holding it" {
+  with_server(() => {
+    Decided { two, compass, a, c } = decided()
+    dune = two.add_supplier("dune")
+    expect two.merge_rooms(c, send_room(dune, "K", garden_king)).status() == 200
+    if each(true, false) {
+      d = send_room(dune, "K", king)
+      expect two.doubts() == [(a, d), (c, d)]
+    } else {
+      moved = send_room(compass, "K", king)
+      expect two.doubts() == [(a, c), (c, moved)]
+    }
+  })
+}
+
+test "an overruled decision doesn't come back with a new description" {
+  with_server(() => {
+    Decided { two, compass, a, c } = decided()
+    expect two.merge_rooms(a, c, [:view], overrule: true).status() == 200
+    moved = send_room(compass, "K", king_for_three)
+    expect two.doubts() == [(a, moved)]
+  })
+}
+
+test "a code that an editor splits off leaves the decision to those that stay" {
+  with_server(() => {
+    Decided { two, a, c, .. } = decided()
+
+    // It makes no difference that the code has been away and come back.
+    if each(false, true) {
+      away = send_room(two.beacon, "K", king_for_three)
+      expect two.merge_rooms(a, send_room(two.beacon, "K", king)).int_at("duplicate") == away
+    }
+
+    b = split_king(two, two.beacon)
+    expect two.doubts() == [(c, b)]
+    listed = two.editor.get("/hotels/{two.survivor}/doubtful-pairs")
+    expect listed.json_at("items.0.conflicts") == `["view"]`
+  })
+}
+
+test "undoing an overrule by a split keeps the rest of the decision" {
+  with_server(() => {
+    Decided { two, compass, a, c } = decided()
+    b = send_room(two.beacon, "K", king_for_three)
+    expect two.merge_rooms(b, c, [:capacity, :view], overrule: true).status() == 200
+    own = split_king(two, compass)
+    expect two.doubts() == [(a, b)]
+    expect two.merge_rooms(a, own, [:view]).text_at("code") == "known_to_differ"
+  })
+}
+
 // One hotel, with a code from each of five listings. Room type 2 was kept apart from 3 and merged
 // into 1, and 5 was kept apart from 4 and then merged into it.
 const old_rows: Sql = `
@@ -101,5 +198,17 @@ test "decisions from before they listed their codes still hold" {
     // An older copy of the server can't make a decision that this one wouldn't see.
     expect_refusal("kept_apart_is_retired", "insert into kept_apart values (1, 4, 1)")
     expect_refusal("decision_is_about_one_pair", "insert into decision_code values (1, 4)")
+  })
+}
+
+test "a decision that an earlier release saved outlasts a new description" {
+  with_upgraded_server(24, [old_rows], () => {
+    atlas = steps.sign_in("atlas", 2)
+    expect send_room(atlas, "1", Details { capacity: 2 }, "1") == 1
+    moved = send_room(atlas, "2", Details { capacity: 3 }, "2")
+    expect moved != 1
+    for room in [1, moved] {
+      expect merge_rooms(admin(), room, 3, [], overrule: false).text_at("code") == "known_to_differ"
+    }
   })
 }
