@@ -289,21 +289,27 @@ fn Drawer.regrouping(edit self, model: Model) -> Step {
   :send_room(code.listing, code.code, said)
 }
 
-// The pairs of codes that an editor was looking at when they said that two rooms differ.
-data Ruling { pairs: List<(Int, Int)>, may_be_overruled: Bool = false }
+// `pairs` are the codes that an editor was looking at when they said that two rooms differ, less
+// any that an overrule has brought together. `untouched` also leaves out codes that were split off.
+data Ruling { pairs: List<(Int, Int)>, untouched: List<(Int, Int)>, may_be_overruled: Bool = false }
 
 fn ruling_on(model: Model, a: Int, b: Int) -> Ruling {
-  Ruling {
-    pairs: model.code_ids(a).flat_map(ours => model.code_ids(b).map(theirs => (ours, theirs))),
-  }
+  Ruling { pairs: model.code_pairs(a, b), untouched: model.code_pairs(a, b) }
 }
 
-// The pairs of room types that those codes are in now.
-fn Ruling.rooms(self, model: Model) -> List<[Int; 2]> {
-  @pairs.map(((ours, theirs)) => {
-    (a, b) = (model.code(ours).room, model.code(theirs).room)
-    [min(a, b), max(a, b)]
-  })
+// The room types that a pair of codes is in now, the lower first.
+fn rooms_now(model: Model, pair: (Int, Int)) -> [Int; 2] {
+  (a, b) = model.rooms_of(pair)
+  [min(a, b), max(a, b)]
+}
+
+fn Ruling.rooms(self, model: Model) -> List<[Int; 2]> { @pairs.map(pair => rooms_now(model, pair)) }
+
+// An editor has overruled whatever stood between the codes that are now in `room`.
+fn Ruling.overrule(edit self, model: Model, room: Int) {
+  if @rooms(model).has([room, room]) { @may_be_overruled = true }
+  @pairs.retain(pair => model.rooms_of(pair) != (room, room))
+  @untouched.retain(pair => model.rooms_of(pair) != (room, room))
 }
 
 test "however rooms are regrouped, no decision is lost and none is made up" (seed: sim.Seed) {
@@ -317,10 +323,14 @@ test "however rooms are regrouped, no decision is lost and none is made up" (see
       match step {
         :keep_apart(a, b) => rulings.push(ruling_on(scene.model, a, b))
         :split(a, code_id) => {
+          for edit ruling in rulings {
+            ruling.untouched.retain(((ours, theirs)) => ours != code_id and theirs != code_id)
+          }
+
           rulings.push(ruling_on(scene.model, a, scene.model.code(code_id).room))
         }
         :merge_rooms(a, _, _, true) => for edit ruling in rulings {
-          if ruling.rooms(scene.model).has([a, a]) { ruling.may_be_overruled = true }
+          ruling.overrule(scene.model, a)
         }
         else => {}
       }
@@ -336,6 +346,11 @@ test "however rooms are regrouped, no decision is lost and none is made up" (see
 
       for ruling in rulings.filter(one => not one.may_be_overruled) {
         expect ruling.rooms(scene.model).any(pair => hidden.has(pair))
+      }
+
+      // Only an editor can end any part of a decision.
+      for pair in rulings.flat_map(ruling => ruling.untouched) {
+        expect hidden.has(rooms_now(scene.model, pair))
       }
     }
   })

@@ -41,8 +41,8 @@ pub data Offer { id: Int, code_id: Int, price: Int, is_withdrawn: Bool = false }
 pub data Reservation { id: Int, guest: Int, offer_id: Int, promise: Promise, rating: Int? = none }
 pub data Promise is Json { supplier: Text, hotel_name: Text, room_code: Text, details: Details }
 
-// The ids of the codes that a decision is still about, on each of its two sides.
-pub type Decision = [List<Int>; 2]
+// The pairs of codes that a decision still keeps apart, each both ways round.
+pub type Decision = List<(Int, Int)>
 
 pub const supplier_count = 3
 pub const guest_count = 2
@@ -122,12 +122,14 @@ fn Model.missing(self, rooms: [Int]) -> List<Detail> {
   Detail.all.filter(detail => @answers(rooms, detail).has(:unknown))
 }
 
-fn Model.is_between(self, decision: Decision, a: Int, b: Int) -> Bool {
-  decision.map(side => @code(side[0]).room).sorted() == [min(a, b), max(a, b)]
+pub fn Model.rooms_of(self, pair: (Int, Int)) -> (Int, Int) { (@code(pair.0).room, @code(pair.1).room) }
+
+pub fn Model.code_pairs(self, a: Int, b: Int) -> List<(Int, Int)> {
+  @code_ids(a).flat_map(ours => @code_ids(b).map(theirs => (ours, theirs)))
 }
 
 fn Model.are_known_to_differ(self, a: Int, b: Int) -> Bool {
-  @kept_apart.any(decision => @is_between(decision, a, b))
+  @kept_apart.any(decision => decision.any(pair => @rooms_of(pair) == (a, b)))
     or @codes_of(a).any(ours => @codes_of(b).any(theirs => ours.listing == theirs.listing))
 }
 
@@ -193,7 +195,7 @@ pub fn Model.follow(edit self, step: Step, reply: Reply) -> Bool {
         if code.id == code_id { code.room = own }
       }
 
-      @leave_decisions(code_id)
+      @kept_apart = @kept_apart.map(decision => @after_split(decision, code_id, room))
       @keep_apart(room, own)
     }
     :rename(id, name) => for edit listing in @listings {
@@ -215,15 +217,15 @@ pub fn Model.follow(edit self, step: Step, reply: Reply) -> Bool {
   true
 }
 
-fn Model.keep_apart(edit self, a: Int, b: Int) { @kept_apart.push([@code_ids(a), @code_ids(b)]) }
+fn Model.keep_apart(edit self, a: Int, b: Int) { @kept_apart.push(@code_pairs(a, b) + @code_pairs(b, a)) }
 
-// A code that leaves its room type stays in a decision only if it's all that's left of its side.
-fn Model.leave_decisions(edit self, code_id: Int) {
-  for edit decision in @kept_apart {
-    for edit side in decision {
-      if side.size > 1 { side.retain(id => id != code_id) }
-    }
-  }
+// A code that's split from `room` is free of any room that the decision still keeps `room` from.
+fn Model.after_split(self, decision: Decision, code_id: Int, room: Int) -> Decision {
+  decision.filter(((ours, theirs)) => {
+    if ours != code_id and theirs != code_id { return true }
+    against = @code(if ours == code_id { theirs } else { ours }).room
+    not decision.any(pair => @rooms_of(pair) == (room, against))
+  })
 }
 
 fn Model.is_new_room(self, room: Int) -> Bool {
@@ -243,7 +245,6 @@ fn Model.send_room(edit self, listing: Int, code: Str, said: Said, reply: Reply)
         or (detail is not :capacity | :view and clashes(answer, [earlier]) and is_alone_in_saying)
     })
 
-    if leaves { @leave_decisions(was.id) }
     fits = sent.id == was.id and if leaves { fits } else { sent.room == was.room }
   }
 
@@ -271,7 +272,8 @@ fn Model.merge_hotels(edit self, survivor: Int, duplicate: Int, reply: Reply) ->
 }
 
 fn Model.merge_rooms(edit self, survivor: Int, duplicate: Int) {
-  @kept_apart = @kept_apart.filter(decision => not @is_between(decision, survivor, duplicate))
+  joined = @code_pairs(survivor, duplicate) + @code_pairs(duplicate, survivor)
+  for edit decision in @kept_apart { decision.retain(pair => not joined.has(pair)) }
   for edit code in @codes {
     if code.room == duplicate { code.room = survivor }
   }
