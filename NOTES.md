@@ -19,7 +19,7 @@
 11. An editor may merge rooms whose beds or accessibility conflict, but only by naming each conflict.
 12. Names and free text aren't compared when rooms are paired.
 13. A code whose changed detail contradicts another description of its room type moves to a room type of its own. So does one that replaces its stated beds or an accessibility feature, if the room type has other codes and none of them states that detail.
-14. An editor's decision to keep rooms apart holds until it's overruled, and never passes to a room that has none of the codes they decided on.
+14. An editor's decision to keep rooms apart holds until it's overruled, and never passes to a room that has none of the codes they decided on. No supplier's feed undoes it.
 15. An account has one token at a time, so once mine is replaced, the old one is refused.
 16. A hotel is merged away only if the editor named it by its own id.
 
@@ -29,7 +29,8 @@
 - A room type is named by its code in the surviving listing, or else by its oldest code. Guests see only the details that all of its suppliers state alike, and each offer in its own supplier's words.
 - Rooms are merged automatically only when their hotels are. A room that arrives or changes later can at most become part of a doubtful pair.
 - A merged room type's id still filters offers and reviews, but an editor's decision that names it gets 409.
-- A decision to keep two rooms apart is about the codes that they had then. It follows those through merges, outlasts new descriptions, and ends when it's overruled. An editor's split counts as one. When a code leaves its room type, the decision goes with it, unless another of the decision's codes stays behind. Then the code that left can come up for review again.
+- A decision to keep two rooms apart is about the codes that they had then, and follows those through merges. An editor's split counts as one. A code that leaves because its description changed stays apart from all that it was decided against, and so do the codes that stay. A code that joined later takes nothing with it. An overrule ends a decision only between the codes that it brings together.
+- A code that an editor splits off keeps a decision, unless a code that stays behind holds the same decision against the same room. Then the code that left can come up for review again.
 - Offers, reservations and reviews go with their room code, in a split too.
 - A room code can't be deleted or moved to another listing. Codes are case-sensitive, and can't contain a slash.
 - Sending a room replaces its whole description. A null `listing` or `name` gets 400. So does an unknown view, and an unknown field, kind of bed or feature, even if it's null.

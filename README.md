@@ -98,7 +98,7 @@ These proofs stop at the SQL. They don't show that a decision is given the right
 **Only tested,** in src/scenes/:
 - All of the SQL, and so that offers and reviews follow a merge, and that the queue's counts are right. A plain model takes drawn feeds, merges, decisions, offers, reservations and reviews beside the server, with every detail varied.
 - That a hotel is only merged by its own id.
-- That no decision to keep rooms apart is lost or made up, through drawn merges, splits and changed descriptions.
+- That no decision to keep rooms apart is lost or made up, through drawn merges, splits and changed descriptions, and that no description ends any part of one.
 - Who may call what. The access test can't try its rules about unchanged rows on the two merge routes, and says so. A scene in merges.tests does that.
 - That no reply to anyone but its guest and its supplier depends on an unreviewed reservation, and that the supplier can't tell whose it is. How long a reply takes isn't compared.
 - Races, retries and crashes. Five chosen races each run with 128 head starts, and drawn steps are sent four at once. A plain `stet test` tries only a few of those, and `--thorough` all.

@@ -217,8 +217,15 @@ pub fn room_codes_to_regroup(hotel: Recounted) -> Writable<RoomCodes, Everyone> 
 pub type Decisions {}
 Decisions is tables.Shared { name = "decision" }
 
+pub fn decisions() -> Rows<Decisions> { Decisions.rows().read_only() }
+
 pub fn decisions_by(editor: Editor) -> Writable<Decisions, Everyone> {
   Decisions.rows().restrict_to("editor_id = {editor.id}")
+}
+
+// package.stet lets only doubts.stet call this.
+pub fn decision_copies(_hotel: Recounted) -> Writable<Decisions, Everyone> {
+  Decisions.rows().restrict_to("original_id is not null")
 }
 
 pub type DecisionCodes {}

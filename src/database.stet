@@ -258,5 +258,11 @@ pub Migrations is db.Schema {
       "index_reservation_by_time",
       "create index concurrently if not exists reservation_by_time on reservation (created_at, id)",
     ),
+
+    // A code that a new description moves out of its room type takes a copy of a decision with it.
+    db.step(
+      "add_decision_original_id",
+      "alter table decision add column original_id bigint references decision",
+    ),
   ]
 }

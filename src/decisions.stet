@@ -71,6 +71,7 @@ fn split_room(editor: Editor, edit tx: Tx, id: Int, split: Split) -> NewRoomType
   }
 
   (room_type_id, _) = doubts.change_rooms(edit tx, hotel_id, (same, hotel) => {
+    doubts.leave_decisions(editor, edit same, hotel, split.room_code_id)
     own = room_types.split_off(edit same, hotel, split.room_code_id)
     doubts.keep_apart(editor, edit same, hotel, id, own)
     own

@@ -51,17 +51,80 @@ pub fn keep_apart(editor: Editor, edit tx: Tx, hotel: Recounted, a: Int, b: Int)
     """)
 }
 
-// Call this before a code leaves its room type. A decision stays with the room type if another of
-// its codes does, and otherwise goes with this one.
-pub fn leave_decisions(edit tx: Tx, hotel: Recounted, room_code_id: Int) {
+// A decision on a room type that a code is about to leave. `against` is its other room type, unless
+// it has been overruled. A copy has the `original_id` of the decision that the editor made.
+data Decision is Row {
+  id: Int,
+  original_id: Int,
+  against: Int?,
+  has_leaving_code: Bool,
+  has_staying_code: Bool,
+}
+
+fn decisions_around(edit tx: Tx, room_code_id: Int) -> List<Decision> {
+  room = row.required(
+    tx.one<Int>("select room_type_id from {access.room_codes()} where id = {room_code_id}")
+  )
+  tx.all<Decision>("""
+    select decision.id, coalesce(original_id, decision.id) as original_id,
+      max(room_type_id) filter (where room_type_id <> {room}) as against,
+      bool_or(room_code_id = {room_code_id}) as has_leaving_code,
+      bool_or(room_code_id <> {room_code_id} and room_type_id = {room}) as has_staying_code
+    from {access.decisions()}
+    join {access.decision_codes()} on decision_code.decision_id = decision.id
+    join {access.room_codes()} on room_code.id = decision_code.room_code_id
+    where decision.id in (
+      select named.decision_id from {access.decision_codes()} named
+      join {access.room_codes()} member on member.id = named.room_code_id
+      where member.room_type_id = {room})
+    group by decision.id, decision.original_id
+    """)
+}
+
+// Call this before a code leaves its room type. A decision is about just two room types, so the
+// code gets a copy of each that it shares with one that stays. Either can then be overruled alone.
+pub fn carry_decisions(edit tx: Tx, hotel: Recounted, room_code_id: Int) {
+  shared = decisions_around(edit tx, room_code_id)
+    .filter(one => one.has_leaving_code and one.has_staying_code)
+  in_force = shared.filter(one => one.against is not none).map(one => one.id)
+  if not in_force.is_empty() { copy_for(edit tx, hotel, room_code_id, in_force) }
+  take_out(edit tx, hotel, room_code_id, shared)
+}
+
+// Each copy lists this code, and the decision's codes in its other room type.
+fn copy_for(edit tx: Tx, hotel: Recounted, room_code_id: Int, ids: [Int]) {
+  copy_ids = tx.execute_all<Int>("select nextval('decision_id_seq') from unnest({ids}::bigint[])")
+  tx.execute("""
+    insert into {access.decision_copies(hotel)} (id, editor_id, original_id)
+    select copy_id, editor_id, coalesce(original_id, decision.id)
+    from unnest({ids}::bigint[], {copy_ids}::bigint[]) copied (id, copy_id)
+    join {access.decisions()} on decision.id = copied.id
+    """)
+  tx.execute("""
+    insert into {access.decision_codes_in(hotel)} (decision_id, room_code_id)
+    select copy_id, room_code_id
+    from unnest({ids}::bigint[], {copy_ids}::bigint[]) copied (id, copy_id)
+    join {access.decision_codes()} on decision_code.decision_id = copied.id
+    join {access.room_codes()} on room_code.id = decision_code.room_code_id
+    join {access.room_codes()} leaving on leaving.id = {room_code_id}
+    where room_code.id = leaving.id or room_code.room_type_id <> leaving.room_type_id
+    """)
+}
+
+// An editor's split says that a code never belonged in its room type. So it's let off each decision
+// that a code which stays still holds against the same room, whether in the original or a copy.
+pub fn leave_decisions(_editor: Editor, edit tx: Tx, hotel: Recounted, room_code_id: Int) {
+  decisions = decisions_around(edit tx, room_code_id)
+  held =
+    Set.of(decisions.filter(one => one.has_staying_code).map(one => (one.original_id, one.against)))
+  left = decisions.filter(one => held.has((one.original_id, one.against)))
+  take_out(edit tx, hotel, room_code_id, left)
+}
+
+fn take_out(edit tx: Tx, hotel: Recounted, room_code_id: Int, decisions: [Decision]) {
   tx.execute("""
     delete from {access.decision_codes_in(hotel)}
-    where room_code_id = {room_code_id} and decision_id in (
-      select other.decision_id from {access.room_codes()} leaving
-      join {access.room_codes()} staying
-        on staying.room_type_id = leaving.room_type_id and staying.id <> leaving.id
-      join {access.decision_codes()} other on other.room_code_id = staying.id
-      where leaving.id = {room_code_id})
+    where room_code_id = {room_code_id} and decision_id = any({decisions.map(one => one.id)})
     """)
 }
 

@@ -70,9 +70,10 @@ pub fn add(edit tx: Tx, hotel: Recounted) -> Int {
   row.required(tx.execute_one<Int>("insert into {types} (merged_into) values (null) returning id"))
 }
 
-// Moves a code that shares its room type to a new one, and returns that one's id.
+// Moves a code that shares its room type to a new one, and returns that one's id. The code stays
+// apart from all that it was decided against.
 pub fn split_off(edit tx: Tx, hotel: Recounted, room_code_id: Int) -> Int {
-  doubts.leave_decisions(edit tx, hotel, room_code_id)
+  doubts.carry_decisions(edit tx, hotel, room_code_id)
   id = add(edit tx, hotel)
   tx.must_change(
     "update {access.room_codes_to_regroup(hotel)} set room_type_id = {id} where id = {room_code_id}"

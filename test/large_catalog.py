@@ -147,6 +147,11 @@ def requests_about(n, atlas, gail, mia):
         (atlas, "POST", f"/supplier/rooms/R{room}/offers", offer),
         (atlas, "DELETE", f"/supplier/offers/{room}"),
         (atlas, "GET", "/supplier/reservations"),
+        # New beds move a code out of a merged room type, and it takes a decision with it.
+        (ADMIN, "POST", f"/room-types/{room + 2}/merge", {"duplicate": twin + 2}),
+        (ADMIN, "POST", f"/room-types/{room + 2}/keep-apart", {"other": twin + 3}),
+        (atlas, "PUT", f"/supplier/rooms/R{room + 2}", {**sent, "details": {"beds": {"king": 1}}}),
+        (atlas, "PUT", f"/supplier/rooms/R{room + 2}", {**sent, "details": {"beds": {"single": 2}}}),
     ]
 
 

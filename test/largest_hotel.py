@@ -118,6 +118,8 @@ def check_largest_hotel():
     timed("POST", f"/room-types/{survivor}/merge", {"duplicate": duplicate, "accept": ["view"]})
     changed = timed("PUT", "/supplier/rooms/R0", room(9, 0), token=tokens[1])
     assert changed["room_type_id"] != survivor
+    merge = {"duplicate": changed["room_type_id"], "accept": ["view"]}
+    assert timed("POST", f"/room-types/{other}/merge", merge, 409)["code"] == "known_to_differ"
 
     # A supplier takes back what it said of a merged room, which stays merged.
     shared = call(tokens[0], "GET", "/supplier/rooms/R1")["room_type_id"]

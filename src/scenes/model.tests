@@ -122,7 +122,9 @@ fn Model.missing(self, rooms: [Int]) -> List<Detail> {
   Detail.all.filter(detail => @answers(rooms, detail).has(:unknown))
 }
 
-pub fn Model.rooms_of(self, pair: (Int, Int)) -> (Int, Int) { (@code(pair.0).room, @code(pair.1).room) }
+pub fn Model.rooms_of(self, pair: (Int, Int)) -> (Int, Int) {
+  (@code(pair.0).room, @code(pair.1).room)
+}
 
 pub fn Model.code_pairs(self, a: Int, b: Int) -> List<(Int, Int)> {
   @code_ids(a).flat_map(ours => @code_ids(b).map(theirs => (ours, theirs)))
@@ -217,7 +219,9 @@ pub fn Model.follow(edit self, step: Step, reply: Reply) -> Bool {
   true
 }
 
-fn Model.keep_apart(edit self, a: Int, b: Int) { @kept_apart.push(@code_pairs(a, b) + @code_pairs(b, a)) }
+fn Model.keep_apart(edit self, a: Int, b: Int) {
+  @kept_apart.push(@code_pairs(a, b) + @code_pairs(b, a))
+}
 
 // A code that's split from `room` is free of any room that the decision still keeps `room` from.
 fn Model.after_split(self, decision: Decision, code_id: Int, room: Int) -> Decision {
