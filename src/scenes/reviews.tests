@@ -1,6 +1,11 @@
-import server/scenarios { day, move_clock }
+import sim
+import sql
+import server/scenarios { Reply, TestClient, day, move_clock }
 import ../samples { king, twin }
-import ./steps { add_offer, duplicates, expect_refusal, join, reserve, send_room, with_server }
+import ./steps {
+  Duplicates, add_offer, duplicates, expect_refusal, join, race, reserve_offer, reserve, send_room,
+  sign_in, with_server, with_upgraded_server,
+}
 
 with scenarios
 
@@ -41,6 +46,103 @@ test "a stay gets one review, from its own guest, once it has begun" {
 
     listed = gail.get("/hotels/{two.survivor}/reviews")
     expect listed.int_at("items.size") == 1 and listed.int_at("items.0.rating") == 3
+  })
+}
+
+// Each of the two listings has a room on offer.
+fn on_sale() -> Duplicates {
+  two = duplicates()
+  for supplier in [two.atlas, two.beacon] {
+    _ = (send_room(supplier, "K", king), add_offer(supplier, "K"))
+  }
+
+  two
+}
+
+// Reserves the offer at that position in the hotel's list, and returns the reservation's id.
+fn stay(guest: TestClient, hotel: Int, at: Int = 0, check_in: Str = "2027-03-01") -> Int {
+  offers = guest.get("/hotels/{hotel}/offers")
+  (id, hash) = (offers.int_at("items.{at}.id"), offers.text_at("items.{at}.promise_hash"))
+  reserve_offer(guest, id, hash, check_in).int_at("id")
+}
+
+fn rate(guest: TestClient, reservation: Int, rating: Int) -> Reply {
+  guest.put("/reservations/{reservation}/review", "\{\"rating\":{rating}}")
+}
+
+fn is_already_reviewed(reply: Reply) -> Bool {
+  reply.status() == 409 and reply.text_at("code") == "already_reviewed"
+}
+
+fn ratings(reader: TestClient, hotel: Int) -> List<Int> {
+  listed = reader.get("/hotels/{hotel}/reviews")
+  List.filled_by(listed.int_at("items.size"), i => listed.int_at("items.{i}.rating")).sorted()
+}
+
+test "a guest reviews a hotel once, whichever suppliers they reserved from" {
+  with_server(() => {
+    (two, gail, hugo) = (on_sale(), join("gail", :guest), join("hugo", :guest))
+    (hotel, _) = (two.survivor, two.merge())
+    (first, second) = (stay(gail, hotel, 0), stay(gail, hotel, 1))
+    expect rate(gail, first, 1).status() == 204
+    expect is_already_reviewed(rate(gail, second, 1))
+    expect is_already_reviewed(rate(gail, stay(gail, hotel, 0), 1))
+    expect rate(gail, stay(gail, hotel, 0, "2027-03-10"), 1).text_at("code") == "too_early"
+
+    expect rate(gail, first, 2).status() == 204
+    expect rate(hugo, stay(hugo, hotel), 5).status() == 204
+    expect ratings(gail, hotel) == [2, 5]
+  })
+}
+
+test "two reviews that a merge brings together both stay, and their guest gets no third" {
+  with_server(() => {
+    (two, gail) = (on_sale(), join("gail", :guest))
+    stays = [stay(gail, two.survivor), stay(gail, two.duplicate)]
+    for id in stays { expect rate(gail, id, 1).status() == 204 }
+    expect two.merge().status() == 200
+    expect ratings(gail, two.survivor) == [1, 1]
+
+    expect rate(gail, stays[0], 2).status() == 204 and rate(gail, stays[1], 3).status() == 204
+    expect is_already_reviewed(rate(gail, stay(gail, two.survivor), 4))
+    expect ratings(gail, two.survivor) == [2, 3]
+  })
+}
+
+// A guest has three reservations in one hotel, and has reviewed two.
+const old_rows: Sql = `
+  insert into account (name, role) values ('atlas', 'supplier'), ('gail', 'guest');
+  insert into listing (supplier_id, code, name, address) values (2, 'H', 'Miramar', 'Porto');
+  with added as (insert into room_type (merged_into) values (null))
+  insert into room_code (supplier_id, code, listing_id, room_type_id, name, description, details)
+  values (2, 'K', 1, 1, 'King', '', '{"accessibility":{}}');
+  insert into offer (room_code_id, nightly_price, currency, first_night, last_night)
+  values (1, 100, 'EUR', '2027-01-01', '2027-01-31');
+  insert into reservation
+    (guest_id, offer_id, room_code_id, check_in, check_out, nightly_price, currency, promise)
+  select 3, 1, 1, '2027-01-01', '2027-01-02', 100, 'EUR', '{}' from generate_series(1, 3);
+  insert into review (reservation_id, room_code_id, rating, text) values (1, 1, 1, ''), (2, 1, 1, '')
+  `
+
+test "a guest's several reviews from an earlier release stay, and can be replaced" {
+  with_upgraded_server(24, [old_rows], () => {
+    gail = sign_in("gail", 3)
+    expect rate(gail, 2, 4).status() == 204
+    expect is_already_reviewed(rate(gail, 3, 5))
+    expect ratings(gail, 1) == [1, 4]
+  })
+}
+
+test "of a guest's two first reviews of a hotel at once, one is refused" (seed: sim.Seed) {
+  set_time_limit(2m)
+  with_server(() => {
+    (two, gail) = (on_sale(), join("gail", :guest))
+    (hotel, _) = (two.survivor, two.merge())
+    (first, second) = (stay(gail, hotel, 0), stay(gail, hotel, 1))
+    replies = race(seed, () => rate(gail, first, 1), () => rate(gail, second, 2))
+    expect replies.count(reply => reply.status() == 204) == 1
+    expect replies.count(reply => is_already_reviewed(reply)) == 1
+    expect ratings(gail, hotel) == if replies[0].status() == 204 { [1] } else { [2] }
   })
 }
 
