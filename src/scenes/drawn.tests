@@ -380,6 +380,14 @@ test "as suppliers state, change and drop one detail, codes move as in the model
 
 // ## Steps at once
 
+fn Scene.send_at_once(self, steps: [Step], edit drawer: Drawer) -> List<(Step, Reply)> {
+  delays = steps.map(_ => 1ms * drawer.rng.below(40))
+  tasks.map_index(steps.size, i => {
+    sim.sleep(delays[i])
+    (copy steps[i], @send(steps[i]))
+  })
+}
+
 // Takes the steps in the model, in whichever order explains their replies and what's now shown.
 fn explained(model: Model, calls: [(Step, Reply)], shown: Catalog) -> Model? {
   if calls.is_empty() {
@@ -414,13 +422,61 @@ test "drawn steps that are sent at once act as if they came in some order" (seed
         drawer.sale_step(scene.model, read),
       ]
 
-      delays = steps.map(_ => 1ms * drawer.rng.below(40))
-      calls = tasks.map_index(steps.size, i => {
-        sim.sleep(delays[i])
-        (copy steps[i], scene.send(steps[i]))
-      })
-
+      calls = scene.send_at_once(steps, edit drawer)
       scene.model = explained(scene.model, calls, scene.read_catalog())
+        else panic("no order of these steps explains the server's replies")
+    }
+  })
+}
+
+// ## Guests' reviews
+
+// One guest reviews two of their stays, any guest reviews another, and two hotels may be merged.
+fn Drawer.reviews_and_a_merge(edit self, model: Model) -> List<Step> {
+  first = @one_of(model.reservations)
+  second = @one_of(model.reservations.filter(one => one.guest == first.guest))
+  reviews = [first, second, @one_of(model.reservations)].map(
+    one => Step.review(one.guest, one.id, 1 + @rng.below(5))
+  )
+  reviews + [@hotel_merge(model)]
+}
+
+// Returns the ids of the reservations whose reviews are on show, in any hotel.
+fn reviewed(shown: Catalog) -> List<Text> {
+  shown.hotels.flat_map(hotel => hotel.reviews.map(review => review.text))
+}
+
+test "no guest adds to their reviews of a hotel, and no review is lost" (seed: sim.Seed) {
+  set_time_limit(5m)
+  with_server(() => {
+    var scene = Scene.new(), drawer = Drawer(seed), before = List<Text>()
+    for listing in copy scene.model.listings {
+      scene.take_step(:send_room(listing.id, listing.code, drawer.usual[0]))
+    }
+
+    for code in copy scene.model.codes { scene.take_step(:add_offer(code.id, 100)) }
+    read = scene.read_offers()
+    for _ in 0..8 {
+      ReadOffer { offer, promise_hash } = drawer.one_of(read)
+      scene.take_step(:reserve(drawer.rng.below(guest_count), offer, promise_hash))
+    }
+
+    for _ in 0..3 {
+      calls = scene.send_at_once(drawer.reviews_and_a_merge(scene.model), edit drawer)
+      shown = scene.read_catalog()
+      after = reviewed(shown)
+      expect before.all(id => after.has(id))
+
+      // These are the hotels as they were before this round's merge.
+      for hotel in scene.model.hotel_ids() {
+        for guest in 0..guest_count {
+          stays = scene.model.stays_in(guest, hotel).map(one => "{one.id}")
+          expect stays.count(id => after.has(id)) <= max(stays.count(id => before.has(id)), 1)
+        }
+      }
+
+      before = after
+      scene.model = explained(scene.model, calls, shown)
         else panic("no order of these steps explains the server's replies")
     }
   })

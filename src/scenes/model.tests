@@ -99,6 +99,14 @@ fn Model.codes_of(self, room: Int) -> List<Code> { @codes.filter(code => code.ro
 pub fn Model.code_ids(self, room: Int) -> List<Int> { @codes_of(room).map(code => code.id) }
 pub fn Model.hotel_of(self, room: Int) -> Int { @listing(@codes_of(room)[0].listing).hotel }
 
+fn Model.hotel_of_stay(self, reserved: Reservation) -> Int {
+  @listing(@code(@offer(reserved.offer_id).code_id).listing).hotel
+}
+
+pub fn Model.stays_in(self, guest: Int, hotel: Int) -> List<Reservation> {
+  @reservations.filter(one => one.guest == guest and @hotel_of_stay(one) == hotel)
+}
+
 pub fn Model.rooms_in(self, hotel: Int) -> List<Int> {
   codes = @codes.filter(code => @listing(code.listing).hotel == hotel)
   Set.of(codes.map(code => code.room)).keys().sorted()
@@ -175,7 +183,9 @@ fn Model.refusal(self, step: Step) -> Int? {
       if @promise(@offer(seen.id).code_id) == seen.promise { none } else { 409 }
     }
     :review(guest, id, _) => {
-      if @reservations.any(one => one.id == id and one.guest == guest) { none } else { 404 }
+      reserved = @reservations.first_where(one => one.id == id and one.guest == guest) else return 404
+      nearby = @stays_in(guest, @hotel_of_stay(reserved))
+      if reserved.rating is none and nearby.any(one => one.rating is not none) { 409 } else { none }
     }
   }
 }
