@@ -2,7 +2,6 @@
 
 ## Open questions
 - **Should a supplier be able to retire or move a room code?** Today it can't. A code that was sent under the wrong listing stays on show there, and a listing that has ever had 200 codes takes no more.
-- **Who may review?** Reservations are free and unlimited, and can be reviewed from the day of check-in. So one guest can reserve tonight 300 times and leave 300 one-star reviews, which nobody can remove. The alternatives are one review for each guest and hotel, or a stay that the supplier confirms.
 - **Does an editor accept a conflict, or the two values that they saw?** Today it's the conflict. If they saw `sea` against `partial_sea`, and the supplier has since sent `no_view`, `"accept": ["view"]` still merges. The alternative is to send back a hash of what they read, as a guest does.
 
 ## Rules that must always hold
@@ -22,6 +21,7 @@
 14. An editor's decision to keep rooms apart holds until it's overruled, and never passes to a room that has none of the codes they decided on. No supplier's feed undoes it.
 15. An account has one token at a time, so once mine is replaced, the old one is refused.
 16. A hotel is merged away only if the editor named it by its own id.
+17. Once I have a review of a hotel I can't add another, and no review is ever lost.
 
 ## Other rules
 - A merged hotel keeps the name and address of its surviving listing. The duplicate's id, names and managers all lead to it. A merge of hotels can't be undone.
@@ -41,5 +41,6 @@
 - A night is past once its date has ended everywhere, which is noon UTC on the next day.
 - A new reservation's id is a random number of 15 digits. Reservations are listed oldest first.
 - A reservation has one review, which its guest may write or replace from the day of check-in, in UTC. Reviews don't name their authors. A review's `text` may be left out, but null gets 400.
+- A guest who has a review in any of a hotel's merged listings gets 409 `already_reviewed` for a first review of another reservation there, or `too_early` if that stay hasn't begun. If they have several, from before this rule or from a merge of hotels, all stay and each can be replaced.
 - A supplier sees the reservations of its own offers, without who made them.
 - A listing has at most 200 room codes, and a hotel 2,000. A room sleeps at most 200, with at most 100 beds of a kind. A code has at most 100 characters, a name 200, an address 500, and a description or a review 4,000.

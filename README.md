@@ -66,7 +66,7 @@ Every route but `GET /healthz` needs a bearer token. A `?` marks an optional fie
 | | `GET /hotels/:id/offers`, `GET /hotels/:id/reviews` | Both take `?room_type_id=` |
 | guest | `POST /reservations` | `offer_id`, that offer's `promise_hash`, `check_in`, `check_out` |
 | | `GET /reservations`, `GET /reservations/:id` | |
-| | `PUT /reservations/:id/review` | `rating` from 1 to 5, `text?` |
+| | `PUT /reservations/:id/review` | `rating` from 1 to 5, `text?`. A guest adds one review of a hotel, and can replace it |
 
 In a room, `description`, `details` and any part of `details` may be left out or null. Both mean that it's unknown, even if an earlier request stated it. The exception is a count inside `beds`, which counts single, double, queen, king, bunk, sofa_bed and futon: a kind that's left out means none of that kind, so a null count gets 400. `view` is no_view, courtyard, street, city, garden, park, pool, mountain, river, lake, partial_sea or sea.
 
@@ -99,8 +99,9 @@ These proofs stop at the SQL. They don't show that a decision is given the right
 - All of the SQL, and so that offers and reviews follow a merge, and that the queue's counts are right. A plain model takes drawn feeds, merges, decisions, offers, reservations and reviews beside the server, with every detail varied.
 - That a hotel is only merged by its own id.
 - That no decision to keep rooms apart is lost or made up, through drawn merges, splits and changed descriptions, and that no description ends any part of one.
+- That a guest can't add a second review of a hotel, even by requests that arrive together.
 - Who may call what. The access test can't try its rules about unchanged rows on the two merge routes, and says so. A scene in merges.tests does that.
 - That no reply to anyone but its guest and its supplier depends on an unreviewed reservation, and that the supplier can't tell whose it is. How long a reply takes isn't compared.
-- Races, retries and crashes. Five chosen races each run with 128 head starts, and drawn steps are sent four at once. A plain `stet test` tries only a few of those, and `--thorough` all.
+- Races, retries and crashes. Six chosen races each run with 128 head starts, and drawn steps are sent four at once. A plain `stet test` tries only a few of those, and `--thorough` all.
 
 test/largest_hotel.py takes two copies of the built program to the size limits. test/large_catalog.py, which needs psql, checks that a request to each route reads few rows in a catalog of 4,000 hotels. A search by name is the exception, and may read every listing.

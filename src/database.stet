@@ -264,5 +264,14 @@ pub Migrations is db.Schema {
       "add_decision_original_id",
       "alter table decision add column original_id bigint references decision",
     ),
+
+    // Without this, a guest's first review would read all of their hotel's reservations.
+    db.step(
+      "index_reservation_by_guest_and_code",
+      """
+        create index concurrently if not exists reservation_by_guest_and_code
+        on reservation (guest_id, room_code_id)
+        """,
+    ),
   ]
 }

@@ -32,6 +32,9 @@ claim never uses room_types.absorb except [room_types.merge_partners, room_types
 claim never uses access.reservations_to_add except [reservations.save]
 claim never uses reservations.save except [reservations.reserve]
 
+// A review is only written by the route that looks for its guest's others.
+claim never uses access.own_reviews except [reviews.put_review]
+
 fn add_routes(edit router: http.Router<Text>) {
   accounts.add_routes(edit router)
   listings.add_routes(edit router)

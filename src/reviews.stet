@@ -5,6 +5,7 @@ import sql { Row }
 import time { Date }
 import server/db { Page, Tx }
 import server/http { SignedIn }
+import server/row
 import server/verbs { Verbs }
 import ./access { Guest }
 import ./hotels { Paging, RoomFilter }
@@ -20,7 +21,7 @@ type Rating = Int where 1 <= it <= 5
 data SentReview is Json { rating: Rating, text: Prose = "" }
 data Reserved is Row { id: Int, room_code_id: Int, check_in: Date }
 
-// A reservation has one review, which its guest can replace.
+// A guest can add one review of a hotel, and replace any that they have.
 fn put_review(guest: Guest, edit tx: Tx, id: Int, sent: SentReview) {
   reserved = error.found(tx.find<Reserved>(access.own_reservations(guest), id))
   if time.date(Clock.now()) < reserved.check_in {
@@ -32,11 +33,30 @@ fn put_review(guest: Guest, edit tx: Tx, id: Int, sent: SentReview) {
     where reservation_id = {id}
     """)
   if replaced == 0 {
+    if has_reviewed_hotel_of(guest, edit tx, reserved.room_code_id) {
+      fail error.conflict("you've already reviewed that hotel", code: "already_reviewed")
+    }
+
     tx.execute("""
       insert into {access.own_reviews(guest)} (reservation_id, room_code_id, rating, text)
       values ({id}, {reserved.room_code_id}, {sent.rating}, {sent.text})
       """)
   }
+}
+
+// No constraint can keep this rule, since a merge of hotels may bring a guest's reviews together.
+// Transactions are serializable, so of two first reviews at once, one sees the other.
+fn has_reviewed_hotel_of(guest: Guest, edit tx: Tx, room_code_id: Int) -> Bool {
+  hotel_id = row.required(tx.one<Int>("""
+    select hotel_id from {access.listings()}
+    where id = (select listing_id from {access.room_codes()} where room_code.id = {room_code_id})
+    """))
+  count = row.required(tx.one<Int>("""
+    select count(*) from {access.own_reservations(guest)}
+    join {access.room_codes_of_hotel(hotel_id)} on room_code.id = reservation.room_code_id
+    join {access.reviews()} on review.reservation_id = reservation.id
+    """))
+  count > 0
 }
 
 data Review is Json, Row { id: Int, room_type_id: Int, rating: Int, text: Text, created_at: Moment }

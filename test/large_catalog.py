@@ -22,7 +22,8 @@ MAX_ROWS = 2000
 
 # Two suppliers list the same 4,000 hotels, with five rooms each. Atlas has the odd listings, which
 # are the survivors. Each room has an offer, and each of two guests has reserved it. Hugo has
-# reviewed his stays, and each hotel has a decision and a place in the review queue.
+# reviewed his stays, and each hotel has a decision and a place in the review queue. Hugo has also
+# reserved each hotel that the requests are about another 3,000 times.
 ATLAS, BEACON, GAIL, MIA = 2, 3, 4, 6
 CATALOG = """
 begin;
@@ -46,6 +47,11 @@ insert into reservation
   from generate_series(1, 80000) n;
 insert into review (reservation_id, room_code_id, rating, text)
   select 2 * n, n, 3, '' from generate_series(1, 40000) n;
+insert into reservation
+    (guest_id, offer_id, room_code_id, check_in, check_out, nightly_price, currency, promise)
+  select guest_id, offer_id, room_code_id, check_in, check_out, nightly_price, currency, promise
+  from reservation, generate_series(1, 300)
+  where guest_id = 5 and room_code_id between 30001 and 30120;
 insert into decision (editor_id) select 1 from generate_series(1, 4000);
 insert into decision_code select (n + 1) / 2, 5 * n - 4 from generate_series(1, 8000) n;
 insert into review_queue select 2 * n - 1, 24 from generate_series(1, 4000) n;

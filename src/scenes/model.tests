@@ -183,7 +183,8 @@ fn Model.refusal(self, step: Step) -> Int? {
       if @promise(@offer(seen.id).code_id) == seen.promise { none } else { 409 }
     }
     :review(guest, id, _) => {
-      reserved = @reservations.first_where(one => one.id == id and one.guest == guest) else return 404
+      reserved =
+        @reservations.first_where(one => one.id == id and one.guest == guest) else return 404
       nearby = @stays_in(guest, @hotel_of_stay(reserved))
       if reserved.rating is none and nearby.any(one => one.rating is not none) { 409 } else { none }
     }
