@@ -1,8 +1,7 @@
 # Notes
 
 ## Open questions
-- **Should a supplier be able to retire or move a room code?** Today it can't. A code that was sent under the wrong listing stays on show there, and a listing that has ever had 200 codes takes no more.
-- **Does an editor accept a conflict, or the two values that they saw?** Today it's the conflict. If they saw `sea` against `partial_sea`, and the supplier has since sent `no_view`, `"accept": ["view"]` still merges. The alternative is to send back a hash of what they read, as a guest does.
+None.
 
 ## Rules that must always hold
 1. Rooms with conflicting beds or accessibility features are never merged automatically. Nor are rooms that differ in capacity or view.
@@ -29,10 +28,11 @@
 - A room type is named by its code in the surviving listing, or else by its oldest code. Guests see only the details that all of its suppliers state alike, and each offer in its own supplier's words.
 - Rooms are merged automatically only when their hotels are. A room that arrives or changes later can at most become part of a doubtful pair.
 - A merged room type's id still filters offers and reviews, but an editor's decision that names it gets 409.
+- `accept` names a detail, whatever its values are by the time of the merge. `accept` and `overrule` may be left out, but null gets 400.
 - A decision to keep two rooms apart is about the codes that they had then, and follows those through merges. An editor's split counts as one. A code that leaves because its description changed stays apart from all that it was decided against, and so do the codes that stay. A code that joined later takes nothing with it. An overrule ends a decision only between the codes that it brings together.
 - A code that an editor splits off keeps a decision, unless a code that stays behind holds the same decision against the same room. Then the code that left can come up for review again.
 - Offers, reservations and reviews go with their room code, in a split too.
-- A room code can't be deleted or moved to another listing. Codes are case-sensitive, and can't contain a slash.
+- A room code can't be retired, deleted or moved to another listing, so it counts toward its listing's limit for good. Codes are case-sensitive, and can't contain a slash.
 - Sending a room replaces its whole description. A null `listing` or `name` gets 400. So does an unknown view, and an unknown field, kind of bed or feature, even if it's null.
 - A room with no description is shown with `""`, and one with no known features with `"accessibility": {}`.
 - A price is in the currency's smallest unit. An offer can't be edited, only withdrawn.

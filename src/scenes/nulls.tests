@@ -170,3 +170,22 @@ test "whatever is null or left out is unknown, in a new room or an old one" (see
     }
   })
 }
+
+test "null is refused in an editor's merge of rooms, and in a review's text" {
+  with_server(() => {
+    (two, gail) = (duplicates(), join("gail", :guest))
+    _ = two.merge()
+    (ours, theirs) = (send_room(two.atlas, "K", king), send_room(two.beacon, "K", king))
+    (path, body) = ("/room-types/{ours}/merge", "\{\"duplicate\":{theirs}")
+    for field in ["accept", "overrule"] {
+      expect two.editor.post(path, "{body},\"{field}\":null}").status() == 400
+    }
+
+    expect two.editor.post(path, "{body}}").status() == 200
+
+    _ = add_offer(two.atlas, "K")
+    id = reserve(gail, gail.get("/hotels/{two.survivor}/offers"), "2027-03-01").int_at("id")
+    expect gail.put("/reservations/{id}/review", `{"rating":4,"text":null}`).status() == 400
+    expect gail.put("/reservations/{id}/review", `{"rating":4}`).status() == 204
+  })
+}
