@@ -38,7 +38,7 @@ api $ADMIN_TOKEN POST /hotels/1/merge '{"duplicate": 2}'
 api $ADMIN_TOKEN GET /hotels/1/combined | jq
 ```
 
-Stop any copy that predates the `decision` table before you start this build, since it wouldn't see editors' new decisions.
+Stop any copy that predates the `decision` table before you start this build, since it wouldn't see editors' new decisions. One that predates `decision.original_id` can run beside it, but lets a feed undo a decision until it's stopped.
 
 ## Routes
 
@@ -79,7 +79,7 @@ To merge rooms that conflict, an editor lists each conflict, as in `"accept": ["
 - When hotels are merged, two such rooms are merged exactly when each is the other's only match. So a tie never is, and no room is chosen twice. The report lists those merges and no others.
 - The function that merges rooms has just one other caller, which needs an editor. It merges exactly when they've accepted every conflict. Whether they also had to overrule is only tested.
 - A pair is doubtful exactly when no listing has both rooms, they conflict on nothing but capacity or view, and they haven't been kept apart. Each is found once, with exactly its conflicts and missing details. Cutting that list into pages is only tested.
-- The rule for a changed description says to leave the room type in just the two cases above. So staying never brings in a new conflict, and a code that replaces its stated beds or accessibility only stays among others if one of them states the new value.
+- The rule for a changed description says to leave the room type exactly when a changed detail contradicts another of its descriptions, or when stated beds or accessibility are replaced and there are others, all silent on that detail. So staying never brings in a new conflict, and a code that replaces its stated beds or accessibility only stays among others if one of them states the new value. Moving the code is only tested.
 - In the combined listing, a detail is agreed exactly when all of a room's suppliers state it alike, unconfirmed exactly when one omits it, and disputed exactly when two conflict. A dispute quotes each code that states the detail, with its own supplier and value, and nobody else.
 - A detail that a supplier didn't send stays unknown. That null is read as not sent is only tested.
 - An offer is listed with its promise's hash. A reservation is saved only if the guest sent the hash of the promise that's being saved, and only for the nights that they asked for, all within the offer's dates. The text that's hashed has every part of the promise. That the hash changes with that text is only tested.
