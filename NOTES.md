@@ -15,22 +15,29 @@ None.
 9. A null never counts as a "no", or as agreement.
 10. A room code is unique for its supplier, across all of that supplier's hotels.
 11. An editor may merge rooms whose beds or accessibility conflict, but only by naming each conflict.
-12. Names and free text aren't compared when rooms are paired.
+12. Names and free text aren't compared when rooms are merged automatically, or found doubtful. Only a suggestion looks at names, and it's only a hint.
 13. A code whose changed detail contradicts another description of its room type moves to a room type of its own. So does one that replaces its stated beds or an accessibility feature, if the room type has other codes and none of them states that detail.
 14. An editor's decision to keep rooms apart holds until it's overruled, and never passes to a room that has none of the codes they decided on. No supplier's feed undoes it.
 15. An account has one token at a time, so once mine is replaced, the old one is refused.
 16. A hotel is merged away only if the editor named it by its own id.
 17. Once I have a review of a hotel I can't add another, and no review is ever lost.
+18. My answer to a review sheet takes effect whole or not at all, and only on rooms that are as my sheet showed them, even when a feed or another editor arrives at that moment.
+19. An answer does nothing that single merges and keep-aparts would have refused.
+20. A suggestion never joins rooms that conflict, are sold separately or were kept apart.
 
 ## Other rules
 - A merged hotel keeps the name and address of its surviving listing. The duplicate's id, names and managers all lead to it. A merge of hotels can't be undone.
 - A hotel merge that names an id which has been merged away gets 409 `already_merged`, and the message names its survivor. An unknown id gets 404 first. Every other route follows an old hotel id to its survivor.
 - A room type is named by its code in the surviving listing, or else by its oldest code. Guests see only the details that all of its suppliers state alike, and each offer in its own supplier's words.
 - Rooms are merged automatically only when their hotels are. A room that arrives or changes later can at most become part of a doubtful pair.
-- A merged room type's id still filters offers and reviews, but an editor's decision that names it gets 409.
+- A merged room type's id still filters offers and reviews, but an editor's decision that names it gets 409. In an answer to a sheet it gets 400, since it isn't on the sheet.
 - `accept` names a detail, whatever its values are by the time of the merge. `accept` and `overrule` may be left out, but null gets 400.
 - A decision to keep two rooms apart is about the codes that they had then, and follows those through merges. An editor's split counts as one. A code that leaves because its description changed stays apart from all that it was decided against, and so do the codes that stay. A code that joined later takes nothing with it. An overrule ends a decision only between the codes that it brings together.
 - A code that an editor splits off keeps a decision, unless a code that stays behind holds the same decision against the same room. Then the code that left can come up for review again.
+- A sheet's hash is of what the hotel's rooms are now, so a change that's undone gives the old hash again. A listing's name or address isn't part of it, and keeping a pair apart a second time doesn't change it.
+- Two names match if they have the same words, each as many times, so "King King" isn't "King". Letters, digits and case are Unicode's, and an accent counts, however it's typed. Names that have no words match each other.
+- An answer's groups are checked one at a time, so an earlier group's `unaccepted_conflict` comes before a later one's `known_to_differ`. A malformed answer gets 400 before an unknown hotel gets 404.
+- An answer keeps each pair apart by a decision of its own, so each can be overruled alone.
 - Offers, reservations and reviews go with their room code, in a split too.
 - A room code can't be retired, deleted or moved to another listing, so it counts toward its listing's limit for good. Codes are case-sensitive, and can't contain a slash.
 - Sending a room replaces its whole description. A null `listing` or `name` gets 400. So does an unknown view, and an unknown field, kind of bed or feature, even if it's null.
