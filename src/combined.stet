@@ -23,11 +23,11 @@ data Listing is Row {
   address: Text,
 }
 
-data Claim { supplier: Text, code: Text, value: Value }
-data Disagreement { detail: Detail, claims: List<Claim> }
+pub data Claim { supplier: Text, code: Text, value: Value }
+pub data Disagreement { detail: Detail, claims: List<Claim> }
 
 // `unconfirmed` has the details that at least one seller leaves out.
-data RoomType {
+pub data RoomType {
   id: Int,
   name: Text,
   agreed: Details,
@@ -95,7 +95,7 @@ fn disagreements_in(room: SoldRoom) -> List<Disagreement> {
   disagreements
 }
 
-fn combine(room: SoldRoom) -> RoomType {
+pub fn combine(room: SoldRoom) -> RoomType {
   claim every detail: Detail {
     result.disagreements.any(shown => shown.detail == detail)
       == consensus.any_contradict(room.descriptions(), detail)

@@ -22,10 +22,10 @@ pub fn add_routes(edit router: http.Router<Text>) {
 }
 
 // The ids of two room types.
-data Pair is Row { low: Int, high: Int }
+pub data Pair is Json, Row { low: Int, high: Int }
 
 // A decision's codes are in two room types, or in one once it has been overruled.
-fn pairs_kept_apart(edit tx: Tx, hotel_id: Int) -> Set<Pair> {
+pub fn pairs_kept_apart(edit tx: Tx, hotel_id: Int) -> Set<Pair> {
   Set.of(tx.all<Pair>("""
     select min(room_code.room_type_id) as low, max(room_code.room_type_id) as high
     from {access.decision_codes()}
@@ -144,7 +144,7 @@ spec fn are_in_order(pairs: [(Int, Int)]) -> Bool {
 }
 
 // Returns positions in `rooms`, which are in order of their ids.
-fn undecided_pairs(rooms: [Room], apart: Set<Pair>) -> List<(Int, Int)> {
+pub fn undecided_pairs(rooms: [Room], apart: Set<Pair>) -> List<(Int, Int)> {
   claim every pair in result { needs_review(rooms, apart, pair.0, pair.1) }
   claim every i in 0..rooms.size {
     every j in 0..rooms.size {

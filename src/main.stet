@@ -24,6 +24,7 @@ import ./reservations
 import ./reviews
 import ./room_codes
 import ./room_types
+import ./sheets
 
 // No route can merge rooms except through a function whose claims say when it may.
 claim never uses room_types.absorb except [room_types.merge_partners, room_types.merge_by_hand]
@@ -52,6 +53,7 @@ fn add_routes(edit router: http.Router<Text>) {
     merges.add_routes(edit group)
     doubts.add_routes(edit group)
     decisions.add_routes(edit group)
+    sheets.add_routes(edit group)
   })
 }
 

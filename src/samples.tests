@@ -1,4 +1,4 @@
-// Descriptions of rooms that the tests share. Each differs from `king` in one detail.
+// Descriptions of rooms that the tests share. Most differ from `king` in one detail.
 import ./details { Accessibility, Beds, Detail, Details }
 
 const no_features = Accessibility {
@@ -25,6 +25,10 @@ pub const roll_in_king = Details {
   ..king,
   accessibility: Accessibility { ..no_features, roll_in_shower: true },
 }
+
+// These two leave out accessibility, as most feeds do.
+pub const plain_king = Details { ..king, accessibility: Accessibility {} }
+pub const plain_twin = Details { ..twin, accessibility: Accessibility {} }
 
 pub fn king_but_for(detail: Detail) -> Details {
   var other = king

@@ -142,6 +142,7 @@ def requests_about(n, atlas, gail, mia):
         (ADMIN, "DELETE", f"/hotels/{hotel}/managers/{MIA}"),
         (ADMIN, "GET", "/review-queue"),
         (ADMIN, "GET", f"/hotels/{hotel}/doubtful-pairs"),
+        (ADMIN, "GET", f"/hotels/{hotel}/review-sheet"),
         (ADMIN, "POST", f"/room-types/{room}/keep-apart", {"other": twin + 1}),
         (ADMIN, "POST", f"/room-types/{room}/merge", {"duplicate": twin}),
         (ADMIN, "POST", f"/room-types/{room}/split", {"room_code_id": room}),

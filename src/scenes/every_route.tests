@@ -68,7 +68,7 @@ fn set_up(name: Str) -> Customer {
     staff: [admin(), editor],
     staff_only: [
       "/accounts/*", "/hotels/:id/merge", "/hotels/:id/doubtful-pairs", "/hotels/:id/managers/*",
-      "/room-types/*", "/review-queue",
+      "/hotels/:id/review-sheet", "/room-types/*", "/review-queue",
     ],
     refused: [
       (editor, "/accounts/*"),

@@ -49,10 +49,17 @@ pub fn send_listing(supplier: TestClient, name: Str, code: Str = "H") -> Int {
 
 // The room is named after its supplier and its code.
 pub fn put_room(supplier: TestClient, code: Str, described: Details, listing: Str = "H") -> Reply {
-  body = json.object()
-    .put("listing", listing)
-    .put("name", "{supplier.name} {code}")
-    .put("details", described)
+  put_named_room(supplier, code, "{supplier.name} {code}", described, listing)
+}
+
+pub fn put_named_room(
+  supplier: TestClient,
+  code: Str,
+  name: Str,
+  described: Details,
+  listing: Str = "H",
+) -> Reply {
+  body = json.object().put("listing", listing).put("name", name).put("details", described)
   supplier.put("/supplier/rooms/{code}", body.finish())
 }
 
@@ -127,6 +134,9 @@ pub fn Duplicates.merge_rooms(
 }
 
 pub fn Duplicates.keep_apart(self, a: Int, b: Int) -> Reply { keep_apart(@editor, a, b) }
+
+pub fn Duplicates.sheet(self) -> Reply { @editor.get("/hotels/{@survivor}/review-sheet") }
+pub fn Duplicates.sheet_hash(self) -> Text { @sheet().text_at("sheet_hash") }
 
 // Returns the survivor's doubtful pairs, and expects the review queue to count the same.
 pub fn Duplicates.doubts(self) -> List<(Int, Int)> {

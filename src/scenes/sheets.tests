@@ -1,0 +1,68 @@
+import json
+import server/scenarios
+import ../details { Details }
+import ../samples { garden_king, king, plain_king, plain_twin }
+import ./steps {
+  add_offer, admin, duplicates, join, put_named_room, reserve, send_listing, send_room, split,
+  with_server,
+}
+
+with scenarios
+
+test "a sheet has the combined listing's rooms, under any of the hotel's ids" {
+  with_server(() => {
+    two = duplicates()
+    expect two.sheet().json_at("room_types") == "[]"
+    (ours, theirs) = (send_room(two.atlas, "K", king), send_room(two.beacon, "G", garden_king))
+    _ = (send_room(two.atlas, "T", plain_twin), send_room(two.beacon, "T", plain_twin))
+    _ = (two.merge(), two.merge_rooms(ours, theirs, [:view]))
+
+    (sheet, combined) = (two.sheet(), two.editor.get("/hotels/{two.survivor}/combined"))
+    expect sheet.json_at("room_types") == combined.json_at("room_types")
+    expect sheet.int_at("hotel_id") == two.survivor and sheet.int_at("doubtful_pairs") == 1
+    expect admin().get("/hotels/{two.duplicate}/review-sheet").body == sheet.body
+    expect admin().get("/hotels/99/review-sheet").status() == 404
+  })
+}
+
+test "a sheet's hash changes with the codes, their wording, details or grouping, or a decision" {
+  with_server(() => {
+    two = duplicates()
+    ours = send_room(two.atlas, "K", plain_king)
+    var seen = Set.of([two.sheet_hash()])
+    theirs = send_room(two.beacon, "K", plain_king)
+    expect two.merge().status() == 200 and seen.add(two.sheet_hash())
+    twin = send_room(two.beacon, "T", plain_twin)
+    expect seen.add(two.sheet_hash())
+    expect two.keep_apart(ours, twin).status() == 204 and seen.add(two.sheet_hash())
+    expect two.merge_rooms(ours, theirs).status() == 200 and seen.add(two.sheet_hash())
+
+    // This code isn't the one that names its room type.
+    code = put_named_room(two.beacon, "K", "Suite", plain_king).int_at("id")
+    expect seen.add(two.sheet_hash())
+    body = json.object().put("listing", "H").put("name", "Suite").put("description", "Airy")
+    _ = two.beacon.put("/supplier/rooms/K", body.put("details", plain_king).finish())
+    expect seen.add(two.sheet_hash())
+    _ = put_named_room(two.beacon, "K", "Suite", Details { ..plain_king, view: none })
+    expect seen.add(two.sheet_hash())
+    expect split(two.editor, ours, code).status() == 200 and seen.add(two.sheet_hash())
+  })
+}
+
+test "a sheet's hash outlasts repeats, offers, reservations, reviews and other hotels" {
+  with_server(() => {
+    (two, gail) = (duplicates(), join("gail", :guest))
+    (ours, theirs) = (send_room(two.atlas, "K", king), send_room(two.beacon, "G", garden_king))
+    _ = (two.merge(), two.keep_apart(ours, theirs))
+    before = two.sheet().body
+
+    _ = (send_room(two.beacon, "G", garden_king), add_offer(two.beacon, "G"))
+    id = reserve(gail, gail.get("/hotels/{two.survivor}/offers"), "2027-03-01").int_at("id")
+    expect gail.put("/reservations/{id}/review", `{"rating":4}`).status() == 204
+    expect two.keep_apart(theirs, ours).status() == 204
+    _ = (send_listing(two.atlas, "Miramar Spa"), send_listing(two.atlas, "Ritz", "R"))
+    others = ["R1", "R2"].map(code => send_room(two.atlas, code, king, "R"))
+    expect two.keep_apart(others[0], others[1]).status() == 204
+    expect two.sheet().body == before
+  })
+}
