@@ -26,9 +26,14 @@ pub const roll_in_king = Details {
   accessibility: Accessibility { ..no_features, roll_in_shower: true },
 }
 
-// These two leave out accessibility, as most feeds do.
+// These leave out accessibility, as most feeds do.
 pub const plain_king = Details { ..king, accessibility: Accessibility {} }
+pub const plain_garden_king = Details { ..garden_king, accessibility: Accessibility {} }
 pub const plain_twin = Details { ..twin, accessibility: Accessibility {} }
+
+pub fn plain_king_with(roll_in_shower: Bool) -> Details {
+  Details { ..king, accessibility: Accessibility { roll_in_shower } }
+}
 
 pub fn king_but_for(detail: Detail) -> Details {
   var other = king

@@ -11,6 +11,7 @@ import ./doubts { Pair }
 import ./hotels
 import ./room_types
 import ./sellers { SoldRoom }
+import ./suggestions { Suggestion }
 
 pub fn add_routes(edit router: http.Router<Text>) {
   router.query("GET /hotels/:id/review-sheet", show_sheet)
@@ -34,6 +35,7 @@ data Sheet is Json {
   hotel_id: Int,
   room_types: List<combined.RoomType>,
   doubtful_pairs: Int,
+  suggestions: List<Suggestion>,
   sheet_hash: Text,
 }
 
@@ -43,11 +45,13 @@ fn show_sheet(_: Editor, edit tx: Tx, id: Int) -> Sheet {
   contents = Contents.read(edit tx, hotel_id, apart)
   sheet_hash = contents.hash()
   rooms = room_types.of_hotel(edit tx, hotel_id)
+  doubtful = doubts.undecided_pairs(rooms, apart)
 
   Sheet {
     hotel_id,
     room_types: contents.rooms.map(room => combined.combine(room)),
-    doubtful_pairs: doubts.undecided_pairs(rooms, apart).size,
+    doubtful_pairs: doubtful.size,
+    suggestions: suggestions.suggest(rooms, contents.rooms.map(room => room.name()), doubtful),
     sheet_hash,
   }
 }

@@ -1,10 +1,10 @@
 import json
 import server/scenarios
 import ../details { Details }
-import ../samples { garden_king, king, plain_king, plain_twin }
+import ../samples { garden_king, king, plain_garden_king, plain_king, plain_king_with, plain_twin }
 import ./steps {
-  add_offer, admin, duplicates, join, put_named_room, reserve, send_listing, send_room, split,
-  with_server,
+  add_offer, admin, duplicates, feed, feed_named, join, put_named_room, reserve, send_listing,
+  send_room, split, with_server,
 }
 
 with scenarios
@@ -64,5 +64,68 @@ test "a sheet's hash outlasts repeats, offers, reservations, reviews and other h
     others = ["R1", "R2"].map(code => send_room(two.atlas, code, king, "R"))
     expect two.keep_apart(others[0], others[1]).status() == 204
     expect two.sheet().body == before
+  })
+}
+
+// ## Suggestions
+
+test "rooms that are alike are suggested, with what they leave out" {
+  with_server(() => {
+    hotel = feed(List.filled(3, [plain_king, plain_garden_king, plain_twin].list()))
+    sheet = hotel.two.sheet()
+    expect sheet.int_at("room_types.size") == 9 and sheet.int_at("doubtful_pairs") == 15
+    expect hotel.two.suggested() == List.filled_by(3, i => hotel.rooms.map(ids => ids[i]))
+    for i in 0..3 {
+      expect sheet.json_at("suggestions.{i}.missing")
+        == `["step_free","wide_doors","roll_in_shower","grab_bars","visual_alarm"]`
+    }
+  })
+}
+
+test "alike rooms that can't all be one are divided by their names" {
+  with_server(() => {
+    hotel = feed_named([
+      [("Sea King", plain_king), ("Deluxe Sea King", plain_king)],
+      [("Sea King (Deluxe)", plain_king), ("KING, SEA", plain_king)],
+      [("Double", plain_king)],
+    ])
+    (a, b) = (hotel.rooms[0], hotel.rooms[1])
+    expect hotel.two.sheet().int_at("doubtful_pairs") == 8
+    expect hotel.two.suggested() == [[a[0], b[1]], [a[1], b[0]]]
+
+    // Now Atlas has two rooms of one name, so that part isn't a suggestion either.
+    _ = put_named_room(hotel.two.atlas, "late", "sea king", plain_king)
+    expect hotel.two.suggested() == [[a[1], b[0]]]
+  })
+}
+
+test "a suggestion needs the same stated features, an agreed view, and no decision against it" {
+  with_server(() => {
+    hotel = feed([
+      [plain_king_with(roll_in_shower: true), plain_king],
+      [plain_king_with(roll_in_shower: false)],
+      [Details { ..plain_king, view: none }],
+    ])
+    (a, b) = (hotel.rooms[0][1], hotel.rooms[1][0])
+    expect hotel.two.suggested() == [[a, b]]
+    expect hotel.two.keep_apart(a, b).status() == 204
+    expect hotel.two.suggested() == []
+  })
+}
+
+test "a merged room has a feature if one code says so, but a view only if all of them do" {
+  with_server(() => {
+    roll_in = plain_king_with(roll_in_shower: true)
+    hotel = feed([[plain_king], [roll_in], [roll_in]])
+    (two, a, b, c) = (hotel.two, hotel.rooms[0][0], hotel.rooms[1][0], hotel.rooms[2][0])
+    expect two.suggested() == [[b, c]]
+    expect two.sheet().int_at("suggestions.0.missing.size") == 4
+
+    expect two.merge_rooms(a, b).status() == 200
+    expect two.suggested() == [[a, c]]
+    expect two.sheet().int_at("suggestions.0.missing.size") == 5
+
+    expect send_room(two.atlas, "R0", Details { ..plain_king, view: none }) == a
+    expect two.suggested() == []
   })
 }

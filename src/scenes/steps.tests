@@ -12,6 +12,7 @@ import ../access { Role }
 import ../database
 import ../details { Detail, Details }
 import ../main
+import ../suggestions { Suggestion }
 
 const admin_token: Str = "the-admin-token-for-tests"
 
@@ -148,6 +149,38 @@ pub fn Duplicates.doubts(self) -> List<(Int, Int)> {
   List.filled_by(count, i => {
     (listed.int_at("items.{i}.room_types.0"), listed.int_at("items.{i}.room_types.1"))
   })
+}
+
+// A hotel whose rooms are as the suppliers in `feeds` sent them, before their listings were merged
+// into the first one's. `rooms` has the id that each was given.
+pub data Fed { two: Duplicates, suppliers: List<TestClient>, rooms: List<List<Int>> }
+
+pub fn feed_named(feeds: [List<(Text, Details)>]) -> Fed {
+  two = duplicates()
+  var suppliers = [copy two.atlas, copy two.beacon].list(), hotels = [two.duplicate].list()
+  for n in 2..feeds.size {
+    suppliers.push(join("supplier {n}", :supplier))
+    hotels.push(send_listing(suppliers[n], "Miramar"))
+  }
+
+  rooms = List.filled_by(feeds.size, n => List.filled_by(feeds[n].size, i => {
+    put_named_room(suppliers[n], "R{i}", feeds[n][i].0, feeds[n][i].1).int_at("room_type_id")
+  }))
+
+  for hotel in hotels {
+    expect merge(two.editor, two.survivor, hotel).status() == 200
+  }
+
+  Fed { two, suppliers, rooms }
+}
+
+pub fn feed(feeds: [List<Details>]) -> Fed {
+  feed_named(feeds.map(rooms => rooms.map(described => (copy "Room", described))))
+}
+
+// Returns the ids in each of the sheet's suggestions.
+pub fn Duplicates.suggested(self) -> List<List<Int>> {
+  json.decode<List<Suggestion>>(@sheet().json_at("suggestions")).map(one => one.room_types)
 }
 
 pub fn merge(editor: TestClient, survivor: Int, duplicate: Int) -> Reply {
