@@ -7,8 +7,8 @@ import server/verbs { Verbs }
 import ./access { Editor }
 import ./details { Detail }
 import ./doubts
-import ./pairing
-import ./room_types { Merged }
+import ./pairing { Room }
+import ./room_types { Group, Merged }
 
 pub fn add_routes(edit router: http.Router<Text>) {
   router.change("POST /room-types/:id/keep-apart", keep_apart)
@@ -36,26 +36,21 @@ fn keep_apart(editor: Editor, edit tx: Tx, id: Int, decision: KeepApart) {
   })
 }
 
-// `accept` names the conflicts that the editor has seen. `overrule` is needed if a supplier sells
-// the two as separate rooms, or an editor has kept them apart.
 data Merge is Json { duplicate: Int, accept: List<Detail> = [], overrule: Bool = false }
 
 fn merge_rooms(editor: Editor, edit tx: Tx, id: Int, merge: Merge) -> Merged {
   hotel_id = hotel_of_pair(edit tx, id, merge.duplicate)
-  survivor = room_types.get(edit tx, id)
-  duplicate = room_types.get(edit tx, merge.duplicate)
-
-  are_known_to_differ = pairing.share_a_listing(survivor, duplicate)
-    or doubts.are_kept_apart(edit tx, hotel_id, survivor.id, duplicate.id)
-  if are_known_to_differ and not merge.overrule {
-    fail error.conflict("a supplier or an editor keeps those rooms apart", code: "known_to_differ")
-  }
+  rooms: List<Room> = [room_types.get(edit tx, id), room_types.get(edit tx, merge.duplicate)]
+  group = Group { rooms, accept: merge.accept, overrule: merge.overrule }
+  apart = doubts.pairs_kept_apart(edit tx, hotel_id)
 
   (merged, _) = doubts.change_rooms(edit tx, hotel_id, (same, hotel) => {
-    room_types.merge_by_hand(editor, edit same, hotel, survivor, duplicate, merge.accept)
+    room_types.merge_by_hand(editor, edit same, hotel, group, apart) catch refusal {
+      fail refusal.as_error()
+    }
   })
 
-  merged
+  merged[0]
 }
 
 data Split is Json { room_code_id: Int }

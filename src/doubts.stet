@@ -34,8 +34,33 @@ pub fn pairs_kept_apart(edit tx: Tx, hotel_id: Int) -> Set<Pair> {
     """))
 }
 
-pub fn are_kept_apart(edit tx: Tx, hotel_id: Int, a: Int, b: Int) -> Bool {
-  pairs_kept_apart(edit tx, hotel_id).has(Pair { low: min(a, b), high: max(a, b) })
+pub spec fn are_known_to_differ(a: Room, b: Room, apart: Set<Pair>) -> Bool {
+  pairing.are_sold_separately(a, b)
+    or apart.has(Pair { low: a.id, high: b.id })
+    or apart.has(Pair { low: b.id, high: a.id })
+}
+
+pub spec fn any_known_to_differ(rooms: [Room], apart: Set<Pair>) -> Bool {
+  any i in 0..rooms.size {
+    any j in i + 1..rooms.size { are_known_to_differ(rooms[i], rooms[j], apart) }
+  }
+}
+
+// Whether a supplier sells two of these as separate rooms, or an editor has kept two apart.
+pub fn needs_overrule(rooms: [Room], apart: Set<Pair>) -> Bool {
+  claim result == any_known_to_differ(rooms, apart)
+
+  for i, a in rooms {
+    for b in rooms[i + 1..] {
+      if pairing.share_a_listing(a, b)
+          or apart.has(Pair { low: a.id, high: b.id })
+          or apart.has(Pair { low: b.id, high: a.id }) {
+        return true
+      }
+    }
+  }
+
+  false
 }
 
 pub fn keep_apart(editor: Editor, edit tx: Tx, hotel: Recounted, a: Int, b: Int) {

@@ -83,6 +83,21 @@ pub fn conflict(a: Room, b: Room, detail: Detail) -> Bool {
   })
 }
 
+pub spec fn any_in_conflict(rooms: [Room], detail: Detail) -> Bool {
+  any i in 0..rooms.size {
+    any j in i + 1..rooms.size { are_in_conflict(rooms[i], rooms[j], detail) }
+  }
+}
+
+// If any two rooms conflict, one of them conflicts with the first room that states the detail.
+pub fn conflict_among(rooms: [Room], detail: Detail) -> Bool {
+  claim result == any_in_conflict(rooms, detail)
+
+  first = rooms.find_where(room => room.sources.any(one => one.details.get(detail) is not none))
+    else return false
+  rooms[first + 1..].any(other => conflict(rooms[first], other, detail))
+}
+
 pub spec fn is_missing(room: Room, detail: Detail) -> Bool {
   any source in room.sources { omits(source.details, detail) }
 }

@@ -41,3 +41,10 @@ test "beds and accessibility leave no doubt, and nor does a listing that has bot
   expect not is_doubtful(room(1, [king, Details {}]), room(2, [each(twin, roll_in_king)]))
   expect not is_doubtful(room(1, [king]), room(1, [king]))
 }
+
+test "a group conflicts if any two of its rooms do, but not for a dispute inside one" {
+  (silent, disputed) = (room(1, [king_of_unknown_view]), room(2, [king, garden_king]))
+  expect conflict_among([silent, room(2, [king]), room(3, [garden_king])], :view)
+  expect conflict_among([room(3, [king]), silent, disputed], :view)
+  expect not conflict_among([silent, disputed, silent], :view)
+}

@@ -7,7 +7,7 @@ import server/db { Tx }
 import server/row
 import ./access { Editor }
 import ./details { Detail, Details }
-import ./doubts { Recounted }
+import ./doubts { Pair, Recounted }
 import ./pairing { Room, Source }
 
 // Each of a hotel's rooms is compared with every other, so their number needs a limit.
@@ -122,35 +122,83 @@ pub fn merge_partners(edit tx: Tx, hotel: Recounted, ours: [Room], theirs: [Room
   merged
 }
 
+// Room types that an editor says are one, the survivor first. `accept` names the conflicts that
+// they have seen. `overrule` is needed if a supplier sells two as separate rooms, or an editor has
+// kept two apart.
+pub data Group { rooms: List<Room>, accept: List<Detail>, overrule: Bool } where rooms.size >= 2
+
+pub type Refusal = known_to_differ | unaccepted_conflict(Detail)
+
+// `prefix` says which rooms are meant, if a request has several groups.
+pub fn Refusal.as_error(self, prefix: error.Sentence = "") -> error.Error {
+  match self {
+    :known_to_differ => error.conflict(
+      "{prefix}a supplier or an editor keeps those rooms apart",
+      code: "known_to_differ",
+    )
+    :unaccepted_conflict(detail) => {
+      error.conflict("{prefix}the rooms conflict on {detail}", code: "unaccepted_conflict")
+    }
+  }
+}
+
+spec fn lacks_overrule(group: Group, apart: Set<Pair>) -> Bool {
+  doubts.any_known_to_differ(group.rooms, apart) and not group.overrule
+}
+
+spec fn accepts_conflicts(group: Group) -> Bool {
+  every detail: Detail {
+    if pairing.any_in_conflict(group.rooms, detail) { group.accept.has(detail) }
+  }
+}
+
 pub fn merge_by_hand(
   _editor: Editor,
   edit tx: Tx,
   hotel: Recounted,
-  survivor: Room,
-  duplicate: Room,
-  accepted: [Detail],
-) -> Merged {
+  group: Group,
+  apart: Set<Pair>,
+) -> List<Merged> {
   claim before absorb(_, _, a, b) {
     every detail: Detail {
-      if pairing.are_in_conflict(a, b, detail) { accepted.has(detail) }
+      if pairing.are_in_conflict(a, b, detail) { group.accept.has(detail) }
     }
   }
 
-  // Naming each conflict is enough, and those two rooms are the ones that are merged.
-  claim succeeds == every detail: Detail {
-    if pairing.are_in_conflict(survivor, duplicate, detail) { accepted.has(detail) }
+  claim before absorb(_, _, _, _) {
+    accepts_conflicts(group) and not lacks_overrule(group, apart)
   }
 
-  claim if succeeds { absorb(survivor: survivor, duplicate: duplicate) called }
-  claim absorb.calls.size <= 1
+  // Naming each conflict is enough, with an overrule if one is needed.
+  claim succeeds == (accepts_conflicts(group) and not lacks_overrule(group, apart))
+  claim (fails Refusal.known_to_differ) == lacks_overrule(group, apart)
+
+  // Each of the other rooms is merged into the first, and the report lists them in order.
+  claim if succeeds {
+    result.size == group.rooms.size - 1 and every i, pair in result {
+      pair == Merged { survivor: group.rooms[0].id, duplicate: group.rooms[i + 1].id }
+        and absorb(survivor: group.rooms[0], duplicate: group.rooms[i + 1]) called
+    }
+  }
+
+  claim absorb.calls.size <= group.rooms.size - 1
+
+  if not group.overrule and doubts.needs_overrule(group.rooms, apart) {
+    fail Refusal.known_to_differ
+  }
 
   for detail in Detail.all {
-    if pairing.conflict(survivor, duplicate, detail) and not accepted.has(detail) {
-      fail error.conflict("the rooms conflict on {detail}", code: "unaccepted_conflict")
+    if not group.accept.has(detail) and pairing.conflict_among(group.rooms, detail) {
+      fail Refusal.unaccepted_conflict(detail)
     }
   }
 
-  absorb(edit tx, hotel, survivor, duplicate)
+  var merged = List<Merged>()
+  for duplicate in group.rooms[1..] {
+    merged.push(absorb(edit tx, hotel, group.rooms[0], duplicate))
+  }
+
+  merged
 }
 
 fn absorb(edit tx: Tx, hotel: Recounted, survivor: Room, duplicate: Room) -> Merged {
