@@ -1,5 +1,6 @@
-// An editor reads all of a hotel's rooms on one sheet.
+// An editor reads all of a hotel's rooms on one sheet, and settles them with one answer.
 import codec
+import error
 import json { Json }
 import sha256
 import server/db { Tx }
@@ -7,14 +8,17 @@ import server/http
 import server/verbs { Verbs }
 import ./access { Editor }
 import ./combined
+import ./details { Detail }
 import ./doubts { Pair }
 import ./hotels
-import ./room_types
+import ./pairing { Room }
+import ./room_types { Group, Merged }
 import ./sellers { SoldRoom }
 import ./suggestions { Suggestion }
 
 pub fn add_routes(edit router: http.Router<Text>) {
   router.query("GET /hotels/:id/review-sheet", show_sheet)
+  router.change("POST /hotels/:id/decisions", answer_sheet)
 }
 
 // All that an editor's answer depends on. `kept_apart` is in order, so that its hash doesn't depend
@@ -54,4 +58,48 @@ fn show_sheet(_: Editor, edit tx: Tx, id: Int) -> Sheet {
     suggestions: suggestions.suggest(rooms, contents.rooms.map(room => room.name()), doubtful),
     sheet_hash,
   }
+}
+
+data SentGroup { room_types: List<Int>, accept: List<Detail> = [], overrule: Bool = false }
+data Answer is Json { sheet_hash: Text, groups: List<SentGroup> }
+
+fn Answer.check_ids(self) {
+  error.check(@groups.all(group => group.room_types.size >= 2), "a group needs two room types")
+  var named = Set<Int>()
+  for id in @groups.flat_map(group => group.room_types) {
+    error.check(named.add(id), "room type {id} is named twice")
+  }
+}
+
+fn SentGroup.among(self, rooms: Map<Int, Room>) -> Group {
+  named = @room_types.map(id => {
+    rooms.get(id) else fail error.bad_request("room type {id} isn't on the sheet")
+  })
+
+  Group { rooms: named, accept: @accept, overrule: @overrule }
+}
+
+data Report is Json { hotel_id: Int, merged_rooms: List<Merged>, doubtful_pairs: Int }
+
+fn answer_sheet(editor: Editor, edit tx: Tx, id: Int, answer: Answer) -> Report {
+  answer.check_ids()
+  hotel_id = hotels.find(edit tx, id).id
+  apart = doubts.pairs_kept_apart(edit tx, hotel_id)
+  if Contents.read(edit tx, hotel_id, apart).hash() != answer.sheet_hash {
+    fail error.conflict("the hotel has changed since that sheet was read", code: "sheet_changed")
+  }
+
+  rooms = Map.of(room_types.of_hotel(edit tx, hotel_id), room => (room.id, room))
+  groups = answer.groups.map(group => group.among(rooms))
+
+  // No room is in two groups, so merging one changes nothing that another is checked against.
+  (merged_rooms, doubtful_pairs) = doubts.change_rooms(edit tx, hotel_id, (same, hotel) => {
+    groups.flat_map(group => {
+      room_types.merge_by_hand(editor, edit same, hotel, group, apart) catch refusal {
+        fail refusal.as_error("in the group of room type {group.rooms[0].id}, ")
+      }
+    })
+  })
+
+  Report { hotel_id, merged_rooms, doubtful_pairs }
 }

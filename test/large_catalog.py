@@ -125,6 +125,9 @@ def requests_about(n, atlas, gail, mia):
     sent = {"listing": f"H{hotel}", "name": "King"}
     seen = call(gail, "GET", f"/hotels/{hotel}/offers")["items"][0]
     stay = {"check_in": "2999-01-01", "check_out": "2999-01-02"}
+    # An answer is for another hotel, whose sheet the other requests leave as it is.
+    sheet = call(ADMIN, "GET", f"/hotels/{hotel + 400}/review-sheet")
+    answer = {"sheet_hash": sheet["sheet_hash"], "groups": [{"room_types": [room + 2000, twin + 2000]}]}
     return [
         (ADMIN, "POST", "/accounts", {"name": "ivy", "role": "guest"}),
         (ADMIN, "POST", f"/accounts/{BEACON}/token"),
@@ -143,6 +146,7 @@ def requests_about(n, atlas, gail, mia):
         (ADMIN, "GET", "/review-queue"),
         (ADMIN, "GET", f"/hotels/{hotel}/doubtful-pairs"),
         (ADMIN, "GET", f"/hotels/{hotel}/review-sheet"),
+        (ADMIN, "POST", f"/hotels/{hotel + 400}/decisions", answer),
         (ADMIN, "POST", f"/room-types/{room}/keep-apart", {"other": twin + 1}),
         (ADMIN, "POST", f"/room-types/{room}/merge", {"duplicate": twin}),
         (ADMIN, "POST", f"/room-types/{room}/split", {"room_code_id": room}),

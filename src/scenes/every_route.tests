@@ -2,7 +2,7 @@
 import json
 import server/access_test { Customer }
 import server/request_search
-import server/scenarios
+import server/scenarios { TestClient }
 import server/test_db
 import ../details { Detail }
 import ../samples { garden_king, king, twin }
@@ -12,6 +12,14 @@ import ./steps {
 }
 
 with scenarios
+
+// Merges a hotel's two rooms. The test can't find a sheet's hash and its ids by itself.
+fn settle(editor: TestClient, hotel: Int) {
+  sheet = editor.get("/hotels/{hotel}/review-sheet")
+  room_types = List.filled_by(2, i => sheet.int_at("room_types.{i}.id"))
+  group = steps.Group { room_types, accept: Detail.all.list(), overrule: true }
+  expect steps.answer(editor, hotel, sheet.text_at("sheet_hash"), [group]).status() == 200
+}
 
 // A customer is a supplier with two hotels, a guest who has stayed in one, and that one's manager.
 fn set_up(name: Str) -> Customer {
@@ -46,6 +54,7 @@ fn set_up(name: Str) -> Customer {
     "/room-types/{extra[0]}/keep-apart",
     json.object().put("other", extra[2]).finish(),
   )
+  settle(editor, hotels[2])
   _ = editor.put("/hotels/{hotels[0]}/managers/{manager_id}", "")
   _ = add_offer(supplier, "{name}-A-1")
 
@@ -68,7 +77,7 @@ fn set_up(name: Str) -> Customer {
     staff: [admin(), editor],
     staff_only: [
       "/accounts/*", "/hotels/:id/merge", "/hotels/:id/doubtful-pairs", "/hotels/:id/managers/*",
-      "/hotels/:id/review-sheet", "/room-types/*", "/review-queue",
+      "/hotels/:id/review-sheet", "/hotels/:id/decisions", "/room-types/*", "/review-queue",
     ],
     refused: [
       (editor, "/accounts/*"),

@@ -5,8 +5,8 @@ import server/scenarios { Reply, TestClient, anonymous }
 import server/test_db
 import ../samples { king, king_of_unknown_view, roll_in_king, twin }
 import ./steps {
-  add_account, add_offer, admin, duplicates, expect_refusal, join, keep_apart, merge, merge_rooms,
-  reserve, sign_in, split, room_type_of, send_listing, send_room, race, with_server,
+  Group, add_account, add_offer, admin, answer, duplicates, expect_refusal, join, keep_apart, merge,
+  merge_rooms, reserve, sign_in, split, room_type_of, send_listing, send_room, race, with_server,
 }
 
 with scenarios
@@ -147,6 +147,10 @@ test "only an editor merges or splits, which changes nothing that a supplier or 
     expect_editors_alone(editor, others, caller => merge_rooms(caller, ours, theirs, [], false))
     expect_editors_alone(editor, others, caller => merge_rooms(caller, ours, shared, [], true))
     expect_editors_alone(editor, others, caller => split(caller, ours, code_id))
+
+    group = Group { room_types: [ours, room_type_of(two.beacon, "K")], overrule: true }
+    hash = two.sheet_hash()
+    expect_editors_alone(editor, others, caller => answer(caller, two.survivor, hash, [group]))
   })
 }
 

@@ -4,8 +4,8 @@ import server/scenarios { Reply, TestClient, anonymous }
 import server/two_worlds
 import ../samples { king }
 import ./steps {
-  Duplicates, add_account, add_offer, admin, duplicates, join, reserve, send_room, sign_in, split,
-  with_server,
+  Duplicates, Group, add_account, add_offer, admin, answer, duplicates, join, reserve, send_room,
+  sign_in, split, with_server,
 }
 
 with scenarios
@@ -60,6 +60,9 @@ test "nobody else can tell that a guest has a reservation" {
     expect two.merge_rooms(late, reserved.int_at("room_type_id"), overrule: true).status() == 200
     alone = split(two.editor, late, reserved.int_at("id")).int_at("room_type_id")
     expect two.keep_apart(late, alone).status() == 204
+    (hash, group) = (two.sheet_hash(), Group { room_types: [late, alone], overrule: true })
+    statuses = hotel.outsiders().map(one => answer(one, two.survivor, hash, [group]).status())
+    expect statuses == [403, 403, 403, 200, 409, 401]
 
     worlds.also_get(["/reservations?limit=1", "/supplier/reservations?limit=1"])
   })

@@ -1,7 +1,7 @@
 // Steps for the tests that run the real server beside an empty database. Their clock starts on
 // 2027-03-01.
 import error
-import json
+import json { Json }
 import sim
 import sql
 import tasks
@@ -139,6 +139,11 @@ pub fn Duplicates.keep_apart(self, a: Int, b: Int) -> Reply { keep_apart(@editor
 pub fn Duplicates.sheet(self) -> Reply { @editor.get("/hotels/{@survivor}/review-sheet") }
 pub fn Duplicates.sheet_hash(self) -> Text { @sheet().text_at("sheet_hash") }
 
+// Answers the sheet as it is now.
+pub fn Duplicates.answer(self, groups: List<Group>) -> Reply {
+  answer(@editor, @survivor, @sheet_hash(), groups)
+}
+
 // Returns the survivor's doubtful pairs, and expects the review queue to count the same.
 pub fn Duplicates.doubts(self) -> List<(Int, Int)> {
   listed = @editor.get("/hotels/{@survivor}/doubtful-pairs")
@@ -196,6 +201,13 @@ pub fn merge_rooms(
 ) -> Reply {
   body = json.object().put("duplicate", duplicate).put("accept", accept).put("overrule", overrule)
   editor.post("/room-types/{survivor}/merge", body.finish())
+}
+
+pub data Group is Json { room_types: List<Int>, accept: List<Detail> = [], overrule: Bool = false }
+
+pub fn answer(editor: TestClient, hotel: Int, sheet_hash: Str, groups: List<Group>) -> Reply {
+  body = json.object().put("sheet_hash", sheet_hash).put("groups", groups)
+  editor.post("/hotels/{hotel}/decisions", body.finish())
 }
 
 pub fn keep_apart(editor: TestClient, a: Int, b: Int) -> Reply {

@@ -1,0 +1,172 @@
+import json
+import server/scenarios { Reply }
+import ../details { Details }
+import ../room_types { Merged }
+import ../samples { plain_garden_king, plain_king, plain_twin }
+import ./steps {
+  Group, add_account, add_offer, admin, answer, feed, join, put_named_room, reserve, send_listing,
+  send_room, sign_in, with_server,
+}
+
+with scenarios
+
+fn merges_in(reply: Reply) -> List<(Int, Int)> {
+  merged = json.decode<List<Merged>>(reply.json_at("merged_rooms"))
+  merged.map(pair => (pair.survivor, pair.duplicate))
+}
+
+fn is_refused(reply: Reply, code: Str) -> Bool {
+  reply.status() == 409 and reply.text_at("code") == code
+}
+
+fn names_group(refusal: Reply, first: Int) -> Bool {
+  refusal.text_at("error").starts_with("in the group of room type {first}, ")
+}
+
+test "sending back the suggestions settles a hotel, and offers and reviews follow" {
+  with_server(() => {
+    hotel = feed(List.filled(3, [plain_king, plain_garden_king, plain_twin].list()))
+    (two, gail) = (hotel.two, join("gail", :guest))
+    (a, b, c) = (hotel.rooms[0], hotel.rooms[1], hotel.rooms[2])
+    offer = add_offer(hotel.suppliers[2], "R0")
+    reserved = reserve(gail, gail.get("/hotels/{two.survivor}/offers"), "2027-03-01")
+    reservation = "/reservations/{reserved.int_at("id")}"
+    expect gail.put("{reservation}/review", `{"rating":4}`).status() == 204
+
+    reply = two.answer(two.suggested().map(room_types => Group { room_types }))
+    expect merges_in(reply) == [0, 1, 2].flat_map(i => [(a[i], b[i]), (a[i], c[i])].list())
+    expect reply.int_at("doubtful_pairs") == 0 and two.doubts() == []
+
+    filter = "room_type_id={a[0]}"
+    expect gail.get("/hotels/{two.survivor}/offers?{filter}").int_at("items.0.id") == offer
+    expect gail.get("/hotels/{two.survivor}/reviews?{filter}").int_at("items.0.rating") == 4
+    expect gail.get(reservation).json_at("promise") == reserved.json_at("promise")
+  })
+}
+
+test "a group has to accept each conflict between any two of its rooms" {
+  with_server(() => {
+    hotel = feed([[plain_king], [Details { ..plain_king, view: :partial_sea }], [plain_twin]])
+    (two, a, b, c) = (hotel.two, hotel.rooms[0][0], hotel.rooms[1][0], hotel.rooms[2][0])
+    expect two.suggested() == []
+    refusal = two.answer([Group { room_types: [c, a, b], accept: [:beds] }])
+    expect is_refused(refusal, "unaccepted_conflict") and names_group(refusal, c)
+
+    reply = two.answer([Group { room_types: [c, a, b], accept: [:beds, :view] }])
+    expect merges_in(reply) == [(c, a), (c, b)]
+    shown = two.editor.get("/hotels/{two.survivor}/combined")
+    expect shown.int_at("room_types.size") == 1 and shown.int_at("room_types.0.id") == c
+    expect [0, 1].map(i => shown.text_at("room_types.0.disagreements.{i}.detail"))
+      == ["beds", "view"]
+  })
+}
+
+test "a silent first room doesn't hide a conflict between the others" {
+  with_server(() => {
+    hotel = feed([[Details {}], [plain_king], [plain_twin]])
+    refusal = hotel.two.answer([Group { room_types: hotel.rooms.map(ids => ids[0]) }])
+    expect is_refused(refusal, "unaccepted_conflict")
+  })
+}
+
+test "each group needs its own overrule, and a refusal undoes the groups before it" {
+  with_server(() => {
+    hotel = feed(List.filled(3, [plain_king, plain_twin].list()))
+    (two, kings, twins) =
+      (hotel.two, hotel.rooms.map(ids => ids[0]), hotel.rooms.map(ids => ids[1]))
+    expect two.keep_apart(twins[1], twins[2]).status() == 204
+    expect two.suggested() == [kings]
+
+    before = two.sheet().body
+    first = Group { room_types: kings, overrule: each(false, true) }
+    refusal = two.answer([first, Group { room_types: twins }])
+    expect is_refused(refusal, "known_to_differ") and names_group(refusal, twins[0])
+    expect two.sheet().body == before
+
+    expect two.answer([first, Group { room_types: twins, overrule: true }]).status() == 200
+    expect two.sheet().int_at("room_types.size") == 2
+  })
+}
+
+test "an answer is refused once a feed has changed a room, but not for a repeat or a sale" {
+  with_server(() => {
+    hotel = feed([[plain_king], [plain_king]])
+    (two, gail, hash) = (hotel.two, join("gail", :guest), hotel.two.sheet_hash())
+    _ = (put_named_room(two.beacon, "R0", "Room", plain_king), add_offer(two.beacon, "R0"))
+    expect reserve(gail, gail.get("/hotels/{two.survivor}/offers")).status() == 201
+    expect two.sheet_hash() == hash
+
+    _ = put_named_room(two.beacon, "R0", "Suite", plain_king)
+    group = Group { room_types: hotel.rooms.map(ids => ids[0]) }
+    expect is_refused(answer(two.editor, two.survivor, hash, [group]), "sheet_changed")
+    expect two.doubts().size == 1
+
+    reply = answer(admin(), two.duplicate, two.sheet_hash(), [group])
+    expect reply.int_at("hotel_id") == two.survivor and two.doubts() == []
+  })
+}
+
+test "an answer's refusals come in order" {
+  with_server(() => {
+    hotel = feed([[plain_king, plain_twin, plain_king], [plain_twin, plain_king, plain_king]])
+    (two, a, b) = (hotel.two, hotel.rooms[0], hotel.rooms[1])
+    expect two.merge_rooms(a[2], b[2]).status() == 200
+    _ = send_listing(two.atlas, "Ritz", "R")
+    elsewhere = send_room(two.atlas, "K", plain_king, "R")
+
+    before = two.sheet().body
+    (conflicting, separate) =
+      (Group { room_types: [a[0], b[0]] }, Group { room_types: [a[1], a[2]] })
+    malformed: List<List<Int>> = [[], [a[1]], [a[1], a[1]], [a[1], b[0]]]
+    for room_types in malformed {
+      groups: List<Group> = [conflicting, Group { room_types }]
+      expect answer(two.editor, two.survivor, "stale", groups).status() == 400
+    }
+
+    for stranger in [elsewhere, b[2], 99] {
+      groups: List<Group> = [conflicting, Group { room_types: [a[1], stranger] }]
+      expect is_refused(answer(two.editor, two.survivor, "stale", groups), "sheet_changed")
+      expect two.answer(groups).status() == 400
+    }
+
+    expect is_refused(two.answer([conflicting, separate]), "unaccepted_conflict")
+    expect is_refused(two.answer([separate, conflicting]), "known_to_differ")
+    expect answer(two.editor, 99, "stale", []).status() == 404
+    expect merges_in(two.answer([])) == [] and two.sheet().body == before
+  })
+}
+
+test "a hotel's manager can neither read its sheet nor answer it" {
+  with_server(() => {
+    (two, id) = (feed([[plain_king], [plain_king]]).two, add_account("mia", :manager))
+    expect two.editor.put("/hotels/{two.survivor}/managers/{id}", "").status() == 204
+    mia = sign_in("mia", id)
+    expect mia.get("/hotels/{two.survivor}/review-sheet").status() == 403
+    expect answer(mia, two.survivor, two.sheet_hash(), []).status() == 403
+  })
+}
+
+test "an answer needs a hash and groups, and none of it may be null" {
+  with_server(() => {
+    hotel = feed([[plain_king], [plain_king]])
+    (path, hash) = ("/hotels/{hotel.two.survivor}/decisions", json.quote(hotel.two.sheet_hash()))
+    ids = json.encode(hotel.rooms.map(rooms => rooms[0]))
+    for body in [
+      `{"groups":[]}`,
+      `{"sheet_hash":HASH}`,
+      `{"sheet_hash":null,"groups":[]}`,
+      `{"sheet_hash":HASH,"groups":null}`,
+      `{"sheet_hash":HASH,"groups":[null]}`,
+      `{"sheet_hash":HASH,"groups":[{"room_types":null}]}`,
+      `{"sheet_hash":HASH,"groups":[{"room_types":IDS,"accept":null}]}`,
+      `{"sheet_hash":HASH,"groups":[{"room_types":IDS,"overrule":null}]}`,
+    ] {
+      expect hotel.two.editor.post(path, body.replace("HASH", hash).replace("IDS", ids)).status()
+        == 400
+    }
+
+    plain = `{"sheet_hash":HASH,"groups":[{"room_types":IDS}]}`
+    expect hotel.two.editor.post(path, plain.replace("HASH", hash).replace("IDS", ids)).status()
+      == 200
+  })
+}
