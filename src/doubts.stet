@@ -15,6 +15,7 @@ import ./pairing { Room }
 import ./room_types
 
 const page_size = 100
+const max_kept_apart_at_once = 1000
 
 pub fn add_routes(edit router: http.Router<Text>) {
   router.query("GET /hotels/:id/doubtful-pairs", list_doubts)
@@ -74,6 +75,21 @@ pub fn keep_apart(editor: Editor, edit tx: Tx, hotel: Recounted, a: Int, b: Int)
     insert into {access.decision_codes_in(hotel)} (decision_id, room_code_id)
     select {id}, id from {access.room_codes()} where room_type_id in ({a}, {b})
     """)
+}
+
+// Keeps each of the hotel's doubtful pairs apart, and returns how many there were.
+pub fn keep_rest_apart(editor: Editor, edit tx: Tx, hotel: Recounted) -> Int {
+  rooms = room_types.of_hotel(edit tx, hotel.id)
+  pairs = undecided_pairs(rooms, pairs_kept_apart(edit tx, hotel.id))
+  if pairs.size > max_kept_apart_at_once {
+    fail error.conflict(
+      "that would keep {pairs.size} pairs apart, and the limit is {max_kept_apart_at_once}",
+      code: "too_many_pairs",
+    )
+  }
+
+  for (i, j) in pairs { keep_apart(editor, edit tx, hotel, rooms[i].id, rooms[j].id) }
+  pairs.size
 }
 
 // A decision on a room type that a code is about to leave. `against` is its other room type, unless

@@ -61,7 +61,7 @@ fn show_sheet(_: Editor, edit tx: Tx, id: Int) -> Sheet {
 }
 
 data SentGroup { room_types: List<Int>, accept: List<Detail> = [], overrule: Bool = false }
-data Answer is Json { sheet_hash: Text, groups: List<SentGroup> }
+data Answer is Json { sheet_hash: Text, groups: List<SentGroup>, keep_rest_apart: Bool = false }
 
 fn Answer.check_ids(self) {
   error.check(@groups.all(group => group.room_types.size >= 2), "a group needs two room types")
@@ -79,7 +79,12 @@ fn SentGroup.among(self, rooms: Map<Int, Room>) -> Group {
   Group { rooms: named, accept: @accept, overrule: @overrule }
 }
 
-data Report is Json { hotel_id: Int, merged_rooms: List<Merged>, doubtful_pairs: Int }
+data Report is Json {
+  hotel_id: Int,
+  merged_rooms: List<Merged>,
+  kept_apart: Int,
+  doubtful_pairs: Int,
+}
 
 fn answer_sheet(editor: Editor, edit tx: Tx, id: Int, answer: Answer) -> Report {
   answer.check_ids()
@@ -92,14 +97,23 @@ fn answer_sheet(editor: Editor, edit tx: Tx, id: Int, answer: Answer) -> Report 
   rooms = Map.of(room_types.of_hotel(edit tx, hotel_id), room => (room.id, room))
   groups = answer.groups.map(group => group.among(rooms))
 
-  // No room is in two groups, so merging one changes nothing that another is checked against.
-  (merged_rooms, doubtful_pairs) = doubts.change_rooms(edit tx, hotel_id, (same, hotel) => {
-    groups.flat_map(group => {
-      room_types.merge_by_hand(editor, edit same, hotel, group, apart) catch refusal {
-        fail refusal.as_error("in the group of room type {group.rooms[0].id}, ")
-      }
-    })
-  })
+  ((merged_rooms, kept_apart), doubtful_pairs) = doubts.change_rooms(
+    edit tx,
+    hotel_id,
+    (same, hotel) => {
+      // No room is in two groups, so merging one changes nothing that another is checked against.
+      merged = groups.flat_map(group => {
+        room_types.merge_by_hand(editor, edit same, hotel, group, apart) catch refusal {
+          fail refusal.as_error("in the group of room type {group.rooms[0].id}, ")
+        }
+      })
 
-  Report { hotel_id, merged_rooms, doubtful_pairs }
+      (
+        merged,
+        if answer.keep_rest_apart { doubts.keep_rest_apart(editor, edit same, hotel) } else { 0 },
+      )
+    },
+  )
+
+  Report { hotel_id, merged_rooms, kept_apart, doubtful_pairs }
 }

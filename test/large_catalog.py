@@ -127,7 +127,8 @@ def requests_about(n, atlas, gail, mia):
     stay = {"check_in": "2999-01-01", "check_out": "2999-01-02"}
     # An answer is for another hotel, whose sheet the other requests leave as it is.
     sheet = call(ADMIN, "GET", f"/hotels/{hotel + 400}/review-sheet")
-    answer = {"sheet_hash": sheet["sheet_hash"], "groups": [{"room_types": [room + 2000, twin + 2000]}]}
+    groups = [{"room_types": [room + 2000, twin + 2000]}]
+    answer = {"sheet_hash": sheet["sheet_hash"], "groups": groups, "keep_rest_apart": True}
     return [
         (ADMIN, "POST", "/accounts", {"name": "ivy", "role": "guest"}),
         (ADMIN, "POST", f"/accounts/{BEACON}/token"),

@@ -4,8 +4,8 @@ import ../details { Details }
 import ../room_types { Merged }
 import ../samples { plain_garden_king, plain_king, plain_twin }
 import ./steps {
-  Group, add_account, add_offer, admin, answer, feed, join, put_named_room, reserve, send_listing,
-  send_room, sign_in, with_server,
+  Group, add_account, add_offer, admin, answer, feed, join, merge, put_named_room, reserve,
+  send_listing, send_room, sign_in, with_server,
 }
 
 with scenarios
@@ -35,7 +35,8 @@ test "sending back the suggestions settles a hotel, and offers and reviews follo
 
     reply = two.answer(two.suggested().map(room_types => Group { room_types }))
     expect merges_in(reply) == [0, 1, 2].flat_map(i => [(a[i], b[i]), (a[i], c[i])].list())
-    expect reply.int_at("doubtful_pairs") == 0 and two.doubts() == []
+    expect reply.int_at("kept_apart") == 0 and reply.int_at("doubtful_pairs") == 0
+    expect two.doubts() == []
 
     filter = "room_type_id={a[0]}"
     expect gail.get("/hotels/{two.survivor}/offers?{filter}").int_at("items.0.id") == offer
@@ -156,6 +157,7 @@ test "an answer needs a hash and groups, and none of it may be null" {
       `{"sheet_hash":HASH}`,
       `{"sheet_hash":null,"groups":[]}`,
       `{"sheet_hash":HASH,"groups":null}`,
+      `{"sheet_hash":HASH,"groups":[],"keep_rest_apart":null}`,
       `{"sheet_hash":HASH,"groups":[null]}`,
       `{"sheet_hash":HASH,"groups":[{"room_types":null}]}`,
       `{"sheet_hash":HASH,"groups":[{"room_types":IDS,"accept":null}]}`,
@@ -168,5 +170,55 @@ test "an answer needs a hash and groups, and none of it may be null" {
     plain = `{"sheet_hash":HASH,"groups":[{"room_types":IDS}]}`
     expect hotel.two.editor.post(path, plain.replace("HASH", hash).replace("IDS", ids)).status()
       == 200
+  })
+}
+
+// ## Keeping the rest apart
+
+test "the rest are kept apart by their codes, and a later room still comes up for review" {
+  with_server(() => {
+    hotel = feed([[plain_king], [plain_king], [plain_garden_king]])
+    (two, a, b, c) = (hotel.two, hotel.rooms[0][0], hotel.rooms[1][0], hotel.rooms[2][0])
+    reply = two.answer([Group { room_types: [a, b] }], keep_rest_apart: true)
+    expect reply.int_at("kept_apart") == 1 and reply.int_at("doubtful_pairs") == 0
+    expect two.doubts() == [] and is_refused(two.merge_rooms(a, c, [:view]), "known_to_differ")
+    expect two.answer([], keep_rest_apart: true).int_at("kept_apart") == 0
+
+    moved = send_room(two.beacon, "R0", Details { ..plain_king, capacity: 3 })
+    expect two.doubts() == [(a, moved)]
+
+    dune = join("dune", :supplier)
+    (listing, _) = (send_listing(dune, "Miramar"), send_room(dune, "K", plain_king))
+    expect merge(two.editor, two.survivor, listing).int_at("doubtful_pairs") == 4
+  })
+}
+
+test "too many pairs are refused, counting those that are left after the merges" {
+  set_time_limit(2m)
+  with_server(() => {
+    hotel = feed(List.filled(2, List.filled(32, Details {})))
+    (two, before) = (hotel.two, hotel.two.sheet())
+    expect before.int_at("doubtful_pairs") == 1024 and two.suggested() == []
+    expect is_refused(two.answer([], keep_rest_apart: true), "too_many_pairs")
+    expect two.sheet().body == before.body
+
+    reply =
+      two.answer([Group { room_types: hotel.rooms.map(ids => ids[0]) }], keep_rest_apart: true)
+    expect reply.int_at("kept_apart") == 961 and reply.int_at("doubtful_pairs") == 0
+    expect two.doubts() == []
+  })
+}
+
+test "1,000 pairs can be kept apart at once, and a refusal of 1,001 undoes the merges" {
+  set_time_limit(2m)
+  with_server(() => {
+    hotel = feed([List.filled(14, Details {}), List.filled(78, Details {})])
+    (two, before) = (hotel.two, hotel.two.sheet().body)
+    group = Group { room_types: hotel.rooms.map(ids => ids[0]) }
+    expect is_refused(two.answer([group], keep_rest_apart: true), "too_many_pairs")
+    expect two.sheet().body == before
+
+    expect two.keep_apart(hotel.rooms[0][1], hotel.rooms[1][1]).status() == 204
+    expect two.answer([group], keep_rest_apart: true).int_at("kept_apart") == 1000
   })
 }

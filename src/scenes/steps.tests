@@ -140,8 +140,8 @@ pub fn Duplicates.sheet(self) -> Reply { @editor.get("/hotels/{@survivor}/review
 pub fn Duplicates.sheet_hash(self) -> Text { @sheet().text_at("sheet_hash") }
 
 // Answers the sheet as it is now.
-pub fn Duplicates.answer(self, groups: List<Group>) -> Reply {
-  answer(@editor, @survivor, @sheet_hash(), groups)
+pub fn Duplicates.answer(self, groups: List<Group>, keep_rest_apart: Bool = false) -> Reply {
+  answer(@editor, @survivor, @sheet_hash(), groups, keep_rest_apart)
 }
 
 // Returns the survivor's doubtful pairs, and expects the review queue to count the same.
@@ -205,8 +205,17 @@ pub fn merge_rooms(
 
 pub data Group is Json { room_types: List<Int>, accept: List<Detail> = [], overrule: Bool = false }
 
-pub fn answer(editor: TestClient, hotel: Int, sheet_hash: Str, groups: List<Group>) -> Reply {
-  body = json.object().put("sheet_hash", sheet_hash).put("groups", groups)
+pub fn answer(
+  editor: TestClient,
+  hotel: Int,
+  sheet_hash: Str,
+  groups: List<Group>,
+  keep_rest_apart: Bool = false,
+) -> Reply {
+  body = json.object()
+    .put("sheet_hash", sheet_hash)
+    .put("groups", groups)
+    .put("keep_rest_apart", keep_rest_apart)
   editor.post("/hotels/{hotel}/decisions", body.finish())
 }
 
