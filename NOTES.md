@@ -38,6 +38,7 @@ None.
 - Two names match if they have the same words, each as many times, so "King King" isn't "King". Letters, digits and case are Unicode's, and an accent counts, however it's typed. Names that have no words match each other.
 - An answer's groups are checked one at a time, so an earlier group's `unaccepted_conflict` comes before a later one's `known_to_differ`. A malformed answer gets 400 before an unknown hotel gets 404.
 - An answer keeps each pair apart by a decision of its own, so each can be overruled alone.
+- While an answer is being saved, a feed that changes one of that hotel's rooms waits for it.
 - Offers, reservations and reviews go with their room code, in a split too.
 - A room code can't be retired, deleted or moved to another listing, so it counts toward its listing's limit for good. Codes are case-sensitive, and can't contain a slash.
 - Sending a room replaces its whole description. A null `listing` or `name` gets 400. So does an unknown view, and an unknown field, kind of bed or feature, even if it's null.

@@ -203,6 +203,13 @@ pub fn reword_room(supplier: Supplier, edit tx: Tx, id: Int, name: Str, descript
     """)
 }
 
+// Makes other writes to a hotel's codes wait for this transaction. Offers and reservations don't.
+pub fn lock_room_codes(_editor: Editor, edit tx: Tx, hotel_id: Int) {
+  codes = RoomCodes.rows()
+    .where("listing_id in (select id from {listings()} where hotel_id = {hotel_id})")
+  _ = tx.all<Int>("select id from {codes} order by id for no key update")
+}
+
 // package.stet lets only room_types.stet change how codes are grouped.
 pub fn room_types_to_regroup(_hotel: Recounted) -> Writable<RoomTypes, Everyone> {
   RoomTypes.rows()

@@ -89,6 +89,10 @@ data Report is Json {
 fn answer_sheet(editor: Editor, edit tx: Tx, id: Int, answer: Answer) -> Report {
   answer.check_ids()
   hotel_id = hotels.find(edit tx, id).id
+
+  // Any other change to a sheet recounts its hotel, and so conflicts with this one. A new name or
+  // description doesn't, and could otherwise be saved between the check of the hash and the commit.
+  access.lock_room_codes(editor, edit tx, hotel_id)
   apart = doubts.pairs_kept_apart(edit tx, hotel_id)
   if Contents.read(edit tx, hotel_id, apart).hash() != answer.sheet_hash {
     fail error.conflict("the hotel has changed since that sheet was read", code: "sheet_changed")

@@ -1,10 +1,12 @@
 import json
+import sim
 import server/scenarios { Reply }
+import server/test_db
 import ../details { Details }
 import ../room_types { Merged }
 import ../samples { plain_garden_king, plain_king, plain_twin }
 import ./steps {
-  Group, add_account, add_offer, admin, answer, feed, join, merge, put_named_room, reserve,
+  Group, add_account, add_offer, admin, answer, feed, join, merge, put_named_room, race, reserve,
   send_listing, send_room, sign_in, with_server,
 }
 
@@ -220,5 +222,73 @@ test "1,000 pairs can be kept apart at once, and a refusal of 1,001 undoes the m
 
     expect two.keep_apart(hotel.rooms[0][1], hotel.rooms[1][1]).status() == 204
     expect two.answer([group], keep_rest_apart: true).int_at("kept_apart") == 1000
+  })
+}
+
+// ## Races and failures
+
+test "of two answers to one sheet at once, one is refused" (seed: sim.Seed) {
+  set_time_limit(2m)
+  with_server(() => {
+    hotel = feed([[plain_king], [plain_king]])
+    (two, hash) = (hotel.two, hotel.two.sheet_hash())
+    group = Group { room_types: hotel.rooms.map(ids => ids[0]) }
+    replies = race(
+      seed,
+      () => answer(two.editor, two.survivor, hash, [group]),
+      () => answer(admin(), two.survivor, hash, [], keep_rest_apart: true),
+    )
+
+    winner = replies.find_where(reply => reply.status() == 200) else panic("both were refused")
+    expect is_refused(replies[1 - winner], "sheet_changed")
+    expect two.sheet().int_at("room_types.size") == 1 + winner and two.doubts() == []
+  })
+}
+
+test "an answer never takes effect after a feed has renamed one of its rooms" (seed: sim.Seed) {
+  set_time_limit(2m)
+  with_server(() => {
+    two = feed([[plain_king], [plain_king]]).two
+    hash = two.sheet_hash()
+
+    // This answer writes nothing that the feed reads, so Postgres sees no conflict between them.
+    replies = race(
+      seed,
+      () => answer(two.editor, two.survivor, hash, [], keep_rest_apart: true),
+      () => {
+        renamed = put_named_room(two.atlas, "R0", "Suite", plain_king)
+        decided_by_then = test_db.rows("select id from decision")
+        sim.sleep(1s)
+        expect test_db.rows("select id from decision") == decided_by_then
+        renamed
+      },
+    )
+
+    expect replies[1].status() == 200
+    is_settled = two.doubts() == []
+    expect if is_settled {
+      replies[0].status() == 200
+    } else {
+      is_refused(replies[0], "sheet_changed")
+    }
+  })
+}
+
+test "whatever fails, an answer takes effect in full or not at all" {
+  set_time_limit(5m)
+  with_server(() => {
+    hotel = feed(List.filled(2, [plain_king, plain_garden_king].list()))
+    (two, hash) = (hotel.two, hotel.two.sheet_hash())
+    group = Group { room_types: hotel.rooms.map(ids => ids[0]) }
+    reply = simulate(() => answer(two.editor, two.survivor, hash, [group], keep_rest_apart: true))
+    [counts] = test_db.rows("""
+      select (select count(distinct room_type_id) from room_code), (select count(*) from decision),
+        (select count(*) from review_queue)
+      """)
+      else panic("that's one row")
+
+    is_done = counts == [some("3"), some("1"), some("0")]
+    is_undone = counts == [some("4"), some("0"), some("1")]
+    expect is_done or (is_undone and reply.end is not :status(200))
   })
 }
