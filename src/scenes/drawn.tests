@@ -6,11 +6,12 @@ import tasks
 import server/scenarios { Reply, TestClient }
 import ../details { Detail }
 import ./model {
-  Answer, Catalog, Doubt, Hotel, Listing, Model, QueueEntry, Room, Said, ShownOffer,
-  ShownReservation, ShownReview, Step, guest_count, supplier_count,
+  Answer, Catalog, Doubt, Hotel, Listing, Model, QueueEntry, ReadSheet, Room, Said, ShownOffer,
+  ShownReservation, ShownReview, Step, Suggestion, guest_count, supplier_count,
 }
 import ./steps {
-  join, merge, merge_rooms, keep_apart, put_room, reserve_offer, send_listing, split, with_server,
+  Group, answer, join, merge, merge_rooms, keep_apart, put_named_room, reserve_offer, send_listing,
+  split, with_server,
 }
 
 with scenarios
@@ -18,7 +19,7 @@ with scenarios
 // ## Drawing steps
 
 // Most rooms are sent with one of the `usual` descriptions, so that they often match or tie.
-data Drawer { rng: Rng, usual: List<Said> }
+data Drawer { rng: Rng, usual: List<Said>, names: List<Text> = ["Room"] }
 
 fn Drawer.new(seed: sim.Seed) -> Drawer {
   var drawer = Drawer { rng: random.new(seed), usual: [] }
@@ -42,7 +43,8 @@ fn Drawer.varied(edit self, take said: Said) -> Said {
 
 fn Drawer.feed(edit self, model: Model) -> Step {
   listing = @one_of(model.listings)
-  :send_room(listing.id, "{listing.code}-{@rng.below(3)}", @usual[@rng.below(@usual.size)])
+  code = "{listing.code}-{@rng.below(3)}"
+  :send_room(listing.id, code, @one_of(@names), @one_of(@usual))
 }
 
 // Usually names each listing's hotel, but sometimes the listing, which may have been merged away.
@@ -69,7 +71,7 @@ fn Drawer.room_step(edit self, model: Model) -> Step {
   code = if shared.is_empty() or @one_in(2) { @one_of(model.codes) } else { @one_of(shared) }
   other = @other_room(model, code)
   match @rng.below(8) {
-    0..=2 => :send_room(code.listing, code.code, @varied(code.said))
+    0..=2 => :send_room(code.listing, code.code, code.name, @varied(code.said))
     3..=5 => {
       accept = model.conflicts(code.room, other).filter(_ => not @one_in(5))
       :merge_rooms(code.room, other, accept, @one_in(2))
@@ -127,14 +129,17 @@ fn Scene.new() -> Scene {
 
 fn Scene.send(self, step: Step) -> Reply {
   match step {
-    :send_room(id, code, said) => {
+    :send_room(id, code, name, said) => {
       listing = @model.listing(id)
-      put_room(@suppliers[listing.supplier], code, model.as_details(said), listing.code)
+      put_named_room(@suppliers[listing.supplier], code, name, model.as_details(said), listing.code)
     }
     :merge_hotels(survivor, duplicate) => merge(@editor, survivor, duplicate)
     :merge_rooms(a, b, accept, overrule) => merge_rooms(@editor, a, b, accept, overrule)
     :keep_apart(a, b) => keep_apart(@editor, a, b)
     :split(room, code_id) => split(@editor, room, code_id)
+    :answer(seen, groups, keep_rest_apart) => {
+      answer(@editor, seen.listing, seen.hash, groups, keep_rest_apart)
+    }
     :rename(id, name) => {
       listing = @model.listing(id)
       body = json.object().put("name", name).put("address", "1 Quay Street, Porto")
@@ -268,7 +273,7 @@ test "whichever ids an editor sends, only the hotels that they named are merged"
 fn Scene.with_lookalikes() -> Scene {
   var scene = Scene.new()
   for listing in copy scene.model.listings {
-    scene.take_step(:send_room(listing.id, listing.code, [Answer.first; 8]))
+    scene.take_step(:send_room(listing.id, listing.code, "Room", [Answer.first; 8]))
     scene.take_step(:merge_hotels(scene.model.listings[0].id, listing.id))
   }
 
@@ -286,7 +291,7 @@ fn Drawer.regrouping(edit self, model: Model) -> Step {
   if @one_in(2) { return :split(code.room, code.id) }
   var said = copy code.said
   said[Int(Detail.view)] = if said[Int(Detail.view)] == :first { :second } else { :first }
-  :send_room(code.listing, code.code, said)
+  :send_room(code.listing, code.code, code.name, said)
 }
 
 // `pairs` are the codes that an editor was looking at when they said that two rooms differ, less
@@ -372,7 +377,7 @@ test "as suppliers state, change and drop one detail, codes move as in the model
       } else {
         var said = copy code.said
         said[Int(detail)] = drawer.one_of(Answer.all.filter(answer => answer != said[Int(detail)]))
-        scene.take_step(:send_room(code.listing, code.code, said))
+        scene.take_step(:send_room(code.listing, code.code, code.name, said))
       }
     }
   })
@@ -451,7 +456,7 @@ test "no guest adds to their reviews of a hotel, and no review is lost" (seed: s
   with_server(() => {
     var scene = Scene.new(), drawer = Drawer(seed), before = List<Text>()
     for listing in copy scene.model.listings {
-      scene.take_step(:send_room(listing.id, listing.code, drawer.usual[0]))
+      scene.take_step(:send_room(listing.id, listing.code, "Room", drawer.usual[0]))
     }
 
     for code in copy scene.model.codes { scene.take_step(:add_offer(code.id, 100)) }
@@ -477,6 +482,108 @@ test "no guest adds to their reviews of a hotel, and no review is lost" (seed: s
 
       before = after
       scene.model = explained(scene.model, calls, shown)
+        else panic("no order of these steps explains the server's replies")
+    }
+  })
+}
+
+// ## Review sheets
+
+// Most rooms are alike, and their names often match. Each seed varies another detail.
+fn Drawer.for_sheets(seed: sim.Seed) -> Drawer {
+  var drawer = Drawer(seed), plain = [Answer.unknown; 8]
+  for detail in [Detail.beds, :capacity, :view] { plain[Int(detail)] = :first }
+  drawer.usual = [plain, plain]
+  for answer in Answer.all {
+    plain[seed % 8] = answer
+    drawer.usual.push(plain)
+  }
+
+  drawer.names = ["Sea King", "KING, SEA", "Deluxe Sea King", "Double"]
+  drawer
+}
+
+// All but the last listing are one hotel.
+fn Scene.with_feeds(edit drawer: Drawer) -> Scene {
+  var scene = Scene.new()
+  for _ in 0..10 { scene.take_step(drawer.feed(scene.model)) }
+  ids = scene.model.hotel_ids()
+  for id in ids[1..3] { scene.take_step(:merge_hotels(ids[0], id)) }
+  scene
+}
+
+// Reads the first hotel's sheet by one of its ids, and expects it to be the model's.
+fn Scene.read_sheet(self, edit drawer: Drawer) -> ReadSheet {
+  listing = drawer.one_of(@model.listings[..3])
+  sheet = @editor.get("/hotels/{listing.id}/review-sheet")
+  expect sheet.int_at("doubtful_pairs") == @model.doubts(listing.hotel).size
+  suggestions = json.decode<List<Suggestion>>(sheet.json_at("suggestions"))
+  expect suggestions == @model.suggestions(listing.hotel)
+  for one in suggestions {
+    for a in one.room_types {
+      expect one.room_types.all(b => a == b or @model.conflicts(a, b).is_empty())
+    }
+  }
+
+  contents = @model.contents(listing.hotel)
+  ReadSheet { listing: listing.id, contents, hash: sheet.text_at("sheet_hash") }
+}
+
+// The groups are usually of rooms on the sheet, but may be too small or name any room.
+fn Drawer.answer(edit self, model: Model, seen: ReadSheet) -> Step {
+  var rooms = Set.of(seen.contents.codes.map(code => code.room)).keys(), groups = List<Group>()
+  if @one_in(8) {
+    rooms.push(@one_of(model.codes.map(code => code.room) + model.survivors.keys()))
+  }
+
+  @rng.shuffle(edit rooms)
+  for chunk in rooms.chunks(2 + @rng.below(2)).list().first_items(@rng.below(3)) {
+    accept = Detail.all.filter(_ => not @one_in(5))
+    groups.push(Group { room_types: copy chunk, accept, overrule: not @one_in(3) })
+  }
+
+  :answer(seen, groups, @one_in(3))
+}
+
+fn Drawer.sheet_change(edit self, model: Model) -> Step {
+  if @one_in(2) { @feed(model) } else { @room_step(model) }
+}
+
+test "sheets are the model's, and an answer acts as single decisions do" (seed: sim.Seed) {
+  set_time_limit(5m)
+  with_server(() => {
+    var drawer = Drawer.for_sheets(seed), scene = Scene.with_feeds(edit drawer)
+    var sheets = List<ReadSheet>()
+    for _ in 0..6 {
+      seen = scene.read_sheet(edit drawer)
+      if drawer.one_in(3) { scene.take_step(drawer.sheet_change(scene.model)) }
+      scene.take_step(drawer.answer(scene.model, seen))
+      sheets.append([seen, scene.read_sheet(edit drawer)])
+      for _ in 0..2 { scene.take_step(drawer.sheet_change(scene.model)) }
+    }
+
+    expect scene.read_catalog() == scene.model.catalog()
+    expect sheets.all(a => sheets.all(b => (a.hash == b.hash) == (a.contents == b.contents)))
+  })
+}
+
+test "answers and changes that are sent at once act as if they came in some order" (
+  seed: sim.Seed,
+) {
+  set_time_limit(5m)
+  with_server(() => {
+    var drawer = Drawer.for_sheets(seed), scene = Scene.with_feeds(edit drawer)
+    for _ in 0..3 {
+      seen = scene.read_sheet(edit drawer)
+      steps = [
+        drawer.answer(scene.model, seen),
+        drawer.answer(scene.model, seen),
+        drawer.feed(scene.model),
+        drawer.room_step(scene.model),
+      ]
+
+      calls = scene.send_at_once(steps, edit drawer)
+      scene.model = explained(scene.model, calls, scene.read_catalog())
         else panic("no order of these steps explains the server's replies")
     }
   })

@@ -3,6 +3,7 @@
 import json { Json, Tree }
 import server/scenarios { Reply }
 import ../details { Accessibility, Beds, Capacity, Detail, Details, View }
+import ./steps { Group }
 
 // Two values of each detail are enough for rooms to agree or conflict on it.
 pub type Answer = unknown | first | second
@@ -36,13 +37,17 @@ pub fn as_details(said: Said) -> Details {
 // The numbers are the server's ids, which the model learns from its replies. But a supplier or a
 // guest is a position in the test's own list, and is named after it.
 pub data Listing { id: Int, supplier: Int, code: Text, name: Text, hotel: Int }
-pub data Code { id: Int, listing: Int, code: Text, said: Said, room: Int }
+pub data Code { id: Int, listing: Int, code: Text, name: Text, said: Said, room: Int }
 pub data Offer { id: Int, code_id: Int, price: Int, is_withdrawn: Bool = false }
 pub data Reservation { id: Int, guest: Int, offer_id: Int, promise: Promise, rating: Int? = none }
 pub data Promise is Json { supplier: Text, hotel_name: Text, room_code: Text, details: Details }
 
 // The pairs of codes that a decision still keeps apart, each both ways round.
 pub type Decision = List<(Int, Int)>
+
+// All that a sheet's hash should depend on.
+pub data Contents { codes: List<Code>, rooms_kept_apart: Set<(Int, Int)> }
+pub data ReadSheet { listing: Int, contents: Contents, hash: Text }
 
 pub const supplier_count = 3
 pub const guest_count = 2
@@ -57,11 +62,12 @@ pub data Model {
 }
 
 pub type Step =
-  | send_room(listing: Int, code: Text, said: Said)
+  | send_room(listing: Int, code: Text, name: Text, said: Said)
   | merge_hotels(survivor: Int, duplicate: Int)
   | merge_rooms(survivor: Int, duplicate: Int, accept: List<Detail>, overrule: Bool)
   | keep_apart(room: Int, other: Int)
   | split(room: Int, code_id: Int)
+  | answer(seen: ReadSheet, groups: List<Group>, keep_rest_apart: Bool)
   | rename(listing: Int, name: Text)
   | add_offer(code_id: Int, price: Int)
   | withdraw(offer_id: Int)
@@ -161,7 +167,7 @@ fn Model.pair_refusal(self, a: Int, b: Int) -> Int? {
 // Returns the status that a step is refused with.
 fn Model.refusal(self, step: Step) -> Int? {
   match step {
-    :send_room(_, _, _) | :rename(_, _) | :add_offer(_, _) | :withdraw(_) => none
+    :send_room(_, _, _, _) | :rename(_, _) | :add_offer(_, _) | :withdraw(_) => none
     :merge_hotels(a, b) => if a != b and @hotel_ids().has(a) and @hotel_ids().has(b) {
       none
     } else {
@@ -178,6 +184,7 @@ fn Model.refusal(self, step: Step) -> Int? {
       if not @codes_of(room).any(code => code.id == code_id) { return 404 }
       if @codes_of(room).size == 1 { 409 } else { none }
     }
+    :answer(seen, groups, _) => @answer_refusal(seen, groups)
     :reserve(_, seen, _) => {
       if @offer(seen.id).is_withdrawn { return 404 }
       if @promise(@offer(seen.id).code_id) == seen.promise { none } else { 409 }
@@ -197,7 +204,7 @@ pub fn Model.follow(edit self, step: Step, reply: Reply) -> Bool {
   if reply.status() >= 300 { return false }
 
   match step {
-    :send_room(listing, code, said) => return @send_room(listing, code, said, reply)
+    :send_room(listing, code, name, said) => return @send_room(listing, code, name, said, reply)
     :merge_hotels(a, b) => return @merge_hotels(a, b, reply)
     :merge_rooms(a, b, _, _) => @merge_rooms(a, b)
     :keep_apart(a, b) => @keep_apart(a, b)
@@ -210,6 +217,9 @@ pub fn Model.follow(edit self, step: Step, reply: Reply) -> Bool {
 
       @kept_apart = @kept_apart.map(decision => @after_split(decision, code_id, room))
       @keep_apart(room, own)
+    }
+    :answer(seen, groups, keep_rest_apart) => {
+      return @answer(@listing(seen.listing).hotel, groups, keep_rest_apart, reply)
     }
     :rename(id, name) => for edit listing in @listings {
       if listing.id == id { listing.name = name }
@@ -247,8 +257,23 @@ fn Model.is_new_room(self, room: Int) -> Bool {
   @codes_of(room).is_empty() and not @survivors.has(room)
 }
 
-fn Model.send_room(edit self, listing: Int, code: Str, said: Said, reply: Reply) -> Bool {
-  sent = Code { id: reply.int_at("id"), listing, code, said, room: reply.int_at("room_type_id") }
+fn Model.send_room(
+  edit self,
+  listing: Int,
+  code: Str,
+  name: Str,
+  said: Said,
+  reply: Reply,
+) -> Bool {
+  sent = Code {
+    id: reply.int_at("id"),
+    listing,
+    code,
+    name,
+    said,
+    room: reply.int_at("room_type_id"),
+  }
+
   var fits = @is_new_room(sent.room)
   if @codes.find_where(known => known.listing == listing and known.code == code) is some(at) {
     was = @codes.remove(at)
@@ -300,10 +325,53 @@ fn Model.merge_rooms(edit self, survivor: Int, duplicate: Int) {
   @survivors[duplicate] = survivor
 }
 
+// An answer is refused if one of its single merges would be.
+fn Model.answer_refusal(self, seen: ReadSheet, groups: [Group]) -> Int? {
+  (hotel, ids) = (@listing(seen.listing).hotel, groups.flat_map(group => group.room_types))
+  if groups.any(group => group.room_types.size < 2) or Set.of(ids).size < ids.size { return 400 }
+  if @contents(hotel) != seen.contents { return 409 }
+  if not ids.all(id => @rooms_in(hotel).has(id)) { return 400 }
+
+  var trial = copy self
+  for Group { room_types, accept, overrule } in groups {
+    for duplicate in room_types[1..] {
+      if trial.refusal(:merge_rooms(room_types[0], duplicate, accept, overrule)) is some(status) {
+        return status
+      }
+
+      trial.merge_rooms(room_types[0], duplicate)
+    }
+  }
+
+  none
+}
+
+fn Model.answer(
+  edit self,
+  hotel: Int,
+  groups: [Group],
+  keep_rest_apart: Bool,
+  reply: Reply,
+) -> Bool {
+  pairs = groups.flat_map(group => {
+    group.room_types[1..].map(duplicate => Merged { survivor: group.room_types[0], duplicate })
+  })
+
+  for pair in pairs { @merge_rooms(pair.survivor, pair.duplicate) }
+  rest = @doubts(hotel).filter(_ => keep_rest_apart)
+  for doubt in rest { @keep_apart(doubt.room_types[0], doubt.room_types[1]) }
+
+  reply.int_at("hotel_id") == hotel
+    and reply.json_at("merged_rooms") == json.encode(pairs)
+    and reply.int_at("kept_apart") == rest.size
+    and reply.int_at("doubtful_pairs") == @doubts(hotel).size
+}
+
 // ## What callers should be shown
 // These records have the parts of a reply that the model knows.
 
 pub data Doubt is Json { room_types: [Int; 2], conflicts: List<Detail>, missing: List<Detail> }
+pub data Suggestion is Json { room_types: List<Int>, missing: List<Detail> }
 pub data QueueEntry is Json { hotel_id: Int, doubtful_pairs: Int }
 pub data Seller is Json { room_code_id: Int, details: Details }
 pub data Claim is Json { supplier: Text, code: Text, value: Tree }
@@ -365,6 +433,43 @@ pub fn Model.doubts(self, hotel: Int) -> List<Doubt> {
   }
 
   doubts
+}
+
+pub fn Model.contents(self, hotel: Int) -> Contents {
+  codes = @codes.filter(code => @listing(code.listing).hotel == hotel).sorted_by(code => code.id)
+  decided = @kept_apart.flat_map(decision => decision.map(pair => @rooms_of(pair)))
+  Contents { codes, rooms_kept_apart: Set.of(decided.filter(pair => @hotel_of(pair.0) == hotel)) }
+}
+
+fn Model.are_alike(self, a: Int, b: Int) -> Bool {
+  Detail.all.all(detail => {
+    if detail is :beds | :capacity | :view {
+      answers = @answers([a, b], detail)
+      answers.all(answer => answer != :unknown and answer == answers[0])
+    } else {
+      @answers([a], detail).has(:first) == @answers([b], detail).has(:first)
+    }
+  })
+}
+
+// The drawn names have only ASCII letters, spaces and commas.
+fn Model.words_of(self, room: Int) -> List<Text> {
+  naming = @code(@room(room).sellers[0].room_code_id)
+  naming.name.lower_ascii().replace(",", " ").words().map(word => copy word).sorted()
+}
+
+pub fn Model.suggestions(self, hotel: Int) -> List<Suggestion> {
+  doubtful = @doubts(hotel).map(doubt => doubt.room_types)
+  @rooms_in(hotel).filter_map(room => {
+    var set = @rooms_in(hotel).filter(other => @are_alike(room, other))
+    if not are_all_in(set, doubtful) { set.retain(other => @words_of(other) == @words_of(room)) }
+    if set.size < 2 or set[0] != room or not are_all_in(set, doubtful) { return none }
+    Suggestion { room_types: set, missing: @missing(set) }
+  })
+}
+
+fn are_all_in(rooms: [Int], pairs: [[Int; 2]]) -> Bool {
+  rooms.all(a => rooms.all(b => a >= b or pairs.has([a, b])))
 }
 
 pub fn Model.hotel_ids(self) -> List<Int> {
