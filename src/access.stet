@@ -179,9 +179,11 @@ pub fn room_codes_of_hotel(hotel_id: Int) -> Rows<RoomCodes> {
   room_codes().where("listing_id in (select id from {listings()} where hotel_id = {hotel_id})")
 }
 
+// Postgres would answer `in (select …)` by reading all of the hotel's listings, for each merge.
 fn room_codes_in(hotel: Recounted) -> Writable<RoomCodes, Everyone> {
-  RoomCodes.rows()
-    .restrict_to("listing_id in (select id from {listings()} where hotel_id = {hotel.id})")
+  RoomCodes.rows().restrict_to(
+    "{hotel.id} = (select hotel_id from {listings()} where listing.id = room_code.listing_id)"
+  )
 }
 
 pub fn own_room_codes(supplier: Supplier) -> Rows<RoomCodes> {

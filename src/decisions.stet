@@ -32,7 +32,7 @@ data KeepApart is Json { other: Int }
 fn keep_apart(editor: Editor, edit tx: Tx, id: Int, decision: KeepApart) {
   hotel_id = hotel_of_pair(edit tx, id, decision.other)
   _ = doubts.change_rooms(edit tx, hotel_id, (same, hotel) => {
-    doubts.keep_apart(editor, edit same, hotel, id, decision.other)
+    doubts.keep_apart(editor, edit same, hotel, [(id, decision.other)])
   })
 }
 
@@ -68,7 +68,7 @@ fn split_room(editor: Editor, edit tx: Tx, id: Int, split: Split) -> NewRoomType
   (room_type_id, _) = doubts.change_rooms(edit tx, hotel_id, (same, hotel) => {
     doubts.leave_decisions(editor, edit same, hotel, split.room_code_id)
     own = room_types.split_off(edit same, hotel, split.room_code_id)
-    doubts.keep_apart(editor, edit same, hotel, id, own)
+    doubts.keep_apart(editor, edit same, hotel, [(id, own)])
     own
   })
 

@@ -64,16 +64,19 @@ pub fn needs_overrule(rooms: [Room], apart: Set<Pair>) -> Bool {
   false
 }
 
-pub fn keep_apart(editor: Editor, edit tx: Tx, hotel: Recounted, a: Int, b: Int) {
-  id = row.required(
-    tx.execute_one<Int>(
-      "insert into {access.decisions_by(editor)} (editor_id) values ({editor.id}) returning id"
-    )
-  )
+// Each pair of room types gets a decision of its own.
+pub fn keep_apart(editor: Editor, edit tx: Tx, hotel: Recounted, pairs: [(Int, Int)]) {
+  ids = tx.execute_all<Int>("""
+    insert into {access.decisions_by(editor)} (editor_id)
+    select {editor.id} from generate_series(1, {pairs.size}::bigint) returning id
+    """)
 
+  sides = pairs.map(pair => pair.0) + pairs.map(pair => pair.1)
   tx.execute("""
     insert into {access.decision_codes_in(hotel)} (decision_id, room_code_id)
-    select {id}, id from {access.room_codes()} where room_type_id in ({a}, {b})
+    select side.decision_id, room_code.id
+    from unnest({ids + ids}::bigint[], {sides}::bigint[]) side (decision_id, room_type_id)
+    join {access.room_codes()} on room_code.room_type_id = side.room_type_id
     """)
 }
 
@@ -88,7 +91,7 @@ pub fn keep_rest_apart(editor: Editor, edit tx: Tx, hotel: Recounted) -> Int {
     )
   }
 
-  for (i, j) in pairs { keep_apart(editor, edit tx, hotel, rooms[i].id, rooms[j].id) }
+  keep_apart(editor, edit tx, hotel, pairs.map(((i, j)) => (rooms[i].id, rooms[j].id)))
   pairs.size
 }
 

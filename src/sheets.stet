@@ -101,23 +101,25 @@ fn answer_sheet(editor: Editor, edit tx: Tx, id: Int, answer: Answer) -> Report 
   rooms = Map.of(room_types.of_hotel(edit tx, hotel_id), room => (room.id, room))
   groups = answer.groups.map(group => group.among(rooms))
 
-  ((merged_rooms, kept_apart), doubtful_pairs) = doubts.change_rooms(
-    edit tx,
-    hotel_id,
-    (same, hotel) => {
-      // No room is in two groups, so merging one changes nothing that another is checked against.
-      merged = groups.flat_map(group => {
-        room_types.merge_by_hand(editor, edit same, hotel, group, apart) catch refusal {
-          fail refusal.as_error("in the group of room type {group.rooms[0].id}, ")
-        }
-      })
+  (decided, doubtful_pairs) = doubts.change_rooms(edit tx, hotel_id, (same, hotel) => {
+    // No room is in two groups, so merging one changes nothing that another is checked against.
+    merged = groups.flat_map(group => {
+      room_types.merge_by_hand(editor, edit same, hotel, group, apart) catch refusal {
+        fail refusal.as_error("in the group of room type {group.rooms[0].id}, ")
+      }
+    })
 
-      (
-        merged,
-        if answer.keep_rest_apart { doubts.keep_rest_apart(editor, edit same, hotel) } else { 0 },
-      )
-    },
-  )
+    check_rules_now(edit same)
+    if not answer.keep_rest_apart { return (merged, 0) }
+    (merged, doubts.keep_rest_apart(editor, edit same, hotel))
+  })
 
-  Report { hotel_id, merged_rooms, kept_apart, doubtful_pairs }
+  Report { hotel_id, merged_rooms: decided.0, kept_apart: decided.1, doubtful_pairs }
+}
+
+// For each code that has moved, `decision_is_about_one_pair` reads all of that code's decisions in
+// full. At the commit those would include the answer's own, which can come to a billion rows.
+fn check_rules_now(edit tx: Tx) {
+  tx.execute("set constraints all immediate")
+  tx.execute("set constraints all deferred")
 }

@@ -142,6 +142,22 @@ def check_largest_hotel():
     codes = [seller["room_code_id"] for room_type in combined for seller in room_type["sellers"]]
     assert len(codes) == len(set(codes)) == SUPPLIERS * ROOMS
 
+    # An editor settles it all, with a group for each code that the suppliers share.
+    sheet = timed("GET", f"/hotels/{hotel}/review-sheet")
+    assert sheet["room_types"] == combined
+    groups = {}
+    for room_type in combined:
+        groups.setdefault(room_type["sellers"][0]["code"], []).append(room_type["id"])
+    choices = {"accept": ["beds", "view"], "overrule": True}
+    answer = {
+        "sheet_hash": sheet["sheet_hash"],
+        "groups": [{"room_types": ids, **choices} for ids in groups.values()],
+        "keep_rest_apart": True,
+    }
+    report = timed("POST", f"/hotels/{hotel}/decisions", answer)
+    assert (len(report["merged_rooms"]), report["doubtful_pairs"]) == (8 * ROOMS, 0)
+    assert call(ADMIN, "GET", "/review-queue")["items"] == []
+
 
 def start_server(port):
     settings = {**os.environ, "ADMIN_TOKEN": ADMIN, "PORT": str(port)}
