@@ -172,7 +172,7 @@ fn take_out(edit tx: Tx, hotel: Recounted, room_code_id: Int, decisions: [Decisi
     """)
 }
 
-spec fn needs_review(rooms: [Room], apart: Set<Pair>, i: Int, j: Int) -> Bool {
+pub spec fn needs_review(rooms: [Room], apart: Set<Pair>, i: Int, j: Int) -> Bool {
   0 <= i < j < rooms.size
     and pairing.may_be_one_room(rooms[i], rooms[j])
     and not apart.has(Pair { low: rooms[i].id, high: rooms[j].id })

@@ -33,7 +33,14 @@ fn Contents.read(edit tx: Tx, hotel_id: Int, apart: Set<Pair>) -> Contents {
   }
 }
 
-fn Contents.hash(self) -> Text { codec.hex(sha256.sha256(json.encode(self))) }
+fn Contents.hash(self) -> Text { codec.hex(sha256.sha256(@as_text())) }
+
+// No part of the contents is left out of what's hashed.
+fn Contents.as_text(self) -> Text {
+  claim json.try_decode<Contents>(result) == self
+
+  json.encode(self)
+}
 
 data Sheet is Json {
   hotel_id: Int,
@@ -49,13 +56,14 @@ fn show_sheet(_: Editor, edit tx: Tx, id: Int) -> Sheet {
   contents = Contents.read(edit tx, hotel_id, apart)
   sheet_hash = contents.hash()
   rooms = room_types.of_hotel(edit tx, hotel_id)
-  doubtful = doubts.undecided_pairs(rooms, apart)
+  (doubtful_pairs, suggested) =
+    suggestions.suggest(rooms, contents.rooms.map(room => room.name()), apart)
 
   Sheet {
     hotel_id,
     room_types: contents.rooms.map(room => combined.combine(room)),
-    doubtful_pairs: doubtful.size,
-    suggestions: suggestions.suggest(rooms, contents.rooms.map(room => room.name()), doubtful),
+    doubtful_pairs,
+    suggestions: suggested,
     sheet_hash,
   }
 }
@@ -87,6 +95,10 @@ data Report is Json {
 }
 
 fn answer_sheet(editor: Editor, edit tx: Tx, id: Int, answer: Answer) -> Report {
+  claim before doubts.change_rooms(_, _, _) {
+    any Contents.hash(_) returned hash { hash == answer.sheet_hash }
+  }
+
   answer.check_ids()
   hotel_id = hotels.find(edit tx, id).id
 
