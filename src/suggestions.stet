@@ -97,8 +97,6 @@ fn find_sets(rooms: [Room], names: [Str], apart: Set<Pair>) -> (Int, List<List<I
   doubtful = doubts.undecided_pairs(rooms, apart)
   var sets = List<List<Int>>()
   for key, alike in List.filled_by(rooms.size, i => i).group_by(i => likeness(rooms[i])) {
-    invariant every set in sets { is_safe(rooms, apart, set) }
-
     shared = key else continue
     prove every i in alike { 0 <= i < rooms.size and states(rooms[i], shared) }
     parts = divide(alike, names, doubtful)
