@@ -35,10 +35,10 @@ None.
 - A decision to keep two rooms apart is about the codes that they had then, and follows those through merges. An editor's split counts as one. A code that leaves because its description changed stays apart from all that it was decided against, and so do the codes that stay. A code that joined later takes nothing with it. An overrule ends a decision only between the codes that it brings together.
 - A code that an editor splits off keeps a decision, unless a code that stays behind holds the same decision against the same room. Then the code that left can come up for review again.
 - A sheet's hash is of what the hotel's rooms are now, so a change that's undone gives the old hash again. A listing's name or address isn't part of it, and keeping a pair apart a second time doesn't change it.
-- Two names match if they have the same words, each as many times, so "King King" isn't "King". Letters, digits and case are Unicode's, and an accent counts, however it's typed. Names that have no words match each other.
+- Two names match if they have the same words, each as many times, so "King King" isn't "King". Letters, digits and case are Unicode's, and "é" isn't "e", whether it's typed as one character or two. Names that have no words match each other.
 - An answer's groups are checked one at a time, so an earlier group's `unaccepted_conflict` comes before a later one's `known_to_differ`. A malformed answer gets 400 before an unknown hotel gets 404.
 - An answer keeps each pair apart by a decision of its own, so each can be overruled alone.
-- While an answer is being saved, a feed that changes one of that hotel's rooms waits for it.
+- While an answer is being saved, a feed that changes one of that hotel's rooms waits for it. An answer can have 1 MiB and take three minutes, after which it gets 503.
 - Offers, reservations and reviews go with their room code, in a split too.
 - A room code can't be retired, deleted or moved to another listing, so it counts toward its listing's limit for good. Codes are case-sensitive, and can't contain a slash.
 - Sending a room replaces its whole description. A null `listing` or `name` gets 400. So does an unknown view, and an unknown field, kind of bed or feature, even if it's null.

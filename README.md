@@ -31,14 +31,51 @@ for name in Atlas Beacon; do
     "beds": {"king": 1}, "capacity": 2, "view": "sea",
     "accessibility": {"step_free": true, "wide_doors": true, "roll_in_shower": false,
       "grab_bars": false, "visual_alarm": false}}}'
+  api $token PUT /supplier/rooms/MIR-T '{"listing": "MIR", "name": "Sea Twin", "details": {
+    "beds": {"single": 2}, "capacity": 2, "view": "sea"}}'
 done
 
 api $ADMIN_TOKEN POST /hotels/1/merge '{"duplicate": 2}'
-# {"hotel_id":1,"merged_rooms":[{"survivor":1,"duplicate":2}],"doubtful_pairs":0}
+# {"hotel_id":1,"merged_rooms":[{"survivor":1,"duplicate":3}],"doubtful_pairs":1}
 api $ADMIN_TOKEN GET /hotels/1/combined | jq
 ```
 
 Stop any copy that predates the `decision` table before you start this build, since it wouldn't see editors' new decisions. One that predates `decision.original_id` can run beside it, but lets a feed undo a decision until it's stopped.
+
+## Settling a hotel
+
+The twins above leave out accessibility, so they weren't merged. An editor takes a hotel from the queue, reads its sheet, and sends one answer:
+
+```sh
+hotel=$(api $ADMIN_TOKEN GET /review-queue | jq .items[0].hotel_id)
+api $ADMIN_TOKEN GET /hotels/$hotel/review-sheet > sheet.json
+jq .room_types sheet.json
+jq -c .suggestions sheet.json
+# [{"room_types":[2,4],"missing":["step_free","wide_doors","roll_in_shower","grab_bars","visual_alarm"]}]
+
+# This takes every suggestion, and says that no other two rooms are the same.
+answer=$(jq '{sheet_hash, groups: [.suggestions[] | {room_types}], keep_rest_apart: true}' sheet.json)
+api $ADMIN_TOKEN POST /hotels/$hotel/decisions "$answer"
+# {"hotel_id":1,"merged_rooms":[{"survivor":2,"duplicate":4}],"kept_apart":0,"doubtful_pairs":0}
+api $ADMIN_TOKEN GET /review-queue | jq .items
+# []
+```
+
+**Suggestions are only hints.** Room types are alike if they have the same agreed beds, capacity and view, and the same features that some code says they have. A whole set of alike rooms is suggested if every two are a doubtful pair. Otherwise it's divided by name, ignoring case and the order of words, and each part is tried in the same way. `missing` lists what any of a suggestion's codes leaves out.
+
+**A group** is merged into the first of its `room_types`, and needn't be a suggestion. It needs its own `accept` for each detail on which any two of them conflict, and its own `overrule` if any two are sold separately or were kept apart. `keep_rest_apart` then keeps apart each pair that's still doubtful. Rooms that arrive later still come up for review.
+
+**A refusal changes nothing,** and is the first of these that applies:
+
+| Reply | Why |
+|-|-|
+| 400 | A group has fewer than two ids, or an id appears twice |
+| 409 `sheet_changed` | The hotel's codes, their wording, details or grouping, or which rooms are kept apart, aren't as on that sheet. Read it again |
+| 400 | An id isn't on the sheet |
+| 409 `known_to_differ` or `unaccepted_conflict` | A group lacks its `overrule` or an `accept`. The message names the first such group's first id |
+| 409 `too_many_pairs` | More than 1,000 pairs would be newly kept apart |
+
+A full hotel of ten listings takes about two seconds to read or to answer. An answer takes longer where room types with very many codes are kept apart: up to a minute for one of 1,000 codes and 1,000 others. Put such a room type first in any later group, since merging it into another would run out of time.
 
 ## Routes
 
@@ -57,6 +94,8 @@ Every route but `GET /healthz` needs a bearer token. A `?` marks an optional fie
 | editor or admin | `POST /hotels/:id/merge` | `duplicate`, which is merged into `:id`. If either has been merged away, it's 409 |
 | | `GET /review-queue` | The hotels that have doubtful pairs |
 | | `GET /hotels/:id/doubtful-pairs` | Each pair, with its `conflicts` and what's `missing` |
+| | `GET /hotels/:id/review-sheet` | The combined listing's `room_types`, the number of `doubtful_pairs`, `suggestions` and a `sheet_hash` |
+| | `POST /hotels/:id/decisions` | `sheet_hash`, `groups`, `keep_rest_apart?`. A group has `room_types`, `accept?`, `overrule?` |
 | | `POST /room-types/:id/merge` | `duplicate`, `accept?`, `overrule?` |
 | | `POST /room-types/:id/keep-apart` | `other` |
 | | `POST /room-types/:id/split` | `room_code_id`, which gets a room type of its own |
@@ -77,8 +116,10 @@ To merge rooms that conflict, an editor lists each conflict, as in `"accept": ["
 **Proved,** for whatever is read from the database:
 - Rooms are merged automatically only if every supplier of both states every detail, and states it alike. So neither a conflict nor a missing detail gets through.
 - When hotels are merged, two such rooms are merged exactly when each is the other's only match. So a tie never is, and no room is chosen twice. The report lists those merges and no others.
-- The function that merges rooms has just one other caller, which needs an editor. It merges exactly when they've accepted every conflict. Whether they also had to overrule is only tested.
+- The function that merges rooms has just one other caller, which needs an editor, and serves both single merges and answers. It merges a group into its first room exactly when they've accepted every conflict between any two of its rooms, and have overruled if any two are sold separately or kept apart.
 - A pair is doubtful exactly when no listing has both rooms, they conflict on nothing but capacity or view, and they haven't been kept apart. Each is found once, with exactly its conflicts and missing details. Cutting that list into pages is only tested.
+- A suggestion never has two rooms that conflict on any detail, are sold separately or were kept apart. Its `missing` is exactly what its codes leave out. Which sets are suggested is only tested.
+- An answer changes no room unless its hash equals one that the server worked out in the same request, and the text that's hashed has all of the rooms and kept-apart pairs that were read for it. That those are the right ones, and that nothing changes them before the answer is saved, is only tested.
 - The rule for a changed description says to leave the room type exactly when a changed detail contradicts another of its descriptions, or when stated beds or accessibility are replaced and there are others, all silent on that detail. So staying never brings in a new conflict, and a code that replaces its stated beds or accessibility only stays among others if one of them states the new value. Moving the code is only tested.
 - In the combined listing, a detail is agreed exactly when all of a room's suppliers state it alike, unconfirmed exactly when one omits it, and disputed exactly when two conflict. A dispute quotes each code that states the detail, with its own supplier and value, and nobody else.
 - A detail that a supplier didn't send stays unknown. That null is read as not sent is only tested.
@@ -99,9 +140,10 @@ These proofs stop at the SQL. They don't show that a decision is given the right
 - All of the SQL, and so that offers and reviews follow a merge, and that the queue's counts are right. A plain model takes drawn feeds, merges, decisions, offers, reservations and reviews beside the server, with every detail varied.
 - That a hotel is only merged by its own id.
 - That no decision to keep rooms apart is lost or made up, through drawn merges, splits and changed descriptions, and that no description ends any part of one.
+- That an answer does just what its single merges and keep-aparts would, whole or not at all, and that a sheet's hash changes exactly when it should.
 - That a guest can't add a second review of a hotel, even by requests that arrive together.
-- Who may call what. The access test can't try its rules about unchanged rows on the two merge routes, and says so. A scene in merges.tests does that.
+- Who may call what. The access test can't try its rules about unchanged rows on the two merge routes or on an answer, and says so. A scene in merges.tests does that.
 - That no reply to anyone but its guest and its supplier depends on an unreviewed reservation, and that the supplier can't tell whose it is. How long a reply takes isn't compared.
-- Races, retries and crashes. Six chosen races each run with 128 head starts, and drawn steps are sent four at once. A plain `stet test` tries only a few of those, and `--thorough` all.
+- Races, retries and crashes. Eight chosen races each run with 128 head starts, and drawn steps are sent four at once. A plain `stet test` tries only a few of those, and `--thorough` all.
 
-test/largest_hotel.py takes two copies of the built program to the size limits. test/large_catalog.py, which needs psql, checks that a request to each route reads few rows in a catalog of 4,000 hotels. A search by name is the exception, and may read every listing.
+test/largest_hotel.py takes two copies of the built program to the size limits, and test/largest_sheets.py and slow/largest_decisions.py settle full hotels of the costliest shapes. Those two need psql, as does test/large_catalog.py, which checks that a request to each route reads few rows in a catalog of 4,000 hotels. A search by name is the exception, and may read every listing.

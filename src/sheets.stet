@@ -26,6 +26,7 @@ pub fn add_routes(edit router: http.Router<Text>) {
 data Contents is Json { rooms: List<SoldRoom>, kept_apart: List<Pair> }
 
 fn Contents.read(edit tx: Tx, hotel_id: Int, apart: Set<Pair>) -> Contents {
+  // An overruled decision has one room type on both sides.
   in_force = apart.filter(pair => pair.low != pair.high)
   Contents {
     rooms: sellers.by_room_type(edit tx, hotel_id),
