@@ -112,6 +112,7 @@ data Scene {
   suppliers: List<TestClient>,
   guests: List<TestClient>,
   model: Model,
+  rival_models: List<Model> = [],
 }
 
 // The first supplier has listed the hotel twice.
@@ -393,21 +394,33 @@ fn Scene.send_at_once(self, steps: [Step], edit drawer: Drawer) -> List<(Step, R
   })
 }
 
-// Takes the steps in the model, in whichever order explains their replies and what's now shown.
-fn explained(model: Model, calls: [(Step, Reply)], shown: Catalog) -> Model? {
+// Takes the steps in the model, in each order that explains their replies and what's now shown.
+fn explanations(model: Model, calls: [(Step, Reply)], shown: Catalog) -> List<Model> {
   if calls.is_empty() {
-    return if model.catalog() == shown { model } else { none }
+    return if model.catalog() == shown { [copy model] } else { [] }
   }
 
+  var found = List<Model>()
   for at, (step, reply) in calls {
     var next = copy model
-    if next.follow(step, reply)
-        and explained(next, calls[..at] + calls[at + 1..], shown) is some(last) {
-      return last
+    if next.follow(step, reply) {
+      found.append(explanations(next, calls[..at] + calls[at + 1..], shown))
     }
   }
 
-  none
+  found
+}
+
+// Two orders can show the same and yet leave different codes in a decision, as when a room is
+// merged and split at once. Only a later step tells them apart, so both are kept until then.
+fn Scene.explain(edit self, calls: [(Step, Reply)], shown: Catalog) {
+  var possible = List<Model>()
+  for earlier in [copy @model] + @rival_models {
+    for model in explanations(earlier, calls, shown) { possible.push_unique(model) }
+  }
+
+  @model = possible.first() else panic("no order of these steps explains the server's replies")
+  @rival_models = possible.split_off(1)
 }
 
 test "drawn steps that are sent at once act as if they came in some order" (seed: sim.Seed) {
@@ -428,8 +441,7 @@ test "drawn steps that are sent at once act as if they came in some order" (seed
       ]
 
       calls = scene.send_at_once(steps, edit drawer)
-      scene.model = explained(scene.model, calls, scene.read_catalog())
-        else panic("no order of these steps explains the server's replies")
+      scene.explain(calls, scene.read_catalog())
     }
   })
 }
@@ -481,8 +493,7 @@ test "no guest adds to their reviews of a hotel, and no review is lost" (seed: s
       }
 
       before = after
-      scene.model = explained(scene.model, calls, shown)
-        else panic("no order of these steps explains the server's replies")
+      scene.explain(calls, shown)
     }
   })
 }
@@ -583,8 +594,7 @@ test "answers and changes that are sent at once act as if they came in some orde
       ]
 
       calls = scene.send_at_once(steps, edit drawer)
-      scene.model = explained(scene.model, calls, scene.read_catalog())
-        else panic("no order of these steps explains the server's replies")
+      scene.explain(calls, scene.read_catalog())
     }
   })
 }
