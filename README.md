@@ -88,6 +88,7 @@ Every route but `GET /healthz` needs a bearer token. A `?` marks an optional fie
 | supplier | `PUT /supplier/listings/:code` | `name`, `address` |
 | | `PUT /supplier/rooms/:code` | `listing`, `name`, `description?`, `details?` |
 | | `GET /supplier/rooms/:code` | The room type and hotel that the code leads to |
+| | `POST /supplier/rooms/:code/move` | `listing`, which the code is put under. It replies as the `GET` does |
 | | `POST /supplier/rooms/:code/offers` | `nightly_price`, `currency`, `first_night`, `last_night` |
 | | `DELETE /supplier/offers/:id` | Withdraws it |
 | | `GET /supplier/reservations` | What they've sold |

@@ -164,7 +164,7 @@ pub type RoomCodes {}
 
 RoomCodes is tables.Shared {
   name = "room_code"
-  fixed = ["supplier_id", "code", "listing_id"]
+  fixed = ["supplier_id", "code"]
 }
 
 pub RoomCodes is row_ids.Table {
@@ -195,6 +195,19 @@ pub fn room_codes_to_describe(
   hotel: Recounted,
 ) -> Writable<RoomCodes, Everyone> {
   room_codes_in(hotel).restrict_to("supplier_id = {supplier.id}")
+}
+
+// A code can only go from one of its supplier's listings to another.
+pub fn room_codes_to_move(
+  supplier: Supplier,
+  from: Recounted,
+  to: Recounted,
+) -> Writable<RoomCodes, Everyone> {
+  own = own_listings(supplier).read_only()
+  RoomCodes.rows().restrict_to(
+    "{from.id} = (select hotel_id from {own} where listing.id = room_code.listing_id)",
+    after_write: "{to.id} = (select hotel_id from {own} where listing.id = room_code.listing_id)",
+  )
 }
 
 // Pairing doesn't look at names or free text, so this is the one write that needs no recount.

@@ -273,5 +273,16 @@ pub Migrations is db.Schema {
         on reservation (guest_id, room_code_id)
         """,
     ),
+
+    // A code can now be moved to another listing.
+    db_rules.on_update(
+      "code_stays_with_its_supplier",
+      "room_code",
+      """
+        new.listing_id = old.listing_id or exists (
+          select 1 from listing
+          where listing.id = new.listing_id and listing.supplier_id = old.supplier_id)
+        """,
+    ),
   ]
 }

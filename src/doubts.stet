@@ -261,7 +261,7 @@ fn list_doubts(_: Editor, edit tx: Tx, id: Int, cursor: Cursor) -> Page<Doubt> {
 }
 
 // A surviving hotel whose doubtful pairs will be counted again before the transaction ends. Only
-// `change_rooms` makes one, and it can't outlive that call.
+// `change_rooms` and `change_two_hotels` make one, and it can't outlive that call.
 pub check Recounted { pub id: Int }
 
 // Makes a change to a hotel's rooms' details, their grouping or a decision on them, and then brings
@@ -275,6 +275,24 @@ pub fn change_rooms<T: Owned>(
 
   changed = change(edit tx, Recounted { id: hotel_id })
   (changed, recount(edit tx, hotel_id))
+}
+
+// Does the same for a change that takes rooms from one hotel to another, or to the same one.
+pub fn change_two_hotels(
+  edit tx: Tx,
+  from_id: Int,
+  to_id: Int,
+  change: fn(edit Tx, Recounted, Recounted) fails error.Error,
+) {
+  claim if succeeds {
+    recount(hotel_id: from_id) returned _ and recount(hotel_id: to_id) returned _
+  }
+
+  change(edit tx, Recounted { id: from_id }, Recounted { id: to_id })
+
+  // The lower id goes first, so that moves in opposite directions don't deadlock on the queue.
+  _ = recount(edit tx, min(from_id, to_id))
+  if from_id != to_id { _ = recount(edit tx, max(from_id, to_id)) }
 }
 
 fn recount(edit tx: Tx, hotel_id: Int) -> Int {

@@ -1,4 +1,5 @@
-// Suppliers describe their rooms under their own codes, and look up where each code leads.
+// Suppliers describe their rooms under their own codes, look up where each code leads, and move one
+// that they sent under the wrong listing.
 import error
 import json { AsText, Json }
 import sql { Row }
@@ -19,6 +20,7 @@ const max_codes_per_listing = 200
 pub fn add_routes(edit router: http.Router<Text>) {
   router.change("PUT /supplier/rooms/:code", put_room)
   router.query("GET /supplier/rooms/:code", show_room)
+  router.change("POST /supplier/rooms/:code/move", move_room)
 }
 
 data RoomCode is Json, Row {
@@ -90,12 +92,26 @@ fn SentRoom.stated(self) -> StatedRoom {
 
 data Place is Row { listing_id: Int, hotel_id: Int }
 
-fn put_room(supplier: Supplier, edit tx: Tx, code: Code, sent: SentRoom) -> RoomCode {
+fn find_place(supplier: Supplier, edit tx: Tx, listing: Str) -> Place {
   listings = access.own_listings(supplier)
-  Place { listing_id, hotel_id } = tx.one<Place>(
-    "select id as listing_id, hotel_id from {listings} where code = {sent.listing}"
-  ) else fail error.not_found("you have no listing with that code")
+  tx.one<Place>("select id as listing_id, hotel_id from {listings} where code = {listing}")
+    else fail error.not_found("you have no listing with that code")
+}
 
+// Call this before a write that gives the listing another code. It fails if the listing is full.
+fn check_space(supplier: Supplier, edit tx: Tx, listing_id: Int) {
+  codes = access.own_room_codes(supplier)
+  count = row.required(tx.one<Int>("select count(*) from {codes} where listing_id = {listing_id}"))
+  if count >= max_codes_per_listing {
+    fail error.conflict(
+      "a listing can have {max_codes_per_listing} room codes",
+      code: "too_many_rooms",
+    )
+  }
+}
+
+fn put_room(supplier: Supplier, edit tx: Tx, code: Code, sent: SentRoom) -> RoomCode {
+  Place { listing_id, hotel_id } = find_place(supplier, edit tx, sent.listing)
   if find(supplier, edit tx, code) is some(known) {
     if known.listing_id != listing_id {
       fail error.conflict("that room code belongs to another listing", code: "code_taken")
@@ -120,15 +136,7 @@ fn add(
   code: Str,
   sent: StatedRoom,
 ) {
-  codes = access.own_room_codes(supplier)
-  count = row.required(tx.one<Int>("select count(*) from {codes} where listing_id = {listing_id}"))
-  if count >= max_codes_per_listing {
-    fail error.conflict(
-      "a listing can have {max_codes_per_listing} room codes",
-      code: "too_many_rooms",
-    )
-  }
-
+  check_space(supplier, edit tx, listing_id)
   room_type_id = room_types.add(edit tx, hotel)
   tx.execute("""
     insert into {access.room_codes_to_describe(supplier, hotel)}
@@ -170,4 +178,28 @@ fn change_details(
   if pairing.must_leave(known.details.value, details, others.map(other => other.value)) {
     _ = room_types.split_off(edit tx, hotel, known.id.value)
   }
+}
+
+data Move is Json { listing: Code }
+
+fn move_room(supplier: Supplier, edit tx: Tx, code: Code, move: Move) -> RoomCode {
+  known = error.found(find(supplier, edit tx, code))
+  Place { listing_id, hotel_id } = find_place(supplier, edit tx, move.listing)
+  if listing_id == known.listing_id { return known }
+
+  check_space(supplier, edit tx, listing_id)
+  doubts.change_two_hotels(edit tx, known.hotel_id, hotel_id, (same, from, to) => {
+    // A room type is in one hotel, so its other codes keep it.
+    if from.id != to.id and room_types.get(edit same, known.room_type_id).sources.size > 1 {
+      _ = room_types.split_off(edit same, from, known.id.value)
+    }
+
+    same.must_change("""
+      update {access.room_codes_to_move(supplier, from, to)} set listing_id = {listing_id}
+      where id = {known.id}
+      """)
+    room_types.check_size(edit same, to.id)
+  })
+
+  row.required(find(supplier, edit tx, code))
 }

@@ -55,6 +55,7 @@ fn set_up(name: Str) -> Customer {
     json.object().put("other", extra[2]).finish(),
   )
   settle(editor, hotels[2])
+  _ = steps.move_room(supplier, "{name}-A-2", "{name}-C")
   _ = editor.put("/hotels/{hotels[0]}/managers/{manager_id}", "")
   _ = add_offer(supplier, "{name}-A-1")
 

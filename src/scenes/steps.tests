@@ -69,6 +69,10 @@ pub fn send_room(supplier: TestClient, code: Str, described: Details, listing: S
   put_room(supplier, code, described, listing).int_at("room_type_id")
 }
 
+pub fn move_room(supplier: TestClient, code: Str, listing: Str) -> Reply {
+  supplier.post("/supplier/rooms/{code}/move", json.object().put("listing", listing).finish())
+}
+
 pub fn room_type_of(supplier: TestClient, code: Str) -> Int {
   supplier.get("/supplier/rooms/{code}").int_at("room_type_id")
 }

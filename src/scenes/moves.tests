@@ -1,0 +1,227 @@
+// A supplier moves a room code to another of its listings.
+import server/scenarios { Reply, TestClient }
+import ../details { Details }
+import ../samples { garden_king, king, plain_garden_king, plain_king }
+import ./steps {
+  add_offer, admin, expect_refusal, join, merge, merge_rooms, move_room, put_room, reserve,
+  room_type_of, send_listing, send_room, with_server,
+}
+
+with scenarios
+
+// Atlas has the listings X and Y, which are two hotels, and has sent the room K under X.
+data Misfiled { atlas: TestClient, editor: TestClient, x: Int, y: Int }
+
+fn misfiled(described: Details = plain_king) -> Misfiled {
+  atlas = join("atlas", :supplier)
+  x = send_listing(atlas, "Miramar", "X")
+  y = atlas.put("/supplier/listings/Y", `{"name":"Ritz","address":"2 Hill Road"}`).int_at("id")
+  _ = send_room(atlas, "K", described, "X")
+  Misfiled { atlas, editor: join("eve", :editor), x, y }
+}
+
+fn Misfiled.move_to(self, listing: Str) -> Reply { move_room(@atlas, "K", listing) }
+fn Misfiled.room(self) -> Reply { @atlas.get("/supplier/rooms/K") }
+fn Misfiled.queue(self) -> Text { @editor.get("/review-queue").json_at("items") }
+
+fn Misfiled.sheet_hash(self, hotel: Int) -> Text {
+  @editor.get("/hotels/{hotel}/review-sheet").text_at("sheet_hash")
+}
+
+fn Misfiled.count_rooms(self, hotel: Int) -> Int {
+  @editor.get("/hotels/{hotel}").int_at("room_types.size")
+}
+
+// Merges a new supplier's listing into the hotel. Returns the room types that its rooms are then
+// in.
+fn Misfiled.add_listing(self, hotel: Int, name: Str, rooms: [Details]) -> List<Int> {
+  supplier = join(name, :supplier)
+  listing = send_listing(supplier, name)
+  for n, described in rooms { _ = send_room(supplier, "R{n}", described) }
+  expect merge(@editor, hotel, listing).status() == 200
+  List.filled_by(rooms.size, n => room_type_of(supplier, "R{n}"))
+}
+
+fn queue_of(hotel: Int, doubtful_pairs: Int) -> Text {
+  "[\{\"hotel_id\":{hotel},\"doubtful_pairs\":{doubtful_pairs}}]"
+}
+
+fn is_refused(reply: Reply, code: Str) -> Bool {
+  reply.status() == 409 and reply.text_at("code") == code
+}
+
+test "a moved code keeps all that it had, and is found in its new hotel" {
+  with_server(() => {
+    (scene, gail) = (misfiled(), join("gail", :guest))
+    before = scene.atlas.put(
+      "/supplier/rooms/K",
+      `{"listing":"X","name":"King","description":"Airy","details":{"capacity":2,"view":"sea"}}`,
+    )
+
+    moved = scene.move_to("Y")
+    expect moved.status() == 200 and moved.body == scene.room().body
+    for field in ["id", "code", "name", "description", "details", "room_type_id"] {
+      expect moved.json_at(field) == before.json_at(field)
+    }
+
+    expect moved.int_at("listing_id") == scene.y and moved.int_at("hotel_id") == scene.y
+    expect gail.get("/hotels/{scene.x}").int_at("room_types.size") == 0
+    expect gail.get("/hotels/{scene.y}").int_at("room_types.size") == 1
+  })
+}
+
+test "an offer goes with its code, and promises the new listing's name and address" {
+  with_server(() => {
+    (scene, gail) = (misfiled(), join("gail", :guest))
+    offer = add_offer(scene.atlas, "K")
+    before = gail.get("/hotels/{scene.x}/offers")
+    _ = scene.move_to("Y")
+
+    after = gail.get("/hotels/{scene.y}/offers")
+    expect gail.get("/hotels/{scene.x}/offers").int_at("items.size") == 0
+    expect after.int_at("items.0.id") == offer and after.int_at("items.0.nightly_price") == 12000
+    expect after.text_at("items.0.promise.hotel_name") == "Ritz"
+    expect after.text_at("items.0.promise.hotel_address") == "2 Hill Road"
+    expect is_refused(reserve(gail, before), "promise_changed")
+    expect reserve(gail, after).status() == 201
+  })
+}
+
+test "a reservation keeps its promise through a move, and its review is of the new hotel" {
+  with_server(() => {
+    (scene, gail) = (misfiled(), join("gail", :guest))
+    _ = add_offer(scene.atlas, "K")
+    reserved = reserve(gail, gail.get("/hotels/{scene.x}/offers"), "2027-03-01")
+    path = "/reservations/{reserved.int_at("id")}"
+    expect gail.put("{path}/review", `{"rating":4}`).status() == 204
+    _ = scene.move_to("Y")
+
+    expect gail.get(path).json_at("promise") == reserved.json_at("promise")
+    expect gail.get(path).int_at("hotel_id") == scene.y
+    expect gail.get("/hotels/{scene.x}/reviews").int_at("items.size") == 0
+    expect gail.get("/hotels/{scene.y}/reviews").int_at("items.0.rating") == 4
+
+    again = reserve(gail, gail.get("/hotels/{scene.y}/offers"), "2027-03-01").int_at("id")
+    expect is_refused(gail.put("/reservations/{again}/review", `{"rating":1}`), "already_reviewed")
+  })
+}
+
+test "the review queue is up to date for both hotels" {
+  with_server(() => {
+    scene = misfiled()
+    _ = scene.add_listing(scene.x, "beacon", [plain_king])
+    _ = scene.add_listing(scene.y, "compass", [plain_king, plain_garden_king])
+    expect scene.queue() == queue_of(scene.x, 1)
+    expect scene.move_to("Y").status() == 200 and scene.queue() == queue_of(scene.y, 2)
+    expect scene.move_to("X").status() == 200 and scene.queue() == queue_of(scene.x, 1)
+  })
+}
+
+test "a move merges no rooms, even if they're described alike and in full" {
+  with_server(() => {
+    scene = misfiled()
+    _ = (send_room(scene.atlas, "K", king, "X"), scene.add_listing(scene.y, "compass", [king]))
+    expect scene.move_to("Y").status() == 200 and scene.count_rooms(scene.y) == 2
+
+    pairs = scene.editor.get("/hotels/{scene.y}/doubtful-pairs")
+    expect pairs.int_at("items.size") == 1
+    expect pairs.json_at("items.0.conflicts") == "[]" and pairs.json_at("items.0.missing") == "[]"
+  })
+}
+
+test "a moved code is sent under its new listing, and moving it there again changes nothing" {
+  with_server(() => {
+    scene = misfiled()
+    moved = scene.move_to("Y")
+    expect put_room(scene.atlas, "K", plain_king, "Y").status() == 200
+    expect is_refused(put_room(scene.atlas, "K", plain_king, "X"), "code_taken")
+
+    hash = scene.sheet_hash(scene.y)
+    again = scene.move_to("Y")
+    expect again.status() == 200 and again.body == moved.body and scene.sheet_hash(scene.y) == hash
+  })
+}
+
+test "a full listing refuses a move, until one of its codes is moved out" {
+  set_time_limit(2m)
+  with_server(() => {
+    scene = misfiled()
+    for n in 0..200 { _ = send_room(scene.atlas, "R{n}", plain_king, "Y") }
+    expect is_refused(scene.move_to("Y"), "too_many_rooms")
+    expect scene.room().int_at("listing_id") == scene.x
+    expect move_room(scene.atlas, "R0", "Y").status() == 200
+
+    expect move_room(scene.atlas, "R0", "X").status() == 200
+    expect scene.move_to("Y").status() == 200
+    expect is_refused(put_room(scene.atlas, "extra", plain_king, "Y"), "too_many_rooms")
+  })
+}
+
+test "only a code's supplier can move it, and only to a listing of its own" {
+  with_server(() => {
+    (scene, beacon) = (misfiled(), join("beacon", :supplier))
+    (before, _) = (scene.room().body, send_listing(beacon, "Savoy", "Z"))
+    for other in [scene.editor, admin(), join("gail", :guest), join("mia", :manager)] {
+      expect move_room(other, "K", "Y").status() == 403
+    }
+
+    expect move_room(beacon, "K", "Z").status() == 404 and scene.move_to("Z").status() == 404
+    for body in [`{"listing":null}`, `{}`] {
+      expect scene.atlas.post("/supplier/rooms/K/move", body).status() == 400
+    }
+
+    // Another supplier's codes may be spelled as these are.
+    (own, _) = (send_listing(beacon, "Plaza", "Y"), send_room(beacon, "K", king, "Z"))
+    expect move_room(beacon, "K", "Y").int_at("listing_id") == own
+    expect scene.room().body == before
+  })
+}
+
+test "the database refuses to move a code to another supplier, or away from its room type" {
+  with_server(() => {
+    scene = misfiled(king)
+    _ = scene.add_listing(scene.x, "beacon", [king])
+    expect_refusal("code_stays_with_its_supplier", "update room_code set listing_id = {scene.x}")
+    expect_refusal(
+      "room_type_is_in_one_hotel",
+      "update room_code set listing_id = {scene.y} where code = 'K'",
+    )
+  })
+}
+
+// ## Codes that share a room type
+
+test "a code that goes to another hotel leaves its room type to the other codes" {
+  with_server(() => {
+    scene = misfiled(king)
+    shared = scene.add_listing(scene.x, "beacon", [king])[0]
+    expect room_type_of(scene.atlas, "K") == shared
+
+    own = scene.move_to("Y").int_at("room_type_id")
+    expect own != shared
+    for (hotel, room, supplier) in [(scene.x, shared, "beacon"), (scene.y, own, "atlas")] {
+      shown = scene.editor.get("/hotels/{hotel}/combined")
+      expect shown.int_at("room_types.size") == 1 and shown.int_at("room_types.0.id") == room
+      expect shown.int_at("room_types.0.sellers.size") == 1
+      expect shown.text_at("room_types.0.sellers.0.supplier") == supplier
+    }
+
+    // Nobody has decided that the two differ.
+    expect scene.move_to("X").int_at("room_type_id") == own
+    expect scene.queue() == queue_of(scene.x, 1)
+  })
+}
+
+test "a move within a hotel keeps the room type, and changes which rooms are sold separately" {
+  with_server(() => {
+    scene = misfiled()
+    (room, _) = (room_type_of(scene.atlas, "K"), send_room(scene.atlas, "G", garden_king, "X"))
+    other = scene.add_listing(scene.x, "beacon", [plain_king])[0]
+    expect merge_rooms(scene.editor, room, other, [], false).status() == 200
+    expect merge(scene.editor, scene.x, scene.y).int_at("doubtful_pairs") == 0
+
+    moved = scene.move_to("Y")
+    expect moved.int_at("listing_id") == scene.y and moved.int_at("hotel_id") == scene.x
+    expect moved.int_at("room_type_id") == room and scene.queue() == queue_of(scene.x, 1)
+  })
+}
