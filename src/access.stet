@@ -261,6 +261,14 @@ pub fn decision_codes_in(hotel: Recounted) -> Writable<DecisionCodes, Everyone> 
     .restrict_to("room_code_id in (select id from {room_codes_of_hotel(hotel.id)})")
 }
 
+// A copy also lists the codes that it's against, which a move may have put in another hotel. That
+// changes none of the other hotel's pairs. package.stet lets only doubts.stet call this.
+pub fn codes_of_copies(hotel: Recounted) -> Writable<DecisionCodes, Everyone> {
+  copies = decision_copies(hotel).read_only()
+  DecisionCodes.rows()
+    .restrict_to("exists (select 1 from {copies} where decision.id = decision_code.decision_id)")
+}
+
 pub type ReviewQueue {}
 ReviewQueue is tables.Shared { name = "review_queue" }
 

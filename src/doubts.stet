@@ -25,7 +25,8 @@ pub fn add_routes(edit router: http.Router<Text>) {
 // The ids of two room types.
 pub data Pair is Json, Row { low: Int, high: Int }
 
-// A decision's codes are in two room types, or in one once it has been overruled.
+// A decision's codes are in two room types, or in one once it has been overruled. While a move has
+// the other in another hotel, just one is found here too.
 pub fn pairs_kept_apart(edit tx: Tx, hotel_id: Int) -> Set<Pair> {
   Set.of(tx.all<Pair>("""
     select min(room_code.room_type_id) as low, max(room_code.room_type_id) as high
@@ -35,10 +36,18 @@ pub fn pairs_kept_apart(edit tx: Tx, hotel_id: Int) -> Set<Pair> {
     """))
 }
 
+pub spec fn are_kept_apart(a: Room, b: Room, apart: Set<Pair>) -> Bool {
+  apart.has(Pair { low: a.id, high: b.id }) or apart.has(Pair { low: b.id, high: a.id })
+}
+
+pub fn is_kept_apart(a: Room, b: Room, apart: Set<Pair>) -> Bool {
+  claim result == are_kept_apart(a, b, apart)
+
+  apart.has(Pair { low: a.id, high: b.id }) or apart.has(Pair { low: b.id, high: a.id })
+}
+
 pub spec fn are_known_to_differ(a: Room, b: Room, apart: Set<Pair>) -> Bool {
-  pairing.are_sold_separately(a, b)
-    or apart.has(Pair { low: a.id, high: b.id })
-    or apart.has(Pair { low: b.id, high: a.id })
+  pairing.are_sold_separately(a, b) or are_kept_apart(a, b, apart)
 }
 
 pub spec fn any_known_to_differ(rooms: [Room], apart: Set<Pair>) -> Bool {
@@ -53,11 +62,7 @@ pub fn needs_overrule(rooms: [Room], apart: Set<Pair>) -> Bool {
 
   for i, a in rooms {
     for b in rooms[i + 1..] {
-      if pairing.share_a_listing(a, b)
-          or apart.has(Pair { low: a.id, high: b.id })
-          or apart.has(Pair { low: b.id, high: a.id }) {
-        return true
-      }
+      if pairing.share_a_listing(a, b) or is_kept_apart(a, b, apart) { return true }
     }
   }
 
@@ -145,7 +150,7 @@ fn copy_for(edit tx: Tx, hotel: Recounted, room_code_id: Int, ids: [Int]) {
     join {access.decisions()} on decision.id = copied.id
     """)
   tx.execute("""
-    insert into {access.decision_codes_in(hotel)} (decision_id, room_code_id)
+    insert into {access.codes_of_copies(hotel)} (decision_id, room_code_id)
     select copy_id, room_code_id
     from unnest({ids}::bigint[], {copy_ids}::bigint[]) copied (id, copy_id)
     join {access.decision_codes()} on decision_code.decision_id = copied.id

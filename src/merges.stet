@@ -48,7 +48,10 @@ fn merge_hotels(editor: Editor, edit tx: Tx, id: Int, merge: Merge) -> Report {
       where hotel_id = {duplicate}
       """)
     room_types.check_size(edit same, hotel.id)
-    room_types.merge_partners(edit same, hotel, ours, theirs)
+
+    // If a move has parted a decision's two rooms, it's only found now that their hotels are one.
+    apart = doubts.pairs_kept_apart(edit same, hotel.id)
+    room_types.merge_partners(edit same, hotel, ours, theirs, apart)
   })
 
   Report { hotel_id: survivor, merged_rooms, doubtful_pairs }

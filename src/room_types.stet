@@ -83,8 +83,16 @@ pub fn split_off(edit tx: Tx, hotel: Recounted, room_code_id: Int) -> Int {
 
 pub data Merged is Json { survivor: Int, duplicate: Int }
 
-// Merges each of `theirs` that has a partner in `ours` into that partner.
-pub fn merge_partners(edit tx: Tx, hotel: Recounted, ours: [Room], theirs: [Room]) -> List<Merged> {
+// Merges each of `theirs` that has a partner in `ours` into that partner, unless an editor has kept
+// the two apart.
+pub fn merge_partners(
+  edit tx: Tx,
+  hotel: Recounted,
+  ours: [Room],
+  theirs: [Room],
+  apart: Set<Pair>,
+) -> List<Merged> {
+  claim before absorb(_, _, a, b) { not doubts.are_kept_apart(a, b, apart) }
   claim before absorb(_, _, a, b) { pairing.are_identical(a, b) }
   claim before absorb(_, _, a, b) {
     every detail: Detail { not pairing.are_in_conflict(a, b, detail) }
@@ -99,10 +107,11 @@ pub fn merge_partners(edit tx: Tx, hotel: Recounted, ours: [Room], theirs: [Room
     }
   }
 
-  // Every pair of partners is merged, and the report lists just the merges that were made.
+  // Every other pair of partners is merged, and the report lists just the merges that were made.
   claim every i in 0..ours.size {
     every j in 0..theirs.size {
-      if pairing.are_partners(ours, i, theirs, j) {
+      if pairing.are_partners(ours, i, theirs, j)
+          and not doubts.are_kept_apart(ours[i], theirs[j], apart) {
         result.has(Merged { survivor: ours[i].id, duplicate: theirs[j].id })
       }
     }
@@ -116,6 +125,7 @@ pub fn merge_partners(edit tx: Tx, hotel: Recounted, ours: [Room], theirs: [Room
   var merged = List<Merged>()
   for at, room in ours {
     partner = pairing.find_partner(ours, at, theirs) else continue
+    if doubts.is_kept_apart(room, theirs[partner], apart) { continue }
     merged.push(absorb(edit tx, hotel, room, theirs[partner]))
   }
 

@@ -3,8 +3,8 @@ import server/scenarios { Reply, TestClient }
 import ../details { Details }
 import ../samples { garden_king, king, plain_garden_king, plain_king }
 import ./steps {
-  add_offer, admin, expect_refusal, join, merge, merge_rooms, move_room, put_room, reserve,
-  room_type_of, send_listing, send_room, with_server,
+  add_offer, admin, expect_refusal, join, keep_apart, merge, merge_rooms, move_room, put_room,
+  reserve, room_type_of, send_listing, send_room, split, with_server,
 }
 
 with scenarios
@@ -223,5 +223,55 @@ test "a move within a hotel keeps the room type, and changes which rooms are sol
     moved = scene.move_to("Y")
     expect moved.int_at("listing_id") == scene.y and moved.int_at("hotel_id") == scene.x
     expect moved.int_at("room_type_id") == room and scene.queue() == queue_of(scene.x, 1)
+  })
+}
+
+// ## Editors' decisions
+
+test "a merge of hotels doesn't join rooms that were kept apart before a move" {
+  with_server(() => {
+    scene = misfiled(king)
+    shared = scene.add_listing(scene.x, "beacon", [king])[0]
+    own = split(scene.editor, shared, scene.room().int_at("id")).int_at("room_type_id")
+    expect scene.move_to("Y").status() == 200
+
+    (survivor, duplicate) = each((scene.x, scene.y), (scene.y, scene.x))
+    report = merge(scene.editor, survivor, duplicate)
+    expect report.json_at("merged_rooms") == "[]" and report.int_at("doubtful_pairs") == 0
+    expect is_refused(merge_rooms(scene.editor, shared, own, [], false), "known_to_differ")
+    expect merge_rooms(scene.editor, shared, own, [], true).status() == 200
+  })
+}
+
+test "a code that's moved out and back is still kept apart, as are the codes that it left" {
+  with_server(() => {
+    scene = misfiled(king)
+    shared = scene.add_listing(scene.x, "beacon", [king])[0]
+    other = scene.add_listing(scene.x, "compass", [garden_king])[0]
+    expect keep_apart(scene.editor, shared, other).status() == 204
+
+    own = scene.move_to("Y").int_at("room_type_id")
+    expect scene.queue() == "[]"
+    expect scene.move_to("X").status() == 200 and scene.queue() == queue_of(scene.x, 1)
+    for room in [shared, own] {
+      expect is_refused(merge_rooms(scene.editor, room, other, [:view], false), "known_to_differ")
+    }
+  })
+}
+
+test "a code can leave its room type while a room that it's kept from is in another hotel" {
+  with_server(() => {
+    (scene, beacon) = (misfiled(garden_king), join("beacon", :supplier))
+    listing = send_listing(beacon, "Miramar")
+    _ = (send_room(beacon, "B", king), merge(scene.editor, scene.x, listing))
+    shared = scene.add_listing(scene.x, "compass", [king])[0]
+    expect keep_apart(scene.editor, shared, room_type_of(scene.atlas, "K")).status() == 204
+    expect scene.move_to("Y").status() == 200
+
+    own = send_room(beacon, "B", garden_king)
+    expect own != shared and scene.move_to("X").status() == 200
+    pairs = scene.editor.get("/hotels/{scene.x}/doubtful-pairs")
+    expect pairs.int_at("items.size") == 1
+    expect pairs.json_at("items.0.room_types") == "[{shared},{own}]"
   })
 }
