@@ -70,7 +70,7 @@ api $ADMIN_TOKEN GET /review-queue | jq .items
 | Reply | Why |
 |-|-|
 | 400 | A group has fewer than two ids, or an id appears twice |
-| 409 `sheet_changed` | The hotel's codes, their wording, details or grouping, or which rooms are kept apart, aren't as on that sheet. Read it again |
+| 409 `sheet_changed` | The hotel's codes, their wording, details, listings or grouping, or which rooms are kept apart, aren't as on that sheet. Read it again |
 | 400 | An id isn't on the sheet |
 | 409 `known_to_differ` or `unaccepted_conflict` | A group lacks its `overrule` or an `accept`. The message names the first such group's first id |
 | 409 `too_many_pairs` | More than 1,000 pairs would be newly kept apart |

@@ -22,8 +22,9 @@ pub fn add_routes(edit router: http.Router<Text>) {
 }
 
 // All that an editor's answer depends on. `kept_apart` is in order, so that its hash doesn't depend
-// on how the decisions are stored.
-data Contents is Json { rooms: List<SoldRoom>, kept_apart: List<Pair> }
+// on how the decisions are stored. `listing_ids` has each code's listing, in order of the codes'
+// ids, since a move within the hotel changes which rooms are sold separately.
+data Contents is Json { rooms: List<SoldRoom>, kept_apart: List<Pair>, listing_ids: List<Int> }
 
 fn Contents.read(edit tx: Tx, hotel_id: Int, apart: Set<Pair>) -> Contents {
   // An overruled decision has one room type on both sides.
@@ -31,6 +32,9 @@ fn Contents.read(edit tx: Tx, hotel_id: Int, apart: Set<Pair>) -> Contents {
   Contents {
     rooms: sellers.by_room_type(edit tx, hotel_id),
     kept_apart: in_force.keys().sorted_by(pair => (pair.low, pair.high)),
+    listing_ids: tx.all<Int>(
+      "select listing_id from {access.room_codes_of_hotel(hotel_id)} order by id"
+    ),
   }
 }
 

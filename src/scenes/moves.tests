@@ -3,8 +3,8 @@ import server/scenarios { Reply, TestClient }
 import ../details { Details }
 import ../samples { garden_king, king, plain_garden_king, plain_king }
 import ./steps {
-  add_offer, admin, expect_refusal, join, keep_apart, merge, merge_rooms, move_room, put_room,
-  reserve, room_type_of, send_listing, send_room, split, with_server,
+  add_offer, admin, answer, expect_refusal, join, keep_apart, merge, merge_rooms, move_room,
+  put_room, reserve, room_type_of, send_listing, send_room, split, with_server,
 }
 
 with scenarios
@@ -273,5 +273,20 @@ test "a code can leave its room type while a room that it's kept from is in anot
     pairs = scene.editor.get("/hotels/{scene.x}/doubtful-pairs")
     expect pairs.int_at("items.size") == 1
     expect pairs.json_at("items.0.room_types") == "[{shared},{own}]"
+  })
+}
+
+// ## Review sheets
+
+test "an answer is refused if a move within the hotel has made a pair that its sheet didn't count" {
+  with_server(() => {
+    scene = misfiled()
+    _ = (send_room(scene.atlas, "K2", plain_king, "X"), merge(scene.editor, scene.x, scene.y))
+    hash = scene.sheet_hash(scene.x)
+    expect scene.queue() == "[]" and scene.move_to("Y").status() == 200
+
+    stale = answer(scene.editor, scene.x, hash, [], keep_rest_apart: true)
+    expect is_refused(stale, "sheet_changed") and scene.queue() == queue_of(scene.x, 1)
+    expect scene.move_to("X").status() == 200 and scene.sheet_hash(scene.x) == hash
   })
 }
