@@ -10,8 +10,8 @@ import ./model {
   ShownReservation, ShownReview, Step, Suggestion, guest_count, supplier_count,
 }
 import ./steps {
-  Group, answer, join, merge, merge_rooms, keep_apart, put_named_room, reserve_offer, send_listing,
-  split, with_server,
+  Group, answer, join, merge, merge_rooms, move_room, keep_apart, put_named_room, reserve_offer,
+  send_listing, split, with_server,
 }
 
 with scenarios
@@ -115,10 +115,10 @@ data Scene {
   rival_models: List<Model> = [],
 }
 
-// The first supplier has listed the hotel twice.
-fn Scene.new() -> Scene {
+// The suppliers take turns, so with four listings the first has listed the hotel twice.
+fn Scene.new(listing_count: Size = 4) -> Scene {
   suppliers = List.filled_by(supplier_count, n => join("supplier {n}", :supplier))
-  listings = List.filled_by(4, n => {
+  listings = List.filled_by(listing_count, n => {
     supplier = n % supplier_count
     id = send_listing(suppliers[supplier], "Miramar", "H{n}")
     Listing { id, supplier, code: "H{n}", name: "Miramar", hotel: id }
@@ -134,6 +134,11 @@ fn Scene.send(self, step: Step) -> Reply {
       listing = @model.listing(id)
       put_named_room(@suppliers[listing.supplier], code, name, model.as_details(said), listing.code)
     }
+    :move_room(code_id, listing) => move_room(
+      @suppliers[@model.seller_of(code_id)],
+      @model.code(code_id).code,
+      @model.listing(listing).code,
+    )
     :merge_hotels(survivor, duplicate) => merge(@editor, survivor, duplicate)
     :merge_rooms(a, b, accept, overrule) => merge_rooms(@editor, a, b, accept, overrule)
     :keep_apart(a, b) => keep_apart(@editor, a, b)
@@ -593,6 +598,87 @@ test "answers and changes that are sent at once act as if they came in some orde
         drawer.room_step(scene.model),
       ]
 
+      calls = scene.send_at_once(steps, edit drawer)
+      scene.explain(calls, scene.read_catalog())
+    }
+  })
+}
+
+// ## Moves
+
+// Two hotels, each with a listing from every supplier and a room in each listing. The rooms are
+// alike, so each hotel has merged its three.
+fn Scene.with_two_hotels() -> Scene {
+  var scene = Scene.new(2 * supplier_count)
+  ids = scene.model.hotel_ids()
+  for n, listing in copy scene.model.listings {
+    scene.take_step(:send_room(listing.id, "{listing.code}-0", "Room", [Answer.first; 8]))
+    scene.take_step(:merge_hotels(ids[n - n % supplier_count], listing.id))
+  }
+
+  scene
+}
+
+// Usually to the supplier's other listing, but it may be to any.
+fn Drawer.move(edit self, model: Model) -> Step {
+  code = @one_of(model.codes)
+  own = model.listings.filter(one => one.supplier == model.seller_of(code.id))
+  others = own.filter(one => one.id != code.listing)
+  :move_room(code.id, @one_of(if @one_in(6) { model.listings } else { others }).id)
+}
+
+// Regroups within one hotel, if that has two codes.
+fn Drawer.regrouping_in_a_hotel(edit self, model: Model) -> Step {
+  codes = model.contents(model.hotel_of(@one_of(model.codes).room)).codes
+  @regrouping(if codes.size > 1 { Model { ..model, codes } } else { model })
+}
+
+test "as codes are moved and regrouped, hotels and decisions are the model's" (seed: sim.Seed) {
+  set_time_limit(5m)
+  with_server(() => {
+    var scene = Scene.with_two_hotels(), drawer = Drawer(seed), sheets = List<ReadSheet>()
+    hotels = scene.model.hotel_ids()
+    for round in 0..12 {
+      // From here on, a decision that moves have lost or made up shows in the doubtful pairs.
+      if round == 9 {
+        scene.take_step(:merge_hotels(hotels[seed % 2], hotels[1 - seed % 2]))
+      }
+
+      for _ in 0..2 { scene.take_step(drawer.regrouping_in_a_hotel(scene.model)) }
+      sheets.push(scene.read_sheet(edit drawer))
+      scene.take_step(drawer.move(scene.model))
+      sheets.push(scene.read_sheet(edit drawer))
+    }
+
+    expect scene.read_catalog() == scene.model.catalog()
+    expect sheets.all(a => sheets.all(b => (a.hash == b.hash) == (a.contents == b.contents)))
+    scene.expect_old_ids_to_work()
+  })
+}
+
+test "moves and other steps that are sent at once act as if they came in some order" (
+  seed: sim.Seed,
+) {
+  set_time_limit(5m)
+  with_server(() => {
+    var scene = Scene.with_two_hotels(), drawer = Drawer(seed)
+    for code in copy scene.model.codes { scene.take_step(:add_offer(code.id, 100)) }
+    read = scene.read_offers()
+
+    for round in 0..4 {
+      other = match round {
+        0 => drawer.feed(scene.model)
+        1 => drawer.answer(scene.model, scene.read_sheet(edit drawer))
+        2 => drawer.hotel_merge(scene.model)
+        else => drawer.room_step(scene.model)
+      }
+
+      steps = [
+        drawer.move(scene.model),
+        drawer.move(scene.model),
+        other,
+        drawer.sale_step(scene.model, read),
+      ]
       calls = scene.send_at_once(steps, edit drawer)
       scene.explain(calls, scene.read_catalog())
     }

@@ -63,6 +63,7 @@ pub data Model {
 
 pub type Step =
   | send_room(listing: Int, code: Text, name: Text, said: Said)
+  | move_room(code_id: Int, listing: Int)
   | merge_hotels(survivor: Int, duplicate: Int)
   | merge_rooms(survivor: Int, duplicate: Int, accept: List<Detail>, overrule: Bool)
   | keep_apart(room: Int, other: Int)
@@ -167,7 +168,14 @@ fn Model.pair_refusal(self, a: Int, b: Int) -> Int? {
 // Returns the status that a step is refused with.
 fn Model.refusal(self, step: Step) -> Int? {
   match step {
-    :send_room(_, _, _, _) | :rename(_, _) | :add_offer(_, _) | :withdraw(_) => none
+    :rename(_, _) | :add_offer(_, _) | :withdraw(_) => none
+    :send_room(listing, code, _, _) => {
+      own = @codes.filter(known => @seller_of(known.id) == @listing(listing).supplier)
+      if own.any(known => known.code == code and known.listing != listing) { 409 } else { none }
+    }
+    :move_room(code_id, listing) => {
+      if @seller_of(code_id) == @listing(listing).supplier { none } else { 404 }
+    }
     :merge_hotels(a, b) => if a != b and @hotel_ids().has(a) and @hotel_ids().has(b) {
       none
     } else {
@@ -205,6 +213,7 @@ pub fn Model.follow(edit self, step: Step, reply: Reply) -> Bool {
 
   match step {
     :send_room(listing, code, name, said) => return @send_room(listing, code, name, said, reply)
+    :move_room(code_id, listing) => return @move_room(code_id, listing, reply)
     :merge_hotels(a, b) => return @merge_hotels(a, b, reply)
     :merge_rooms(a, b, _, _) => @merge_rooms(a, b)
     :keep_apart(a, b) => @keep_apart(a, b)
@@ -292,12 +301,28 @@ fn Model.send_room(
   fits
 }
 
+// Decisions are about codes, so a move does nothing to them.
+fn Model.move_room(edit self, code_id: Int, listing: Int, reply: Reply) -> Bool {
+  (was, room, hotel) = (@code(code_id).room, reply.int_at("room_type_id"), @listing(listing).hotel)
+  leaves = hotel != @hotel_of(was) and @codes_of(was).size > 1
+  fits = if leaves { @is_new_room(room) } else { room == was }
+  for edit code in @codes {
+    if code.id == code_id {
+      code.listing = listing
+      code.room = room
+    }
+  }
+
+  fits and reply.int_at("listing_id") == listing and reply.int_at("hotel_id") == hotel
+}
+
 data Merged is Json { survivor: Int, duplicate: Int }
 
 fn Model.merge_hotels(edit self, survivor: Int, duplicate: Int, reply: Reply) -> Bool {
   var pairs = List<Merged>()
   for room in @rooms_in(survivor) {
-    if @lookalikes(room, duplicate) is [partner] and @lookalikes(partner, survivor).size == 1 {
+    if @lookalikes(room, duplicate) is [partner] and @lookalikes(partner, survivor).size == 1
+        and not @are_known_to_differ(room, partner) {
       pairs.push(Merged { survivor: room, duplicate: partner })
     }
   }
@@ -438,7 +463,8 @@ pub fn Model.doubts(self, hotel: Int) -> List<Doubt> {
 pub fn Model.contents(self, hotel: Int) -> Contents {
   codes = @codes.filter(code => @listing(code.listing).hotel == hotel).sorted_by(code => code.id)
   decided = @kept_apart.flat_map(decision => decision.map(pair => @rooms_of(pair)))
-  Contents { codes, rooms_kept_apart: Set.of(decided.filter(pair => @hotel_of(pair.0) == hotel)) }
+  here = decided.filter(((a, b)) => @hotel_of(a) == hotel and @hotel_of(b) == hotel)
+  Contents { codes, rooms_kept_apart: Set.of(here) }
 }
 
 fn Model.are_alike(self, a: Int, b: Int) -> Bool {
