@@ -1,10 +1,14 @@
 // A supplier moves a room code to another of its listings.
+import sim
+import sql
 import server/scenarios { Reply, TestClient }
+import server/test_db
 import ../details { Details }
 import ../samples { garden_king, king, plain_garden_king, plain_king }
 import ./steps {
   add_offer, admin, answer, expect_refusal, join, keep_apart, merge, merge_rooms, move_room,
-  put_room, reserve, room_type_of, send_listing, send_room, split, with_server,
+  put_room, race, reserve, room_type_of, send_listing, send_room, sign_in, split, with_server,
+  with_upgraded_server,
 }
 
 with scenarios
@@ -288,5 +292,123 @@ test "an answer is refused if a move within the hotel has made a pair that its s
     stale = answer(scene.editor, scene.x, hash, [], keep_rest_apart: true)
     expect is_refused(stale, "sheet_changed") and scene.queue() == queue_of(scene.x, 1)
     expect scene.move_to("X").status() == 200 and scene.sheet_hash(scene.x) == hash
+  })
+}
+
+// ## Limits, races and failures
+
+// Atlas's listings H1 to H3 are hotels of their own. The first has the code K1, and the second K2.
+// The third has a place for one more. Each listing's codes are one room type, to keep recounts
+// short.
+const nearly_full_listing: Sql = `
+  insert into account (name, role) values ('atlas', 'supplier');
+  insert into listing (supplier_id, code, name, address)
+  select 2, 'H' || n, 'Miramar', 'Porto' from generate_series(1, 3) n;
+  insert into room_type (merged_into) values (null), (null), (null);
+  insert into room_code (supplier_id, code, listing_id, room_type_id, name, description, details)
+  select 2, 'K' || n, least(n, 3), least(n, 3), 'King', '', '{"accessibility":{}}'
+  from generate_series(1, 2 + 199) n
+  `
+
+// These join the third hotel, and leave it a place for one more too. H13 has no codes.
+const nearly_full_hotel: Sql = `
+  insert into listing (supplier_id, code, name, address, merged_into)
+  select 2, 'H' || n, 'Miramar', 'Porto', 3 from generate_series(4, 13) n;
+  insert into room_type (merged_into) select null from generate_series(4, 12);
+  insert into room_code (supplier_id, code, listing_id, room_type_id, name, description, details)
+  select 2, n || '-' || i, n, n, 'King', '', '{"accessibility":{}}'
+  from generate_series(4, 12) n, generate_series(1, 200) i
+  `
+
+// The rows go in after the fifth migration, before any rule that would be checked for each of them.
+fn with_rows(rows: [Sql], scene: fn(TestClient)) {
+  with_upgraded_server(5, rows, () => scene(sign_in("atlas", 2)))
+}
+
+fn count_codes(hotel: Int) -> Text? {
+  test_db.rows("""
+    select count(*) from room_code join listing on listing.id = listing_id where hotel_id = {hotel}
+    """)[0][0]
+}
+
+fn expect_one_winner(replies: [Reply]) {
+  expect replies.count(reply => reply.status() == 200) == 1
+  expect replies.count(reply => is_refused(reply, "too_many_rooms")) == 1
+}
+
+test "a full hotel refuses a code from another, but its own can still be moved" {
+  with_rows([nearly_full_listing, nearly_full_hotel], atlas => {
+    expect move_room(atlas, "K1", "H13").status() == 200 and count_codes(3) == some("2000")
+
+    // K2 is given a room type that it shares, so its refused move has a split to undo.
+    expect move_room(atlas, "K3", "H2").status() == 200
+    shared = room_type_of(atlas, "K2")
+    expect merge_rooms(admin(), shared, room_type_of(atlas, "K3"), [], true).status() == 200
+    expect put_room(atlas, "extra", king, "H13").status() == 200
+    before = atlas.get("/supplier/rooms/K2").body
+    expect is_refused(move_room(atlas, "K2", "H13"), "too_many_rooms")
+    expect atlas.get("/supplier/rooms/K2").body == before
+
+    expect move_room(atlas, "K4", "H13").status() == 200 and count_codes(3) == some("2000")
+  })
+}
+
+test "a listing's last place goes to a move or its rival, and not to both" (seed: sim.Seed) {
+  set_time_limit(5m)
+  with_rows([nearly_full_listing], atlas => {
+    expect_one_winner(
+      race(
+        seed,
+        () => move_room(atlas, "K1", "H3"),
+        () => {
+          if seed / 2 % 2 == 0 {
+            move_room(atlas, "K2", "H3")
+          } else {
+            put_room(atlas, "new", king, "H3")
+          }
+        },
+      )
+    )
+    expect count_codes(3) == some("200")
+  })
+}
+
+test "a hotel's last place goes to a move or its rival, and not to both" (seed: sim.Seed) {
+  set_time_limit(5m)
+  with_rows([nearly_full_listing, nearly_full_hotel], atlas => {
+    expect_one_winner(
+      race(
+        seed,
+        () => move_room(atlas, "K1", "H3"),
+        () => match seed % 3 {
+          0 => move_room(atlas, "K2", "H13")
+          1 => put_room(atlas, "new", king, "H13")
+          else => merge(admin(), 3, 2)
+        },
+      )
+    )
+    expect count_codes(3) == some("2000")
+  })
+}
+
+test "whatever fails, a move takes effect in full or not at all" {
+  set_time_limit(5m)
+  with_server(() => {
+    scene = misfiled(king)
+    shared = scene.add_listing(scene.x, "beacon", [king])[0]
+    other = scene.add_listing(scene.x, "compass", [garden_king])[0]
+    _ = (keep_apart(scene.editor, shared, other), scene.add_listing(scene.y, "dune", [king]))
+
+    reply = simulate(() => scene.move_to("Y"))
+    [state] = test_db.rows("""
+      select (select listing_id from room_code where code = 'K'),
+        (select count(distinct room_type_id) from room_code), (select count(*) from decision),
+        (select count(*) from review_queue)
+      """)
+      else panic("that's one row")
+
+    is_done = state == [some("{scene.y}"), some("4"), some("2"), some("1")]
+    is_undone = state == [some("{scene.x}"), some("3"), some("1"), some("0")]
+    expect is_done or (is_undone and reply.end is not :status(200))
   })
 }
