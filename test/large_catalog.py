@@ -164,6 +164,9 @@ def requests_about(n, atlas, gail, mia):
         (ADMIN, "POST", f"/room-types/{room + 2}/keep-apart", {"other": twin + 3}),
         (atlas, "PUT", f"/supplier/rooms/R{room + 2}", {**sent, "details": {"beds": {"king": 1}}}),
         (atlas, "PUT", f"/supplier/rooms/R{room + 2}", {**sent, "details": {"beds": {"single": 2}}}),
+        # So does a move to another hotel.
+        (ADMIN, "POST", f"/room-types/{room + 4}/merge", {"duplicate": twin + 3}),
+        (atlas, "POST", f"/supplier/rooms/R{room + 4}/move", {"listing": f"H{hotel + 600}"}),
     ]
 
 

@@ -137,6 +137,14 @@ def check_largest_hotel():
         list(pool.map(change_beds, range(2, SUPPLIERS)))
     assert call(ADMIN, "GET", "/review-queue")["items"][0]["doubtful_pairs"] < before
 
+    # A supplier moves a code to a hotel of its own, and back again.
+    call(tokens[4], "PUT", "/supplier/listings/annex", {"name": "Annex", "address": "Porto"})
+    before = call(ADMIN, "GET", "/review-queue")["items"][0]["doubtful_pairs"]
+    for listing, fewer in [("annex", True), ("H", False)]:
+        timed("POST", "/supplier/rooms/R5/move", {"listing": listing}, token=tokens[4])
+        after = call(ADMIN, "GET", "/review-queue")["items"][0]["doubtful_pairs"]
+        assert after < before if fewer else after == before
+
     assert len(timed("GET", f"/hotels/{hotel}")["room_types"]) == 9 * ROOMS
     combined = timed("GET", f"/hotels/{hotel}/combined")["room_types"]
     codes = [seller["room_code_id"] for room_type in combined for seller in room_type["sellers"]]

@@ -29,17 +29,18 @@ insert into room_code (id, supplier_id, code, listing_id, room_type_id, name, de
   select n, 2, lpad(n::text, 100, '🛏'), n, n, repeat('é ', 100), repeat(chr(1), 4000), details
   from rows from (generate_series({first}, {last}), jsonb_array_elements('{details}'))
     sent (n, details);
+do $$ begin perform setval('listing_id_seq', {last}), setval('room_type_id_seq', {last}); end $$;
 commit;
 """
 
 hotels = 0
 
 
-def call(method, path, body=None, status=200):
+def call(method, path, body=None, status=200, token=ADMIN):
     request = urllib.request.Request(
         URL + path,
         data=None if body is None else json.dumps(body, indent=4).encode(),
-        headers={"authorization": f"Bearer {ADMIN}", "content-type": "application/json"},
+        headers={"authorization": f"Bearer {token}", "content-type": "application/json"},
         method=method,
     )
     began = time.monotonic()
@@ -49,7 +50,7 @@ def call(method, path, body=None, status=200):
         reply = refusal
     text = reply.read()
     print(f"{time.monotonic() - began:6.2f} s  {method} {path}", flush=True)
-    assert reply.status == status, (method, path, reply.status, text[:300])
+    assert reply.status in (status if isinstance(status, tuple) else [status]), (method, path, reply.status, text[:300])
     return json.loads(text) if text else None
 
 
