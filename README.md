@@ -6,7 +6,7 @@ When an editor merges two hotels, each pair of their room types ends up in one o
 
 | The two rooms | What happens |
 |-|-|
-| State the same beds, capacity, view and accessibility in full, and each is the other's only match | They're merged |
+| State the same beds, capacity, view and accessibility in full, and each is the other's only match | They're merged, unless an editor kept them apart before one was moved |
 | Conflict on beds or accessibility, or are sold separately in one listing | They stay apart |
 | Anything else: a missing detail, another capacity or view, or a tie | They stay apart, as a doubtful pair for an editor to review |
 
@@ -40,7 +40,19 @@ api $ADMIN_TOKEN POST /hotels/1/merge '{"duplicate": 2}'
 api $ADMIN_TOKEN GET /hotels/1/combined | jq
 ```
 
-Stop any copy that predates the `decision` table before you start this build, since it wouldn't see editors' new decisions. One that predates `decision.original_id` can run beside it, but lets a feed undo a decision until it's stopped.
+Stop any copy that predates the `decision` table before you start this build, since it wouldn't see editors' new decisions. One that predates `decision.original_id` can run beside it, but lets a feed undo a decision until it's stopped. Stop any that predates moves before suppliers use them, since its merge of hotels could join rooms that were kept apart. A review sheet that was read from such a copy has to be read again.
+
+## Moving a room
+
+A supplier that sent a room under the wrong listing gets 409 `code_taken` if it sends it under another, since that's usually one code used for two hotels by mistake. It moves the code instead:
+
+```sh
+api $token PUT /supplier/listings/RITZ '{"name": "Ritz", "address": "2 Hill Rd, Porto"}'
+api $token PUT /supplier/rooms/RITZ-S '{"listing": "MIR", "name": "Suite"}'
+api $token POST /supplier/rooms/RITZ-S/move '{"listing": "RITZ"}'
+```
+
+The code keeps its id and its description, and its offers, reservations and reviews go with it. Offers then promise the new listing's name and address, while a reservation keeps its promise. If the code shared a room type and goes to another hotel, it gets a room type of its own. A move merges no rooms, and ends no editor's decision. It gets 409 `too_many_rooms` if the listing would have over 200 codes, or its hotel over 2,000.
 
 ## Settling a hotel
 
@@ -116,11 +128,11 @@ To merge rooms that conflict, an editor lists each conflict, as in `"accept": ["
 
 **Proved,** for whatever is read from the database:
 - Rooms are merged automatically only if every supplier of both states every detail, and states it alike. So neither a conflict nor a missing detail gets through.
-- When hotels are merged, two such rooms are merged exactly when each is the other's only match. So a tie never is, and no room is chosen twice. The report lists those merges and no others.
+- When hotels are merged, two such rooms are merged exactly when each is the other's only match and they aren't kept apart. So a tie never is, and no room is chosen twice. The report lists those merges and no others.
 - The function that merges rooms has just one other caller, which needs an editor, and serves both single merges and answers. It merges a group into its first room exactly when they've accepted every conflict between any two of its rooms, and have overruled if any two are sold separately or kept apart.
 - A pair is doubtful exactly when no listing has both rooms, they conflict on nothing but capacity or view, and they haven't been kept apart. Each is found once, with exactly its conflicts and missing details. Cutting that list into pages is only tested.
 - A suggestion never has two rooms that conflict on any detail, are sold separately or were kept apart. Its `missing` is exactly what its codes leave out. Which sets are suggested is only tested.
-- An answer changes no room unless its hash equals one that the server worked out in the same request, and the text that's hashed has all of the rooms and kept-apart pairs that were read for it. That those are the right ones, and that nothing changes them before the answer is saved, is only tested.
+- An answer changes no room unless its hash equals one that the server worked out in the same request, and the text that's hashed has all of the rooms, their listings and the kept-apart pairs that were read for it. That those are the right ones, and that nothing changes them before the answer is saved, is only tested.
 - The rule for a changed description says to leave the room type exactly when a changed detail contradicts another of its descriptions, or when stated beds or accessibility are replaced and there are others, all silent on that detail. So staying never brings in a new conflict, and a code that replaces its stated beds or accessibility only stays among others if one of them states the new value. Moving the code is only tested.
 - In the combined listing, a detail is agreed exactly when all of a room's suppliers state it alike, unconfirmed exactly when one omits it, and disputed exactly when two conflict. A dispute quotes each code that states the detail, with its own supplier and value, and nobody else.
 - A detail that a supplier didn't send stays unknown. That null is read as not sent is only tested.
@@ -128,23 +140,25 @@ To merge rooms that conflict, an editor lists each conflict, as in `"accept": ["
 
 These proofs stop at the SQL. They don't show that a decision is given the right rows, or that the statements which carry it out are right.
 
-**Checked by the compiler,** for every route: a write to a room's details, its grouping or a decision on it, or an editor's merge of hotels, can only be made inside `doubts.change_rooms`, which is proved to recount the review queue. That it counts after the write is only tested.
+**Checked by the compiler,** for every route: a write to a room's details, its listing, its grouping or a decision on it, or an editor's merge of hotels, can only be made inside `doubts.change_rooms` or `doubts.change_two_hotels`, which are proved to recount the review queue for each of their hotels. That they count after the write is only tested.
 
 **Checked by Postgres** as the program runs:
 - Every supplier code leads to exactly one surviving room type, whose codes are all in one hotel.
+- A code is only ever moved to a listing of its own supplier.
 - A decision to keep rooms apart never spreads to a third room type.
 - A reservation is never changed or deleted.
 - An offer or a review is never deleted, or moved to another room code. An offer can only be withdrawn.
-- A new reservation has its offer's room and price, and its supplier's current wording. A code's details and room type, and a decision to keep rooms apart, are only written in the hotel that's being recounted. These two are part of this program's statements, so they don't bind another program.
+- A new reservation has its offer's room and price, and its supplier's current wording. A code's details, listing and room type, and a decision to keep rooms apart, are only written in a hotel that's being recounted, except that a copy of a decision also names the codes that it's against, wherever they've been moved. These two are part of this program's statements, so they don't bind another program.
 
 **Only tested,** in src/scenes/:
-- All of the SQL, and so that offers and reviews follow a merge, and that the queue's counts are right. A plain model takes drawn feeds, merges, decisions, offers, reservations and reviews beside the server, with every detail varied.
+- All of the SQL, and so that offers and reviews follow a merge, and that the queue's counts are right. A plain model takes drawn feeds, moves, merges, decisions, offers, reservations and reviews beside the server, with every detail varied.
 - That a hotel is only merged by its own id.
-- That no decision to keep rooms apart is lost or made up, through drawn merges, splits and changed descriptions, and that no description ends any part of one.
+- That no decision to keep rooms apart is lost or made up, through drawn merges, splits, moves and changed descriptions, and that no description ends any part of one.
 - That an answer does just what its single merges and keep-aparts would, whole or not at all, and that a sheet's hash changes exactly when it should.
+- That a move takes effect whole or not at all, and takes no listing or hotel over its limit, even against another move, a feed or a merge of hotels.
 - That a guest can't add a second review of a hotel, even by requests that arrive together.
 - Who may call what. The access test can't try its rules about unchanged rows on the two merge routes or on an answer, and says so. A scene in merges.tests does that.
 - That no reply to anyone but its guest and its supplier depends on an unreviewed reservation, and that the supplier can't tell whose it is. How long a reply takes isn't compared.
-- Races, retries and crashes. Eight chosen races each run with 128 head starts, and drawn steps are sent four at once. A plain `stet test` tries only a few of those, and `--thorough` all.
+- Races, retries and crashes. Ten chosen races each run with 128 head starts, and drawn steps are sent four at once. A plain `stet test` tries only a few of those, and `--thorough` all.
 
-test/largest_hotel.py takes two copies of the built program to the size limits, and test/largest_sheets.py and slow/largest_decisions.py settle full hotels of the costliest shapes. Those two need psql, as does test/large_catalog.py, which checks that a request to each route reads few rows in a catalog of 4,000 hotels. A search by name is the exception, and may read every listing.
+test/largest_hotel.py takes two copies of the built program to the size limits, and test/largest_sheets.py and slow/largest_decisions.py settle full hotels of the costliest shapes. test/largest_moves.py moves codes between two full hotels. Those three need psql, as does test/large_catalog.py, which checks that a request to each route reads few rows in a catalog of 4,000 hotels. A search by name is the exception, and may read every listing.
