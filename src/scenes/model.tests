@@ -321,7 +321,8 @@ data Merged is Json { survivor: Int, duplicate: Int }
 fn Model.merge_hotels(edit self, survivor: Int, duplicate: Int, reply: Reply) -> Bool {
   var pairs = List<Merged>()
   for room in @rooms_in(survivor) {
-    if @lookalikes(room, duplicate) is [partner] and @lookalikes(partner, survivor).size == 1
+    if @lookalikes(room, duplicate) is [partner]
+        and @lookalikes(partner, survivor).size == 1
         and not @are_known_to_differ(room, partner) {
       pairs.push(Merged { survivor: room, duplicate: partner })
     }
