@@ -126,29 +126,37 @@ To merge rooms that conflict, an editor lists each conflict, as in `"accept": ["
 
 ## What's proved, checked and tested
 
-**Proved,** for whatever is read from the database:
+**Proved,** of the functions that make each choice:
 - Rooms are merged automatically only if every supplier of both states every detail, and states it alike. So neither a conflict nor a missing detail gets through.
-- When hotels are merged, two such rooms are merged exactly when each is the other's only match and they aren't kept apart. So a tie never is, and no room is chosen twice. The report lists those merges and no others.
-- The function that merges rooms has just one other caller, which needs an editor, and serves both single merges and answers. It merges a group into its first room exactly when they've accepted every conflict between any two of its rooms, and have overruled if any two are sold separately or kept apart.
+- When hotels are merged, two such rooms are merged exactly when each is the other's only match and they aren't kept apart. So a tie is never merged. The merges that are reported are the ones that were made.
+- The only other way to merge rooms needs an editor. Their merge, single or in an answer, goes ahead exactly when they've accepted every conflict between any two of its rooms, and have overruled if any two are sold separately or kept apart. The first room survives.
 - A pair is doubtful exactly when no listing has both rooms, they conflict on nothing but capacity or view, and they haven't been kept apart. Each is found once, with exactly its conflicts and missing details. Cutting that list into pages is only tested.
-- A suggestion never has two rooms that conflict on any detail, are sold separately or were kept apart. Its `missing` is exactly what its codes leave out. Which sets are suggested is only tested.
-- An answer changes no room unless its hash equals one that the server worked out in the same request, and the text that's hashed has all of the rooms, their listings and the kept-apart pairs that were read for it. That those are the right ones, and that nothing changes them before the answer is saved, is only tested.
-- The rule for a changed description says to leave the room type exactly when a changed detail contradicts another of its descriptions, or when stated beds or accessibility are replaced and there are others, all silent on that detail. So staying never brings in a new conflict, and a code that replaces its stated beds or accessibility only stays among others if one of them states the new value. Moving the code is only tested.
+- A suggestion never has two rooms that conflict on any detail, are sold separately or were kept apart. Its `missing` is exactly what its codes leave out. Which sets are suggested, and so whether names match, is only tested.
+- An answer changes no room unless its `sheet_hash` equals one that the server has just worked out. That this one is of the hotel's rooms as they are now, and that they stay so until the answer is saved, is only tested.
+- A new description is found to need a room type of its own in just two cases. One is that a changed detail contradicts another code in its room type. The other is that it replaces stated beds or accessibility, and there are other codes, all silent on that detail. So a description that may stay brings in no new conflict. This looks at one request at a time.
 - In the combined listing, a detail is agreed exactly when all of a room's suppliers state it alike, unconfirmed exactly when one omits it, and disputed exactly when two conflict. A dispute quotes each code that states the detail, with its own supplier and value, and nobody else.
 - A detail that a supplier didn't send stays unknown. That null is read as not sent is only tested.
-- An offer is listed with its promise's hash. A reservation is saved only if the guest sent the hash of the promise that's being saved, and only for the nights that they asked for, all within the offer's dates. The text that's hashed has every part of the promise. That the hash changes with that text is only tested.
+- An offer is listed with its promise's hash. A reservation is saved only if the guest sent the hash of the promise that's being saved, and only for the nights that they asked for, all within the offer's dates.
 
-These proofs stop at the SQL. They don't show that a decision is given the right rows, or that the statements which carry it out are right.
+All of these proofs leave out three things, which are only tested:
+- **The SQL:** that the right rows are read, and that a choice is saved correctly.
+- **Most of the code between a route and its function:** that the route calls it, gives it what was sent, such as an editor's `accept` and `overrule`, and acts on its answer.
+- **The hashes:** that one changes whenever its promise or its sheet does. It's only proved that the text written for hashing leaves out no part of either.
 
-**Checked by the compiler,** for every route: a write to a room's details, its listing, its grouping or a decision on it, or an editor's merge of hotels, can only be made inside `doubts.change_rooms` or `doubts.change_two_hotels`, which are proved to recount the review queue for each of their hotels. That they count after the write is only tested.
+No proof says where a moved code ends up, what goes with it, or that it keeps to the limits.
+
+**Checked by the compiler,** for every route: a write to a room's details, its listing, its grouping or a decision on it, or an editor's merge of hotels, can only be made inside `doubts.change_rooms` or `doubts.change_two_hotels`. It's proved that those ask for a recount of each of their hotels' doubtful pairs. That it comes after the write, and leaves the review queue right, is only tested.
 
 **Checked by Postgres** as the program runs:
 - Every supplier code leads to exactly one surviving room type, whose codes are all in one hotel.
 - A code is only ever moved to a listing of its own supplier.
 - A decision to keep rooms apart never spreads to a third room type.
 - A reservation is never changed or deleted.
-- An offer or a review is never deleted, or moved to another room code. An offer can only be withdrawn.
-- A new reservation has its offer's room and price, and its supplier's current wording. A code's details, listing and room type, and a decision to keep rooms apart, are only written in a hotel that's being recounted, except that a copy of a decision also names the codes that it's against, wherever they've been moved. These two are part of this program's statements, so they don't bind another program.
+- An offer or a review is never deleted, or moved to another room code. An offer can only be withdrawn. Both still go to another hotel when their code does.
+
+Two more checks are part of this program's statements, so they don't bind another program that uses the database:
+- A new reservation has its offer's room and price, and its supplier's current wording.
+- A code's details, listing and room type, and a decision to keep rooms apart, are only written in a hotel that's being recounted. The exception is a code that leaves its room type: its decisions are copied for it, and may name codes in other hotels.
 
 **Only tested,** in src/scenes/:
 - All of the SQL, and so that offers and reviews follow a merge, and that the queue's counts are right. A plain model takes drawn feeds, moves, merges, decisions, offers, reservations and reviews beside the server, with every detail varied.
