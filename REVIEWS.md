@@ -53,3 +53,53 @@ README.md or NOTES.md names all but the last. I tried them, and they could hurt 
 - A move by each other role, another supplier and a stranger. A repeated `Idempotency-Key`, also with another body, path or account. Another guest's page cursor.
 - Odd codes and names (NUL, `%2F`, `..`, lone surrogates, 100 emoji), malformed bodies, dates from year 0 to 9999, the limits on prices, searches and cursors.
 - Five statements, by psql, that break rules which Postgres checks. Each was refused.
+
+## 2027-01-09, at c2931f6
+
+The code is as it was for the review above, so I looked where that didn't. Two more bugs, both where a slow answer meets work on other hotels. I saw no lost data, no panic and no wrong automatic merge. Times are from four cores and a local Postgres 15.
+
+### Bugs
+
+Both start from this hotel, which is the shape that README.md says takes up to a minute to answer:
+1. Five suppliers each send a listing of 200 codes with no details. Five more each send 200 codes with capacity 2 and view `sea`, where code `n` of those 1,000 has the beds `{"single": 1 + n % 100, "bunk": 1 + n / 100}`, rounded down. Merge the ten hotels.
+2. Read the sheet. "The answer" has one group, of the 1,000 room types with no details, with `overrule`, and has `keep_rest_apart`. Alone, it gets 200 in about 18 s.
+
+**1. While one hotel's answer is being saved, unrelated hotels can't add, move or merge rooms, and guests can be held up too.**
+
+Input: a catalog that also has 10,000 small hotels, loaded by psql. Send the answer, and a second later send any of these about other hotels: a new listing, a new room, a move, a merge of hotels or a merge of room types.
+
+Right: each takes milliseconds, as it does at other times. NOTES.md says only that a feed which changes one of *that hotel's* rooms waits for an answer.
+
+Seen: all five waited 16.6 s, until the answer was done. With two suppliers of each kind in place of five, they waited 1.4 s, again until it was done. It gets worse with more callers, or a longer answer:
+
+| The answer | Meanwhile, in other hotels | Seen |
+|-|-|-|
+| As above | 16 suppliers each add a room a second, while guests read and reserve | Every supplier waited 17 s. So did a guest's `GET /hotels/:id`, and a reservation |
+| A later one, whose group has a one-code room type and then the large one, with `overrule`. It gets 503 after 180 s, as README.md warns | One supplier adds a room a second, without waiting for replies, while guests read and reserve | 150 of the 181 new rooms got 503. Guests' requests took up to 22 s |
+
+So one editor's request can shut new rooms out of the whole catalog for three minutes.
+
+**2. In a small catalog, a slow answer gets 503 for as long as a feed is running in another hotel.**
+
+Input: a new database, with the hotel above and one other, in which two other suppliers have one room each. One of them sends its room once a second, each time with another capacity. Send the answer.
+
+Right: 200, since nothing on its sheet has changed. The ticket for sheets said that both routes must work on the largest hotel allowed. NOTES.md gives 503 only for an answer that takes three minutes.
+
+Seen: 503 "it can't be done now" after 11 s. With the feed stopped, the same body and `sheet_hash` got 200. With three suppliers of each kind it got 503 twice running, and then 200 in 6 s without the feed. In a catalog of about 150 listings and 20,000 codes, it got 503 with two of each kind, and with three. All five tries failed. I didn't see it in the catalog of 10,000 hotels, or with answers that take under a second.
+
+### For the owner to decide
+I tried these, and they could hurt a user. README.md or NOTES.md allows the first four.
+- **One supplier can turn a merged hotel into another place.** A's and B's "Miramar, Porto" were merged into A's. A then sent its listing as "Ritz, Lisbon". Guests saw that hotel with B's room under it, whose offer still promised Porto. No editor is told, and a merge can't be undone.
+- **A second split ends part of the first.** A, B and C were one room type. An editor split off B, and then C. B and C came back as a doubtful pair, and merged with no `overrule`, though the first split had kept B from both.
+- **An accepted conflict hides a later twin.** An editor merged a king with a queen, accepting `beds`. A third supplier's identical king was then neither merged nor doubtful, so the hotel shows it twice and isn't in the queue.
+- **Suggestions can join names that mean different things.** "Breakfast, no parking" matches "Parking, no breakfast", and "1 King 2 Sofa" matches "2 King 1 Sofa". "Suite Ⅱ" matches "Suite Ⅲ", and "ツイン①" matches "ツイン②", since those signs don't count as digits.
+- **A search needs the same accents, typed the same way.** "Hôtel Étoile" isn't found by "hotel etoile", or by "Hôtel" with its accent as a second character. "ΠΑΛΆΣ" doesn't find "Παλάς". No rule says how a search matches.
+- **An `Idempotency-Key` lasts a day,** by `stet doc IDEMPOTENCY`. README.md gives no limit, so a later retry would reserve twice. I only read this one.
+
+### Tried, and found right
+- 300 runs of up to 90 random steps against a model of my own, this time with editors' splits, among merges, overrules, keep-aparts, descriptions, moves and `keep_rest_apart`. Automatic merges, doubtful pairs, the need for `overrule` and which codes leave always agreed.
+- 6,000 reservations through two copies of the server, retried under their keys while the database's connections were cut 55 times. Each was saved exactly once.
+- An upgrade from the build at 38e5038, before random reservation ids and the `decision` table, with 30 hotels and 240 reviewed reservations. Their offers, promises, reviews, pairs, combined listings and queue read the same.
+- 1,500 guests reserving and reviewing one offer, 32 at a time, and first imports of 2,000 rooms, 16 at a time. None failed, and the pages of reservations and reviews had them all.
+- Full hotels with the longest names and descriptions, of quotes, control characters and Chinese, also with every detail disputed. Each read took under half a second.
+- A replaced token at the other copy, managers through a chain of merges, odd text from a description to a promise, and `%`, `_` and `\` in a search.
