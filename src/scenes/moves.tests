@@ -1,4 +1,5 @@
 // A supplier moves a room code to another of its listings.
+import json { Json }
 import sim
 import sql
 import server/scenarios { Reply, TestClient }
@@ -91,25 +92,6 @@ test "an offer goes with its code, and promises the new listing's name and addre
   })
 }
 
-test "a reservation keeps its promise through a move, and its review is of the new hotel" {
-  with_server(() => {
-    (scene, gail) = (misfiled(), join("gail", :guest))
-    _ = add_offer(scene.atlas, "K")
-    reserved = reserve(gail, gail.get("/hotels/{scene.x}/offers"), "2027-03-01")
-    path = "/reservations/{reserved.int_at("id")}"
-    expect gail.put("{path}/review", `{"rating":4}`).status() == 204
-    _ = scene.move_to("Y")
-
-    expect gail.get(path).json_at("promise") == reserved.json_at("promise")
-    expect gail.get(path).int_at("hotel_id") == scene.y
-    expect gail.get("/hotels/{scene.x}/reviews").int_at("items.size") == 0
-    expect gail.get("/hotels/{scene.y}/reviews").int_at("items.0.rating") == 4
-
-    again = reserve(gail, gail.get("/hotels/{scene.y}/offers"), "2027-03-01").int_at("id")
-    expect is_refused(gail.put("/reservations/{again}/review", `{"rating":1}`), "already_reviewed")
-  })
-}
-
 test "the review queue is up to date for both hotels" {
   with_server(() => {
     scene = misfiled()
@@ -190,6 +172,59 @@ test "the database refuses to move a code to another supplier, or away from its 
       "room_type_is_in_one_hotel",
       "update room_code set listing_id = {scene.y} where code = 'K'",
     )
+  })
+}
+
+// ## Reservations and reviews
+
+// Reserves the code from today, and returns the reservation's path.
+fn Misfiled.stay(self, guest: TestClient, code: Str) -> Text {
+  room = @atlas.get("/supplier/rooms/{code}")
+  offers = "/hotels/{room.int_at("hotel_id")}/offers?room_type_id={room.int_at("room_type_id")}"
+  "/reservations/{reserve(guest, guest.get(offers), "2027-03-01").int_at("id")}"
+}
+
+data Shown is Json { rating: Int, room_type_id: Int? }
+
+// Returns each review's rating and room type, the newest first.
+fn Misfiled.reviews(self, hotel: Int, query: Str = "") -> List<(Int, Int?)> {
+  listed = @editor.get("/hotels/{hotel}/reviews{query}").json_at("items")
+  expect not listed.contains("null")
+  json.decode<List<Shown>>(listed).map(one => (one.rating, one.room_type_id))
+}
+
+test "a reservation and its review stay with the promised hotel, wherever their code goes" {
+  with_server(() => {
+    (scene, gail) = (misfiled(), join("gail", :guest))
+    (k, _) = (room_type_of(scene.atlas, "K"), send_room(scene.atlas, "L", plain_king, "X"))
+    _ = (add_offer(scene.atlas, "K"), add_offer(scene.atlas, "L"))
+    first = scene.stay(gail, "K")
+    promise = gail.get(first).json_at("promise")
+    expect gail.put("{first}/review", `{"rating":1}`).status() == 204
+
+    expect scene.move_to("Y").status() == 200
+    expect scene.reviews(scene.x) == [(1, none)] and scene.reviews(scene.y) == []
+    for hotel in [scene.x, scene.y] { expect scene.reviews(hotel, "?room_type_id={k}") == [] }
+    kept = gail.get(first)
+    expect kept.int_at("hotel_id") == scene.x and not kept.contains("room_type_id")
+    expect kept.json_at("promise") == promise
+    expect scene.atlas.get("/supplier/reservations").json_at("items.0") == kept.body
+    expect gail.put("{first}/review", `{"rating":2}`).status() == 204
+    expect scene.reviews(scene.x) == [(2, none)]
+
+    // Gail has reviewed X, and hasn't reviewed Y.
+    (second, third) = (scene.stay(gail, "L"), scene.stay(gail, "K"))
+    expect is_refused(gail.put("{second}/review", `{"rating":3}`), "already_reviewed")
+    expect gail.put("{third}/review", `{"rating":4}`).status() == 204
+    expect scene.reviews(scene.x) == [(2, none)] and scene.reviews(scene.y) == [(4, some(k))]
+
+    expect scene.move_to("X").status() == 200
+    expect scene.reviews(scene.x) == [(2, some(k))] and scene.reviews(scene.y) == [(4, none)]
+    expect scene.reviews(scene.x, "?room_type_id={k}") == [(2, some(k))]
+
+    expect merge(scene.editor, scene.x, scene.y).status() == 200
+    expect scene.reviews(scene.x) == [(4, some(k)), (2, some(k))]
+    for path in [first, second, third] { expect gail.get(path).int_at("hotel_id") == scene.x }
   })
 }
 
