@@ -223,7 +223,8 @@ fn Scene.expect_old_ids_to_work(self) {
       @model.listings.last_where(one => one.hotel == hotel) else panic("a hotel has listings")
     (path, filter) = ("/hotels/{newest.id}", "room_type_id={merged}")
     expect list<ShownOffer>(@guests[0], "{path}/offers?{filter}") == @model.offers_in([room])
-    expect read_reviews(@guests[0], "{path}/reviews?{filter}") == @model.reviews_in([room])
+    reviews = @model.reviews_in(hotel).filter(review => review.room_type_id == some(room))
+    expect read_reviews(@guests[0], "{path}/reviews?{filter}") == reviews
   }
 }
 
@@ -653,6 +654,40 @@ test "as codes are moved and regrouped, hotels and decisions are the model's" (s
     expect scene.read_catalog() == scene.model.catalog()
     expect sheets.all(a => sheets.all(b => (a.hash == b.hash) == (a.contents == b.contents)))
     scene.expect_old_ids_to_work()
+  })
+}
+
+// Returns each reservation's hotel, and each review's, by the reservation's id.
+fn whereabouts(shown: Catalog) -> List<(Text, Int)> {
+  stays =
+    (shown.reserved + shown.sold).flat_map(list => list.map(one => ("{one.id}", one.hotel_id)))
+  stays + shown.hotels.flat_map(hotel => hotel.reviews.map(review => (copy review.text, hotel.id)))
+}
+
+test "only a merge of hotels changes a reservation's hotel, or a review's" (seed: sim.Seed) {
+  set_time_limit(5m)
+  with_server(() => {
+    var scene = Scene.with_two_hotels(), drawer = Drawer(seed), promised = Map<Text, Int>()
+    hotels = scene.model.hotel_ids()
+    for code in copy scene.model.codes { scene.take_step(:add_offer(code.id, 100)) }
+    for round in 0..6 {
+      ReadOffer { offer, promise_hash } = drawer.one_of(scene.read_offers())
+      scene.take_step(:reserve(drawer.rng.below(guest_count), offer, promise_hash))
+      promised["{scene.model.reservations[round].id}"] = offer.hotel_id
+
+      for _ in 0..2 { scene.take_step(drawer.move(scene.model)) }
+      scene.take_step(drawer.room_step(scene.model))
+      stay = drawer.one_of(scene.model.reservations)
+      scene.take_step(:review(stay.guest, stay.id, 1 + drawer.rng.below(5)))
+      if round == 5 {
+        scene.take_step(:merge_hotels(hotels[seed % 2], hotels[1 - seed % 2]))
+        for _, edit hotel in promised { hotel = hotels[seed % 2] }
+      }
+
+      shown = scene.read_catalog()
+      expect whereabouts(shown).all(((id, hotel)) => promised.get(id) == some(hotel))
+      expect shown == scene.model.catalog()
+    }
   })
 }
 

@@ -39,8 +39,17 @@ pub fn as_details(said: Said) -> Details {
 pub data Listing { id: Int, supplier: Int, code: Text, name: Text, hotel: Int }
 pub data Code { id: Int, listing: Int, code: Text, name: Text, said: Said, room: Int }
 pub data Offer { id: Int, code_id: Int, price: Int, is_withdrawn: Bool = false }
-pub data Reservation { id: Int, guest: Int, offer_id: Int, promise: Promise, rating: Int? = none }
 pub data Promise is Json { supplier: Text, hotel_name: Text, room_code: Text, details: Details }
+
+// `hotel` is the one that was promised, or the one that it has been merged into.
+pub data Reservation {
+  id: Int,
+  guest: Int,
+  offer_id: Int,
+  hotel: Int,
+  promise: Promise,
+  rating: Int? = none,
+}
 
 // The pairs of codes that a decision still keeps apart, each both ways round.
 pub type Decision = List<(Int, Int)>
@@ -106,12 +115,13 @@ fn Model.codes_of(self, room: Int) -> List<Code> { @codes.filter(code => code.ro
 pub fn Model.code_ids(self, room: Int) -> List<Int> { @codes_of(room).map(code => code.id) }
 pub fn Model.hotel_of(self, room: Int) -> Int { @listing(@codes_of(room)[0].listing).hotel }
 
-fn Model.hotel_of_stay(self, reserved: Reservation) -> Int {
-  @listing(@code(@offer(reserved.offer_id).code_id).listing).hotel
+fn Model.room_of_stay(self, reserved: Reservation) -> Int? {
+  room = @code(@offer(reserved.offer_id).code_id).room
+  if @hotel_of(room) == reserved.hotel { room } else { none }
 }
 
 pub fn Model.stays_in(self, guest: Int, hotel: Int) -> List<Reservation> {
-  @reservations.filter(one => one.guest == guest and @hotel_of_stay(one) == hotel)
+  @reservations.filter(one => one.guest == guest and one.hotel == hotel)
 }
 
 pub fn Model.rooms_in(self, hotel: Int) -> List<Int> {
@@ -200,7 +210,7 @@ fn Model.refusal(self, step: Step) -> Int? {
     :review(guest, id, _) => {
       reserved =
         @reservations.first_where(one => one.id == id and one.guest == guest) else return 404
-      nearby = @stays_in(guest, @hotel_of_stay(reserved))
+      nearby = @stays_in(guest, reserved.hotel)
       if reserved.rating is none and nearby.any(one => one.rating is not none) { 409 } else { none }
     }
   }
@@ -238,8 +248,8 @@ pub fn Model.follow(edit self, step: Step, reply: Reply) -> Bool {
       if offer.id == id { offer.is_withdrawn = true }
     }
     :reserve(guest, seen, _) => {
-      id = reply.int_at("id")
-      @reservations.push(Reservation { id, guest, offer_id: seen.id, promise: seen.promise })
+      (id, hotel) = (reply.int_at("id"), @shown_offer(seen.id).hotel_id)
+      @reservations.push(Reservation { id, guest, offer_id: seen.id, hotel, promise: seen.promise })
     }
     :review(_, id, rating) => for edit one in @reservations {
       if one.id == id { one.rating = rating }
@@ -333,6 +343,10 @@ fn Model.merge_hotels(edit self, survivor: Int, duplicate: Int, reply: Reply) ->
     if listing.hotel == duplicate { listing.hotel = survivor }
   }
 
+  for edit reserved in @reservations {
+    if reserved.hotel == duplicate { reserved.hotel = survivor }
+  }
+
   reply.json_at("merged_rooms") == json.encode(pairs)
     and reply.int_at("doubtful_pairs") == @doubts(survivor).size
 }
@@ -423,13 +437,13 @@ pub data ShownReservation is Json {
   id: Int,
   offer_id: Int,
   hotel_id: Int,
-  room_type_id: Int,
+  room_type_id: Int?,
   nightly_price: Int,
   promise: Promise,
 }
 
 // A review's text is its reservation's id.
-pub data ShownReview is Json { text: Text, rating: Int, room_type_id: Int }
+pub data ShownReview is Json { text: Text, rating: Int, room_type_id: Int? }
 
 pub data Hotel {
   id: Int,
@@ -562,27 +576,24 @@ pub fn Model.offers_in(self, rooms: [Int]) -> List<ShownOffer> {
   on_sale.filter(offer => rooms.has(offer.room_type_id)).sorted_by(offer => offer.id)
 }
 
-pub fn Model.reviews_in(self, rooms: [Int]) -> List<ShownReview> {
-  reviews = @reservations.filter_map(one => ShownReview {
+pub fn Model.reviews_in(self, hotel: Int) -> List<ShownReview> {
+  reviews = @reservations.filter(one => one.hotel == hotel).filter_map(one => ShownReview {
     text: "{one.id}",
     rating: try one.rating,
-    room_type_id: @shown_offer(one.offer_id).room_type_id,
+    room_type_id: @room_of_stay(one),
   })
 
-  reviews.filter(review => rooms.has(review.room_type_id)).sorted_by(review => review.text[..])
+  reviews.sorted_by(review => review.text[..])
 }
 
 fn Model.reservations_where(self, is_theirs: fn(Reservation) -> Bool) -> List<ShownReservation> {
-  @reservations.filter(is_theirs).sorted_by(one => one.id).map(one => {
-    ShownOffer { hotel_id, room_type_id, nightly_price, .. } = @shown_offer(one.offer_id)
-    ShownReservation {
-      id: one.id,
-      offer_id: one.offer_id,
-      hotel_id,
-      room_type_id,
-      nightly_price,
-      promise: one.promise,
-    }
+  @reservations.filter(is_theirs).sorted_by(one => one.id).map(one => ShownReservation {
+    id: one.id,
+    offer_id: one.offer_id,
+    hotel_id: one.hotel,
+    room_type_id: @room_of_stay(one),
+    nightly_price: @offer(one.offer_id).price,
+    promise: one.promise,
   })
 }
 
@@ -593,7 +604,7 @@ fn Model.hotel(self, id: Int) -> Hotel {
     rooms: rooms.map(room => @room(room)),
     doubts: @doubts(id),
     offers: @offers_in(rooms),
-    reviews: @reviews_in(rooms),
+    reviews: @reviews_in(id),
   }
 }
 
