@@ -1,7 +1,7 @@
 # Notes
 
 ## Open questions
-- Should a room's reviews and reservations move with it to another hotel? The ticket on moves names only offers. They do, since they're about that room. But so a supplier can take a badly reviewed room out of a hotel's reviews, and a reservation's `hotel_id` can be another hotel than its promise names.
+- Should a reservation be refused if its room has moved, since the guest read the offer, to a listing with the very same name and address? Its promise reads the same, so it's accepted, and belongs to the new listing's hotel.
 
 ## Rules that must always hold
 1. Rooms with conflicting beds or accessibility features are never merged automatically. Nor are rooms that differ in capacity or view.
@@ -26,6 +26,7 @@
 20. A suggestion never joins rooms that conflict, are sold separately or were kept apart.
 21. I can move only my own rooms, and only to my own listings.
 22. A move takes effect whole or not at all, and never takes a listing or a hotel over its limit, even when other requests arrive at that moment.
+23. My reservation and my review stay with the hotel that I was promised, or the one that it was merged into, whatever a supplier does.
 
 ## Other rules
 - A merged hotel keeps the name and address of its surviving listing. The duplicate's id, names and managers all lead to it. A merge of hotels can't be undone.
@@ -43,7 +44,7 @@
 - An answer's groups are checked one at a time, so an earlier group's `unaccepted_conflict` comes before a later one's `known_to_differ`. A malformed answer gets 400 before an unknown hotel gets 404.
 - An answer keeps each pair apart by a decision of its own, so each can be overruled alone.
 - While an answer is being saved, a feed that changes one of that hotel's rooms waits for it. An answer can have 1 MiB and take three minutes, after which it gets 503.
-- Offers, reservations and reviews go with their room code, in a split or a move too. A review counts as one of the hotel that its code is in now.
+- Offers go with their room code, in a split or a move too. A reservation and its review give their code's `room_type_id` while the code is in their hotel. Otherwise they leave it out, and no `?room_type_id=` finds the review.
 - A room code can't be retired or deleted, so it counts toward its listing's limit until it's moved. Codes are case-sensitive, and can't contain a slash.
 - Sending a room replaces its whole description. A null `listing` or `name` gets 400. So does an unknown view, and an unknown field, kind of bed or feature, even if it's null.
 - A room with no description is shown with `""`, and one with no known features with `"accessibility": {}`.
@@ -53,6 +54,6 @@
 - A night is past once its date has ended everywhere, which is noon UTC on the next day.
 - A new reservation's id is a random number of 15 digits. Reservations are listed oldest first.
 - A reservation has one review, which its guest may write or replace from the day of check-in, in UTC. Reviews don't name their authors. A review's `text` may be left out, but null gets 400.
-- A guest who has a review in any of a hotel's merged listings gets 409 `already_reviewed` for a first review of another reservation there, or `too_early` if that stay hasn't begun. If they have several, from before this rule, a merge of hotels or a move, all stay and each can be replaced.
+- A guest who has reviewed a stay that was promised in any of a hotel's merged listings gets 409 `already_reviewed` for a first review of another reservation there, or `too_early` if that stay hasn't begun. If they have several, from an earlier release or a merge of hotels, all stay and each can be replaced.
 - A supplier sees the reservations of its own offers, without who made them.
 - A listing has at most 200 room codes, and a hotel 2,000. A room sleeps at most 200, with at most 100 beds of a kind. A code has at most 100 characters, a name 200, an address 500, and a description or a review 4,000.

@@ -40,7 +40,7 @@ api $ADMIN_TOKEN POST /hotels/1/merge '{"duplicate": 2}'
 api $ADMIN_TOKEN GET /hotels/1/combined | jq
 ```
 
-Stop any copy that predates the `decision` table before you start this build, since it wouldn't see editors' new decisions. One that predates `decision.original_id` can run beside it, but lets a feed undo a decision until it's stopped. Stop any that predates moves before suppliers use them, since its merge of hotels could join rooms that were kept apart. A review sheet that was read from such a copy has to be read again.
+**To upgrade** from a build that predates `reservation.listing_id`, stop every copy of it first. It can't be started again afterward. Each reservation that it saved, and that one's review, then belongs to the hotel that its code is in at the upgrade. A review sheet from a build that predates moves has to be read again.
 
 ## Moving a room
 
@@ -52,7 +52,7 @@ api $token PUT /supplier/rooms/RITZ-S '{"listing": "MIR", "name": "Suite"}'
 api $token POST /supplier/rooms/RITZ-S/move '{"listing": "RITZ"}'
 ```
 
-The code keeps its id and its description, and its offers, reservations and reviews go with it. Offers then promise the new listing's name and address, while a reservation keeps its promise. If the code shared a room type and goes to another hotel, it gets a room type of its own. A move merges no rooms, and ends no editor's decision. It gets 409 `too_many_rooms` if the listing would have over 200 codes, or its hotel over 2,000.
+The code keeps its id and its description, and its offers go with it, and then promise the new listing's name and address. A reservation keeps its promise, and it and its review stay with the hotel that was promised. They have no `room_type_id` while their code is in another hotel. If the code shared a room type and goes to another hotel, it gets a room type of its own. A move merges no rooms, and ends no editor's decision. It gets 409 `too_many_rooms` if the listing would have over 200 codes, or its hotel over 2,000.
 
 ## Settling a hotel
 
@@ -152,10 +152,11 @@ No proof says where a moved code ends up, what goes with it, or that it keeps to
 - A code is only ever moved to a listing of its own supplier.
 - A decision to keep rooms apart never spreads to a third room type.
 - A reservation is never changed or deleted.
-- An offer or a review is never deleted, or moved to another room code. An offer can only be withdrawn. Both still go to another hotel when their code does.
+- An offer or a review is never deleted, or moved to another room code. An offer can only be withdrawn.
+- A review has the listing that its reservation was promised.
 
 Two more checks are part of this program's statements, so they don't bind another program that uses the database:
-- A new reservation has its offer's room and price, and its supplier's current wording.
+- A new reservation has its offer's room, listing and price, and its supplier's current wording.
 - A code's details, listing and room type, and a decision to keep rooms apart, are only written in a hotel that's being recounted. The exception is a code that leaves its room type: its decisions are copied for it, and may name codes in other hotels.
 
 **Only tested,** in src/scenes/:
@@ -164,6 +165,7 @@ Two more checks are part of this program's statements, so they don't bind anothe
 - That no decision to keep rooms apart is lost or made up, through drawn merges, splits, moves and changed descriptions, and that no description ends any part of one.
 - That an answer does just what its single merges and keep-aparts would, whole or not at all, and that a sheet's hash changes exactly when it should.
 - That a move takes effect whole or not at all, and takes no listing or hotel over its limit, even against another move, a feed or a merge of hotels.
+- That only a merge of hotels changes the hotel that a reservation or a review is shown in.
 - That a guest can't add a second review of a hotel, even by requests that arrive together.
 - Who may call what. The access test can't try its rules about unchanged rows on the two merge routes or on an answer, and says so. A scene in merges.tests does that.
 - That no reply to anyone but its guest and its supplier depends on an unreviewed reservation, and that the supplier can't tell whose it is. How long a reply takes isn't compared.

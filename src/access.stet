@@ -308,8 +308,8 @@ pub fn own_reservations(guest: Guest) -> Rows<Reservations> {
   Reservations.rows().where("guest_id = {guest.id}").read_only()
 }
 
-// A new reservation has to have its offer's room and price, and the supplier's wording of today.
-// As a step from db_rules, this check doubled the time that a reservation takes.
+// A new reservation has to have its offer's room, listing and price, and the supplier's wording of
+// today. As a step from db_rules, this check doubled the time that a reservation takes.
 pub fn reservations_to_add(guest: Guest) -> Writable<Reservations, Everyone> {
   Reservations.rows().restrict_to("""
     guest_id = {guest.id} and exists (
@@ -318,6 +318,7 @@ pub fn reservations_to_add(guest: Guest) -> Writable<Reservations, Everyone> {
       join {listings()} on listing.id = room_code.listing_id
       join {supplier_names()} supplier on supplier.id = room_code.supplier_id
       where offer.id = reservation.offer_id and offer.room_code_id = reservation.room_code_id
+        and listing.id = reservation.listing_id
         and offer.nightly_price = reservation.nightly_price
         and offer.currency = reservation.currency
         and reservation.promise = jsonb_build_object(
@@ -338,7 +339,7 @@ pub type Reviews {}
 
 Reviews is tables.Shared {
   name = "review"
-  fixed = ["reservation_id", "room_code_id"]
+  fixed = ["reservation_id", "room_code_id", "listing_id"]
 }
 
 pub fn reviews() -> Rows<Reviews> { Reviews.rows().read_only() }

@@ -120,8 +120,8 @@ pub Migrations is db.Schema {
         """,
     ),
 
-    // Offers, reservations and reviews name only their room code. They reach a room type and a
-    // hotel through it, so a merge or a split has nothing to move, and can leave nothing behind.
+    // Offers, reservations and reviews name their room code. They reach a room type through it, so
+    // a merge or a split has nothing to move, and can leave nothing behind.
     db.step(
       "create_offer",
       """
@@ -284,5 +284,28 @@ pub Migrations is db.Schema {
           where listing.id = new.listing_id and listing.supplier_id = old.supplier_id)
         """,
     ),
+
+    // A reservation and its review name the listing that was promised, whose hotel only changes in
+    // a merge. Earlier ones get their code's. `reservation_is_final` is off for just that update.
+    db.step(
+      "add_promised_listing",
+      """
+        alter table reservation add column listing_id bigint, disable trigger user;
+        update reservation
+        set listing_id = (select listing_id from room_code where room_code.id = room_code_id);
+        alter table reservation enable trigger user, alter column listing_id set not null,
+          add foreign key (listing_id) references listing, add unique (id, listing_id);
+        create index reservation_by_guest_and_listing on reservation (guest_id, listing_id);
+        drop index reservation_by_guest_and_code;
+
+        alter table review add column listing_id bigint;
+        update review
+        set listing_id = (select listing_id from reservation where reservation.id = reservation_id);
+        alter table review alter column listing_id set not null,
+          add constraint review_is_of_the_promised_listing
+            foreign key (reservation_id, listing_id) references reservation (id, listing_id);
+        create index review_by_listing on review (listing_id, id)
+        """,
+    ).block_rollback(),
   ]
 }

@@ -30,8 +30,8 @@ pub fn find(edit tx: Tx, id: Int) -> Hotel {
 // Narrows a list to one of the hotel's room types. A merged one stands for its survivor.
 pub data RoomFilter is http.Query { room_type_id: Int? = none }
 
-pub fn RoomFilter.room_codes(self, edit tx: Tx, hotel_id: Int) -> sql.Rows<RoomCodes> {
-  codes = access.room_codes_of_hotel(find(edit tx, hotel_id).id)
+pub fn RoomFilter.room_codes(self, hotel_id: Int) -> sql.Rows<RoomCodes> {
+  codes = access.room_codes_of_hotel(hotel_id)
   id = @room_type_id else return codes
   codes.where("room_type_id in (select survivor_id from {access.room_types()} where id = {id})")
 }

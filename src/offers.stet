@@ -73,7 +73,7 @@ fn Promise.wording(self) -> Text {
   json.encode(self)
 }
 
-pub data Offer is Json {
+pub data Offer {
   id: Int,
   hotel_id: Int,
   room_type_id: Int,
@@ -84,8 +84,10 @@ pub data Offer is Json {
   last_night: Date,
   promise: Promise,
   promise_hash: Text = "",
+  listing_id: Int = 0,
 }
 
+pub Offer is Json { skip listing_id }
 pub Offer is Row { skip promise_hash }
 
 // The offers that haven't been withdrawn or run out.
@@ -93,7 +95,7 @@ pub fn on_sale() -> sql.Rows<Offer> {
   """
     select offer.*, listing.hotel_id, room_code.room_type_id, supplier.name as supplier,
       listing.name as hotel_name, listing.address as hotel_address, room_code.code as room_code,
-      room_code.name as room_name, room_code.description, room_code.details
+      room_code.name as room_name, room_code.description, room_code.details, room_code.listing_id
     from {access.offers()}
     join {access.room_codes()} on room_code.id = offer.room_code_id
     join {access.listings()} on listing.id = room_code.listing_id
@@ -113,7 +115,7 @@ fn list_offers(
     every offer in result.items { offer.promise_hash == offer.promise.hash() }
   }
 
-  codes = filter.room_codes(edit tx, id)
+  codes = filter.room_codes(hotels.find(edit tx, id).id)
   rows = on_sale().where("room_code_id in (select id from {codes})")
   var page = tx.page<Offer>(rows, "id", paging.page())
   for edit offer in page.items { offer.promise_hash = offer.promise.hash() }

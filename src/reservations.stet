@@ -28,11 +28,12 @@ pub fn add_routes(edit router: http.Router<Text>) {
   router.read("GET /supplier/reservations", list_sold)
 }
 
-// The hotel and the room type are where the room is found today. The rest never changes.
+// The hotel is the one that was promised, or the one that it was merged into. The room type is the
+// code's, while that's in this hotel. The rest never changes.
 data Reservation is Row {
   id: Id<Reservations>,
   hotel_id: Int,
-  room_type_id: Int,
+  room_type_id: Int?,
   offer_id: Int,
   check_in: Date,
   check_out: Date,
@@ -47,7 +48,10 @@ Reservation is row_ids.Searchable { skip promise }
 
 fn located(rows: sql.Rows<Reservations>) -> sql.Rows<Reservation> {
   """
-    select reservation.*, listing.hotel_id, room_code.room_type_id from {rows}
+    select reservation.*, promised.hotel_id,
+      case when listing.hotel_id = promised.hotel_id then room_code.room_type_id end as room_type_id
+    from {rows}
+    join {access.listings()} promised on promised.id = reservation.listing_id
     join {access.room_codes()} on room_code.id = reservation.room_code_id
     join {access.listings()} on listing.id = room_code.listing_id
     """
@@ -86,9 +90,11 @@ fn save(guest: Guest, edit tx: Tx, offer: Offer, stay: Stay) -> Int {
   id = lowest_id + clock.random_id(9 * lowest_id)
   tx.execute("""
     insert into {access.reservations_to_add(guest)}
-      (id, guest_id, offer_id, room_code_id, check_in, check_out, nightly_price, currency, promise)
-    values ({id}, {guest.id}, {offer.id}, {offer.room_code_id}, {stay.check_in}, {stay.check_out},
-      {offer.nightly_price}, {offer.currency}, {AsText(offer.promise)})
+      (id, guest_id, offer_id, room_code_id, listing_id,
+        check_in, check_out, nightly_price, currency, promise)
+    values ({id}, {guest.id}, {offer.id}, {offer.room_code_id}, {offer.listing_id},
+      {stay.check_in}, {stay.check_out}, {offer.nightly_price}, {offer.currency},
+      {AsText(offer.promise)})
     """)
   id
 }

@@ -1,4 +1,5 @@
-// A guest reviews the room that they reserved. Reviews are shown without their authors.
+// A guest reviews their stay, for the hotel that they were promised. Reviews are shown without
+// their authors.
 import error
 import json { Json }
 import sql { Row }
@@ -19,7 +20,7 @@ pub fn add_routes(edit router: http.Router<Text>) {
 type Rating = Int where 1 <= it <= 5
 
 data SentReview is Json { rating: Rating, text: Prose = "" }
-data Reserved is Row { id: Int, room_code_id: Int, check_in: Date }
+data Reserved is Row { id: Int, room_code_id: Int, listing_id: Int, check_in: Date }
 
 // A guest can add one review of a hotel, and replace any that they have.
 fn put_review(guest: Guest, edit tx: Tx, id: Int, sent: SentReview) {
@@ -33,33 +34,38 @@ fn put_review(guest: Guest, edit tx: Tx, id: Int, sent: SentReview) {
     where reservation_id = {id}
     """)
   if replaced == 0 {
-    if has_reviewed_hotel_of(guest, edit tx, reserved.room_code_id) {
+    if has_reviewed_hotel_of(guest, edit tx, reserved.listing_id) {
       fail error.conflict("you've already reviewed that hotel", code: "already_reviewed")
     }
 
     tx.execute("""
-      insert into {access.own_reviews(guest)} (reservation_id, room_code_id, rating, text)
-      values ({id}, {reserved.room_code_id}, {sent.rating}, {sent.text})
+      insert into {access.own_reviews(guest)} (reservation_id, room_code_id, listing_id, rating, text)
+      values ({id}, {reserved.room_code_id}, {reserved.listing_id}, {sent.rating}, {sent.text})
       """)
   }
 }
 
 // No constraint can keep this rule, since a merge of hotels may bring a guest's reviews together.
 // Transactions are serializable, so of two first reviews at once, one sees the other.
-fn has_reviewed_hotel_of(guest: Guest, edit tx: Tx, room_code_id: Int) -> Bool {
-  hotel_id = row.required(tx.one<Int>("""
-    select hotel_id from {access.listings()}
-    where id = (select listing_id from {access.room_codes()} where room_code.id = {room_code_id})
-    """))
+fn has_reviewed_hotel_of(guest: Guest, edit tx: Tx, listing_id: Int) -> Bool {
+  hotel_id = hotels.find(edit tx, listing_id).id
   count = row.required(tx.one<Int>("""
     select count(*) from {access.own_reservations(guest)}
-    join {access.room_codes_of_hotel(hotel_id)} on room_code.id = reservation.room_code_id
+    join {access.listings()} on listing.id = reservation.listing_id
     join {access.reviews()} on review.reservation_id = reservation.id
+    where listing.hotel_id = {hotel_id}
     """))
   count > 0
 }
 
-data Review is Json, Row { id: Int, room_type_id: Int, rating: Int, text: Text, created_at: Moment }
+// It has its code's room type while that code is in the review's hotel.
+data Review is Json, Row {
+  id: Int,
+  room_type_id: Int?,
+  rating: Int,
+  text: Text,
+  created_at: Moment,
+}
 
 fn list_reviews(
   _: SignedIn<Text>,
@@ -68,10 +74,13 @@ fn list_reviews(
   filter: RoomFilter,
   paging: Paging,
 ) -> Page<Review> {
-  codes = filter.room_codes(edit tx, id)
-  rows: sql.Rows<Review> = """
+  hotel_id = hotels.find(edit tx, id).id
+  var rows: sql.Rows<Review> = """
     select review.*, room_code.room_type_id from {access.reviews()}
-    join {codes} on room_code.id = review.room_code_id
+    join {access.listings()} on listing.id = review.listing_id
+    left join {filter.room_codes(hotel_id)} on room_code.id = review.room_code_id
+    where listing.hotel_id = {hotel_id}
     """
+  if filter.room_type_id is not none { rows = rows.where("room_type_id is not null") }
   tx.page<Review>(rows, "id desc", paging.page())
 }

@@ -40,16 +40,16 @@ insert into room_code (supplier_id, code, listing_id, room_type_id, name, descri
 insert into offer (room_code_id, nightly_price, currency, first_night, last_night)
   select n, 100, 'EUR', '2020-01-01', '2999-12-31' from generate_series(1, 40000) n;
 insert into reservation
-    (guest_id, offer_id, room_code_id, check_in, check_out, nightly_price, currency, promise)
-  select 5 - n % 2, (n + 1) / 2, (n + 1) / 2, '2020-01-01', '2020-01-02', 100, 'EUR',
+    (guest_id, offer_id, room_code_id, listing_id, check_in, check_out, nightly_price, currency, promise)
+  select 5 - n % 2, (n + 1) / 2, (n + 1) / 2, (n + 9) / 10, '2020-01-01', '2020-01-02', 100, 'EUR',
     '{"supplier":"atlas","hotel_name":"Hotel","hotel_address":"Porto","room_code":"R",
       "room_name":"King","description":"","details":{"accessibility":{}}}'
   from generate_series(1, 80000) n;
-insert into review (reservation_id, room_code_id, rating, text)
-  select 2 * n, n, 3, '' from generate_series(1, 40000) n;
+insert into review (reservation_id, room_code_id, listing_id, rating, text)
+  select 2 * n, n, (n + 4) / 5, 3, '' from generate_series(1, 40000) n;
 insert into reservation
-    (guest_id, offer_id, room_code_id, check_in, check_out, nightly_price, currency, promise)
-  select guest_id, offer_id, room_code_id, check_in, check_out, nightly_price, currency, promise
+    (guest_id, offer_id, room_code_id, listing_id, check_in, check_out, nightly_price, currency, promise)
+  select guest_id, offer_id, room_code_id, listing_id, check_in, check_out, nightly_price, currency, promise
   from reservation, generate_series(1, 300)
   where guest_id = 5 and room_code_id between 30001 and 30120;
 insert into decision (editor_id) select 1 from generate_series(1, 4000);
@@ -135,6 +135,7 @@ def requests_about(n, atlas, gail, mia):
         (gail, "GET", "/hotels"),
         (gail, "GET", f"/hotels/{hotel}"),
         (gail, "GET", f"/hotels/{hotel}/offers"),
+        (gail, "GET", f"/hotels/{hotel}/reviews"),
         (gail, "GET", f"/hotels/{hotel}/reviews?room_type_id={room}"),
         (gail, "POST", "/reservations", {"offer_id": seen["id"], "promise_hash": seen["promise_hash"], **stay}),
         (gail, "GET", "/reservations"),

@@ -1,6 +1,9 @@
+import error
 import sim
 import sql
+import server/db
 import server/scenarios { Reply, TestClient, day, move_clock }
+import server/test_db
 import ../samples { king, twin }
 import ./steps {
   Duplicates, add_offer, duplicates, expect_refusal, join, race, reserve_offer, reserve, send_room,
@@ -130,6 +133,28 @@ test "a guest's several reviews from an earlier release stay, and can be replace
     expect rate(gail, 2, 4).status() == 204
     expect is_already_reviewed(rate(gail, 3, 5))
     expect ratings(gail, 1) == [1, 4]
+  })
+}
+
+const moved_before_the_upgrade: Sql = `
+  insert into listing (supplier_id, code, name, address) values (2, 'Y', 'Ritz', 'Lisbon');
+  update room_code set listing_id = 2
+  `
+
+test "reviews from an earlier release stay in the hotel that their code was in at the upgrade" {
+  with_upgraded_server(24, [old_rows, moved_before_the_upgrade], () => {
+    (atlas, gail) = (sign_in("atlas", 2), sign_in("gail", 3))
+    expect steps.move_room(atlas, "K", "H").int_at("hotel_id") == 1
+    expect ratings(gail, 1) == [] and ratings(gail, 2) == [1, 1]
+    expect is_already_reviewed(rate(gail, 3, 5))
+    expect_refusal("reservation_is_final", "update reservation set listing_id = 1 where id = 3")
+
+    with db.Pool = db.new_pool(), db.Db = test_db.of_scene() {
+      expect db.execute("update review set listing_id = 1") fails error.Error {
+        cause: :foreign_key("review_is_of_the_promised_listing"),
+        ..,
+      }
+    }
   })
 }
 
