@@ -1,5 +1,6 @@
 #!/usr/bin/env python3
-"""Checks that a request about one hotel doesn't read the rest of a large catalog.
+"""Checks that a request about one hotel doesn't read the rest of a large catalog, and doesn't
+clash with an answer for another.
 
 Postgres counts the rows that are read, so the result doesn't depend on the machine's speed.
 """
@@ -10,6 +11,7 @@ import shutil
 import subprocess
 import time
 import urllib.request
+from concurrent.futures import ThreadPoolExecutor
 
 ADMIN = "the-admin-token-for-this-script"
 URL = os.environ["URL"]
@@ -70,10 +72,15 @@ select count(*) from pg_stat_activity
 where datname = current_database() and backend_type = 'client backend' and pid <> pg_backend_pid()
 """
 
+WAITING_TRANSACTION = """
+select backend_xid from pg_stat_activity where datname = current_database() and wait_event_type = 'Lock'
+"""
+
+PSQL = ["psql", "-XqAt", "-v", "ON_ERROR_STOP=1", os.environ["DATABASE_URL"]]
+
 
 def psql(statements):
-    command = ["psql", "-XqAt", "-v", "ON_ERROR_STOP=1", os.environ["DATABASE_URL"]]
-    return subprocess.run(command, input=statements, text=True, stdout=subprocess.PIPE, check=True).stdout
+    return subprocess.run(PSQL, input=statements, text=True, stdout=subprocess.PIPE, check=True).stdout
 
 
 def call(token, method, path, body=None):
@@ -171,11 +178,32 @@ def requests_about(n, atlas, gail, mia):
     ]
 
 
+def check_beside_an_answer(requests):
+    """Holds up the first hotel's answer at its last write, while the requests are sent."""
+    sheet = call(ADMIN, "GET", "/hotels/1/review-sheet")
+    answer = {"sheet_hash": sheet["sheet_hash"], "groups": [{"room_types": [1, 7]}], "keep_rest_apart": True}
+    pipes = {"stdin": subprocess.PIPE, "stdout": subprocess.PIPE, "text": True}
+    with ThreadPoolExecutor(1) as pool, subprocess.Popen(PSQL, **pipes) as holder:
+        print("begin; select 1 from review_queue where hotel_id = 1 for update;", file=holder.stdin, flush=True)
+        holder.stdout.readline()
+        answered = pool.submit(call, ADMIN, "POST", "/hotels/1/decisions", answer)
+        wait_until(lambda: psql(WAITING_TRANSACTION))
+        first_try = psql(WAITING_TRANSACTION).strip()
+        for request in requests:
+            call(*request)
+        assert not answered.done()
+
+    # A try that's lost to another hotel's work could be lost every time.
+    saved = int(psql(f"select count(*) from decision where xmin = '{first_try}'"))
+    assert answered.result()["kept_apart"] == saved > 0, "the answer had to be run again"
+
+
 def check_large_catalog():
     with server():
         psql(CATALOG)
         tokens = [call(ADMIN, "POST", f"/accounts/{id}/token")["token"] for id in (ATLAS, GAIL, MIA)]
         hotels = [requests_about(3000 + n, *tokens) for n in range(REPEATS)]
+        check_beside_an_answer(requests_about(2000, *tokens))
 
     too_costly = []
     for requests in zip(*hotels):
@@ -193,8 +221,9 @@ def check_large_catalog():
     assert not too_costly, too_costly
 
 
-if shutil.which("psql"):
-    check_large_catalog()
-else:
-    with open(os.environ["SKIP_FILE"], "w") as reason:
-        reason.write("psql isn't installed")
+if __name__ == "__main__":
+    if shutil.which("psql"):
+        check_large_catalog()
+    else:
+        with open(os.environ["SKIP_FILE"], "w") as reason:
+            reason.write("psql isn't installed")

@@ -6,8 +6,9 @@ import shutil
 import time
 from concurrent.futures import ThreadPoolExecutor
 
+from large_catalog import psql
 from largest_sheets import KING, call, run
-from rooms_kept_apart import add_hotel, add_lopsided_hotel, psql, send_first_answer, send_room, within
+from rooms_kept_apart import add_hotel, add_lopsided_hotel, send_first_answer, send_room, within
 
 # The first admin stands in for their supplier.
 SMALL_HOTELS = """

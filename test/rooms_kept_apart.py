@@ -5,9 +5,9 @@ import itertools
 import json
 import os
 import shutil
-import subprocess
 import time
 
+from large_catalog import psql
 from largest_sheets import DETAILS, KING, call, counts, own_beds, read_sheet, run
 
 SUPPLIERS, ROOMS = 10, 200
@@ -32,11 +32,6 @@ with supplier as (
     select id, n, listing_id, room_type_id, 'Room', '', '{details}'::jsonb -> (place::int - 1) from sent)
 select min(listing_id), min(id) from numbered
 """
-
-
-def psql(statements):
-    command = ["psql", "-XqAt", "-v", "ON_ERROR_STOP=1", os.environ["DATABASE_URL"]]
-    return subprocess.run(command, input=statements, text=True, stdout=subprocess.PIPE, check=True).stdout
 
 
 def add_hotel(details, suppliers=SUPPLIERS):

@@ -4,6 +4,7 @@ import random { Rng }
 import sim
 import tasks
 import server/scenarios { Reply, TestClient }
+import server/test_db
 import ../details { Detail }
 import ./model {
   Answer, Catalog, Doubt, Hotel, Listing, Model, QueueEntry, ReadSheet, Room, Said, ShownOffer,
@@ -364,6 +365,34 @@ test "however rooms are regrouped, no decision is lost and none is made up" (see
       for pair in rulings.flat_map(ruling => ruling.untouched) {
         expect hidden.has(rooms_now(scene.model, pair))
       }
+    }
+  })
+}
+
+// Counts the rows in each of the app's tables, apart from those that a room has for itself.
+fn count_other_rows() -> Int {
+  total = test_db.rows("""
+    select sum((xpath('//count/text()',
+      query_to_xml('select count(*) from ' || tablename, false, false, '')))[1]::text::int)
+    from pg_tables where schemaname = current_schema()
+      and tablename !~ '^st_' and tablename not in ('room_type', 'review_queue')
+    """)[0][0]
+  total?.to_int() else panic("a sum of counts is a number")
+}
+
+// Whatever such steps left behind would pile up, and slow each later request about the hotel.
+test "codes that leave their room type and are merged back leave no rows behind" (seed: sim.Seed) {
+  set_time_limit(5m)
+  with_server(() => {
+    var scene = Scene.with_lookalikes(), drawer = Drawer(seed)
+    for _ in 0..12 {
+      scene.take_step(drawer.regrouping(scene.model))
+      code = drawer.one_of(scene.model.codes)
+      before = count_other_rows()
+      scene.take_step(:send_room(code.listing, code.code, code.name, [Answer.second; 8]))
+      scene.take_step(:send_room(code.listing, code.code, code.name, code.said))
+      scene.take_step(:merge_rooms(code.room, scene.model.code(code.id).room, [:view], false))
+      expect count_other_rows() <= before
     }
   })
 }
