@@ -40,7 +40,7 @@ api $ADMIN_TOKEN POST /hotels/1/merge '{"duplicate": 2}'
 api $ADMIN_TOKEN GET /hotels/1/combined | jq
 ```
 
-**To upgrade** from a build that predates `reservation.listing_id`, stop every copy of it first. It can't be started again afterward. Each reservation that it saved, and that one's review, then belongs to the hotel that its code is in at the upgrade. A review sheet from a build that predates moves has to be read again.
+**To upgrade** from a build that predates the table `decision_part`, stop every copy of it first. It can't be started again afterward. Editors' decisions are carried over. Each reservation that it saved, and that one's review, then belongs to the hotel that its code is in at the upgrade. A review sheet from a build that predates moves has to be read again.
 
 ## Moving a room
 
@@ -87,7 +87,7 @@ api $ADMIN_TOKEN GET /review-queue | jq .items
 | 409 `known_to_differ` or `unaccepted_conflict` | A group lacks its `overrule` or an `accept`. The message names the first such group's first id |
 | 409 `too_many_pairs` | More than 1,000 pairs would be newly kept apart |
 
-A full hotel of ten listings takes about two seconds to read or to answer. An answer takes longer where room types with very many codes are kept apart: up to a minute for one of 1,000 codes and 1,000 others. Put such a room type first in any later group, since merging it into another would run out of time.
+A full hotel of ten listings takes about two seconds to read or to answer.
 
 ## Routes
 
@@ -131,6 +131,7 @@ To merge rooms that conflict, an editor lists each conflict, as in `"accept": ["
 - When hotels are merged, two such rooms are merged exactly when each is the other's only match and they aren't kept apart. So a tie is never merged. The merges that are reported are the ones that were made.
 - The only other way to merge rooms needs an editor. Their merge, single or in an answer, goes ahead exactly when they've accepted every conflict between any two of its rooms, and have overruled if any two are sold separately or kept apart. The first room survives.
 - A pair is doubtful exactly when no listing has both rooms, they conflict on nothing but capacity or view, and they haven't been kept apart. Each is found once, with exactly its conflicts and missing details. Cutting that list into pages is only tested.
+- When a merge cuts down a part of a decision, just the pairs of codes that now share a room type end. When a split does, just the pairs end that it lets off. Choosing those, and finding the parts to cut, is only tested.
 - A suggestion never has two rooms that conflict on any detail, are sold separately or were kept apart. Its `missing` is exactly what its codes leave out. Which sets are suggested, and so whether names match, is only tested.
 - An answer changes no room unless its `sheet_hash` equals one that the server has just worked out. That this one is of the hotel's rooms as they are now, and that they stay so until the answer is saved, is only tested.
 - A new description is found to need a room type of its own in just two cases. One is that a changed detail contradicts another code in its room type. The other is that it replaces stated beds or accessibility, and there are other codes, all silent on that detail. So a description that may stay brings in no new conflict. This looks at one request at a time.
@@ -150,19 +151,19 @@ No proof says where a moved code ends up, what goes with it, or that it keeps to
 **Checked by Postgres** as the program runs:
 - Every supplier code leads to exactly one surviving room type, whose codes are all in one hotel.
 - A code is only ever moved to a listing of its own supplier.
-- A decision to keep rooms apart never spreads to a third room type.
+- A set of codes that a decision names is never changed.
 - A reservation is never changed or deleted.
 - An offer or a review is never deleted, or moved to another room code. An offer can only be withdrawn.
 - A review has the listing that its reservation was promised.
 
 Two more checks are part of this program's statements, so they don't bind another program that uses the database:
 - A new reservation has its offer's room, listing and price, and its supplier's current wording.
-- A code's details, listing and room type, and a decision to keep rooms apart, are only written in a hotel that's being recounted. The exception is a code that leaves its room type: its decisions are copied for it, and may name codes in other hotels.
+- A code's details, listing and room type, and a decision to keep rooms apart, are only written in a hotel that's being recounted. After a move, such a decision may also name codes in other hotels.
 
 **Only tested,** in src/scenes/:
 - All of the SQL, and so that offers and reviews follow a merge, and that the queue's counts are right. A plain model takes drawn feeds, moves, merges, decisions, offers, reservations and reviews beside the server, with every detail varied.
 - That a hotel is only merged by its own id.
-- That no decision to keep rooms apart is lost or made up, through drawn merges, splits, moves and changed descriptions, and that no description ends any part of one.
+- That no decision to keep rooms apart is lost or made up, through drawn merges, splits, moves and changed descriptions, and that no description ends any part of one or adds to what's stored of it.
 - That an answer does just what its single merges and keep-aparts would, whole or not at all, and that a sheet's hash changes exactly when it should.
 - That a move takes effect whole or not at all, and takes no listing or hotel over its limit, even against another move, a feed or a merge of hotels.
 - That only a merge of hotels changes the hotel that a reservation or a review is shown in.
@@ -171,4 +172,8 @@ Two more checks are part of this program's statements, so they don't bind anothe
 - That no reply to anyone but its guest and its supplier depends on an unreviewed reservation, and that the supplier can't tell whose it is. How long a reply takes isn't compared.
 - Races, retries and crashes. Ten chosen races each run with 128 head starts, and drawn steps are sent four at once. A plain `stet test` tries only a few of those, and `--thorough` all.
 
-test/largest_hotel.py takes two copies of the built program to the size limits, and test/largest_sheets.py and slow/largest_decisions.py settle full hotels of the costliest shapes. test/largest_moves.py moves codes between two full hotels. Those three need psql, as does test/large_catalog.py, which checks that a request to each route reads few rows in a catalog of 4,000 hotels. A search by name is the exception, and may read every listing.
+The scripts in test/ run the built program, and all but the first need psql:
+- largest_hotel.py takes two copies of it to the size limits.
+- largest_sheets.py, largest_decisions.py and most_pairs_apart.py settle full hotels of the costliest shapes, and largest_moves.py moves codes between two.
+- rooms_kept_apart.py times feeds and answers where large room types are kept apart, and cost_of_decisions.py counts the rows that each change takes there.
+- large_catalog.py checks that a request to each route reads few rows in a catalog of 4,000 hotels. A search by name is the exception, and may read every listing.

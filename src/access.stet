@@ -239,35 +239,38 @@ pub fn room_codes_to_regroup(hotel: Recounted) -> Writable<RoomCodes, Everyone> 
 pub type Decisions {}
 Decisions is tables.Shared { name = "decision" }
 
-pub fn decisions() -> Rows<Decisions> { Decisions.rows().read_only() }
-
 pub fn decisions_by(editor: Editor) -> Writable<Decisions, Everyone> {
   Decisions.rows().restrict_to("editor_id = {editor.id}")
 }
 
-// package.stet lets only doubts.stet call this.
-pub fn decision_copies(_hotel: Recounted) -> Writable<Decisions, Everyone> {
-  Decisions.rows().restrict_to("original_id is not null")
+pub type DecisionListings {}
+DecisionListings is tables.Shared { name = "decision_listing" }
+
+pub type DecisionParts {}
+DecisionParts is tables.Shared { name = "decision_part" }
+
+pub type CodeSets {}
+CodeSets is tables.Shared { name = "code_set" }
+
+pub fn decision_listings() -> Rows<DecisionListings> { DecisionListings.rows().read_only() }
+pub fn decision_parts() -> Rows<DecisionParts> { DecisionParts.rows().read_only() }
+pub fn code_sets() -> Rows<CodeSets> { CodeSets.rows().read_only() }
+
+// package.stet lets only kept_apart.stet call these three.
+pub fn decision_listings_of(hotel: Recounted) -> Writable<DecisionListings, Everyone> {
+  DecisionListings.rows().restrict_to("listing_id = {hotel.id}")
 }
 
-pub type DecisionCodes {}
-DecisionCodes is tables.Shared { name = "decision_code" }
-
-pub fn decision_codes() -> Rows<DecisionCodes> { DecisionCodes.rows().read_only() }
-
-// package.stet lets only doubts.stet call this.
-pub fn decision_codes_in(hotel: Recounted) -> Writable<DecisionCodes, Everyone> {
-  DecisionCodes.rows()
-    .restrict_to("room_code_id in (select id from {room_codes_of_hotel(hotel.id)})")
+pub fn decision_parts_of(hotel: Recounted) -> Writable<DecisionParts, Everyone> {
+  DecisionParts.rows().restrict_to("""
+    exists (
+      select 1 from {decision_listings()}
+      where decision_listing.decision_id = decision_part.decision_id and {hotel.id} = (
+        select hotel_id from {listings()} where listing.id = decision_listing.listing_id))
+    """)
 }
 
-// A copy also lists the codes that it's against, which a move may have put in another hotel. That
-// changes none of the other hotel's pairs. package.stet lets only doubts.stet call this.
-pub fn codes_of_copies(hotel: Recounted) -> Writable<DecisionCodes, Everyone> {
-  copies = decision_copies(hotel).read_only()
-  DecisionCodes.rows()
-    .restrict_to("exists (select 1 from {copies} where decision.id = decision_code.decision_id)")
-}
+pub fn code_sets_to_add(_hotel: Recounted) -> Writable<CodeSets, Everyone> { CodeSets.rows() }
 
 pub type ReviewQueue {}
 ReviewQueue is tables.Shared { name = "review_queue" }

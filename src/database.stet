@@ -307,5 +307,71 @@ pub Migrations is db.Schema {
         create index review_by_listing on review (listing_id, id)
         """,
     ).block_rollback(),
+
+    // A part of a decision keeps each code of one set from each code of another. A decision is
+    // attached to a listing in each hotel that has had any of its codes, and is found by that.
+    // These tables replace decision_code and decisions' copies, which a later release can drop.
+    db.step(
+      "create_decision_part",
+      """
+        create table code_set (
+          id bigserial primary key,
+          room_code_ids bigint[] not null);
+        create table decision_part (
+          id bigserial primary key,
+          decision_id bigint not null references decision,
+          ours_id bigint not null references code_set,
+          theirs_id bigint not null references code_set);
+        create index decision_part_by_decision on decision_part (decision_id);
+        create table decision_listing (
+          decision_id bigint not null references decision,
+          listing_id bigint not null references listing,
+          primary key (decision_id, listing_id));
+        create index decision_listing_by_listing on decision_listing (listing_id)
+        """,
+    ),
+    db_rules.on_update("code_set_is_final", "code_set", "false"),
+    db_rules.on_insert("decision_code_is_retired", "decision_code", "false"),
+
+    // Codes that a decision and its copies keep from the same others become one side of one part.
+    // An overruled decision or copy has all of its codes in one room type, and so adds nothing.
+    db.step(
+      "copy_decision_code",
+      """
+        with side as (
+            select decision_id, array_agg(room_code_id) as codes
+            from decision_code join room_code on room_code.id = room_code_id
+            group by decision_id, room_type_id),
+          faced as (
+            select *, coalesce(lag(codes) over sides, lead(codes) over sides) as opposite
+            from side window sides as (partition by decision_id)),
+          kept as (
+            select coalesce(original_id, decision.id) as decision_id, code,
+              array_agg(distinct other order by other) as others
+            from faced join decision on decision.id = faced.decision_id,
+              unnest(codes) code, unnest(opposite) other
+            group by 1, code),
+          alike as (
+            select decision_id, array_agg(code order by code) as codes, others
+            from kept group by decision_id, others),
+          part as (
+            select distinct decision_id,
+              least(codes, others) as ours, greatest(codes, others) as theirs
+            from alike),
+          added_set as (
+            insert into code_set (room_code_ids)
+            select ours from part union select theirs from part returning *),
+          added_part as (
+            insert into decision_part (decision_id, ours_id, theirs_id)
+            select decision_id, our_set.id, their_set.id from part
+            join added_set our_set on our_set.room_code_ids = part.ours
+            join added_set their_set on their_set.room_code_ids = part.theirs)
+        insert into decision_listing (decision_id, listing_id)
+        select distinct decision_id, hotel_id from kept
+        join room_code on room_code.id = kept.code
+        join listing on listing.id = room_code.listing_id
+        """,
+    ).block_rollback(),
+    db_rules.drop("decision_is_about_one_pair"),
   ]
 }

@@ -6,11 +6,11 @@ import json { Json }
 import sql { Row }
 import server/db { Page, Tx }
 import server/http
-import server/row
 import server/verbs { Verbs }
 import ./access { Editor }
 import ./details { Detail }
 import ./hotels { Paging }
+import ./kept_apart { Pair }
 import ./pairing { Room }
 import ./room_types
 
@@ -20,20 +20,6 @@ const max_kept_apart_at_once = 1000
 pub fn add_routes(edit router: http.Router<Text>) {
   router.query("GET /hotels/:id/doubtful-pairs", list_doubts)
   router.read("GET /review-queue", list_queue)
-}
-
-// The ids of two room types.
-pub data Pair is Json, Row { low: Int, high: Int }
-
-// A decision's codes are in two room types, or in one once it has been overruled. While a move has
-// the other in another hotel, just one is found here too.
-pub fn pairs_kept_apart(edit tx: Tx, hotel_id: Int) -> Set<Pair> {
-  Set.of(tx.all<Pair>("""
-    select min(room_code.room_type_id) as low, max(room_code.room_type_id) as high
-    from {access.decision_codes()}
-    join {access.room_codes_of_hotel(hotel_id)} on room_code.id = decision_code.room_code_id
-    group by decision_code.decision_id
-    """))
 }
 
 pub spec fn are_kept_apart(a: Room, b: Room, apart: Set<Pair>) -> Bool {
@@ -69,26 +55,10 @@ pub fn needs_overrule(rooms: [Room], apart: Set<Pair>) -> Bool {
   false
 }
 
-// Each pair of room types gets a decision of its own.
-pub fn keep_apart(editor: Editor, edit tx: Tx, hotel: Recounted, pairs: [(Int, Int)]) {
-  ids = tx.execute_all<Int>("""
-    insert into {access.decisions_by(editor)} (editor_id)
-    select {editor.id} from generate_series(1, {pairs.size}::bigint) returning id
-    """)
-
-  sides = pairs.map(pair => pair.0) + pairs.map(pair => pair.1)
-  tx.execute("""
-    insert into {access.decision_codes_in(hotel)} (decision_id, room_code_id)
-    select side.decision_id, room_code.id
-    from unnest({ids + ids}::bigint[], {sides}::bigint[]) side (decision_id, room_type_id)
-    join {access.room_codes()} on room_code.room_type_id = side.room_type_id
-    """)
-}
-
 // Keeps each of the hotel's doubtful pairs apart, and returns how many there were.
 pub fn keep_rest_apart(editor: Editor, edit tx: Tx, hotel: Recounted) -> Int {
   rooms = room_types.of_hotel(edit tx, hotel.id)
-  pairs = undecided_pairs(rooms, pairs_kept_apart(edit tx, hotel.id))
+  pairs = undecided_pairs(rooms, kept_apart.pairs(edit tx, hotel.id))
   if pairs.size > max_kept_apart_at_once {
     fail error.conflict(
       "that would keep {pairs.size} pairs apart, and the limit is {max_kept_apart_at_once}",
@@ -96,85 +66,8 @@ pub fn keep_rest_apart(editor: Editor, edit tx: Tx, hotel: Recounted) -> Int {
     )
   }
 
-  keep_apart(editor, edit tx, hotel, pairs.map(((i, j)) => (rooms[i].id, rooms[j].id)))
+  kept_apart.add(editor, edit tx, hotel, pairs.map(((i, j)) => (rooms[i].id, rooms[j].id)))
   pairs.size
-}
-
-// A decision on a room type that a code is about to leave. `against` is its other room type, unless
-// it has been overruled. A copy has the `original_id` of the decision that the editor made.
-data Decision is Row {
-  id: Int,
-  original_id: Int,
-  against: Int?,
-  has_leaving_code: Bool,
-  has_staying_code: Bool,
-}
-
-fn decisions_around(edit tx: Tx, room_code_id: Int) -> List<Decision> {
-  room = row.required(
-    tx.one<Int>("select room_type_id from {access.room_codes()} where id = {room_code_id}")
-  )
-  tx.all<Decision>("""
-    select decision.id, coalesce(original_id, decision.id) as original_id,
-      max(room_type_id) filter (where room_type_id <> {room}) as against,
-      bool_or(room_code_id = {room_code_id}) as has_leaving_code,
-      bool_or(room_code_id <> {room_code_id} and room_type_id = {room}) as has_staying_code
-    from {access.decisions()}
-    join {access.decision_codes()} on decision_code.decision_id = decision.id
-    join {access.room_codes()} on room_code.id = decision_code.room_code_id
-    where decision.id in (
-      select named.decision_id from {access.decision_codes()} named
-      join {access.room_codes()} member on member.id = named.room_code_id
-      where member.room_type_id = {room})
-    group by decision.id, decision.original_id
-    """)
-}
-
-// Call this before a code leaves its room type. A decision is about just two room types, so the
-// code gets a copy of each that it shares with one that stays. Either can then be overruled alone.
-pub fn carry_decisions(edit tx: Tx, hotel: Recounted, room_code_id: Int) {
-  shared = decisions_around(edit tx, room_code_id)
-    .filter(one => one.has_leaving_code and one.has_staying_code)
-  in_force = shared.filter(one => one.against is not none).map(one => one.id)
-  if not in_force.is_empty() { copy_for(edit tx, hotel, room_code_id, in_force) }
-  take_out(edit tx, hotel, room_code_id, shared)
-}
-
-// Each copy lists this code, and the decision's codes in its other room type.
-fn copy_for(edit tx: Tx, hotel: Recounted, room_code_id: Int, ids: [Int]) {
-  copy_ids = tx.execute_all<Int>("select nextval('decision_id_seq') from unnest({ids}::bigint[])")
-  tx.execute("""
-    insert into {access.decision_copies(hotel)} (id, editor_id, original_id)
-    select copy_id, editor_id, coalesce(original_id, decision.id)
-    from unnest({ids}::bigint[], {copy_ids}::bigint[]) copied (id, copy_id)
-    join {access.decisions()} on decision.id = copied.id
-    """)
-  tx.execute("""
-    insert into {access.codes_of_copies(hotel)} (decision_id, room_code_id)
-    select copy_id, room_code_id
-    from unnest({ids}::bigint[], {copy_ids}::bigint[]) copied (id, copy_id)
-    join {access.decision_codes()} on decision_code.decision_id = copied.id
-    join {access.room_codes()} on room_code.id = decision_code.room_code_id
-    join {access.room_codes()} leaving on leaving.id = {room_code_id}
-    where room_code.id = leaving.id or room_code.room_type_id <> leaving.room_type_id
-    """)
-}
-
-// An editor's split says that a code never belonged in its room type. So it's let off each decision
-// that a code which stays still holds against the same room, whether in the original or a copy.
-pub fn leave_decisions(_editor: Editor, edit tx: Tx, hotel: Recounted, room_code_id: Int) {
-  decisions = decisions_around(edit tx, room_code_id)
-  held =
-    Set.of(decisions.filter(one => one.has_staying_code).map(one => (one.original_id, one.against)))
-  left = decisions.filter(one => held.has((one.original_id, one.against)))
-  take_out(edit tx, hotel, room_code_id, left)
-}
-
-fn take_out(edit tx: Tx, hotel: Recounted, room_code_id: Int, decisions: [Decision]) {
-  tx.execute("""
-    delete from {access.decision_codes_in(hotel)}
-    where room_code_id = {room_code_id} and decision_id = any({decisions.map(one => one.id)})
-    """)
 }
 
 pub spec fn needs_review(rooms: [Room], apart: Set<Pair>, i: Int, j: Int) -> Bool {
@@ -252,7 +145,7 @@ fn list_doubts(_: Editor, edit tx: Tx, id: Int, cursor: Cursor) -> Page<Doubt> {
   last_seen = error.check_field("after", cursor.last_seen(), "must be a page's next")
   hotel_id = hotels.find(edit tx, id).id
   rooms = room_types.of_hotel(edit tx, hotel_id)
-  pairs = undecided_pairs(rooms, pairs_kept_apart(edit tx, hotel_id))
+  pairs = undecided_pairs(rooms, kept_apart.pairs(edit tx, hotel_id))
 
   unseen = pairs[pairs.partition_point(((i, j)) => (rooms[i].id, rooms[j].id) <= last_seen)..]
   items = unseen.first_items(page_size).map(((i, j)) => explain(rooms[i], rooms[j]))
@@ -300,9 +193,10 @@ pub fn change_two_hotels(
   if from_id != to_id { _ = recount(edit tx, max(from_id, to_id)) }
 }
 
+// Any merge that overrules a decision comes through here, so this is also where that takes effect.
 fn recount(edit tx: Tx, hotel_id: Int) -> Int {
   rooms = room_types.of_hotel(edit tx, hotel_id)
-  count = undecided_pairs(rooms, pairs_kept_apart(edit tx, hotel_id)).size
+  count = undecided_pairs(rooms, kept_apart.end_overruled(edit tx, Recounted { id: hotel_id })).size
 
   // This also takes out a duplicate that has just been merged into the hotel.
   tx.execute("""

@@ -55,7 +55,7 @@ fn add_routes(edit router: http.Router<Text>) {
     decisions.add_routes(edit group)
   })
 
-  // So do these. An answer can also have 1,000 groups, and list a million codes in its decisions.
+  // So do these. An answer can also have 1,000 groups.
   router.with(http.Options { cpu: 5s, max_body: 1 << 20, time_limit: 3m }, group => {
     sheets.add_routes(edit group)
   })

@@ -7,6 +7,7 @@ import server/verbs { Verbs }
 import ./access { Editor }
 import ./doubts
 import ./hotels
+import ./kept_apart
 import ./room_types { Merged }
 
 pub fn add_routes(edit router: http.Router<Text>) {
@@ -50,7 +51,7 @@ fn merge_hotels(editor: Editor, edit tx: Tx, id: Int, merge: Merge) -> Report {
     room_types.check_size(edit same, hotel.id)
 
     // If a move has parted a decision's two rooms, it's only found now that their hotels are one.
-    apart = doubts.pairs_kept_apart(edit same, hotel.id)
+    apart = kept_apart.pairs(edit same, hotel.id)
     room_types.merge_partners(edit same, hotel, ours, theirs, apart)
   })
 

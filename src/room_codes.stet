@@ -11,6 +11,7 @@ import server/verbs { Verbs }
 import ./access { RoomCodes, Supplier }
 import ./details { Accessibility, Beds, Capacity, Detail, Details, View, omits }
 import ./doubts { Recounted }
+import ./kept_apart
 import ./pairing
 import ./room_types
 import ./texts { Code, Name, Prose }
@@ -199,6 +200,7 @@ fn move_room(supplier: Supplier, edit tx: Tx, code: Code, move: Move) -> RoomCod
       where id = {known.id}
       """)
     room_types.check_size(edit same, to.id)
+    if from.id != to.id { kept_apart.follow_move(edit same, from, to, known.id.value) }
   })
 
   row.required(find(supplier, edit tx, code))

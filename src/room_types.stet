@@ -7,7 +7,8 @@ import server/db { Tx }
 import server/row
 import ./access { Editor }
 import ./details { Detail, Details }
-import ./doubts { Pair, Recounted }
+import ./doubts { Recounted }
+import ./kept_apart { Pair }
 import ./pairing { Room, Source }
 
 // Each of a hotel's rooms is compared with every other, so their number needs a limit.
@@ -73,7 +74,6 @@ pub fn add(edit tx: Tx, hotel: Recounted) -> Int {
 // Moves a code that shares its room type to a new one, and returns that one's id. The code stays
 // apart from all that it was decided against.
 pub fn split_off(edit tx: Tx, hotel: Recounted, room_code_id: Int) -> Int {
-  doubts.carry_decisions(edit tx, hotel, room_code_id)
   id = add(edit tx, hotel)
   tx.must_change(
     "update {access.room_codes_to_regroup(hotel)} set room_type_id = {id} where id = {room_code_id}"

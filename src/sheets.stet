@@ -9,8 +9,9 @@ import server/verbs { Verbs }
 import ./access { Editor }
 import ./combined
 import ./details { Detail }
-import ./doubts { Pair }
+import ./doubts
 import ./hotels
+import ./kept_apart { Pair }
 import ./pairing { Room }
 import ./room_types { Group, Merged }
 import ./sellers { SoldRoom }
@@ -27,11 +28,9 @@ pub fn add_routes(edit router: http.Router<Text>) {
 data Contents is Json { rooms: List<SoldRoom>, kept_apart: List<Pair>, listing_ids: List<Int> }
 
 fn Contents.read(edit tx: Tx, hotel_id: Int, apart: Set<Pair>) -> Contents {
-  // An overruled decision has one room type on both sides.
-  in_force = apart.filter(pair => pair.low != pair.high)
   Contents {
     rooms: sellers.by_room_type(edit tx, hotel_id),
-    kept_apart: in_force.keys().sorted_by(pair => (pair.low, pair.high)),
+    kept_apart: apart.keys().sorted_by(pair => (pair.low, pair.high)),
     listing_ids: tx.all<Int>(
       "select listing_id from {access.room_codes_of_hotel(hotel_id)} order by id"
     ),
@@ -57,7 +56,7 @@ data Sheet is Json {
 
 fn show_sheet(_: Editor, edit tx: Tx, id: Int) -> Sheet {
   hotel_id = hotels.find(edit tx, id).id
-  apart = doubts.pairs_kept_apart(edit tx, hotel_id)
+  apart = kept_apart.pairs(edit tx, hotel_id)
   contents = Contents.read(edit tx, hotel_id, apart)
   sheet_hash = contents.hash()
   rooms = room_types.of_hotel(edit tx, hotel_id)
@@ -110,7 +109,7 @@ fn answer_sheet(editor: Editor, edit tx: Tx, id: Int, answer: Answer) -> Report 
   // Any other change to a sheet recounts its hotel, and so conflicts with this one. A new name or
   // description doesn't, and could otherwise be saved between the check of the hash and the commit.
   access.lock_room_codes(editor, edit tx, hotel_id)
-  apart = doubts.pairs_kept_apart(edit tx, hotel_id)
+  apart = kept_apart.pairs(edit tx, hotel_id)
   if Contents.read(edit tx, hotel_id, apart).hash() != answer.sheet_hash {
     fail error.conflict("the hotel has changed since that sheet was read", code: "sheet_changed")
   }
@@ -126,17 +125,9 @@ fn answer_sheet(editor: Editor, edit tx: Tx, id: Int, answer: Answer) -> Report 
       }
     })
 
-    check_rules_now(edit same)
     if not answer.keep_rest_apart { return (merged, 0) }
     (merged, doubts.keep_rest_apart(editor, edit same, hotel))
   })
 
   Report { hotel_id, merged_rooms: decided.0, kept_apart: decided.1, doubtful_pairs }
-}
-
-// For each code that has moved, `decision_is_about_one_pair` reads all of that code's decisions in
-// full. At the commit those would include the answer's own, which can come to a billion rows.
-fn check_rules_now(edit tx: Tx) {
-  tx.execute("set constraints all immediate")
-  tx.execute("set constraints all deferred")
 }

@@ -4,7 +4,8 @@ import json { Json }
 import unicode
 import ./consensus
 import ./details { Beds, Capacity, Detail, View }
-import ./doubts { Pair }
+import ./doubts
+import ./kept_apart { Pair }
 import ./pairing { Room }
 
 pub data Suggestion is Json { room_types: List<Int>, missing: List<Detail> }

@@ -55,7 +55,10 @@ insert into reservation
   from reservation, generate_series(1, 300)
   where guest_id = 5 and room_code_id between 30001 and 30120;
 insert into decision (editor_id) select 1 from generate_series(1, 4000);
-insert into decision_code select (n + 1) / 2, 5 * n - 4 from generate_series(1, 8000) n;
+insert into code_set (room_code_ids) select array[5 * n - 4] from generate_series(1, 8000) n;
+insert into decision_part (decision_id, ours_id, theirs_id)
+  select n, 2 * n - 1, 2 * n from generate_series(1, 4000) n;
+insert into decision_listing select n, 2 * n - 1 from generate_series(1, 4000) n;
 insert into review_queue select 2 * n - 1, 24 from generate_series(1, 4000) n;
 commit;
 set client_min_messages = error;

@@ -197,7 +197,10 @@ test "decisions from before they listed their codes still hold" {
 
     // An older copy of the server can't make a decision that this one wouldn't see.
     expect_refusal("kept_apart_is_retired", "insert into kept_apart values (1, 4, 1)")
-    expect_refusal("decision_is_about_one_pair", "insert into decision_code values (1, 4)")
+    expect_refusal("decision_code_is_retired", "insert into decision_code values (1, 4)")
+
+    // Nor can a decision be spread to another code.
+    expect_refusal("code_set_is_final", "update code_set set room_code_ids = room_code_ids || 4")
   })
 }
 
@@ -210,5 +213,34 @@ test "a decision that an earlier release saved outlasts a new description" {
     for room in [1, moved] {
       expect merge_rooms(admin(), room, 3, [], overrule: false).text_at("code") == "known_to_differ"
     }
+  })
+}
+
+// Room type 1 has the codes 1 and 2, and room type 2 has 3 and 4. Code 5 has been moved to another
+// hotel. Decision 1 has three copies, of which the second was overruled. Decision 5 has none.
+const rows_with_copies: Sql = `
+  insert into account (name, role) values ('atlas', 'supplier');
+  insert into listing (supplier_id, code, name, address, merged_into)
+  select 2, n, 'Miramar', 'Porto', case when n between 2 and 4 then 1 end
+  from generate_series(1, 5) n;
+  with added as (insert into room_type (merged_into) values (null), (null), (null))
+  insert into room_code (supplier_id, code, listing_id, room_type_id, name, description, details)
+  select 2, n, n, (n + 1) / 2, 'King', '', '{"capacity":2,"accessibility":{}}'
+  from generate_series(1, 5) n;
+  insert into decision (editor_id, original_id) values (1, null), (1, 1), (1, 1), (1, 1), (1, null);
+  insert into decision_code
+  values (1, 1), (1, 4), (2, 2), (2, 4), (3, 3), (3, 4), (4, 1), (4, 5), (5, 2), (5, 5)
+  `
+
+test "a decision that an earlier release saved as copies is still one decision" {
+  with_upgraded_server(34, [rows_with_copies], () => {
+    // Code 2 is let off decision 1, which code 1 holds, but not decision 5.
+    expect split(admin(), 1, 2).int_at("room_type_id") == 4
+    expect send_room(steps.sign_in("atlas", 2), "3", Details { capacity: 3 }, "3") == 5
+    expect merge(admin(), 5, 1).int_at("doubtful_pairs") == 6
+
+    listed = admin().get("/hotels/5/doubtful-pairs")
+    expect List.filled_by(6, i => listed.json_at("items.{i}.room_types"))
+      == ["[1,5]", "[2,3]", "[2,4]", "[2,5]", "[3,5]", "[4,5]"]
   })
 }

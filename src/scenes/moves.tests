@@ -437,8 +437,8 @@ test "whatever fails, a move takes effect in full or not at all" {
     reply = simulate(() => scene.move_to("Y"))
     [state] = test_db.rows("""
       select (select listing_id from room_code where code = 'K'),
-        (select count(distinct room_type_id) from room_code), (select count(*) from decision),
-        (select count(*) from review_queue)
+        (select count(distinct room_type_id) from room_code),
+        (select count(*) from decision_listing), (select count(*) from review_queue)
       """)
       else panic("that's one row")
 

@@ -1,14 +1,10 @@
 #!/usr/bin/env python3
-"""Sends the answer that saves the most: 1,000 decisions, which list 1,001 codes each. Then moves
-a code from each side of them to another hotel, and merges that back in.
-
-It can take minutes. Give it what a script in test/ gets: PROGRAM, PORT, URL, and an empty
-database in DATABASE_URL.
+"""Sends an answer that makes 1,000 decisions, each about 1,001 codes. Then moves a code from each
+side of them to another hotel, and merges that back in.
 """
-import pathlib
-import sys
+import os
+import shutil
 
-sys.path.insert(0, str(pathlib.Path(__file__).resolve().parent.parent / "test"))
 from largest_moves import move, supplier_token
 from largest_sheets import CODES, add_hotel, answer, call, counts, own_beds, read_sheet, run
 
@@ -28,4 +24,8 @@ def check_largest_decisions():
     assert call("POST", f"/hotels/{ids[0]}/merge", {"duplicate": spare["id"]})["doubtful_pairs"] == 1
 
 
-run(check_largest_decisions)
+if shutil.which("psql"):
+    run(check_largest_decisions)
+else:
+    with open(os.environ["SKIP_FILE"], "w") as reason:
+        reason.write("psql isn't installed")

@@ -1,0 +1,203 @@
+// Saves and reads editors' decisions to keep rooms apart. They name codes and not room types, so
+// nothing here is written when a code leaves its room type, or when that's merged with no overrule.
+import json { Json }
+import sql { Row }
+import server/db { Tx }
+import ./access { Editor }
+import ./doubts { Recounted }
+import ./parts { Part, RoomsOfCodes }
+
+// The ids of two room types.
+pub data Pair is Json { low: Int, high: Int }
+
+// ## Reading
+
+// Each side is the id of a code set. Many parts may share one.
+data SavedPart is Row { id: Int, decision_id: Int, ours_id: Int, theirs_id: Int }
+data CodeSet is Row { id: Int, room_code_ids: List<Int> }
+
+// The decisions on a hotel's codes. After a move, they may also name codes in other hotels.
+data Saved { parts: List<SavedPart>, sets: Map<Int, List<Int>> }
+
+fn Saved.read(edit tx: Tx, hotel_id: Int) -> Saved {
+  found = tx.all<SavedPart>("""
+    select * from {access.decision_parts()} where decision_id in (
+      select decision_id from {access.decision_listings()}
+      join {access.listings()} on listing.id = decision_listing.listing_id
+      where listing.hotel_id = {hotel_id})
+    """)
+  if found.is_empty() { return Saved { parts: [], sets: Map() } }
+
+  ids = Set.of(found.map(part => part.ours_id) + found.map(part => part.theirs_id)).keys()
+  sets = tx.all<CodeSet>("select * from {access.code_sets()} where id = any({ids})")
+  Saved { parts: found, sets: Map.of(sets, set => (set.id, set.room_code_ids)) }
+}
+
+fn Saved.codes(self, set_id: Int) -> [Int] {
+  @sets.get(set_id) else panic("a foreign key keeps each part's sets")
+}
+
+fn Saved.part(self, saved: SavedPart) -> Part {
+  Part { ours: copy @codes(saved.ours_id), theirs: copy @codes(saved.theirs_id) }
+}
+
+fn Saved.decisions_on(self, code: Int) -> Set<Int> {
+  naming = @parts.filter(part => @codes(part.ours_id).has(code) or @codes(part.theirs_id).has(code))
+  Set.of(naming.map(part => part.decision_id))
+}
+
+data PlacedCode is Row { id: Int, room_type_id: Int }
+
+fn read_rooms(edit tx: Tx, codes: sql.Rows<access.RoomCodes>) -> RoomsOfCodes {
+  placed = tx.all<PlacedCode>("select id, room_type_id from {codes}")
+  Map.of(placed, code => (code.id, code.room_type_id))
+}
+
+// What a hotel's decisions come to, as its codes are grouped now. `overruled` has each part whose
+// two sides share a room type, with what's left of it.
+data Standing { pairs: Set<Pair> = Set(), overruled: List<Replacement> = [] }
+
+fn Standing.read(edit tx: Tx, hotel_id: Int) -> Standing {
+  saved = Saved.read(edit tx, hotel_id)
+  var standing = Standing {}
+  if saved.parts.is_empty() { return standing }
+
+  rooms = read_rooms(edit tx, access.room_codes_of_hotel(hotel_id))
+  sides = Map.of_pairs(saved.sets.map((id, codes) => (id, parts.rooms_of(codes, rooms))))
+  for part in saved.parts {
+    (ours, theirs) = (sides[part.ours_id], sides[part.theirs_id])
+    for a in ours {
+      for b in theirs {
+        if a != b { standing.pairs.add(Pair { low: min(a, b), high: max(a, b) }) }
+      }
+    }
+
+    if ours.has_any(theirs) {
+      standing.overruled.push(Replacement {
+        saved: part,
+        left: saved.part(part).after_merge(rooms),
+      })
+    }
+  }
+
+  standing
+}
+
+// Returns the pairs of the hotel's room types that are kept apart.
+pub fn pairs(edit tx: Tx, hotel_id: Int) -> Set<Pair> { Standing.read(edit tx, hotel_id).pairs }
+
+// ## Writing
+
+data RoomCodes is Row { room_type_id: Int, ids: List<Int> }
+
+// Each pair of room types gets a decision of its own.
+pub fn add(editor: Editor, edit tx: Tx, hotel: Recounted, rooms: [(Int, Int)]) {
+  ids = tx.execute_all<Int>("""
+    insert into {access.decisions_by(editor)} (editor_id)
+    select {editor.id} from generate_series(1, {rooms.size}::bigint) returning id
+    """)
+  attach(edit tx, hotel, ids)
+
+  found = tx.all<RoomCodes>("""
+    select room_type_id, array_agg(id order by id) as ids
+    from {access.room_codes_of_hotel(hotel.id)} group by room_type_id
+    """)
+  codes = Map.of(found, room => (room.room_type_id, room.ids))
+  save(edit tx, hotel, List.filled_by(rooms.size, i => {
+    (ids[i], Part { ours: codes[rooms[i].0], theirs: codes[rooms[i].1] })
+  }))
+}
+
+fn attach(edit tx: Tx, hotel: Recounted, decision_ids: [Int]) {
+  tx.execute("""
+    insert into {access.decision_listings_of(hotel)} (decision_id, listing_id)
+    select id, {hotel.id} from unnest({decision_ids}::bigint[]) attached (id)
+    on conflict (decision_id, listing_id) do nothing
+    """)
+}
+
+data NewPart is Row { decision_id: Int, ours_id: Int, theirs_id: Int }
+
+// Each part comes with its decision's id. Sides that have the same codes are saved once.
+fn save(edit tx: Tx, hotel: Recounted, new: [(Int, Part)]) {
+  var sides = Set<List<Int>>()
+  for (_, part) in new { sides.extend([part.ours, part.theirs]) }
+
+  ids = tx.execute_all<Int>(
+    "select nextval('code_set_id_seq') from generate_series(1, {sides.size}::bigint)"
+  )
+  codes = sides.keys()
+  sets = List.filled_by(ids.size, i => CodeSet { id: ids[i], room_code_ids: codes[i] })
+  _ = tx.insert_all(access.code_sets_to_add(hotel), sets)
+
+  id_of = Map.of(sets, set => (set.room_code_ids, set.id))
+  _ = tx.insert_all(
+    access.decision_parts_of(hotel),
+    new.map(((decision_id, part)) => {
+      NewPart { decision_id, ours_id: id_of[part.ours], theirs_id: id_of[part.theirs] }
+    }),
+  )
+}
+
+data Replacement { saved: SavedPart, left: List<Part> }
+
+// This skips a part that has just been replaced for another hotel, which has some of its codes.
+fn replace_parts(edit tx: Tx, hotel: Recounted, replacements: [Replacement]) {
+  removed = Set.of(tx.execute_all<Int>("""
+    delete from {access.decision_parts_of(hotel)}
+    where id = any({replacements.map(one => one.saved.id)}) returning id
+    """))
+  done = replacements.filter(one => removed.has(one.saved.id))
+  save(edit tx, hotel, done.flat_map(one => one.left.map(part => (one.saved.decision_id, part))))
+}
+
+// Ends each decision between the codes that a merge has brought together, so that it doesn't come
+// back if they part. Returns the pairs of room types that are still kept apart.
+pub fn end_overruled(edit tx: Tx, hotel: Recounted) -> Set<Pair> {
+  loop {
+    Standing { pairs: apart, overruled } = take Standing.read(edit tx, hotel.id)
+    if overruled.is_empty() { return apart }
+    replace_parts(edit tx, hotel, overruled)
+  }
+}
+
+// Call this when a code goes to another hotel, so that its decisions are found there too.
+pub fn follow_move(edit tx: Tx, from: Recounted, to: Recounted, code: Int) {
+  attach(edit tx, to, Saved.read(edit tx, from.id).decisions_on(code).keys())
+}
+
+// An editor's split says that a code never belonged in its room type. So it's let off each decision
+// that a code which stays still holds against the same room. Call this before the code leaves.
+pub fn let_off(_editor: Editor, edit tx: Tx, hotel: Recounted, code: Int) {
+  saved = Saved.read(edit tx, hotel.id)
+  decisions = saved.decisions_on(code)
+  if decisions.is_empty() { return }
+
+  var named = Set<Int>()
+  for _, codes in saved.sets { named.extend(codes) }
+  rooms = read_rooms(edit tx, access.room_codes().where("id = any({named.keys()})"))
+  staying = Set.of(named.keys().filter(other => other != code and rooms[other] == rooms[code]))
+
+  var replacements = List<Replacement>()
+  on_code = saved.parts.filter(part => decisions.has(part.decision_id))
+  for _, decision in on_code.group_by(part => part.decision_id) {
+    sides =
+      decision.flat_map(one => [(one, saved.part(one)), (one, saved.part(one).flipped())].list())
+    var held = Set<Int>()
+    for (_, side) in sides {
+      if side.ours.any(other => staying.has(other)) {
+        held.add_all(parts.rooms_of(side.theirs, rooms))
+      }
+    }
+
+    for (one, side) in sides {
+      if not side.ours.has(code) { continue }
+      freed = Set.of(side.theirs.filter(other => held.has(rooms[other])))
+      if not freed.is_empty() {
+        replacements.push(Replacement { saved: one, left: side.after_split(code, freed) })
+      }
+    }
+  }
+
+  replace_parts(edit tx, hotel, replacements)
+}

@@ -1,0 +1,61 @@
+#!/usr/bin/env python3
+"""Uses full hotels in which every code has left the room type that an editor decided on.
+
+A few decisions then keep a million pairs of room types apart, or more, and an answer can overrule
+another part of them with each of its groups.
+"""
+import os
+import shutil
+
+from large_catalog import psql
+from largest_sheets import CODES, KING, add_hotel, answer, call, counts, own_beds, read_sheet, run
+
+# This does what a changed description for each code would, which takes minutes by requests.
+SCATTER = """
+begin;
+update room_type set merged_into = null where id between {first} and {last};
+update room_code set room_type_id = id where id between {first} and {last};
+commit;
+"""
+
+
+def add_decided_hotel(details, groups):
+    """Merges each group of positions, keeps the rest apart, and scatters the codes again."""
+    ids = add_hotel(details)
+    answer(read_sheet(ids[0]), [[ids[at] for at in group] for group in groups])
+    psql(SCATTER.format(first=ids[0], last=ids[-1]))
+    return ids
+
+
+def overrule_in_twos(ids):
+    half = CODES // 2
+    sheet = read_sheet(ids[0])
+    groups = [{"room_types": pair, "overrule": True} for pair in zip(ids[:half], ids[half:])]
+    body = {"sheet_hash": sheet["sheet_hash"], "groups": groups}
+    return sheet["doubtful_pairs"], counts(call("POST", f"/hotels/{ids[0]}/decisions", body))
+
+
+def check_one_decision():
+    ids = add_decided_hotel([KING] * CODES, [range(1000), range(1000, CODES)])
+    assert overrule_in_twos(ids) == (1000 * 999, (1000, 0, 0))
+
+    # The code that stays holds the decision against each other room, so this one is let off.
+    call("POST", f"/room-types/{ids[0]}/split", {"room_code_id": ids[0]})
+    assert read_sheet(ids[0])["doubtful_pairs"] == 999
+
+
+def check_most_decisions():
+    ids = add_decided_hotel([{"accessibility": {}}] * 1000 + [own_beds(n) for n in range(1000)], [range(1000)])
+    assert overrule_in_twos(ids) == (1000 * 999 // 2, (1000, 0, 0))
+
+
+def check_most_pairs():
+    ids = add_decided_hotel([KING] * CODES, [range(n, CODES, 40) for n in range(40)])
+    assert overrule_in_twos(ids) == (40 * 50 * 49 // 2, (1000, 0, 40 * 25 * 24 // 2))
+
+
+if shutil.which("psql"):
+    run(check_most_decisions, check_most_pairs, check_one_decision)
+else:
+    with open(os.environ["SKIP_FILE"], "w") as reason:
+        reason.write("psql isn't installed")
