@@ -27,6 +27,7 @@
 21. I can move only my own rooms, and only to my own listings.
 22. A move takes effect whole or not at all, and never takes a listing or a hotel over its limit, even when other requests arrive at that moment.
 23. My reservation and my review stay with the hotel that I was promised, or the one that it was merged into, whatever a supplier does.
+24. My answer for one hotel neither stalls work on other hotels nor fails because of it.
 
 ## Other rules
 - A merged hotel keeps the name and address of its surviving listing. The duplicate's id, names and managers all lead to it. A merge of hotels can't be undone.
@@ -43,7 +44,7 @@
 - Two names match if they have the same words, each as many times, so "King King" isn't "King". Letters, digits and case are Unicode's, and "é" isn't "e", whether it's typed as one character or two. Names that have no words match each other.
 - An answer's groups are checked one at a time, so an earlier group's `unaccepted_conflict` comes before a later one's `known_to_differ`. A malformed answer gets 400 before an unknown hotel gets 404.
 - An answer keeps each pair apart by a decision of its own, so each can be overruled alone.
-- While an answer is being saved, a feed that changes one of that hotel's rooms waits for it. An answer can have 1 MiB and take three minutes, after which it gets 503.
+- While an answer is being saved, any other change to that hotel's rooms waits for it, including a move or a merge of hotels. An answer can have 1 MiB and take three minutes, after which it gets 503.
 - Offers go with their room code, in a split or a move too. A reservation and its review give their code's `room_type_id` while the code is in their hotel. Otherwise they leave it out, and no `?room_type_id=` finds the review.
 - A room code can't be retired or deleted, so it counts toward its listing's limit until it's moved. Codes are case-sensitive, and can't contain a slash.
 - Sending a room replaces its whole description. A null `listing` or `name` gets 400. So does an unknown view, and an unknown field, kind of bed or feature, even if it's null.

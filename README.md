@@ -40,7 +40,7 @@ api $ADMIN_TOKEN POST /hotels/1/merge '{"duplicate": 2}'
 api $ADMIN_TOKEN GET /hotels/1/combined | jq
 ```
 
-**To upgrade** from a build that predates the table `decision_part`, stop every copy of it first. It can't be started again afterward. Editors' decisions are carried over. Each reservation that it saved, and that one's review, then belongs to the hotel that its code is in at the upgrade. A review sheet from a build that predates moves has to be read again.
+**To upgrade** from a build that predates the table `hotel_turn`, stop every copy of it first. It can't be started again afterward. Editors' decisions are carried over. Each reservation that it saved, and that one's review, then belongs to the hotel that its code is in at the upgrade. An answer that's repeated across the upgrade under its `Idempotency-Key` gets 409 `already_done`. A review sheet from a build that predates moves has to be read again.
 
 ## Moving a room
 
@@ -87,7 +87,7 @@ api $ADMIN_TOKEN GET /review-queue | jq .items
 | 409 `known_to_differ` or `unaccepted_conflict` | A group lacks its `overrule` or an `accept`. The message names the first such group's first id |
 | 409 `too_many_pairs` | More than 1,000 pairs would be newly kept apart |
 
-A full hotel of ten listings takes about two seconds to read or to answer.
+A full hotel of ten listings takes a second or two to read or to answer. Work on other hotels goes on meanwhile.
 
 ## Routes
 
@@ -133,7 +133,7 @@ To merge rooms that conflict, an editor lists each conflict, as in `"accept": ["
 - A pair is doubtful exactly when no listing has both rooms, they conflict on nothing but capacity or view, and they haven't been kept apart. Each is found once, with exactly its conflicts and missing details. Cutting that list into pages is only tested.
 - When a merge cuts down a part of a decision, just the pairs of codes that now share a room type end. When a split does, just the pairs end that it lets off. Choosing those, and finding the parts to cut, is only tested.
 - A suggestion never has two rooms that conflict on any detail, are sold separately or were kept apart. Its `missing` is exactly what its codes leave out. Which sets are suggested, and so whether names match, is only tested.
-- An answer changes no room unless its `sheet_hash` equals one that the server has just worked out. That this one is of the hotel's rooms as they are now, and that they stay so until the answer is saved, is only tested.
+- An answer changes no room unless its `sheet_hash` equals one that the server has just worked out, after asking to hold the hotel. That this one is of the hotel's rooms as they are now, and that holding keeps them so until the answer is saved, is only tested.
 - A new description is found to need a room type of its own in just two cases. One is that a changed detail contradicts another code in its room type. The other is that it replaces stated beds or accessibility, and there are other codes, all silent on that detail. So a description that may stay brings in no new conflict. This looks at one request at a time.
 - In the combined listing, a detail is agreed exactly when all of a room's suppliers state it alike, unconfirmed exactly when one omits it, and disputed exactly when two conflict. A dispute quotes each code that states the detail, with its own supplier and value, and nobody else.
 - A detail that a supplier didn't send stays unknown. That null is read as not sent is only tested.
@@ -170,10 +170,11 @@ Two more checks are part of this program's statements, so they don't bind anothe
 - That a guest can't add a second review of a hotel, even by requests that arrive together.
 - Who may call what. The access test can't try its rules about unchanged rows on the two merge routes or on an answer, and says so. A scene in merges.tests does that.
 - That no reply to anyone but its guest and its supplier depends on an unreviewed reservation, and that the supplier can't tell whose it is. How long a reply takes isn't compared.
-- Races, retries and crashes. Ten chosen races each run with 128 head starts, and drawn steps are sent four at once. A plain `stet test` tries only a few of those, and `--thorough` all.
+- Races, retries and crashes. Twelve chosen races each run with 128 head starts, and drawn steps are sent four at once. A plain `stet test` tries only a few of those, and `--thorough` all.
 
 The scripts in test/ run the built program, and all but the first need psql:
 - largest_hotel.py takes two copies of it to the size limits.
 - largest_sheets.py, largest_decisions.py and most_pairs_apart.py settle full hotels of the costliest shapes, and largest_moves.py moves codes between two.
 - rooms_kept_apart.py times feeds and answers where large room types are kept apart, and cost_of_decisions.py counts the rows that each change takes there.
 - large_catalog.py checks that a request to each route reads few rows in a catalog of 4,000 hotels. A search by name is the exception, and may read every listing.
+- It also sends each of those requests while another hotel's answer is held open, and other_hotels.py times work on other hotels during a long answer.

@@ -130,7 +130,11 @@ pub fn own_listings(supplier: Supplier) -> Writable<Listings, Everyone> {
   Listings.rows().restrict_to("supplier_id = {supplier.id}")
 }
 
-pub fn listings_to_merge(_editor: Editor, _into: Recounted) -> Writable<Listings, Everyone> {
+pub fn listings_to_merge(
+  _editor: Editor,
+  _from: Recounted,
+  _into: Recounted,
+) -> Writable<Listings, Everyone> {
   Listings.rows()
 }
 
@@ -271,6 +275,12 @@ pub fn decision_parts_of(hotel: Recounted) -> Writable<DecisionParts, Everyone> 
 }
 
 pub fn code_sets_to_add(_hotel: Recounted) -> Writable<CodeSets, Everyone> { CodeSets.rows() }
+
+pub type HotelTurns {}
+HotelTurns is tables.Shared { name = "hotel_turn" }
+
+// package.stet lets only doubts.stet call this.
+pub fn hotel_turns() -> Writable<HotelTurns, Everyone> { HotelTurns.rows() }
 
 pub type ReviewQueue {}
 ReviewQueue is tables.Shared { name = "review_queue" }

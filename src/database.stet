@@ -373,5 +373,11 @@ pub Migrations is db.Schema {
         """,
     ).block_rollback(),
     db_rules.drop("decision_is_about_one_pair"),
+
+    // Each change to a hotel's rooms writes that hotel's row here first.
+    db.step(
+      "create_hotel_turn",
+      "create table hotel_turn (hotel_id bigint primary key references listing)",
+    ).block_rollback(),
   ]
 }

@@ -171,26 +171,55 @@ pub fn change_rooms<T: Owned>(
 ) -> (T, Int) {
   claim if succeeds { recount(hotel_id: hotel_id) returned _ }
 
+  take_turn(edit tx, hotel_id)
   changed = change(edit tx, Recounted { id: hotel_id })
   (changed, recount(edit tx, hotel_id))
 }
 
-// Does the same for a change that takes rooms from one hotel to another, or to the same one.
-pub fn change_two_hotels(
+// Does the same for a change that takes rooms from one hotel to another, or to the same one. The
+// number of doubtful pairs is for the hotel that they go to.
+pub fn change_two_hotels<T: Owned>(
   edit tx: Tx,
   from_id: Int,
   to_id: Int,
-  change: fn(edit Tx, Recounted, Recounted) fails error.Error,
-) {
+  change: fn(edit Tx, Recounted, Recounted) -> T fails error.Error,
+) -> (T, Int) {
   claim if succeeds {
     recount(hotel_id: from_id) returned _ and recount(hotel_id: to_id) returned _
   }
 
-  change(edit tx, Recounted { id: from_id }, Recounted { id: to_id })
+  // The lower id goes first, so that changes in opposite directions don't deadlock.
+  take_turn(edit tx, min(from_id, to_id))
+  take_turn(edit tx, max(from_id, to_id))
+  changed = change(edit tx, Recounted { id: from_id }, Recounted { id: to_id })
+  if from_id != to_id { _ = recount(edit tx, from_id) }
+  (changed, recount(edit tx, to_id))
+}
 
-  // The lower id goes first, so that moves in opposite directions don't deadlock on the queue.
-  _ = recount(edit tx, min(from_id, to_id))
-  if from_id != to_id { _ = recount(edit tx, max(from_id, to_id)) }
+// Changes to a hotel's rooms take turns, by writing one row. A mere lock wouldn't do, since it's
+// the write that makes a serializable change start again if it read the hotel before another's
+// turn.
+fn take_turn(edit tx: Tx, hotel_id: Int) {
+  tx.execute("""
+    insert into {access.hotel_turns()} (hotel_id) values ({hotel_id})
+    on conflict (hotel_id) do update set hotel_id = excluded.hotel_id
+    """)
+}
+
+// Returns the id of the hotel that a listing is in, whose rooms nobody else can then change until
+// this transaction ends. It's for one at read committed, which sees them as they are from here on.
+pub fn hold_hotel(editor: Editor, edit tx: Tx, listing_id: Int) -> Int {
+  loop {
+    hotel_id = hotels.find(edit tx, listing_id).id
+    take_turn(edit tx, hotel_id)
+
+    // The hotel may have been merged away during the wait.
+    if hotels.find(edit tx, listing_id).id == hotel_id {
+      // A new name or description takes no turn, so it has to wait for these locks.
+      access.lock_room_codes(editor, edit tx, hotel_id)
+      return hotel_id
+    }
+  }
 }
 
 // Any merge that overrules a decision comes through here, so this is also where that takes effect.

@@ -42,18 +42,23 @@ fn merge_hotels(editor: Editor, edit tx: Tx, id: Int, merge: Merge) -> Report {
   ours = room_types.of_hotel(edit tx, survivor)
   theirs = room_types.of_hotel(edit tx, duplicate)
 
-  (merged_rooms, doubtful_pairs) = doubts.change_rooms(edit tx, survivor, (same, hotel) => {
-    // This includes the listings that were merged into the duplicate, so there are never chains.
-    same.must_change("""
-      update {access.listings_to_merge(editor, hotel)} set merged_into = {hotel.id}
-      where hotel_id = {duplicate}
-      """)
-    room_types.check_size(edit same, hotel.id)
+  (merged_rooms, doubtful_pairs) = doubts.change_two_hotels(
+    edit tx,
+    duplicate,
+    survivor,
+    (same, from, hotel) => {
+      // This includes the listings that were merged into the duplicate, so there are never chains.
+      same.must_change("""
+        update {access.listings_to_merge(editor, from, hotel)} set merged_into = {hotel.id}
+        where hotel_id = {from.id}
+        """)
+      room_types.check_size(edit same, hotel.id)
 
-    // If a move has parted a decision's two rooms, it's only found now that their hotels are one.
-    apart = kept_apart.pairs(edit same, hotel.id)
-    room_types.merge_partners(edit same, hotel, ours, theirs, apart)
-  })
+      // If a move has parted a decision's two rooms, it's only found now that their hotels are one.
+      apart = kept_apart.pairs(edit same, hotel.id)
+      room_types.merge_partners(edit same, hotel, ours, theirs, apart)
+    },
+  )
 
   Report { hotel_id: survivor, merged_rooms, doubtful_pairs }
 }

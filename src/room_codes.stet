@@ -149,14 +149,15 @@ fn add(
 
 fn revise(supplier: Supplier, edit tx: Tx, known: RoomCode, sent: StatedRoom) {
   // Feeds mostly repeat themselves, and a write would conflict with the hotel's other suppliers.
-  if sent.name != known.name or sent.description != known.description {
-    access.reword_room(supplier, edit tx, known.id.value, sent.name, sent.description)
-  }
-
   if sent.details != known.details.value {
     _ = doubts.change_rooms(edit tx, known.hotel_id, (same, hotel) => {
       change_details(supplier, edit same, hotel, known, sent.details)
     })
+  }
+
+  // This locks the code, so it comes after the hotel's turn, as it does in an editor's answer.
+  if sent.name != known.name or sent.description != known.description {
+    access.reword_room(supplier, edit tx, known.id.value, sent.name, sent.description)
   }
 }
 
@@ -189,7 +190,7 @@ fn move_room(supplier: Supplier, edit tx: Tx, code: Code, move: Move) -> RoomCod
   if listing_id == known.listing_id { return known }
 
   check_space(supplier, edit tx, listing_id)
-  doubts.change_two_hotels(edit tx, known.hotel_id, hotel_id, (same, from, to) => {
+  _ = doubts.change_two_hotels(edit tx, known.hotel_id, hotel_id, (same, from, to) => {
     // A room type is in one hotel, so its other codes keep it.
     if from.id != to.id and room_types.get(edit same, known.room_type_id).sources.size > 1 {
       _ = room_types.split_off(edit same, from, known.id.value)

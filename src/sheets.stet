@@ -12,6 +12,7 @@ import ./details { Detail }
 import ./doubts
 import ./hotels
 import ./kept_apart { Pair }
+import ./long_changes
 import ./pairing { Room }
 import ./room_types { Group, Merged }
 import ./sellers { SoldRoom }
@@ -19,7 +20,7 @@ import ./suggestions { Suggestion }
 
 pub fn add_routes(edit router: http.Router<Text>) {
   router.query("GET /hotels/:id/review-sheet", show_sheet)
-  router.change("POST /hotels/:id/decisions", answer_sheet)
+  long_changes.add_route(edit router, "POST /hotels/:id/decisions", answer_sheet)
 }
 
 // All that an editor's answer depends on. `kept_apart` is in order, so that its hash doesn't depend
@@ -103,12 +104,12 @@ fn answer_sheet(editor: Editor, edit tx: Tx, id: Int, answer: Answer) -> Report 
     any Contents.hash(_) returned hash { hash == answer.sheet_hash }
   }
 
-  answer.check_ids()
-  hotel_id = hotels.find(edit tx, id).id
+  // The hotel is held before its rooms are read, so they're still the same at the commit.
+  claim before kept_apart.pairs(_, hotel_id) { doubts.hold_hotel returned hotel_id }
+  claim before Contents.read(_, hotel_id, _) { doubts.hold_hotel returned hotel_id }
 
-  // Any other change to a sheet recounts its hotel, and so conflicts with this one. A new name or
-  // description doesn't, and could otherwise be saved between the check of the hash and the commit.
-  access.lock_room_codes(editor, edit tx, hotel_id)
+  answer.check_ids()
+  hotel_id = doubts.hold_hotel(editor, edit tx, id)
   apart = kept_apart.pairs(edit tx, hotel_id)
   if Contents.read(edit tx, hotel_id, apart).hash() != answer.sheet_hash {
     fail error.conflict("the hotel has changed since that sheet was read", code: "sheet_changed")

@@ -4,10 +4,10 @@ import server/scenarios { Reply }
 import server/test_db
 import ../details { Details }
 import ../room_types { Merged }
-import ../samples { plain_garden_king, plain_king, plain_twin }
+import ../samples { garden_king, king, plain_garden_king, plain_king, plain_twin }
 import ./steps {
-  Group, add_account, add_offer, admin, answer, feed, join, merge, put_named_room, race, reserve,
-  send_listing, send_room, sign_in, with_server,
+  Group, add_account, add_offer, admin, answer, feed, join, merge, move_room, put_named_room, race,
+  reserve, room_type_of, send_listing, send_room, sign_in, with_server,
 }
 
 with scenarios
@@ -271,6 +271,82 @@ test "an answer never takes effect after a feed has renamed one of its rooms" (s
     } else {
       is_refused(replies[0], "sheet_changed")
     }
+  })
+}
+
+test "an answer and a merge of its hotel at once act as if one came first" (seed: sim.Seed) {
+  set_time_limit(2m)
+  with_server(() => {
+    (two, dune) = (feed([[plain_king], [plain_king]]).two, join("dune", :supplier))
+    (other, hash, has_room) = (send_listing(dune, "Miramar"), two.sheet_hash(), seed / 2 % 2 == 0)
+    if has_room { _ = send_room(dune, "K", plain_king) }
+    [answered, merged] = race(
+      seed,
+      () => answer(two.editor, two.survivor, hash, [], keep_rest_apart: true),
+      () => merge(admin(), other, two.survivor),
+    ) else panic("that's two replies")
+
+    // A merge that brings no room leaves the sheet as it was.
+    is_saved = answered.status() == 200
+    expect is_saved or (has_room and is_refused(answered, "sheet_changed"))
+    left = admin().get("/hotels/{other}/review-sheet").int_at("doubtful_pairs")
+    expect left == if not has_room { 0 } else if is_saved { 2 } else { 3 }
+    expect admin().get("/review-queue").int_at("items.size") == min(left, 1)
+    if has_room { expect merged.int_at("doubtful_pairs") == left }
+  })
+}
+
+test "a decision that's overruled in two hotels at once ends in both, and no further" (
+  seed: sim.Seed,
+) {
+  set_time_limit(5m)
+  with_server(() => {
+    // The first two suppliers' codes are kept from the last two's, and one of each is moved.
+    hotel = feed([[king], [king], [garden_king], [garden_king]])
+    (two, suppliers) = (hotel.two, hotel.suppliers)
+    expect two.keep_apart(hotel.rooms[0][0], hotel.rooms[2][0]).status() == 204
+    annexes = [1, 3].map(n => send_listing(suppliers[n], "Annex", "A"))
+    _ = merge(two.editor, annexes[0], annexes[1])
+    for n in [1, 3] { expect move_room(suppliers[n], "R0", "A").status() == 200 }
+
+    rooms = suppliers.map(supplier => room_type_of(supplier, "R0"))
+    hashes = [two.survivor, annexes[0]].map(id => {
+      (id, admin().get("/hotels/{id}/review-sheet").text_at("sheet_hash"))
+    })
+
+    replies = race(
+      seed,
+      () => overrule(hashes[0].0, hashes[0].1, rooms[0], rooms[2]),
+      () => overrule(hashes[1].0, hashes[1].1, rooms[1], rooms[3]),
+    )
+    expect replies.all(reply => reply.status() == 200)
+
+    // With each code by itself, only the first and last, and the middle two, are still kept apart.
+    _ = send_room(suppliers[2], "R0", Details { ..garden_king, capacity: 3 })
+    for n in [1, 3] { expect move_room(suppliers[n], "R0", "H").status() == 200 }
+    own = suppliers.map(supplier => room_type_of(supplier, "R0"))
+    asked =
+      [(0, 1), (0, 2), (1, 3), (2, 3)].map(((i, j)) => (min(own[i], own[j]), max(own[i], own[j])))
+    expect two.doubts() == asked.sorted()
+  })
+}
+
+fn overrule(hotel: Int, sheet_hash: Str, a: Int, b: Int) -> Reply {
+  answer(admin(), hotel, sheet_hash, [
+    Group { room_types: [a, b], accept: [:view], overrule: true },
+  ])
+}
+
+test "an answer that repeats its idempotency key gets the first reply" {
+  with_server(() => {
+    two = feed([[plain_king], [plain_king]]).two
+    (editor, hash) = (two.editor.with_header("idempotency-key", "k"), two.sheet_hash())
+    expect is_refused(answer(editor, two.survivor, "stale", []), "sheet_changed")
+
+    _ = simulate(only: [:lost_reply], () => answer(editor, two.survivor, hash, [], true))
+    expect answer(editor, two.survivor, hash, [], true).int_at("kept_apart") == 1
+    expect is_refused(answer(editor, two.survivor, hash, []), "key_reused")
+    expect is_refused(answer(two.editor, two.survivor, hash, [], true), "sheet_changed")
   })
 }
 
