@@ -99,6 +99,34 @@ test "alike rooms that can't all be one are divided by their names" {
   })
 }
 
+test "names that differ only in a vowel sign or a numeral aren't suggested as one" {
+  with_server(() => {
+    (one, other) = each(
+      ("पीला कमरा", "पूल कमरा"),
+      ("ห้องวิว", "ห้องวัว"),
+      ("Suite Ⅱ", "Suite Ⅲ"),
+      ("ツイン①", "ツイン②"),
+    )
+    hotel =
+      feed_named([[(copy one, plain_king), ("Other", plain_king)], [(copy other, plain_king)]])
+    (two, a, b) = (hotel.two, hotel.rooms[0], hotel.rooms[1][0])
+    expect two.suggested() == []
+
+    _ = put_named_room(two.atlas, "R1", other, plain_king)
+    late = put_named_room(two.beacon, "R1", one, plain_king).int_at("room_type_id")
+    expect two.suggested() == [[a[0], late], [a[1], b]]
+  })
+}
+
+test "a name is still suggested with an emoji beside it, or its accent typed another way" {
+  with_server(() => {
+    (one, other) = each(("King ❤\u{fe0f}", "King"), ("Caf\u{e9}", "Cafe\u{301}"))
+    hotel =
+      feed_named([[(copy one, plain_king), ("Other", plain_king)], [(copy other, plain_king)]])
+    expect hotel.two.suggested() == [[hotel.rooms[0][0], hotel.rooms[1][0]]]
+  })
+}
+
 test "a suggestion needs the same stated features, an agreed view, and no decision against it" {
   with_server(() => {
     hotel = feed([
