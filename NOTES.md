@@ -41,7 +41,7 @@
 - A code that's moved to another hotel leaves the rest of its room type behind, and gets a new one. If it was the only code, its room type goes with it. A move between two listings of one hotel changes no room type, even if that listing then has two codes in one.
 - A code that's moved stays apart from all that it was decided against, and so do the codes that stay. That shows if they're ever in one hotel again, by a move or a merge of hotels, which doesn't merge them automatically. They still count as matches in a tie.
 - A sheet's hash is of what the hotel's rooms are now, so a change that's undone gives the old hash again. Which listing each code is under is part of it. A listing's name or address isn't, and keeping a pair apart a second time doesn't change it.
-- Two names match if they have the same words, each as many times, so "King King" isn't "King". Letters, digits and case are Unicode's, and "é" isn't "e", whether it's typed as one character or two. Names that have no words match each other.
+- Two names match if they have the same words, each as many times, so "King King" isn't "King". Letters, numbers, marks and case are Unicode's, and a mark that isn't in a word is ignored. So "King ❤️" is "King", and "é" isn't "e", whether it's typed as one character or two. Names that have no words match each other.
 - An answer's groups are checked one at a time, so an earlier group's `unaccepted_conflict` comes before a later one's `known_to_differ`. A malformed answer gets 400 before an unknown hotel gets 404.
 - An answer keeps each pair apart by a decision of its own, so each can be overruled alone.
 - While an answer is being saved, any other change to that hotel's rooms waits for it, including a move or a merge of hotels. An answer can have 1 MiB and take three minutes, after which it gets 503.

@@ -73,7 +73,7 @@ api $ADMIN_TOKEN GET /review-queue | jq .items
 # []
 ```
 
-**Suggestions are only hints.** Room types are alike if they have the same agreed beds, capacity and view, and the same features that some code says they have. A whole set of alike rooms is suggested if every two are a doubtful pair. Otherwise it's divided by name, ignoring case and the order of words, and each part is tried in the same way. `missing` lists what any of a suggestion's codes leaves out.
+**Suggestions are only hints.** Room types are alike if they have the same agreed beds, capacity and view, and the same features that some code says they have. A whole set of alike rooms is suggested if every two are a doubtful pair. Otherwise it's divided by name, ignoring case and the order of words, and each part is tried in the same way. So beware that "1 King 2 Sofa" matches "2 King 1 Sofa". A word is a run of letters and numbers, with the marks that follow them, such as vowel signs. `missing` lists what any of a suggestion's codes leaves out.
 
 **A group** is merged into the first of its `room_types`, and needn't be a suggestion. It needs its own `accept` for each detail on which any two of them conflict, and its own `overrule` if any two are sold separately or were kept apart. `keep_rest_apart` then keeps apart each pair that's still doubtful. Rooms that arrive later still come up for review.
 

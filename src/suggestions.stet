@@ -34,11 +34,21 @@ fn likeness(room: Room) -> Likeness? {
   }
 }
 
-// Names match if these are equal. An accent is first joined to its letter, or it would end a word.
+// Names match if these are equal. A word is a run of letters and numbers, with the marks that
+// follow them, such as accents and vowel signs.
 fn sorted_words(name: Str) -> List<Text> {
-  composed = unicode.nfc(name)
-  runs = unicode.split_where(composed, c => not unicode.is_letter(c) and not unicode.is_digit(c))
-  runs.filter(run => not run.is_empty()).map(word => unicode.name_key(word)).sorted()
+  var words = List<Text>(), word = ""
+  for c in "{name} ".chars {  // The space ends the last word.
+    kind = unicode.category(c).label[0]
+    if kind is 'L' | 'N' or (kind == 'M' and not word.is_empty()) {
+      word.push_char(c)
+    } else if not word.is_empty() {
+      words.push(unicode.name_key(word))
+      word.clear()
+    }
+  }
+
+  words.sorted()
 }
 
 spec fn are_all_listed(set: [Int], pairs: [(Int, Int)]) -> Bool {
