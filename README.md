@@ -131,7 +131,7 @@ To merge rooms that conflict, an editor lists each conflict, as in `"accept": ["
 - When hotels are merged, two such rooms are merged exactly when each is the other's only match and they aren't kept apart. So a tie is never merged. The merges that are reported are the ones that were made.
 - The only other way to merge rooms needs an editor. Their merge, single or in an answer, goes ahead exactly when they've accepted every conflict between any two of its rooms, and have overruled if any two are sold separately or kept apart. The first room survives.
 - A pair is doubtful exactly when no listing has both rooms, they conflict on nothing but capacity or view, and they haven't been kept apart. Each is found once, with exactly its conflicts and missing details. Cutting that list into pages is only tested.
-- When a merge cuts down a part of a decision, just the pairs of codes that now share a room type end. When a split does, just the pairs end that it lets off. Choosing those, and finding the parts to cut, is only tested.
+- When an overrule cuts down the pairs of codes that a decision keeps apart, just those that now share a room type end. When a split does, just those end that its code is let off. Which it's let off, and finding the decisions to cut down, are only tested.
 - A suggestion never has two rooms that conflict on any detail, are sold separately or were kept apart. Its `missing` is exactly what its codes leave out. Which sets are suggested, and so whether names match, is only tested.
 - An answer changes no room unless its `sheet_hash` equals one that the server has just worked out, after asking to hold the hotel. That this one is of the hotel's rooms as they are now, and that holding keeps them so until the answer is saved, is only tested.
 - A new description is found to need a room type of its own in just two cases. One is that a changed detail contradicts another code in its room type. The other is that it replaces stated beds or accessibility, and there are other codes, all silent on that detail. So a description that may stay brings in no new conflict. This looks at one request at a time.
