@@ -6,8 +6,8 @@ import ../details { Details }
 import ../room_types { Merged }
 import ../samples { garden_king, king, plain_garden_king, plain_king, plain_twin }
 import ./steps {
-  Group, add_account, add_offer, admin, answer, feed, join, merge, move_room, put_named_room, race,
-  reserve, room_type_of, send_listing, send_room, sign_in, with_server,
+  Group, add_account, add_offer, admin, answer, feed, is_refused, join, merge, move_room,
+  put_named_room, race, reserve, room_type_of, send_listing, send_room, sign_in, with_server,
 }
 
 with scenarios
@@ -15,10 +15,6 @@ with scenarios
 fn merges_in(reply: Reply) -> List<(Int, Int)> {
   merged = json.decode<List<Merged>>(reply.json_at("merged_rooms"))
   merged.map(pair => (pair.survivor, pair.duplicate))
-}
-
-fn is_refused(reply: Reply, code: Str) -> Bool {
-  reply.status() == 409 and reply.text_at("code") == code
 }
 
 fn names_group(refusal: Reply, first: Int) -> Bool {

@@ -7,9 +7,9 @@ import server/test_db
 import ../details { Details }
 import ../samples { garden_king, king, plain_garden_king, plain_king }
 import ./steps {
-  add_offer, admin, answer, expect_refusal, join, keep_apart, merge, merge_rooms, move_room,
-  put_room, race, reserve, room_type_of, send_listing, send_room, sign_in, split, with_server,
-  with_upgraded_server,
+  add_offer, admin, answer, expect_refusal, is_refused, join, keep_apart, merge, merge_rooms,
+  move_room, put_room, race, rate, reserve, room_type_of, send_listing, send_room, sign_in, split,
+  stay, with_server, with_upgraded_server,
 }
 
 with scenarios
@@ -49,10 +49,6 @@ fn Misfiled.add_listing(self, hotel: Int, name: Str, rooms: [Details]) -> List<I
 
 fn queue_of(hotel: Int, doubtful_pairs: Int) -> Text {
   "[\{\"hotel_id\":{hotel},\"doubtful_pairs\":{doubtful_pairs}}]"
-}
-
-fn is_refused(reply: Reply, code: Str) -> Bool {
-  reply.status() == 409 and reply.text_at("code") == code
 }
 
 test "a moved code keeps all that it had, and is found in its new hotel" {
@@ -177,13 +173,6 @@ test "the database refuses to move a code to another supplier, or away from its 
 
 // ## Reservations and reviews
 
-// Reserves the code from today, and returns the reservation's path.
-fn Misfiled.stay(self, guest: TestClient, code: Str) -> Text {
-  room = @atlas.get("/supplier/rooms/{code}")
-  offers = "/hotels/{room.int_at("hotel_id")}/offers?room_type_id={room.int_at("room_type_id")}"
-  "/reservations/{reserve(guest, guest.get(offers), "2027-03-01").int_at("id")}"
-}
-
 data Shown is Json { rating: Int, room_type_id: Int? }
 
 // Returns each review's rating and room type, the newest first.
@@ -198,24 +187,24 @@ test "a reservation and its review stay with the promised hotel, wherever their 
     (scene, gail) = (misfiled(), join("gail", :guest))
     (k, _) = (room_type_of(scene.atlas, "K"), send_room(scene.atlas, "L", plain_king, "X"))
     _ = (add_offer(scene.atlas, "K"), add_offer(scene.atlas, "L"))
-    first = scene.stay(gail, "K")
-    promise = gail.get(first).json_at("promise")
-    expect gail.put("{first}/review", `{"rating":1}`).status() == 204
+    first = stay(gail, scene.atlas, "K")
+    promise = gail.get("/reservations/{first}").json_at("promise")
+    expect rate(gail, first, 1).status() == 204
 
     expect scene.move_to("Y").status() == 200
     expect scene.reviews(scene.x) == [(1, none)] and scene.reviews(scene.y) == []
     for hotel in [scene.x, scene.y] { expect scene.reviews(hotel, "?room_type_id={k}") == [] }
-    kept = gail.get(first)
+    kept = gail.get("/reservations/{first}")
     expect kept.int_at("hotel_id") == scene.x and not kept.contains("room_type_id")
     expect kept.json_at("promise") == promise
     expect scene.atlas.get("/supplier/reservations").json_at("items.0") == kept.body
-    expect gail.put("{first}/review", `{"rating":2}`).status() == 204
+    expect rate(gail, first, 2).status() == 204
     expect scene.reviews(scene.x) == [(2, none)]
 
     // Gail has reviewed X, and hasn't reviewed Y.
-    (second, third) = (scene.stay(gail, "L"), scene.stay(gail, "K"))
-    expect is_refused(gail.put("{second}/review", `{"rating":3}`), "already_reviewed")
-    expect gail.put("{third}/review", `{"rating":4}`).status() == 204
+    (second, third) = (stay(gail, scene.atlas, "L"), stay(gail, scene.atlas, "K"))
+    expect is_refused(rate(gail, second, 3), "already_reviewed")
+    expect rate(gail, third, 4).status() == 204
     expect scene.reviews(scene.x) == [(2, none)] and scene.reviews(scene.y) == [(4, some(k))]
 
     expect scene.move_to("X").status() == 200
@@ -224,7 +213,9 @@ test "a reservation and its review stay with the promised hotel, wherever their 
 
     expect merge(scene.editor, scene.x, scene.y).status() == 200
     expect scene.reviews(scene.x) == [(4, some(k)), (2, some(k))]
-    for path in [first, second, third] { expect gail.get(path).int_at("hotel_id") == scene.x }
+    for id in [first, second, third] {
+      expect gail.get("/reservations/{id}").int_at("hotel_id") == scene.x
+    }
   })
 }
 

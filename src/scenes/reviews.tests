@@ -6,8 +6,8 @@ import server/scenarios { Reply, TestClient, day, move_clock }
 import server/test_db
 import ../samples { king, twin }
 import ./steps {
-  Duplicates, add_offer, duplicates, expect_refusal, join, race, reserve_offer, reserve, send_room,
-  sign_in, with_server, with_upgraded_server,
+  Duplicates, add_offer, duplicates, expect_refusal, join, is_refused, race, rate, ratings, reserve,
+  send_room, stay, sign_in, with_server, with_upgraded_server,
 }
 
 with scenarios
@@ -62,38 +62,18 @@ fn on_sale() -> Duplicates {
   two
 }
 
-// Reserves the offer at that position in the hotel's list, and returns the reservation's id.
-fn stay(guest: TestClient, hotel: Int, at: Int = 0, check_in: Str = "2027-03-01") -> Int {
-  offers = guest.get("/hotels/{hotel}/offers")
-  (id, hash) = (offers.int_at("items.{at}.id"), offers.text_at("items.{at}.promise_hash"))
-  reserve_offer(guest, id, hash, check_in).int_at("id")
-}
-
-fn rate(guest: TestClient, reservation: Int, rating: Int) -> Reply {
-  guest.put("/reservations/{reservation}/review", "\{\"rating\":{rating}}")
-}
-
-fn is_already_reviewed(reply: Reply) -> Bool {
-  reply.status() == 409 and reply.text_at("code") == "already_reviewed"
-}
-
-fn ratings(reader: TestClient, hotel: Int) -> List<Int> {
-  listed = reader.get("/hotels/{hotel}/reviews")
-  List.filled_by(listed.int_at("items.size"), i => listed.int_at("items.{i}.rating")).sorted()
-}
-
 test "a guest reviews a hotel once, whichever suppliers they reserved from" {
   with_server(() => {
     (two, gail, hugo) = (on_sale(), join("gail", :guest), join("hugo", :guest))
     (hotel, _) = (two.survivor, two.merge())
-    (first, second) = (stay(gail, hotel, 0), stay(gail, hotel, 1))
+    (first, second) = (stay(gail, two.atlas, "K"), stay(gail, two.beacon, "K"))
     expect rate(gail, first, 1).status() == 204
-    expect is_already_reviewed(rate(gail, second, 1))
-    expect is_already_reviewed(rate(gail, stay(gail, hotel, 0), 1))
-    expect rate(gail, stay(gail, hotel, 0, "2027-03-10"), 1).text_at("code") == "too_early"
+    expect is_refused(rate(gail, second, 1), "already_reviewed")
+    expect is_refused(rate(gail, stay(gail, two.atlas, "K"), 1), "already_reviewed")
+    expect rate(gail, stay(gail, two.atlas, "K", "2027-03-10"), 1).text_at("code") == "too_early"
 
     expect rate(gail, first, 2).status() == 204
-    expect rate(hugo, stay(hugo, hotel), 5).status() == 204
+    expect rate(hugo, stay(hugo, two.atlas, "K"), 5).status() == 204
     expect ratings(gail, hotel) == [2, 5]
   })
 }
@@ -101,13 +81,13 @@ test "a guest reviews a hotel once, whichever suppliers they reserved from" {
 test "two reviews that a merge brings together both stay, and their guest gets no third" {
   with_server(() => {
     (two, gail) = (on_sale(), join("gail", :guest))
-    stays = [stay(gail, two.survivor), stay(gail, two.duplicate)]
+    stays = [stay(gail, two.atlas, "K"), stay(gail, two.beacon, "K")]
     for id in stays { expect rate(gail, id, 1).status() == 204 }
     expect two.merge().status() == 200
     expect ratings(gail, two.survivor) == [1, 1]
 
     expect rate(gail, stays[0], 2).status() == 204 and rate(gail, stays[1], 3).status() == 204
-    expect is_already_reviewed(rate(gail, stay(gail, two.survivor), 4))
+    expect is_refused(rate(gail, stay(gail, two.atlas, "K"), 4), "already_reviewed")
     expect ratings(gail, two.survivor) == [2, 3]
   })
 }
@@ -131,7 +111,7 @@ test "a guest's several reviews from an earlier release stay, and can be replace
   with_upgraded_server(24, [old_rows], () => {
     gail = sign_in("gail", 3)
     expect rate(gail, 2, 4).status() == 204
-    expect is_already_reviewed(rate(gail, 3, 5))
+    expect is_refused(rate(gail, 3, 5), "already_reviewed")
     expect ratings(gail, 1) == [1, 4]
   })
 }
@@ -146,7 +126,7 @@ test "reviews from an earlier release stay in the hotel that their code was in a
     (atlas, gail) = (sign_in("atlas", 2), sign_in("gail", 3))
     expect steps.move_room(atlas, "K", "H").int_at("hotel_id") == 1
     expect ratings(gail, 1) == [] and ratings(gail, 2) == [1, 1]
-    expect is_already_reviewed(rate(gail, 3, 5))
+    expect is_refused(rate(gail, 3, 5), "already_reviewed")
     expect_refusal("reservation_is_final", "update reservation set listing_id = 1 where id = 3")
 
     with db.Pool = db.new_pool(), db.Db = test_db.of_scene() {
@@ -163,10 +143,10 @@ test "of a guest's two first reviews of a hotel at once, one is refused" (seed: 
   with_server(() => {
     (two, gail) = (on_sale(), join("gail", :guest))
     (hotel, _) = (two.survivor, two.merge())
-    (first, second) = (stay(gail, hotel, 0), stay(gail, hotel, 1))
+    (first, second) = (stay(gail, two.atlas, "K"), stay(gail, two.beacon, "K"))
     replies = race(seed, () => rate(gail, first, 1), () => rate(gail, second, 2))
     expect replies.count(reply => reply.status() == 204) == 1
-    expect replies.count(reply => is_already_reviewed(reply)) == 1
+    expect replies.count(reply => is_refused(reply, "already_reviewed")) == 1
     expect ratings(gail, hotel) == if replies[0].status() == 204 { [1] } else { [2] }
   })
 }

@@ -26,6 +26,11 @@ pub fn with_upgraded_server(step_count: Size, inserts: [Sql], scene: fn()) {
   test_db.run(main.main, steps, settings: ["ADMIN_TOKEN={admin_token}"], inserts: inserts, scene)
 }
 
+// Whether the reply is a 409 with that code.
+pub fn is_refused(reply: Reply, code: Str) -> Bool {
+  reply.status() == 409 and reply.text_at("code") == code
+}
+
 pub fn with_token(name: Str, token: Str) -> TestClient {
   as_user(name).with_header("authorization", "Bearer {token}")
 }
@@ -101,6 +106,35 @@ pub fn reserve_offer(guest: TestClient, offer_id: Int, promise_hash: Str, check_
     .put("check_in", check_in)
     .put("check_out", "2027-03-12")
   guest.post("/reservations", body.finish())
+}
+
+// Reserves the first offer of a supplier's code, and returns the reservation's id. By default the
+// stay begins today, so it can be reviewed.
+pub fn stay(
+  guest: TestClient,
+  supplier: TestClient,
+  code: Str,
+  check_in: Str = "2027-03-01",
+) -> Int {
+  room = supplier.get("/supplier/rooms/{code}")
+  page =
+    guest.get("/hotels/{room.int_at("hotel_id")}/offers?room_type_id={room.int_at("room_type_id")}")
+  offers = json.decode<List<ListedOffer>>(page.json_at("items"))
+  offer = offers.first_where(one => one.room_code_id == room.int_at("id"))
+    else panic("that code has no offer in its hotel")
+  reserve_offer(guest, offer.id, offer.promise_hash, check_in).int_at("id")
+}
+
+data ListedOffer is Json { id: Int, room_code_id: Int, promise_hash: Text }
+
+pub fn rate(guest: TestClient, reservation: Int, rating: Int) -> Reply {
+  guest.put("/reservations/{reservation}/review", json.object().put("rating", rating).finish())
+}
+
+// Returns the ratings in a hotel's reviews, the lowest first.
+pub fn ratings(reader: TestClient, hotel: Int) -> List<Int> {
+  listed = reader.get("/hotels/{hotel}/reviews")
+  List.filled_by(listed.int_at("items.size"), i => listed.int_at("items.{i}.rating")).sorted()
 }
 
 // One hotel that two suppliers have each listed, with no rooms yet.
