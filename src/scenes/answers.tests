@@ -346,6 +346,26 @@ test "an answer that repeats its idempotency key gets the first reply" {
   })
 }
 
+test "an idempotency key is for one editor's answer to one hotel" {
+  with_server(() => {
+    two = feed([[plain_king], [plain_king]]).two
+    others = [two.atlas, two.beacon].map(supplier => {
+      listing = send_listing(supplier, "Ritz", "R")
+      _ = send_room(supplier, "K", plain_king, "R")
+      listing
+    })
+
+    expect merge(two.editor, others[0], others[1]).int_at("doubtful_pairs") == 1
+    (editor, hash) = (two.editor.with_header("idempotency-key", "k"), two.sheet_hash())
+    expect answer(editor, two.survivor, hash, [], true).int_at("kept_apart") == 1
+    expect is_refused(answer(editor, others[0], hash, [], true), "key_reused")
+    expect two.editor.get("/hotels/{others[0]}/doubtful-pairs").int_at("items.size") == 1
+
+    colleague = join("ed", :editor).with_header("idempotency-key", "k")
+    expect is_refused(answer(colleague, two.survivor, hash, [], true), "sheet_changed")
+  })
+}
+
 test "whatever fails, an answer takes effect in full or not at all" {
   set_time_limit(5m)
   with_server(() => {

@@ -1,11 +1,11 @@
 import sim
 import sql
 import server/scenarios { TestClient }
-import ../details { Details }
+import ../details { Beds, Details }
 import ../samples { garden_king, king, king_for_three, king_of_unknown_view, roll_in_king, twin }
 import ./steps {
-  Duplicates, admin, split, duplicates, expect_refusal, join, merge, merge_rooms, room_type_of,
-  send_listing, send_room, race, with_server, with_upgraded_server,
+  Duplicates, admin, split, duplicates, expect_refusal, feed, is_refused, join, merge, merge_rooms,
+  room_type_of, send_listing, send_room, race, with_server, with_upgraded_server,
 }
 
 with scenarios
@@ -46,6 +46,21 @@ test "an editor merges rooms whose beds and accessibility conflict, by naming bo
     expect two.merge_rooms(ours, theirs, [:roll_in_shower]).text_at("code") == "unaccepted_conflict"
     expect two.merge_rooms(ours, theirs, [:beds, :roll_in_shower]).status() == 200
     expect room_type_of(two.beacon, "T") == ours
+  })
+}
+
+test "an accepted conflict on beds keeps a later twin of that room out of review" {
+  with_server(() => {
+    hotel = feed([[king], [Details { ..king, beds: Beds { queen: 1 } }]])
+    (two, room, compass) = (hotel.two, hotel.rooms[0][0], join("compass", :supplier))
+    expect two.merge_rooms(room, hotel.rooms[1][0], [:beds]).status() == 200
+
+    (listing, late) = (send_listing(compass, "Miramar"), send_room(compass, "K", king))
+    report = merge(two.editor, two.survivor, listing)
+    expect report.json_at("merged_rooms") == "[]" and report.int_at("doubtful_pairs") == 0
+    expect two.sheet().int_at("room_types.size") == 2
+    expect is_refused(two.merge_rooms(room, late), "unaccepted_conflict")
+    expect two.merge_rooms(room, late, [:beds]).status() == 200
   })
 }
 

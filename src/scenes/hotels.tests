@@ -19,6 +19,18 @@ test "a guest searches and pages through the hotels" {
   })
 }
 
+test "a search needs the same accents, typed the same way" {
+  with_server(() => {
+    (atlas, gail) = (join("atlas", :supplier), join("gail", :guest))
+    _ = send_listing(atlas, "H\u{f4}tel \u{c9}toile")
+    found = ["H\u{f4}tel", "h\u{f4}tel", "Hotel", "Ho\u{302}tel"].map(words => {
+      gail.get("/hotels?search={words.percent_encode()}").int_at("items.size")
+    })
+
+    expect found == [1, 1, 0, 0]
+  })
+}
+
 test "a hotel shows its own room types" {
   with_server(() => {
     (atlas, gail) = (join("atlas", :supplier), join("gail", :guest))

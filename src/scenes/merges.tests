@@ -38,6 +38,24 @@ test "the duplicate's id, name and code all lead to the survivor" {
   })
 }
 
+test "only the surviving listing's supplier renames a merged hotel" {
+  with_server(() => {
+    (two, listing) = (duplicates(), "/supplier/listings/H")
+    _ = (send_room(two.beacon, "K", king), add_offer(two.beacon, "K"), two.merge())
+    hotel = "/hotels/{two.survivor}"
+
+    expect two.beacon.put(listing, `{"name":"Seaside","address":"Porto"}`).status() == 200
+    expect two.editor.get(hotel).text_at("name") == "Hotel Miramar"
+    expect two.editor.get("/hotels?search=Seaside").int_at("items.0.id") == two.survivor
+
+    expect two.atlas.put(listing, `{"name":"Ritz","address":"Lisbon"}`).status() == 200
+    (shown, offers) = (two.editor.get(hotel), two.editor.get("{hotel}/offers"))
+    expect shown.text_at("name") == "Ritz" and shown.text_at("address") == "Lisbon"
+    expect offers.text_at("items.0.promise.hotel_name") == "Seaside"
+    expect offers.text_at("items.0.promise.hotel_address") == "Porto"
+  })
+}
+
 test "everything follows when a survivor is merged in its turn" {
   with_server(() => {
     two = duplicates()

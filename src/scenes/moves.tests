@@ -8,8 +8,8 @@ import ../details { Details }
 import ../samples { garden_king, king, plain_garden_king, plain_king }
 import ./steps {
   add_offer, admin, answer, expect_refusal, is_refused, join, keep_apart, merge, merge_rooms,
-  move_room, put_room, race, rate, reserve, room_type_of, send_listing, send_room, sign_in, split,
-  stay, with_server, with_upgraded_server,
+  move_room, put_room, race, rate, ratings, reserve, room_type_of, send_listing, send_room, sign_in,
+  split, stay, with_server, with_upgraded_server,
 }
 
 with scenarios
@@ -216,6 +216,22 @@ test "a reservation and its review stay with the promised hotel, wherever their 
     for id in [first, second, third] {
       expect gail.get("/reservations/{id}").int_at("hotel_id") == scene.x
     }
+  })
+}
+
+test "a room that has moved to a listing of the same name and address can still be reserved" {
+  with_server(() => {
+    (atlas, gail) = (join("atlas", :supplier), join("gail", :guest))
+    (x, y) = (send_listing(atlas, "Miramar", "X"), send_listing(atlas, "Miramar", "Y"))
+    (room, _) = (send_room(atlas, "K", king, "X"), add_offer(atlas, "K"))
+    seen = gail.get("/hotels/{x}/offers")
+    expect move_room(atlas, "K", "Y").status() == 200
+
+    reserved = reserve(gail, seen, "2027-03-01")
+    expect reserved.status() == 201
+    expect reserved.int_at("hotel_id") == y and reserved.int_at("room_type_id") == room
+    expect rate(gail, reserved.int_at("id"), 4).status() == 204
+    expect ratings(gail, y) == [4] and ratings(gail, x) == []
   })
 }
 

@@ -67,6 +67,19 @@ test "a sheet's hash outlasts repeats, offers, reservations, reviews and other h
   })
 }
 
+// An editor may read a sheet before the server is upgraded, and answer it afterward.
+test "an unchanged sheet keeps its hash from one version to the next" {
+  with_server(() => {
+    // The codes' order of age isn't the order that they're shown in.
+    two = duplicates()
+    (twin, _) = (send_room(two.beacon, "T", plain_twin), send_room(two.beacon, "K", king))
+    (garden, shared) = (send_room(two.atlas, "G", garden_king), send_room(two.atlas, "K", king))
+    expect two.merge().int_at("merged_rooms.size") == 1
+    for other in [garden, twin] { expect two.keep_apart(shared, other).status() == 204 }
+    expect two.sheet_hash() == "96720350b06c721ca6bfb65f6ed960461d7a3f83a58fe7d9826fc69839d6ac53"
+  })
+}
+
 // ## Suggestions
 
 test "rooms that are alike are suggested, with what they leave out" {

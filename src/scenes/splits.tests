@@ -1,10 +1,13 @@
 import sim
 import server/scenarios { Reply }
 import ../details { Details }
-import ../samples { garden_king, king, king_but_for, king_of_unknown_view, roll_in_king, twin }
+import ../samples {
+  garden_king, king, king_but_for, king_of_unknown_view, plain_garden_king, plain_king,
+  roll_in_king, twin,
+}
 import ./steps {
-  Duplicates, add_offer, duplicates, join, merge, put_room, reserve, room_type_of, send_listing,
-  send_room, split, race, with_server,
+  Duplicates, add_offer, duplicates, feed, is_refused, join, merge, put_room, reserve, room_type_of,
+  send_listing, send_room, split, race, with_server,
 }
 
 with scenarios
@@ -23,6 +26,25 @@ test "an editor splits a code from its room type, and isn't asked about the pair
     expect room_type_of(two.atlas, "K") == room and two.doubts() == []
     expect split_beacon(two, room).status() == 404
     expect split_beacon(two, own).text_at("code") == "only_code"
+  })
+}
+
+test "a second split lets its code off the first, which the code that stays still holds" {
+  with_server(() => {
+    hotel = feed([[king], [king], [king]])
+    (two, a) = (hotel.two, hotel.rooms[0][0])
+    own = hotel.suppliers[1..].map(supplier => {
+      split(two.editor, a, supplier.get("/supplier/rooms/R0").int_at("id")).int_at("room_type_id")
+    })
+
+    expect two.doubts() == [(own[0], own[1])]
+    listed = two.editor.get("/hotels/{two.survivor}/doubtful-pairs")
+    expect listed.json_at("items.0.conflicts") == "[]" and listed.json_at("items.0.missing") == "[]"
+    for room in own {
+      expect is_refused(two.merge_rooms(a, room), "known_to_differ")
+    }
+
+    expect two.merge_rooms(own[0], own[1]).status() == 200 and two.doubts() == []
   })
 }
 
@@ -130,6 +152,22 @@ test "a conflict that an editor accepted outlasts the supplier's next feed" {
     (ours, theirs) = (send_room(two.atlas, "K", king), send_room(two.beacon, "K", garden_king))
     _ = (two.merge(), two.merge_rooms(ours, theirs, [:view]))
     expect send_room(two.beacon, "K", garden_king) == ours
+  })
+}
+
+test "an accepted conflict ends once its supplier has dropped the detail" {
+  with_server(() => {
+    hotel = feed([[plain_king], [plain_garden_king]])
+    (two, room) = (hotel.two, hotel.rooms[0][0])
+    expect two.merge_rooms(room, hotel.rooms[1][0], [:view]).status() == 200
+    expect send_room(two.beacon, "R0", Details { ..plain_king, view: none }) == room
+
+    own = send_room(two.beacon, "R0", plain_garden_king)
+    expect own != room and two.doubts() == [(room, own)]
+    listed = two.editor.get("/hotels/{two.survivor}/doubtful-pairs")
+    expect listed.json_at("items.0.conflicts") == `["view"]`
+    expect listed.json_at("items.0.missing")
+      == `["step_free","wide_doors","roll_in_shower","grab_bars","visual_alarm"]`
   })
 }
 
