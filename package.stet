@@ -9,7 +9,7 @@ limits src/main.stet
   only src/access may use server/tables
   only src/room_types may use src/access.room_types_to_regroup, src/access.room_codes_to_regroup
   only src/doubts may use src/access.review_queue, src/access.hotel_turns
-  only src/kept_apart may use src/access.decision_listings_of, src/access.decision_parts_of, src/access.code_sets_to_add
+  only src/decision_store may use src/access.decision_listings_of, src/access.decision_parts_of, src/access.code_sets_to_add
   nobody may use db.unchecked
 
   // Only an editor's answer isn't serializable, and it holds its hotel instead.

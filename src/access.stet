@@ -260,7 +260,7 @@ pub fn decision_listings() -> Rows<DecisionListings> { DecisionListings.rows().r
 pub fn decision_parts() -> Rows<DecisionParts> { DecisionParts.rows().read_only() }
 pub fn code_sets() -> Rows<CodeSets> { CodeSets.rows().read_only() }
 
-// package.stet lets only kept_apart.stet call these three.
+// package.stet lets only decision_store.stet call these three.
 pub fn decision_listings_of(hotel: Recounted) -> Writable<DecisionListings, Everyone> {
   DecisionListings.rows().restrict_to("listing_id = {hotel.id}")
 }

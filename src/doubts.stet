@@ -8,9 +8,9 @@ import server/db { Page, Tx }
 import server/http
 import server/verbs { Verbs }
 import ./access { Editor }
+import ./decision_store { Pair }
 import ./details { Detail }
 import ./hotels { Paging }
-import ./kept_apart { Pair }
 import ./pairing { Room }
 import ./room_types
 
@@ -58,7 +58,7 @@ pub fn needs_overrule(rooms: [Room], apart: Set<Pair>) -> Bool {
 // Keeps each of the hotel's doubtful pairs apart, and returns how many there were.
 pub fn keep_rest_apart(editor: Editor, edit tx: Tx, hotel: Recounted) -> Int {
   rooms = room_types.of_hotel(edit tx, hotel.id)
-  pairs = undecided_pairs(rooms, kept_apart.pairs(edit tx, hotel.id))
+  pairs = undecided_pairs(rooms, decision_store.pairs_kept_apart(edit tx, hotel.id))
   if pairs.size > max_kept_apart_at_once {
     fail error.conflict(
       "that would keep {pairs.size} pairs apart, and the limit is {max_kept_apart_at_once}",
@@ -66,7 +66,12 @@ pub fn keep_rest_apart(editor: Editor, edit tx: Tx, hotel: Recounted) -> Int {
     )
   }
 
-  kept_apart.add(editor, edit tx, hotel, pairs.map(((i, j)) => (rooms[i].id, rooms[j].id)))
+  decision_store.keep_apart(
+    editor,
+    edit tx,
+    hotel,
+    pairs.map(((i, j)) => (rooms[i].id, rooms[j].id)),
+  )
   pairs.size
 }
 
@@ -145,7 +150,7 @@ fn list_doubts(_: Editor, edit tx: Tx, id: Int, cursor: Cursor) -> Page<Doubt> {
   last_seen = error.check_field("after", cursor.last_seen(), "must be a page's next")
   hotel_id = hotels.find(edit tx, id).id
   rooms = room_types.of_hotel(edit tx, hotel_id)
-  pairs = undecided_pairs(rooms, kept_apart.pairs(edit tx, hotel_id))
+  pairs = undecided_pairs(rooms, decision_store.pairs_kept_apart(edit tx, hotel_id))
 
   unseen = pairs[pairs.partition_point(((i, j)) => (rooms[i].id, rooms[j].id) <= last_seen)..]
   items = unseen.first_items(page_size).map(((i, j)) => explain(rooms[i], rooms[j]))
@@ -225,7 +230,8 @@ pub fn hold_hotel(editor: Editor, edit tx: Tx, listing_id: Int) -> Int {
 // Any merge that overrules a decision comes through here, so this is also where that takes effect.
 fn recount(edit tx: Tx, hotel_id: Int) -> Int {
   rooms = room_types.of_hotel(edit tx, hotel_id)
-  count = undecided_pairs(rooms, kept_apart.end_overruled(edit tx, Recounted { id: hotel_id })).size
+  count =
+    undecided_pairs(rooms, decision_store.end_overruled(edit tx, Recounted { id: hotel_id })).size
 
   // This also takes out a duplicate that has just been merged into the hotel.
   tx.execute("""

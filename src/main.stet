@@ -13,16 +13,16 @@ import ./access { Role }
 import ./accounts
 import ./combined
 import ./database
-import ./decisions
 import ./doubts
+import ./hotel_merges
 import ./hotels
 import ./listings
 import ./managers
-import ./merges
 import ./offers
 import ./reservations
 import ./reviews
 import ./room_codes
+import ./room_type_edits
 import ./room_types
 import ./sheets
 
@@ -50,9 +50,9 @@ fn add_routes(edit router: http.Router<Text>) {
   // These compare every pair of a hotel's rooms, and can't pause in the middle of a transaction.
   router.with(http.Options { cpu: 2s }, group => {
     room_codes.add_routes(edit group)
-    merges.add_routes(edit group)
+    hotel_merges.add_routes(edit group)
     doubts.add_routes(edit group)
-    decisions.add_routes(edit group)
+    room_type_edits.add_routes(edit group)
   })
 
   // So do these. An answer can also have 1,000 groups.

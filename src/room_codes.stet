@@ -9,9 +9,9 @@ import server/row
 import server/row_ids { Id }
 import server/verbs { Verbs }
 import ./access { RoomCodes, Supplier }
+import ./decision_store
 import ./details { Accessibility, Beds, Capacity, Detail, Details, View, omits }
 import ./doubts { Recounted }
-import ./kept_apart
 import ./pairing
 import ./room_types
 import ./texts { Code, Name, Prose }
@@ -201,7 +201,9 @@ fn move_room(supplier: Supplier, edit tx: Tx, code: Code, move: Move) -> RoomCod
       where id = {known.id}
       """)
     room_types.check_size(edit same, to.id)
-    if from.id != to.id { kept_apart.follow_move(edit same, from, to, known.id.value) }
+    if from.id != to.id {
+      decision_store.follow_move(edit same, from, to, known.id.value)
+    }
   })
 
   row.required(find(supplier, edit tx, code))

@@ -6,9 +6,9 @@ import sql { Row }
 import server/db { Tx }
 import server/row
 import ./access { Editor }
+import ./decision_store { Pair }
 import ./details { Detail, Details }
 import ./doubts { Recounted }
-import ./kept_apart { Pair }
 import ./pairing { Room, Source }
 
 // Each of a hotel's rooms is compared with every other, so their number needs a limit.

@@ -8,10 +8,10 @@ import server/http
 import server/verbs { Verbs }
 import ./access { Editor }
 import ./combined
+import ./decision_store { Pair }
 import ./details { Detail }
 import ./doubts
 import ./hotels
-import ./kept_apart { Pair }
 import ./long_changes
 import ./pairing { Room }
 import ./room_types { Group, Merged }
@@ -57,7 +57,7 @@ data Sheet is Json {
 
 fn show_sheet(_: Editor, edit tx: Tx, id: Int) -> Sheet {
   hotel_id = hotels.find(edit tx, id).id
-  apart = kept_apart.pairs(edit tx, hotel_id)
+  apart = decision_store.pairs_kept_apart(edit tx, hotel_id)
   contents = Contents.read(edit tx, hotel_id, apart)
   sheet_hash = contents.hash()
   rooms = room_types.of_hotel(edit tx, hotel_id)
@@ -105,12 +105,12 @@ fn answer_sheet(editor: Editor, edit tx: Tx, id: Int, answer: Answer) -> Report 
   }
 
   // The hotel is held before its rooms are read, so they're still the same at the commit.
-  claim before kept_apart.pairs(_, hotel_id) { doubts.hold_hotel returned hotel_id }
+  claim before decision_store.pairs_kept_apart(_, hotel_id) { doubts.hold_hotel returned hotel_id }
   claim before Contents.read(_, hotel_id, _) { doubts.hold_hotel returned hotel_id }
 
   answer.check_ids()
   hotel_id = doubts.hold_hotel(editor, edit tx, id)
-  apart = kept_apart.pairs(edit tx, hotel_id)
+  apart = decision_store.pairs_kept_apart(edit tx, hotel_id)
   if Contents.read(edit tx, hotel_id, apart).hash() != answer.sheet_hash {
     fail error.conflict("the hotel has changed since that sheet was read", code: "sheet_changed")
   }

@@ -3,9 +3,9 @@
 import json { Json }
 import unicode
 import ./consensus
+import ./decision_store { Pair }
 import ./details { Beds, Capacity, Detail, View }
 import ./doubts
-import ./kept_apart { Pair }
 import ./pairing { Room }
 
 pub data Suggestion is Json { room_types: List<Int>, missing: List<Detail> }

@@ -1,13 +1,13 @@
-// An editor decides whether two of a hotel's room types are the same room.
+// The routes by which an editor merges two room types, keeps two apart, or splits a code from one.
 import error
 import json { Json }
 import server/db { Tx }
 import server/http
 import server/verbs { Verbs }
 import ./access { Editor }
+import ./decision_store
 import ./details { Detail }
 import ./doubts
-import ./kept_apart
 import ./pairing { Room }
 import ./room_types { Group, Merged }
 
@@ -33,7 +33,7 @@ data KeepApart is Json { other: Int }
 fn keep_apart(editor: Editor, edit tx: Tx, id: Int, decision: KeepApart) {
   hotel_id = hotel_of_pair(edit tx, id, decision.other)
   _ = doubts.change_rooms(edit tx, hotel_id, (same, hotel) => {
-    kept_apart.add(editor, edit same, hotel, [(id, decision.other)])
+    decision_store.keep_apart(editor, edit same, hotel, [(id, decision.other)])
   })
 }
 
@@ -43,7 +43,7 @@ fn merge_rooms(editor: Editor, edit tx: Tx, id: Int, merge: Merge) -> Merged {
   hotel_id = hotel_of_pair(edit tx, id, merge.duplicate)
   rooms: List<Room> = [room_types.get(edit tx, id), room_types.get(edit tx, merge.duplicate)]
   group = Group { rooms, accept: merge.accept, overrule: merge.overrule }
-  apart = kept_apart.pairs(edit tx, hotel_id)
+  apart = decision_store.pairs_kept_apart(edit tx, hotel_id)
 
   (merged, _) = doubts.change_rooms(edit tx, hotel_id, (same, hotel) => {
     room_types.merge_by_hand(editor, edit same, hotel, group, apart) catch refusal {
@@ -67,9 +67,9 @@ fn split_room(editor: Editor, edit tx: Tx, id: Int, split: Split) -> NewRoomType
   }
 
   (room_type_id, _) = doubts.change_rooms(edit tx, hotel_id, (same, hotel) => {
-    kept_apart.let_off(editor, edit same, hotel, split.room_code_id)
+    decision_store.let_off(editor, edit same, hotel, split.room_code_id)
     own = room_types.split_off(edit same, hotel, split.room_code_id)
-    kept_apart.add(editor, edit same, hotel, [(id, own)])
+    decision_store.keep_apart(editor, edit same, hotel, [(id, own)])
     own
   })
 

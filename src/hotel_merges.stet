@@ -5,9 +5,9 @@ import server/db { Tx }
 import server/http
 import server/verbs { Verbs }
 import ./access { Editor }
+import ./decision_store
 import ./doubts
 import ./hotels
-import ./kept_apart
 import ./room_types { Merged }
 
 pub fn add_routes(edit router: http.Router<Text>) {
@@ -55,7 +55,7 @@ fn merge_hotels(editor: Editor, edit tx: Tx, id: Int, merge: Merge) -> Report {
       room_types.check_size(edit same, hotel.id)
 
       // If a move has parted a decision's two rooms, it's only found now that their hotels are one.
-      apart = kept_apart.pairs(edit same, hotel.id)
+      apart = decision_store.pairs_kept_apart(edit same, hotel.id)
       room_types.merge_partners(edit same, hotel, ours, theirs, apart)
     },
   )

@@ -1,11 +1,12 @@
 // Saves and reads editors' decisions to keep rooms apart. They name codes and not room types, so
 // nothing here is written when a code leaves its room type, or when that's merged with no overrule.
+// decision_parts.stet works out what an overrule or a split leaves of one.
 import json { Json }
 import sql { Row }
 import server/db { Tx }
 import ./access { Editor }
+import ./decision_parts { Part, RoomsOfCodes }
 import ./doubts { Recounted }
-import ./parts { Part, RoomsOfCodes }
 
 // The ids of two room types.
 pub data Pair is Json { low: Int, high: Int }
@@ -63,7 +64,7 @@ fn Standing.read(edit tx: Tx, hotel_id: Int) -> Standing {
   if saved.parts.is_empty() { return standing }
 
   rooms = read_rooms(edit tx, access.room_codes_of_hotel(hotel_id))
-  sides = Map.of_pairs(saved.sets.map((id, codes) => (id, parts.rooms_of(codes, rooms))))
+  sides = Map.of_pairs(saved.sets.map((id, codes) => (id, decision_parts.rooms_of(codes, rooms))))
   for part in saved.parts {
     (ours, theirs) = (sides[part.ours_id], sides[part.theirs_id])
     for a in ours {
@@ -84,14 +85,16 @@ fn Standing.read(edit tx: Tx, hotel_id: Int) -> Standing {
 }
 
 // Returns the pairs of the hotel's room types that are kept apart.
-pub fn pairs(edit tx: Tx, hotel_id: Int) -> Set<Pair> { Standing.read(edit tx, hotel_id).pairs }
+pub fn pairs_kept_apart(edit tx: Tx, hotel_id: Int) -> Set<Pair> {
+  Standing.read(edit tx, hotel_id).pairs
+}
 
 // ## Writing
 
 data RoomCodes is Row { room_type_id: Int, ids: List<Int> }
 
 // Each pair of room types gets a decision of its own.
-pub fn add(editor: Editor, edit tx: Tx, hotel: Recounted, rooms: [(Int, Int)]) {
+pub fn keep_apart(editor: Editor, edit tx: Tx, hotel: Recounted, rooms: [(Int, Int)]) {
   ids = tx.execute_all<Int>("""
     insert into {access.decisions_by(editor)} (editor_id)
     select {editor.id} from generate_series(1, {rooms.size}::bigint) returning id
@@ -186,7 +189,7 @@ pub fn let_off(_editor: Editor, edit tx: Tx, hotel: Recounted, code: Int) {
     var held = Set<Int>()
     for (_, side) in sides {
       if side.ours.any(other => staying.has(other)) {
-        held.add_all(parts.rooms_of(side.theirs, rooms))
+        held.add_all(decision_parts.rooms_of(side.theirs, rooms))
       }
     }
 
