@@ -8,7 +8,8 @@ limits src/main.stet
   // One file says which rows a statement can reach. Plain SQL can reach any.
   only src/access may use server/tables
   only src/room_types may use src/access.room_types_to_regroup, src/access.room_codes_to_regroup
-  only src/doubts may use src/access.review_queue, src/access.hotel_turns
+  only src/doubts may use src/access.review_queue
+  only src/turns may use src/access.hotel_turns, src/doubts.recount
   only src/decision_store may use src/access.decision_listings_of, src/access.decision_parts_of, src/access.code_sets_to_add
   nobody may use db.unchecked
 

@@ -11,7 +11,7 @@ import server/http { SignedIn, Staff }
 import server/row_ids
 import server/tables
 import server/verbs { NoDatabase }
-import ./doubts { Recounted }
+import ./turns { Turn }
 
 // ## Callers
 
@@ -132,8 +132,8 @@ pub fn own_listings(supplier: Supplier) -> Writable<Listings, Everyone> {
 
 pub fn listings_to_merge(
   _editor: Editor,
-  _from: Recounted,
-  _into: Recounted,
+  _from: Turn,
+  _into: Turn,
 ) -> Writable<Listings, Everyone> {
   Listings.rows()
 }
@@ -158,8 +158,7 @@ fn manages(edit tx: Tx, manager_id: Int, hotel_id: Int) -> Bool {
 }
 
 // ## Rooms
-// A write that can change a hotel's doubtful pairs needs a `Recounted`, and only reaches that
-// hotel.
+// A write that can change a hotel's doubtful pairs needs a `Turn`, and only reaches that hotel.
 
 pub type RoomTypes {}
 RoomTypes is tables.Shared { name = "room_type" }
@@ -184,9 +183,9 @@ pub fn room_codes_of_hotel(hotel_id: Int) -> Rows<RoomCodes> {
 }
 
 // Postgres would answer `in (select …)` by reading all of the hotel's listings, for each merge.
-fn room_codes_in(hotel: Recounted) -> Writable<RoomCodes, Everyone> {
+fn room_codes_in(turn: Turn) -> Writable<RoomCodes, Everyone> {
   RoomCodes.rows().restrict_to(
-    "{hotel.id} = (select hotel_id from {listings()} where listing.id = room_code.listing_id)"
+    "{turn.hotel_id} = (select hotel_id from {listings()} where listing.id = room_code.listing_id)"
   )
 }
 
@@ -194,27 +193,24 @@ pub fn own_room_codes(supplier: Supplier) -> Rows<RoomCodes> {
   room_codes().where("supplier_id = {supplier.id}")
 }
 
-pub fn room_codes_to_describe(
-  supplier: Supplier,
-  hotel: Recounted,
-) -> Writable<RoomCodes, Everyone> {
-  room_codes_in(hotel).restrict_to("supplier_id = {supplier.id}")
+pub fn room_codes_to_describe(supplier: Supplier, turn: Turn) -> Writable<RoomCodes, Everyone> {
+  room_codes_in(turn).restrict_to("supplier_id = {supplier.id}")
 }
 
 // A code can only go from one of its supplier's listings to another.
 pub fn room_codes_to_move(
   supplier: Supplier,
-  from: Recounted,
-  to: Recounted,
+  from: Turn,
+  to: Turn,
 ) -> Writable<RoomCodes, Everyone> {
   own = own_listings(supplier).read_only()
   RoomCodes.rows().restrict_to(
-    "{from.id} = (select hotel_id from {own} where listing.id = room_code.listing_id)",
-    after_write: "{to.id} = (select hotel_id from {own} where listing.id = room_code.listing_id)",
+    "{from.hotel_id} = (select hotel_id from {own} where listing.id = room_code.listing_id)",
+    after_write: "{to.hotel_id} = (select hotel_id from {own} where listing.id = room_code.listing_id)",
   )
 }
 
-// Pairing doesn't look at names or free text, so this is the one write that needs no recount.
+// Pairing doesn't look at names or free text, so this is the one write that needs no turn.
 pub fn reword_room(supplier: Supplier, edit tx: Tx, id: Int, name: Str, description: Str) {
   tx.must_change("""
     update {RoomCodes.rows()} set name = {name}, description = {description}
@@ -230,13 +226,9 @@ pub fn lock_room_codes(_editor: Editor, edit tx: Tx, hotel_id: Int) {
 }
 
 // package.stet lets only room_types.stet change how codes are grouped.
-pub fn room_types_to_regroup(_hotel: Recounted) -> Writable<RoomTypes, Everyone> {
-  RoomTypes.rows()
-}
+pub fn room_types_to_regroup(_turn: Turn) -> Writable<RoomTypes, Everyone> { RoomTypes.rows() }
 
-pub fn room_codes_to_regroup(hotel: Recounted) -> Writable<RoomCodes, Everyone> {
-  room_codes_in(hotel)
-}
+pub fn room_codes_to_regroup(turn: Turn) -> Writable<RoomCodes, Everyone> { room_codes_in(turn) }
 
 // ## Editors' decisions
 
@@ -261,25 +253,25 @@ pub fn decision_parts() -> Rows<DecisionParts> { DecisionParts.rows().read_only(
 pub fn code_sets() -> Rows<CodeSets> { CodeSets.rows().read_only() }
 
 // package.stet lets only decision_store.stet call these three.
-pub fn decision_listings_of(hotel: Recounted) -> Writable<DecisionListings, Everyone> {
-  DecisionListings.rows().restrict_to("listing_id = {hotel.id}")
+pub fn decision_listings_of(turn: Turn) -> Writable<DecisionListings, Everyone> {
+  DecisionListings.rows().restrict_to("listing_id = {turn.hotel_id}")
 }
 
-pub fn decision_parts_of(hotel: Recounted) -> Writable<DecisionParts, Everyone> {
+pub fn decision_parts_of(turn: Turn) -> Writable<DecisionParts, Everyone> {
   DecisionParts.rows().restrict_to("""
     exists (
       select 1 from {decision_listings()}
-      where decision_listing.decision_id = decision_part.decision_id and {hotel.id} = (
+      where decision_listing.decision_id = decision_part.decision_id and {turn.hotel_id} = (
         select hotel_id from {listings()} where listing.id = decision_listing.listing_id))
     """)
 }
 
-pub fn code_sets_to_add(_hotel: Recounted) -> Writable<CodeSets, Everyone> { CodeSets.rows() }
+pub fn code_sets_to_add(_turn: Turn) -> Writable<CodeSets, Everyone> { CodeSets.rows() }
 
 pub type HotelTurns {}
 HotelTurns is tables.Shared { name = "hotel_turn" }
 
-// package.stet lets only doubts.stet call this.
+// package.stet lets only turns.stet call this.
 pub fn hotel_turns() -> Writable<HotelTurns, Everyone> { HotelTurns.rows() }
 
 pub type ReviewQueue {}

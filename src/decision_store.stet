@@ -1,15 +1,12 @@
 // Saves and reads editors' decisions to keep rooms apart. They name codes and not room types, so
 // nothing here is written when a code leaves its room type, or when that's merged with no overrule.
 // decision_parts.stet works out what an overrule or a split leaves of one.
-import json { Json }
 import sql { Row }
 import server/db { Tx }
 import ./access { Editor }
 import ./decision_parts { Part, RoomsOfCodes }
-import ./doubts { Recounted }
-
-// The ids of two room types.
-pub data Pair is Json { low: Int, high: Int }
+import ./pairing { Pair }
+import ./turns { Turn }
 
 // ## Reading
 
@@ -94,27 +91,27 @@ pub fn pairs_kept_apart(edit tx: Tx, hotel_id: Int) -> Set<Pair> {
 data RoomCodes is Row { room_type_id: Int, ids: List<Int> }
 
 // Each pair of room types gets a decision of its own.
-pub fn keep_apart(editor: Editor, edit tx: Tx, hotel: Recounted, rooms: [(Int, Int)]) {
+pub fn keep_apart(editor: Editor, edit tx: Tx, turn: Turn, rooms: [(Int, Int)]) {
   ids = tx.execute_all<Int>("""
     insert into {access.decisions_by(editor)} (editor_id)
     select {editor.id} from generate_series(1, {rooms.size}::bigint) returning id
     """)
-  attach(edit tx, hotel, ids)
+  attach(edit tx, turn, ids)
 
   found = tx.all<RoomCodes>("""
     select room_type_id, array_agg(id order by id) as ids
-    from {access.room_codes_of_hotel(hotel.id)} group by room_type_id
+    from {access.room_codes_of_hotel(turn.hotel_id)} group by room_type_id
     """)
   codes = Map.of(found, room => (room.room_type_id, room.ids))
-  save(edit tx, hotel, List.filled_by(rooms.size, i => {
+  save(edit tx, turn, List.filled_by(rooms.size, i => {
     (ids[i], Part { ours: codes[rooms[i].0], theirs: codes[rooms[i].1] })
   }))
 }
 
-fn attach(edit tx: Tx, hotel: Recounted, decision_ids: [Int]) {
+fn attach(edit tx: Tx, turn: Turn, decision_ids: [Int]) {
   tx.execute("""
-    insert into {access.decision_listings_of(hotel)} (decision_id, listing_id)
-    select id, {hotel.id} from unnest({decision_ids}::bigint[]) attached (id)
+    insert into {access.decision_listings_of(turn)} (decision_id, listing_id)
+    select id, {turn.hotel_id} from unnest({decision_ids}::bigint[]) attached (id)
     on conflict (decision_id, listing_id) do nothing
     """)
 }
@@ -122,7 +119,7 @@ fn attach(edit tx: Tx, hotel: Recounted, decision_ids: [Int]) {
 data NewPart is Row { decision_id: Int, ours_id: Int, theirs_id: Int }
 
 // Each part comes with its decision's id. Sides that have the same codes are saved once.
-fn save(edit tx: Tx, hotel: Recounted, new: [(Int, Part)]) {
+fn save(edit tx: Tx, turn: Turn, new: [(Int, Part)]) {
   var sides = Set<List<Int>>()
   for (_, part) in new { sides.extend([part.ours, part.theirs]) }
 
@@ -131,11 +128,11 @@ fn save(edit tx: Tx, hotel: Recounted, new: [(Int, Part)]) {
   )
   codes = sides.keys()
   sets = List.filled_by(ids.size, i => CodeSet { id: ids[i], room_code_ids: codes[i] })
-  _ = tx.insert_all(access.code_sets_to_add(hotel), sets)
+  _ = tx.insert_all(access.code_sets_to_add(turn), sets)
 
   id_of = Map.of(sets, set => (set.room_code_ids, set.id))
   _ = tx.insert_all(
-    access.decision_parts_of(hotel),
+    access.decision_parts_of(turn),
     new.map(((decision_id, part)) => {
       NewPart { decision_id, ours_id: id_of[part.ours], theirs_id: id_of[part.theirs] }
     }),
@@ -145,34 +142,34 @@ fn save(edit tx: Tx, hotel: Recounted, new: [(Int, Part)]) {
 data Replacement { saved: SavedPart, left: List<Part> }
 
 // This skips a part that has just been replaced for another hotel, which has some of its codes.
-fn replace_parts(edit tx: Tx, hotel: Recounted, replacements: [Replacement]) {
+fn replace_parts(edit tx: Tx, turn: Turn, replacements: [Replacement]) {
   removed = Set.of(tx.execute_all<Int>("""
-    delete from {access.decision_parts_of(hotel)}
+    delete from {access.decision_parts_of(turn)}
     where id = any({replacements.map(one => one.saved.id)}) returning id
     """))
   done = replacements.filter(one => removed.has(one.saved.id))
-  save(edit tx, hotel, done.flat_map(one => one.left.map(part => (one.saved.decision_id, part))))
+  save(edit tx, turn, done.flat_map(one => one.left.map(part => (one.saved.decision_id, part))))
 }
 
 // Ends each decision between the codes that a merge has brought together, so that it doesn't come
 // back if they part. Returns the pairs of room types that are still kept apart.
-pub fn end_overruled(edit tx: Tx, hotel: Recounted) -> Set<Pair> {
+pub fn end_overruled(edit tx: Tx, turn: Turn) -> Set<Pair> {
   loop {
-    Standing { pairs: apart, overruled } = take Standing.read(edit tx, hotel.id)
+    Standing { pairs: apart, overruled } = take Standing.read(edit tx, turn.hotel_id)
     if overruled.is_empty() { return apart }
-    replace_parts(edit tx, hotel, overruled)
+    replace_parts(edit tx, turn, overruled)
   }
 }
 
 // Call this when a code goes to another hotel, so that its decisions are found there too.
-pub fn follow_move(edit tx: Tx, from: Recounted, to: Recounted, code: Int) {
-  attach(edit tx, to, Saved.read(edit tx, from.id).decisions_on(code).keys())
+pub fn follow_move(edit tx: Tx, from: Turn, to: Turn, code: Int) {
+  attach(edit tx, to, Saved.read(edit tx, from.hotel_id).decisions_on(code).keys())
 }
 
 // An editor's split says that a code never belonged in its room type. So it's let off each decision
 // that a code which stays still holds against the same room. Call this before the code leaves.
-pub fn let_off(_editor: Editor, edit tx: Tx, hotel: Recounted, code: Int) {
-  saved = Saved.read(edit tx, hotel.id)
+pub fn let_off(_editor: Editor, edit tx: Tx, turn: Turn, code: Int) {
+  saved = Saved.read(edit tx, turn.hotel_id)
   decisions = saved.decisions_on(code)
   if decisions.is_empty() { return }
 
@@ -202,5 +199,5 @@ pub fn let_off(_editor: Editor, edit tx: Tx, hotel: Recounted, code: Int) {
     }
   }
 
-  replace_parts(edit tx, hotel, replacements)
+  replace_parts(edit tx, turn, replacements)
 }

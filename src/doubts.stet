@@ -8,71 +8,17 @@ import server/db { Page, Tx }
 import server/http
 import server/verbs { Verbs }
 import ./access { Editor }
-import ./decision_store { Pair }
+import ./decision_store
 import ./details { Detail }
 import ./hotels { Paging }
-import ./pairing { Room }
+import ./pairing { Pair, Room }
 import ./room_types
 
 const page_size = 100
-const max_kept_apart_at_once = 1000
 
 pub fn add_routes(edit router: http.Router<Text>) {
   router.query("GET /hotels/:id/doubtful-pairs", list_doubts)
   router.read("GET /review-queue", list_queue)
-}
-
-pub spec fn are_kept_apart(a: Room, b: Room, apart: Set<Pair>) -> Bool {
-  apart.has(Pair { low: a.id, high: b.id }) or apart.has(Pair { low: b.id, high: a.id })
-}
-
-pub fn is_kept_apart(a: Room, b: Room, apart: Set<Pair>) -> Bool {
-  claim result == are_kept_apart(a, b, apart)
-
-  apart.has(Pair { low: a.id, high: b.id }) or apart.has(Pair { low: b.id, high: a.id })
-}
-
-pub spec fn are_known_to_differ(a: Room, b: Room, apart: Set<Pair>) -> Bool {
-  pairing.are_sold_separately(a, b) or are_kept_apart(a, b, apart)
-}
-
-pub spec fn any_known_to_differ(rooms: [Room], apart: Set<Pair>) -> Bool {
-  any i in 0..rooms.size {
-    any j in i + 1..rooms.size { are_known_to_differ(rooms[i], rooms[j], apart) }
-  }
-}
-
-// Whether a supplier sells two of these as separate rooms, or an editor has kept two apart.
-pub fn needs_overrule(rooms: [Room], apart: Set<Pair>) -> Bool {
-  claim result == any_known_to_differ(rooms, apart)
-
-  for i, a in rooms {
-    for b in rooms[i + 1..] {
-      if pairing.share_a_listing(a, b) or is_kept_apart(a, b, apart) { return true }
-    }
-  }
-
-  false
-}
-
-// Keeps each of the hotel's doubtful pairs apart, and returns how many there were.
-pub fn keep_rest_apart(editor: Editor, edit tx: Tx, hotel: Recounted) -> Int {
-  rooms = room_types.of_hotel(edit tx, hotel.id)
-  pairs = undecided_pairs(rooms, decision_store.pairs_kept_apart(edit tx, hotel.id))
-  if pairs.size > max_kept_apart_at_once {
-    fail error.conflict(
-      "that would keep {pairs.size} pairs apart, and the limit is {max_kept_apart_at_once}",
-      code: "too_many_pairs",
-    )
-  }
-
-  decision_store.keep_apart(
-    editor,
-    edit tx,
-    hotel,
-    pairs.map(((i, j)) => (rooms[i].id, rooms[j].id)),
-  )
-  pairs.size
 }
 
 pub spec fn needs_review(rooms: [Room], apart: Set<Pair>, i: Int, j: Int) -> Bool {
@@ -163,75 +109,10 @@ fn list_doubts(_: Editor, edit tx: Tx, id: Int, cursor: Cursor) -> Page<Doubt> {
   Page { items, next }
 }
 
-// A surviving hotel whose doubtful pairs will be counted again before the transaction ends. Only
-// `change_rooms` and `change_two_hotels` make one, and it can't outlive that call.
-pub check Recounted { pub id: Int }
-
-// Makes a change to a hotel's rooms' details, their grouping or a decision on them, and then brings
-// the review queue up to date. Returns the change's result, and the number of doubtful pairs.
-pub fn change_rooms<T: Owned>(
-  edit tx: Tx,
-  hotel_id: Int,
-  change: fn(edit Tx, Recounted) -> T fails error.Error,
-) -> (T, Int) {
-  claim if succeeds { recount(hotel_id: hotel_id) returned _ }
-
-  take_turn(edit tx, hotel_id)
-  changed = change(edit tx, Recounted { id: hotel_id })
-  (changed, recount(edit tx, hotel_id))
-}
-
-// Does the same for a change that takes rooms from one hotel to another, or to the same one. The
-// number of doubtful pairs is for the hotel that they go to.
-pub fn change_two_hotels<T: Owned>(
-  edit tx: Tx,
-  from_id: Int,
-  to_id: Int,
-  change: fn(edit Tx, Recounted, Recounted) -> T fails error.Error,
-) -> (T, Int) {
-  claim if succeeds {
-    recount(hotel_id: from_id) returned _ and recount(hotel_id: to_id) returned _
-  }
-
-  // The lower id goes first, so that changes in opposite directions don't deadlock.
-  take_turn(edit tx, min(from_id, to_id))
-  take_turn(edit tx, max(from_id, to_id))
-  changed = change(edit tx, Recounted { id: from_id }, Recounted { id: to_id })
-  if from_id != to_id { _ = recount(edit tx, from_id) }
-  (changed, recount(edit tx, to_id))
-}
-
-// Changes to a hotel's rooms take turns, by writing one row. A mere lock wouldn't do, since it's
-// the write that makes a serializable change start again if it read the hotel before another's
-// turn.
-fn take_turn(edit tx: Tx, hotel_id: Int) {
-  tx.execute("""
-    insert into {access.hotel_turns()} (hotel_id) values ({hotel_id})
-    on conflict (hotel_id) do update set hotel_id = excluded.hotel_id
-    """)
-}
-
-// Returns the id of the hotel that a listing is in, whose rooms nobody else can then change until
-// this transaction ends. It's for one at read committed, which sees them as they are from here on.
-pub fn hold_hotel(editor: Editor, edit tx: Tx, listing_id: Int) -> Int {
-  loop {
-    hotel_id = hotels.find(edit tx, listing_id).id
-    take_turn(edit tx, hotel_id)
-
-    // The hotel may have been merged away during the wait.
-    if hotels.find(edit tx, listing_id).id == hotel_id {
-      // A new name or description takes no turn, so it has to wait for these locks.
-      access.lock_room_codes(editor, edit tx, hotel_id)
-      return hotel_id
-    }
-  }
-}
-
-// Any merge that overrules a decision comes through here, so this is also where that takes effect.
-fn recount(edit tx: Tx, hotel_id: Int) -> Int {
-  rooms = room_types.of_hotel(edit tx, hotel_id)
-  count =
-    undecided_pairs(rooms, decision_store.end_overruled(edit tx, Recounted { id: hotel_id })).size
+// Brings a hotel's place in the review queue up to date, and returns its number of doubtful pairs.
+// package.stet lets only turns.stet call this.
+pub fn recount(edit tx: Tx, hotel_id: Int, apart: Set<Pair>) -> Int {
+  count = undecided_pairs(room_types.of_hotel(edit tx, hotel_id), apart).size
 
   // This also takes out a duplicate that has just been merged into the hotel.
   tx.execute("""

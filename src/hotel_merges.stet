@@ -6,9 +6,9 @@ import server/http
 import server/verbs { Verbs }
 import ./access { Editor }
 import ./decision_store
-import ./doubts
 import ./hotels
 import ./room_types { Merged }
+import ./turns
 
 pub fn add_routes(edit router: http.Router<Text>) {
   router.change("POST /hotels/:id/merge", merge_hotels)
@@ -42,21 +42,21 @@ fn merge_hotels(editor: Editor, edit tx: Tx, id: Int, merge: Merge) -> Report {
   ours = room_types.of_hotel(edit tx, survivor)
   theirs = room_types.of_hotel(edit tx, duplicate)
 
-  (merged_rooms, doubtful_pairs) = doubts.change_two_hotels(
+  (merged_rooms, doubtful_pairs) = turns.change_two_hotels(
     edit tx,
     duplicate,
     survivor,
-    (same, from, hotel) => {
+    (same, from, turn) => {
       // This includes the listings that were merged into the duplicate, so there are never chains.
       same.must_change("""
-        update {access.listings_to_merge(editor, from, hotel)} set merged_into = {hotel.id}
-        where hotel_id = {from.id}
+        update {access.listings_to_merge(editor, from, turn)} set merged_into = {turn.hotel_id}
+        where hotel_id = {from.hotel_id}
         """)
-      room_types.check_size(edit same, hotel.id)
+      room_types.check_size(edit same, turn.hotel_id)
 
       // If a move has parted a decision's two rooms, it's only found now that their hotels are one.
-      apart = decision_store.pairs_kept_apart(edit same, hotel.id)
-      room_types.merge_partners(edit same, hotel, ours, theirs, apart)
+      apart = decision_store.pairs_kept_apart(edit same, turn.hotel_id)
+      room_types.merge_partners(edit same, turn, ours, theirs, apart)
     },
   )
 

@@ -2,7 +2,7 @@
 //
 // Postgres tracks a serializable transaction that large by whole tables, so a write to any other
 // hotel could make it start again, every time. These run at read committed instead. So the handler
-// has to call `doubts.hold_hotel` before it reads anything that it relies on.
+// has to call `turns.hold_hotel` before it reads anything that it relies on.
 import error
 import json
 import type_parts

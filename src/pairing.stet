@@ -1,5 +1,6 @@
 // Decides which room types are merged automatically, and which are left for an editor to review.
 // Nothing here touches the database.
+import json { Json }
 import ./details { Detail, Details, contradict, has_changed, omits, states_everything }
 
 // What one supplier code says about a room, and the listing that it came in.
@@ -8,6 +9,9 @@ pub data Source { listing_id: Int, details: Details }
 // A room type has no details of its own. Each comparison goes back to all of its sources, so one
 // supplier's word never fills in for another's silence.
 pub data Room { id: Int, sources: List<Source> } where sources.size > 0
+
+// The ids of two room types.
+pub data Pair is Json { low: Int, high: Int }
 
 // Every supplier of one room says just what every supplier of the other does, and omits nothing.
 pub spec fn are_identical(a: Room, b: Room) -> Bool {
@@ -198,4 +202,37 @@ pub fn must_leave(before: Details, after: Details, others: [Details]) -> Bool {
         and others.any(other => details.conflict(after, other, detail))
     }
   })
+}
+
+pub spec fn are_kept_apart(a: Room, b: Room, apart: Set<Pair>) -> Bool {
+  apart.has(Pair { low: a.id, high: b.id }) or apart.has(Pair { low: b.id, high: a.id })
+}
+
+pub fn is_kept_apart(a: Room, b: Room, apart: Set<Pair>) -> Bool {
+  claim result == are_kept_apart(a, b, apart)
+
+  apart.has(Pair { low: a.id, high: b.id }) or apart.has(Pair { low: b.id, high: a.id })
+}
+
+pub spec fn are_known_to_differ(a: Room, b: Room, apart: Set<Pair>) -> Bool {
+  are_sold_separately(a, b) or are_kept_apart(a, b, apart)
+}
+
+pub spec fn any_known_to_differ(rooms: [Room], apart: Set<Pair>) -> Bool {
+  any i in 0..rooms.size {
+    any j in i + 1..rooms.size { are_known_to_differ(rooms[i], rooms[j], apart) }
+  }
+}
+
+// Whether a supplier sells two of these as separate rooms, or an editor has kept two apart.
+pub fn needs_overrule(rooms: [Room], apart: Set<Pair>) -> Bool {
+  claim result == any_known_to_differ(rooms, apart)
+
+  for i, a in rooms {
+    for b in rooms[i + 1..] {
+      if share_a_listing(a, b) or is_kept_apart(a, b, apart) { return true }
+    }
+  }
+
+  false
 }

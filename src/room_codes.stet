@@ -11,10 +11,10 @@ import server/verbs { Verbs }
 import ./access { RoomCodes, Supplier }
 import ./decision_store
 import ./details { Accessibility, Beds, Capacity, Detail, Details, View, omits }
-import ./doubts { Recounted }
 import ./pairing
 import ./room_types
 import ./texts { Code, Name, Prose }
+import ./turns { Turn }
 
 const max_codes_per_listing = 200
 
@@ -120,27 +120,20 @@ fn put_room(supplier: Supplier, edit tx: Tx, code: Code, sent: SentRoom) -> Room
 
     revise(supplier, edit tx, known, sent.stated())
   } else {
-    _ = doubts.change_rooms(edit tx, hotel_id, (same, hotel) => {
-      add(supplier, edit same, hotel, listing_id, code, sent.stated())
-      room_types.check_size(edit same, hotel.id)
+    _ = turns.change_rooms(edit tx, hotel_id, (same, turn) => {
+      add(supplier, edit same, turn, listing_id, code, sent.stated())
+      room_types.check_size(edit same, turn.hotel_id)
     })
   }
 
   row.required(find(supplier, edit tx, code))
 }
 
-fn add(
-  supplier: Supplier,
-  edit tx: Tx,
-  hotel: Recounted,
-  listing_id: Int,
-  code: Str,
-  sent: StatedRoom,
-) {
+fn add(supplier: Supplier, edit tx: Tx, turn: Turn, listing_id: Int, code: Str, sent: StatedRoom) {
   check_space(supplier, edit tx, listing_id)
-  room_type_id = room_types.add(edit tx, hotel)
+  room_type_id = room_types.add(edit tx, turn)
   tx.execute("""
-    insert into {access.room_codes_to_describe(supplier, hotel)}
+    insert into {access.room_codes_to_describe(supplier, turn)}
       (supplier_id, code, listing_id, room_type_id, name, description, details)
     values ({supplier.id}, {code}, {listing_id}, {room_type_id},
       {sent.name}, {sent.description}, {AsText(sent.details)})
@@ -150,8 +143,8 @@ fn add(
 fn revise(supplier: Supplier, edit tx: Tx, known: RoomCode, sent: StatedRoom) {
   // Feeds mostly repeat themselves, and a write would conflict with the hotel's other suppliers.
   if sent.details != known.details.value {
-    _ = doubts.change_rooms(edit tx, known.hotel_id, (same, hotel) => {
-      change_details(supplier, edit same, hotel, known, sent.details)
+    _ = turns.change_rooms(edit tx, known.hotel_id, (same, turn) => {
+      change_details(supplier, edit same, turn, known, sent.details)
     })
   }
 
@@ -161,15 +154,9 @@ fn revise(supplier: Supplier, edit tx: Tx, known: RoomCode, sent: StatedRoom) {
   }
 }
 
-fn change_details(
-  supplier: Supplier,
-  edit tx: Tx,
-  hotel: Recounted,
-  known: RoomCode,
-  details: Details,
-) {
+fn change_details(supplier: Supplier, edit tx: Tx, turn: Turn, known: RoomCode, details: Details) {
   tx.must_change("""
-    update {access.room_codes_to_describe(supplier, hotel)} set details = {AsText(details)}
+    update {access.room_codes_to_describe(supplier, turn)} set details = {AsText(details)}
     where id = {known.id}
     """)
 
@@ -178,7 +165,7 @@ fn change_details(
     where room_type_id = {known.room_type_id} and id <> {known.id}
     """)
   if pairing.must_leave(known.details.value, details, others.map(other => other.value)) {
-    _ = room_types.split_off(edit tx, hotel, known.id.value)
+    _ = room_types.split_off(edit tx, turn, known.id.value)
   }
 }
 
@@ -190,9 +177,10 @@ fn move_room(supplier: Supplier, edit tx: Tx, code: Code, move: Move) -> RoomCod
   if listing_id == known.listing_id { return known }
 
   check_space(supplier, edit tx, listing_id)
-  _ = doubts.change_two_hotels(edit tx, known.hotel_id, hotel_id, (same, from, to) => {
+  _ = turns.change_two_hotels(edit tx, known.hotel_id, hotel_id, (same, from, to) => {
     // A room type is in one hotel, so its other codes keep it.
-    if from.id != to.id and room_types.get(edit same, known.room_type_id).sources.size > 1 {
+    if from.hotel_id != to.hotel_id
+        and room_types.get(edit same, known.room_type_id).sources.size > 1 {
       _ = room_types.split_off(edit same, from, known.id.value)
     }
 
@@ -200,8 +188,8 @@ fn move_room(supplier: Supplier, edit tx: Tx, code: Code, move: Move) -> RoomCod
       update {access.room_codes_to_move(supplier, from, to)} set listing_id = {listing_id}
       where id = {known.id}
       """)
-    room_types.check_size(edit same, to.id)
-    if from.id != to.id {
+    room_types.check_size(edit same, to.hotel_id)
+    if from.hotel_id != to.hotel_id {
       decision_store.follow_move(edit same, from, to, known.id.value)
     }
   })

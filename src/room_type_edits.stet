@@ -7,9 +7,9 @@ import server/verbs { Verbs }
 import ./access { Editor }
 import ./decision_store
 import ./details { Detail }
-import ./doubts
 import ./pairing { Room }
 import ./room_types { Group, Merged }
+import ./turns
 
 pub fn add_routes(edit router: http.Router<Text>) {
   router.change("POST /room-types/:id/keep-apart", keep_apart)
@@ -32,8 +32,8 @@ data KeepApart is Json { other: Int }
 
 fn keep_apart(editor: Editor, edit tx: Tx, id: Int, decision: KeepApart) {
   hotel_id = hotel_of_pair(edit tx, id, decision.other)
-  _ = doubts.change_rooms(edit tx, hotel_id, (same, hotel) => {
-    decision_store.keep_apart(editor, edit same, hotel, [(id, decision.other)])
+  _ = turns.change_rooms(edit tx, hotel_id, (same, turn) => {
+    decision_store.keep_apart(editor, edit same, turn, [(id, decision.other)])
   })
 }
 
@@ -45,8 +45,8 @@ fn merge_rooms(editor: Editor, edit tx: Tx, id: Int, merge: Merge) -> Merged {
   group = Group { rooms, accept: merge.accept, overrule: merge.overrule }
   apart = decision_store.pairs_kept_apart(edit tx, hotel_id)
 
-  (merged, _) = doubts.change_rooms(edit tx, hotel_id, (same, hotel) => {
-    room_types.merge_by_hand(editor, edit same, hotel, group, apart) catch refusal {
+  (merged, _) = turns.change_rooms(edit tx, hotel_id, (same, turn) => {
+    room_types.merge_by_hand(editor, edit same, turn, group, apart) catch refusal {
       fail refusal.as_error()
     }
   })
@@ -66,10 +66,10 @@ fn split_room(editor: Editor, edit tx: Tx, id: Int, split: Split) -> NewRoomType
     fail error.conflict("that's the room type's only code", code: "only_code")
   }
 
-  (room_type_id, _) = doubts.change_rooms(edit tx, hotel_id, (same, hotel) => {
-    decision_store.let_off(editor, edit same, hotel, split.room_code_id)
-    own = room_types.split_off(edit same, hotel, split.room_code_id)
-    decision_store.keep_apart(editor, edit same, hotel, [(id, own)])
+  (room_type_id, _) = turns.change_rooms(edit tx, hotel_id, (same, turn) => {
+    decision_store.let_off(editor, edit same, turn, split.room_code_id)
+    own = room_types.split_off(edit same, turn, split.room_code_id)
+    decision_store.keep_apart(editor, edit same, turn, [(id, own)])
     own
   })
 

@@ -6,10 +6,9 @@ import sql { Row }
 import server/db { Tx }
 import server/row
 import ./access { Editor }
-import ./decision_store { Pair }
 import ./details { Detail, Details }
-import ./doubts { Recounted }
-import ./pairing { Room, Source }
+import ./pairing { Pair, Room, Source }
+import ./turns { Turn }
 
 // Each of a hotel's rooms is compared with every other, so their number needs a limit.
 const max_codes_per_hotel = 2000
@@ -66,17 +65,17 @@ pub fn hotel_of(edit tx: Tx, id: Int) -> Int {
 }
 
 // Returns the id of a new room type, which has to be given a code before the transaction ends.
-pub fn add(edit tx: Tx, hotel: Recounted) -> Int {
-  types = access.room_types_to_regroup(hotel)
+pub fn add(edit tx: Tx, turn: Turn) -> Int {
+  types = access.room_types_to_regroup(turn)
   row.required(tx.execute_one<Int>("insert into {types} (merged_into) values (null) returning id"))
 }
 
 // Moves a code that shares its room type to a new one, and returns that one's id. The code stays
 // apart from all that it was decided against.
-pub fn split_off(edit tx: Tx, hotel: Recounted, room_code_id: Int) -> Int {
-  id = add(edit tx, hotel)
+pub fn split_off(edit tx: Tx, turn: Turn, room_code_id: Int) -> Int {
+  id = add(edit tx, turn)
   tx.must_change(
-    "update {access.room_codes_to_regroup(hotel)} set room_type_id = {id} where id = {room_code_id}"
+    "update {access.room_codes_to_regroup(turn)} set room_type_id = {id} where id = {room_code_id}"
   )
   id
 }
@@ -87,12 +86,12 @@ pub data Merged is Json { survivor: Int, duplicate: Int }
 // the two apart.
 pub fn merge_partners(
   edit tx: Tx,
-  hotel: Recounted,
+  turn: Turn,
   ours: [Room],
   theirs: [Room],
   apart: Set<Pair>,
 ) -> List<Merged> {
-  claim before absorb(_, _, a, b) { not doubts.are_kept_apart(a, b, apart) }
+  claim before absorb(_, _, a, b) { not pairing.are_kept_apart(a, b, apart) }
   claim before absorb(_, _, a, b) { pairing.are_identical(a, b) }
   claim before absorb(_, _, a, b) {
     every detail: Detail { not pairing.are_in_conflict(a, b, detail) }
@@ -111,7 +110,7 @@ pub fn merge_partners(
   claim every i in 0..ours.size {
     every j in 0..theirs.size {
       if pairing.are_partners(ours, i, theirs, j)
-          and not doubts.are_kept_apart(ours[i], theirs[j], apart) {
+          and not pairing.are_kept_apart(ours[i], theirs[j], apart) {
         result.has(Merged { survivor: ours[i].id, duplicate: theirs[j].id })
       }
     }
@@ -125,8 +124,8 @@ pub fn merge_partners(
   var merged = List<Merged>()
   for at, room in ours {
     partner = pairing.find_partner(ours, at, theirs) else continue
-    if doubts.is_kept_apart(room, theirs[partner], apart) { continue }
-    merged.push(absorb(edit tx, hotel, room, theirs[partner]))
+    if pairing.is_kept_apart(room, theirs[partner], apart) { continue }
+    merged.push(absorb(edit tx, turn, room, theirs[partner]))
   }
 
   merged
@@ -153,7 +152,7 @@ pub fn Refusal.as_error(self, prefix: error.Sentence = "") -> error.Error {
 }
 
 spec fn lacks_overrule(group: Group, apart: Set<Pair>) -> Bool {
-  doubts.any_known_to_differ(group.rooms, apart) and not group.overrule
+  pairing.any_known_to_differ(group.rooms, apart) and not group.overrule
 }
 
 spec fn accepts_conflicts(group: Group) -> Bool {
@@ -162,10 +161,12 @@ spec fn accepts_conflicts(group: Group) -> Bool {
   }
 }
 
+// Merges the rest of a group into its first room. An overrule only lets that go ahead. The
+// decisions that it overrules are ended with the turn, by `decision_store.end_overruled`.
 pub fn merge_by_hand(
   _editor: Editor,
   edit tx: Tx,
-  hotel: Recounted,
+  turn: Turn,
   group: Group,
   apart: Set<Pair>,
 ) -> List<Merged> {
@@ -193,7 +194,7 @@ pub fn merge_by_hand(
 
   claim absorb.calls.size <= group.rooms.size - 1
 
-  if not group.overrule and doubts.needs_overrule(group.rooms, apart) {
+  if not group.overrule and pairing.needs_overrule(group.rooms, apart) {
     fail Refusal.known_to_differ
   }
 
@@ -205,19 +206,19 @@ pub fn merge_by_hand(
 
   var merged = List<Merged>()
   for duplicate in group.rooms[1..] {
-    merged.push(absorb(edit tx, hotel, group.rooms[0], duplicate))
+    merged.push(absorb(edit tx, turn, group.rooms[0], duplicate))
   }
 
   merged
 }
 
-fn absorb(edit tx: Tx, hotel: Recounted, survivor: Room, duplicate: Room) -> Merged {
+fn absorb(edit tx: Tx, turn: Turn, survivor: Room, duplicate: Room) -> Merged {
   tx.must_change("""
-    update {access.room_codes_to_regroup(hotel)} set room_type_id = {survivor.id}
+    update {access.room_codes_to_regroup(turn)} set room_type_id = {survivor.id}
     where room_type_id = {duplicate.id}
     """)
   tx.must_change("""
-    update {access.room_types_to_regroup(hotel)} set merged_into = {survivor.id}
+    update {access.room_types_to_regroup(turn)} set merged_into = {survivor.id}
     where survivor_id = {duplicate.id}
     """)
   Merged { survivor: survivor.id, duplicate: duplicate.id }

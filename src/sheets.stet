@@ -8,15 +8,18 @@ import server/http
 import server/verbs { Verbs }
 import ./access { Editor }
 import ./combined
-import ./decision_store { Pair }
+import ./decision_store
 import ./details { Detail }
 import ./doubts
 import ./hotels
 import ./long_changes
-import ./pairing { Room }
+import ./pairing { Pair, Room }
 import ./room_types { Group, Merged }
 import ./sellers { SoldRoom }
 import ./suggestions { Suggestion }
+import ./turns { Turn }
+
+const max_kept_apart_at_once = 1000
 
 pub fn add_routes(edit router: http.Router<Text>) {
   router.query("GET /hotels/:id/review-sheet", show_sheet)
@@ -100,16 +103,16 @@ data Report is Json {
 }
 
 fn answer_sheet(editor: Editor, edit tx: Tx, id: Int, answer: Answer) -> Report {
-  claim before doubts.change_rooms(_, _, _) {
+  claim before turns.change_rooms(_, _, _) {
     any Contents.hash(_) returned hash { hash == answer.sheet_hash }
   }
 
   // The hotel is held before its rooms are read, so they're still the same at the commit.
-  claim before decision_store.pairs_kept_apart(_, hotel_id) { doubts.hold_hotel returned hotel_id }
-  claim before Contents.read(_, hotel_id, _) { doubts.hold_hotel returned hotel_id }
+  claim before decision_store.pairs_kept_apart(_, hotel_id) { turns.hold_hotel returned hotel_id }
+  claim before Contents.read(_, hotel_id, _) { turns.hold_hotel returned hotel_id }
 
   answer.check_ids()
-  hotel_id = doubts.hold_hotel(editor, edit tx, id)
+  hotel_id = turns.hold_hotel(editor, edit tx, id)
   apart = decision_store.pairs_kept_apart(edit tx, hotel_id)
   if Contents.read(edit tx, hotel_id, apart).hash() != answer.sheet_hash {
     fail error.conflict("the hotel has changed since that sheet was read", code: "sheet_changed")
@@ -118,17 +121,37 @@ fn answer_sheet(editor: Editor, edit tx: Tx, id: Int, answer: Answer) -> Report 
   rooms = Map.of(room_types.of_hotel(edit tx, hotel_id), room => (room.id, room))
   groups = answer.groups.map(group => group.among(rooms))
 
-  (decided, doubtful_pairs) = doubts.change_rooms(edit tx, hotel_id, (same, hotel) => {
+  (decided, doubtful_pairs) = turns.change_rooms(edit tx, hotel_id, (same, turn) => {
     // No room is in two groups, so merging one changes nothing that another is checked against.
     merged = groups.flat_map(group => {
-      room_types.merge_by_hand(editor, edit same, hotel, group, apart) catch refusal {
+      room_types.merge_by_hand(editor, edit same, turn, group, apart) catch refusal {
         fail refusal.as_error("in the group of room type {group.rooms[0].id}, ")
       }
     })
 
     if not answer.keep_rest_apart { return (merged, 0) }
-    (merged, doubts.keep_rest_apart(editor, edit same, hotel))
+    (merged, keep_rest_apart(editor, edit same, turn))
   })
 
   Report { hotel_id, merged_rooms: decided.0, kept_apart: decided.1, doubtful_pairs }
+}
+
+// Keeps each of the hotel's doubtful pairs apart, and returns how many there were.
+fn keep_rest_apart(editor: Editor, edit tx: Tx, turn: Turn) -> Int {
+  rooms = room_types.of_hotel(edit tx, turn.hotel_id)
+  pairs = doubts.undecided_pairs(rooms, decision_store.pairs_kept_apart(edit tx, turn.hotel_id))
+  if pairs.size > max_kept_apart_at_once {
+    fail error.conflict(
+      "that would keep {pairs.size} pairs apart, and the limit is {max_kept_apart_at_once}",
+      code: "too_many_pairs",
+    )
+  }
+
+  decision_store.keep_apart(
+    editor,
+    edit tx,
+    turn,
+    pairs.map(((i, j)) => (rooms[i].id, rooms[j].id)),
+  )
+  pairs.size
 }

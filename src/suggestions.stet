@@ -3,10 +3,9 @@
 import json { Json }
 import unicode
 import ./consensus
-import ./decision_store { Pair }
 import ./details { Beds, Capacity, Detail, View }
 import ./doubts
-import ./pairing { Room }
+import ./pairing { Pair, Room }
 
 pub data Suggestion is Json { room_types: List<Int>, missing: List<Detail> }
 

@@ -3,9 +3,9 @@ import server/db
 import server/scenarios
 import server/test_db
 import ../details { Details }
-import ../doubts
 import ../room_types
 import ../samples { garden_king, king, king_of_unknown_view, roll_in_king, twin }
+import ../turns
 import ./steps { duplicates, send_listing, send_room, with_server }
 
 with scenarios
@@ -88,7 +88,7 @@ test "a hotel's place in the review queue passes to its survivor" {
   })
 }
 
-test "rooms can't be changed while another hotel, or a merged listing, is the one being recounted" {
+test "rooms can't be changed in another hotel's turn, or a merged listing's" {
   with_server(() => {
     two = duplicates()
     _ = (send_room(two.atlas, "K", king), send_room(two.beacon, "K", king), two.merge())
@@ -107,8 +107,8 @@ test "rooms can't be changed while another hotel, or a merged listing, is the on
 
 fn split_and_recount(room_code_id: Int, hotel_id: Int) -> Int {
   (_, count) = db.transaction(tx => {
-    doubts.change_rooms(edit tx, hotel_id, (same, hotel) => {
-      room_types.split_off(edit same, hotel, room_code_id)
+    turns.change_rooms(edit tx, hotel_id, (same, turn) => {
+      room_types.split_off(edit same, turn, room_code_id)
     })
   })
 
