@@ -66,7 +66,7 @@ fn Standing.read(edit tx: Tx, hotel_id: Int) -> Standing {
     (ours, theirs) = (sides[part.ours_id], sides[part.theirs_id])
     for a in ours {
       for b in theirs {
-        if a != b { standing.pairs.add(Pair { low: min(a, b), high: max(a, b) }) }
+        if a != b { standing.pairs.add(Pair.of(a, b)) }
       }
     }
 
@@ -91,10 +91,10 @@ pub fn pairs_kept_apart(edit tx: Tx, hotel_id: Int) -> Set<Pair> {
 data RoomCodes is Row { room_type_id: Int, ids: List<Int> }
 
 // Each pair of room types gets a decision of its own.
-pub fn keep_apart(editor: Editor, edit tx: Tx, turn: Turn, rooms: [(Int, Int)]) {
+pub fn keep_apart(editor: Editor, edit tx: Tx, turn: Turn, pairs: [Pair]) {
   ids = tx.execute_all<Int>("""
     insert into {access.decisions_by(editor)} (editor_id)
-    select {editor.id} from generate_series(1, {rooms.size}::bigint) returning id
+    select {editor.id} from generate_series(1, {pairs.size}::bigint) returning id
     """)
   attach(edit tx, turn, ids)
 
@@ -103,8 +103,8 @@ pub fn keep_apart(editor: Editor, edit tx: Tx, turn: Turn, rooms: [(Int, Int)]) 
     from {access.room_codes_of_hotel(turn.hotel_id)} group by room_type_id
     """)
   codes = Map.of(found, room => (room.room_type_id, room.ids))
-  save(edit tx, turn, List.filled_by(rooms.size, i => {
-    (ids[i], Part { ours: codes[rooms[i].0], theirs: codes[rooms[i].1] })
+  save(edit tx, turn, List.filled_by(pairs.size, i => {
+    (ids[i], Part { ours: codes[pairs[i].low], theirs: codes[pairs[i].high] })
   }))
 }
 

@@ -21,38 +21,65 @@ pub fn add_routes(edit router: http.Router<Text>) {
   router.read("GET /review-queue", list_queue)
 }
 
-pub spec fn needs_review(rooms: [Room], apart: Set<Pair>, i: Int, j: Int) -> Bool {
-  0 <= i < j < rooms.size
-    and pairing.may_be_one_room(rooms[i], rooms[j])
-    and not apart.has(Pair { low: rooms[i].id, high: rooms[j].id })
+pub spec fn needs_review(a: Room, b: Room, apart: Set<Pair>) -> Bool {
+  pairing.may_be_one_room(a, b) and not pairing.are_kept_apart(a, b, apart)
 }
 
-spec fn comes_before(a: (Int, Int), b: (Int, Int)) -> Bool {
-  a.0 < b.0 or (a.0 == b.0 and a.1 < b.1)
+pub spec fn is_undecided(pair: Pair, rooms: [Room], apart: Set<Pair>) -> Bool {
+  any i in 0..rooms.size {
+    any j in i + 1..rooms.size {
+      pair.names(rooms[i], rooms[j]) and needs_review(rooms[i], rooms[j], apart)
+    }
+  }
+}
+
+spec fn comes_before(a: Pair, b: Pair) -> Bool {
+  a.low < b.low or (a.low == b.low and a.high < b.high)
 }
 
 // Each pair is there once, and in the order that a page's cursor relies on.
-spec fn are_in_order(pairs: [(Int, Int)]) -> Bool {
+spec fn are_in_order(pairs: [Pair]) -> Bool {
   every at in 1..pairs.size { comes_before(pairs[at - 1], pairs[at]) }
 }
 
-// Returns positions in `rooms`, which are in order of their ids.
-pub fn undecided_pairs(rooms: [Room], apart: Set<Pair>) -> List<(Int, Int)> {
-  claim every pair in result { needs_review(rooms, apart, pair.0, pair.1) }
+pub spec fn are_in_id_order(rooms: [Room]) -> Bool {
+  every i in 0..rooms.size {
+    every j in i + 1..rooms.size { rooms[i].id < rooms[j].id }
+  }
+}
+
+// It's enough to compare each room with the one before it.
+pub proof fn ids_rise(rooms: [Room]) {
+  require every at in 1..rooms.size { rooms[at - 1].id < rooms[at].id }
+  claim are_in_id_order(rooms)
+
+  if rooms.size > 1 { ids_rise(rooms[..rooms.size - 1]) }
+}
+
+pub fn undecided_pairs(rooms: [Room], apart: Set<Pair>) -> List<Pair> {
+  require every at in 1..rooms.size { rooms[at - 1].id < rooms[at].id }
+
+  claim every pair in result { is_undecided(pair, rooms, apart) }
   claim every i in 0..rooms.size {
-    every j in 0..rooms.size {
-      if needs_review(rooms, apart, i, j) { result.has((i, j)) }
+    every j in i + 1..rooms.size {
+      if needs_review(rooms[i], rooms[j], apart) { result.has(Pair.of(rooms[i].id, rooms[j].id)) }
     }
   }
 
   claim are_in_order(result)
 
-  var pairs = List<(Int, Int)>()
-  for i, room in rooms {
+  proof ids_rise(rooms)
+  var pairs = List<Pair>()
+  for i, a in rooms {
+    invariant are_in_order(pairs) and every pair in pairs { i > 0 and pair.low <= rooms[i - 1].id }
+
     for j in i + 1..rooms.size {
-      if pairing.is_doubtful(room, rooms[j])
-          and not apart.has(Pair { low: room.id, high: rooms[j].id }) {
-        pairs.push((i, j))
+      invariant are_in_order(pairs) and every pair in pairs {
+        pair.low < a.id or (pair.low == a.id and pair.high <= rooms[j - 1].id)
+      }
+
+      if pairing.is_doubtful(a, rooms[j]) and not pairing.is_kept_apart(a, rooms[j], apart) {
+        pairs.push(Pair.of(a.id, rooms[j].id))
       }
     }
   }
@@ -86,10 +113,13 @@ fn explain(a: Room, b: Room) -> Doubt {
 // `after` is the ids of the last pair that was seen, as in "12-40".
 data Cursor is http.Query { after: Text? = none }
 
-fn Cursor.last_seen(self) -> (Int, Int)? {
-  after = @after else return (0, 0)
-  (low, high) = after.cut('-')
-  (try low.to_int(), try (try high).to_int())
+fn Cursor.last_seen(self) -> Pair? {
+  after = @after else return Pair.of(0, 0)
+  (first, second) = after.cut('-')
+  (low, high) = (try first.to_int(), try (try second).to_int())
+
+  // A caller may send any two numbers. No pair's second id is under its first, so this skips none.
+  Pair { low, high: max(low, high) }
 }
 
 fn list_doubts(_: Editor, edit tx: Tx, id: Int, cursor: Cursor) -> Page<Doubt> {
@@ -98,8 +128,9 @@ fn list_doubts(_: Editor, edit tx: Tx, id: Int, cursor: Cursor) -> Page<Doubt> {
   rooms = room_types.of_hotel(edit tx, hotel_id)
   pairs = undecided_pairs(rooms, decision_store.pairs_kept_apart(edit tx, hotel_id))
 
-  unseen = pairs[pairs.partition_point(((i, j)) => (rooms[i].id, rooms[j].id) <= last_seen)..]
-  items = unseen.first_items(page_size).map(((i, j)) => explain(rooms[i], rooms[j]))
+  unseen = pairs[pairs.partition_point(pair => pair <= last_seen)..]
+  by_id = Map.of(rooms, room => (room.id, room))
+  items = unseen.first_items(page_size).map(pair => explain(by_id[pair.low], by_id[pair.high]))
   next: Text? = if unseen.size > page_size and items.last() is some(last) {
     "{last.room_types[0]}-{last.room_types[1]}"
   } else {

@@ -10,8 +10,15 @@ pub data Source { listing_id: Int, details: Details }
 // supplier's word never fills in for another's silence.
 pub data Room { id: Int, sources: List<Source> } where sources.size > 0
 
-// The ids of two room types.
-pub data Pair is Json { low: Int, high: Int }
+// The ids of two room types. The lower comes first, so that a pair can only be written one way.
+pub data Pair is Json { low: Int, high: Int } where low <= high
+pub Pair is Ordered
+
+pub fn Pair.of(a: Int, b: Int) -> Pair { Pair { low: min(a, b), high: max(a, b) } }
+
+pub spec fn Pair.names(self, a: Room, b: Room) -> Bool {
+  (@low == a.id and @high == b.id) or (@low == b.id and @high == a.id)
+}
 
 // Every supplier of one room says just what every supplier of the other does, and omits nothing.
 pub spec fn are_identical(a: Room, b: Room) -> Bool {
@@ -205,13 +212,13 @@ pub fn must_leave(before: Details, after: Details, others: [Details]) -> Bool {
 }
 
 pub spec fn are_kept_apart(a: Room, b: Room, apart: Set<Pair>) -> Bool {
-  apart.has(Pair { low: a.id, high: b.id }) or apart.has(Pair { low: b.id, high: a.id })
+  any pair in apart { pair.names(a, b) }
 }
 
 pub fn is_kept_apart(a: Room, b: Room, apart: Set<Pair>) -> Bool {
   claim result == are_kept_apart(a, b, apart)
 
-  apart.has(Pair { low: a.id, high: b.id }) or apart.has(Pair { low: b.id, high: a.id })
+  apart.has(Pair.of(a.id, b.id))
 }
 
 pub spec fn are_known_to_differ(a: Room, b: Room, apart: Set<Pair>) -> Bool {

@@ -7,7 +7,7 @@ import server/verbs { Verbs }
 import ./access { Editor }
 import ./decision_store
 import ./details { Detail }
-import ./pairing { Room }
+import ./pairing { Pair, Room }
 import ./room_types { Group, Merged }
 import ./turns
 
@@ -33,7 +33,7 @@ data KeepApart is Json { other: Int }
 fn keep_apart(editor: Editor, edit tx: Tx, id: Int, decision: KeepApart) {
   hotel_id = hotel_of_pair(edit tx, id, decision.other)
   _ = turns.change_rooms(edit tx, hotel_id, (same, turn) => {
-    decision_store.keep_apart(editor, edit same, turn, [(id, decision.other)])
+    decision_store.keep_apart(editor, edit same, turn, [Pair.of(id, decision.other)])
   })
 }
 
@@ -69,7 +69,7 @@ fn split_room(editor: Editor, edit tx: Tx, id: Int, split: Split) -> NewRoomType
   (room_type_id, _) = turns.change_rooms(edit tx, hotel_id, (same, turn) => {
     decision_store.let_off(editor, edit same, turn, split.room_code_id)
     own = room_types.split_off(edit same, turn, split.room_code_id)
-    decision_store.keep_apart(editor, edit same, turn, [(id, own)])
+    decision_store.keep_apart(editor, edit same, turn, [Pair.of(id, own)])
     own
   })
 

@@ -34,7 +34,7 @@ data Contents is Json { rooms: List<SoldRoom>, kept_apart: List<Pair>, listing_i
 fn Contents.read(edit tx: Tx, hotel_id: Int, apart: Set<Pair>) -> Contents {
   Contents {
     rooms: sellers.by_room_type(edit tx, hotel_id),
-    kept_apart: apart.keys().sorted_by(pair => (pair.low, pair.high)),
+    kept_apart: apart.keys().sorted(),
     listing_ids: tx.all<Int>(
       "select listing_id from {access.room_codes_of_hotel(hotel_id)} order by id"
     ),
@@ -65,7 +65,7 @@ fn show_sheet(_: Editor, edit tx: Tx, id: Int) -> Sheet {
   sheet_hash = contents.hash()
   rooms = room_types.of_hotel(edit tx, hotel_id)
   (doubtful_pairs, suggested) =
-    suggestions.suggest(rooms, contents.rooms.map(room => room.name()), apart)
+    suggestions.suggest(rooms, Map.of(contents.rooms, room => (room.id, copy room.name())), apart)
 
   Sheet {
     hotel_id,
@@ -147,11 +147,6 @@ fn keep_rest_apart(editor: Editor, edit tx: Tx, turn: Turn) -> Int {
     )
   }
 
-  decision_store.keep_apart(
-    editor,
-    edit tx,
-    turn,
-    pairs.map(((i, j)) => (rooms[i].id, rooms[j].id)),
-  )
+  decision_store.keep_apart(editor, edit tx, turn, pairs)
   pairs.size
 }

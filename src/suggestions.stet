@@ -50,19 +50,21 @@ fn sorted_words(name: Str) -> List<Text> {
   words.sorted()
 }
 
-spec fn are_all_listed(set: [Int], pairs: [(Int, Int)]) -> Bool {
+spec fn are_all_listed(set: [Room], pairs: [Pair]) -> Bool {
   every x in 0..set.size {
-    every y in x + 1..set.size { pairs.has((set[x], set[y])) }
+    every y in x + 1..set.size {
+      any pair in pairs { pair.low == set[x].id and pair.high == set[y].id }
+    }
   }
 }
 
 // Looking a pair up is much quicker than comparing its rooms again.
-fn are_all_doubtful(set: [Int], doubtful: [(Int, Int)]) -> Bool {
+fn are_all_doubtful(set: [Room], doubtful: [Pair]) -> Bool {
   claim if result { are_all_listed(set, doubtful) }
 
-  for x, i in set {
+  for x, room in set {
     for y in x + 1..set.size {
-      wanted = (i, set[y])
+      wanted = Pair { low: room.id, high: set[y].id }
       if doubtful.get(doubtful.partition_point(pair => pair < wanted)) != some(wanted) {
         return false
       }
@@ -72,75 +74,77 @@ fn are_all_doubtful(set: [Int], doubtful: [(Int, Int)]) -> Bool {
   true
 }
 
+// The name of each room type, by its id.
+pub type Names = Map<Int, Text>
+
 // Returns a set of alike rooms whole if it can, or else those of its parts that it can.
-fn divide(alike: [Int], names: [Str], doubtful: [(Int, Int)]) -> List<List<Int>> {
+fn divide(alike: [Room], names: Names, doubtful: [Pair]) -> List<List<Room>> {
   claim every set in result {
-    are_all_listed(set, doubtful) and every i in set { alike.has(i) }
+    are_all_listed(set, doubtful) and every room in set { alike.has(room) }
   }
 
   if are_all_doubtful(alike, doubtful) { return [copy alike] }
-  var sets = List<List<Int>>()
-  for _, part in alike.group_by(i => sorted_words(names[i])) {
+  var sets = List<List<Room>>()
+  for _, part in alike.group_by(room => sorted_words(names[room.id])) {
     if are_all_doubtful(part, doubtful) { sets.push(part) }
   }
 
   sets
 }
 
-spec fn may_be_joined(rooms: [Room], apart: Set<Pair>, i: Int, j: Int) -> Bool {
-  0 <= i < j < rooms.size
-    and not pairing.are_sold_separately(rooms[i], rooms[j])
-    and not apart.has(Pair { low: rooms[i].id, high: rooms[j].id })
-    and every detail: Detail { not pairing.are_in_conflict(rooms[i], rooms[j], detail) }
+spec fn may_be_joined(a: Room, b: Room, apart: Set<Pair>) -> Bool {
+  a.id < b.id
+    and not pairing.are_sold_separately(a, b)
+    and not pairing.are_kept_apart(a, b, apart)
+    and every detail: Detail { not pairing.are_in_conflict(a, b, detail) }
 }
 
-spec fn is_safe(rooms: [Room], apart: Set<Pair>, set: [Int]) -> Bool {
-  every x in 0..set.size {
-    every y in x + 1..set.size { may_be_joined(rooms, apart, set[x], set[y]) }
+spec fn is_safe(set: [Room], rooms: [Room], apart: Set<Pair>) -> Bool {
+  (every room in set { rooms.has(room) }) and every x in 0..set.size {
+    every y in x + 1..set.size { may_be_joined(set[x], set[y], apart) }
   }
 }
 
-// Returns the number of doubtful pairs, and the sets to suggest, as positions in `rooms`.
-fn find_sets(rooms: [Room], names: [Str], apart: Set<Pair>) -> (Int, List<List<Int>>) {
-  claim every set in result.1 { is_safe(rooms, apart, set) }
+// Returns the number of doubtful pairs, and the sets to suggest.
+fn find_sets(rooms: [Room], names: Names, apart: Set<Pair>) -> (Int, List<List<Room>>) {
+  claim every set in result.1 { is_safe(set, rooms, apart) }
 
   doubtful = doubts.undecided_pairs(rooms, apart)
-  var sets = List<List<Int>>()
-  for key, alike in List.filled_by(rooms.size, i => i).group_by(i => likeness(rooms[i])) {
+  proof doubts.ids_rise(rooms)
+  var sets = List<List<Room>>()
+  for key, alike in rooms.group_by(room => likeness(room)) {
     shared = key else continue
-    prove every i in alike { 0 <= i < rooms.size and states(rooms[i], shared) }
+    prove every room in alike { rooms.has(room) and states(room, shared) }
     parts = divide(alike, names, doubtful)
-    prove every set in parts { is_safe(rooms, apart, set) }
+    prove every set in parts { is_safe(set, rooms, apart) }
     sets.append(parts)
   }
 
-  (doubtful.size, sets.filter(set => set.size >= 2).sorted_by(set => set[0]))
+  (doubtful.size, sets.filter(set => set.size >= 2).sorted_by(set => set[0].id))
 }
 
-fn describe(rooms: [Room], set: [Int]) -> Suggestion {
+fn describe(set: [Room]) -> Suggestion {
   claim result.room_types.size == set.size
-  claim every x, i in set { result.room_types[x] == rooms[i].id }
+  claim every x, room in set { result.room_types[x] == room.id }
   claim every detail: Detail {
-    result.missing.has(detail) == any i in set { pairing.is_missing(rooms[i], detail) }
+    result.missing.has(detail) == any room in set { pairing.is_missing(room, detail) }
   }
 
   Suggestion {
-    room_types: set.map(i => rooms[i].id),
-    missing: Detail.all.filter(detail => set.any(i => rooms[i].lacks(detail))),
+    room_types: set.map(room => room.id),
+    missing: Detail.all.filter(detail => set.any(room => room.lacks(detail))),
   }
 }
 
-// `rooms` are in order of their ids, and each has its name in `names`. This also returns the number
-// of doubtful pairs, which take too long to find twice.
-pub fn suggest(rooms: [Room], names: [Str], apart: Set<Pair>) -> (Int, List<Suggestion>) {
+// `rooms` are in order of their ids. This also returns the number of doubtful pairs, which take too
+// long to find twice.
+pub fn suggest(rooms: [Room], names: Names, apart: Set<Pair>) -> (Int, List<Suggestion>) {
   claim every one in result.1 {
     every x in 0..one.room_types.size {
       every y in x + 1..one.room_types.size {
-        any i in 0..rooms.size {
-          any j in 0..rooms.size {
-            may_be_joined(rooms, apart, i, j)
-              and rooms[i].id == one.room_types[x]
-              and rooms[j].id == one.room_types[y]
+        any a in rooms {
+          any b in rooms {
+            may_be_joined(a, b, apart) and a.id == one.room_types[x] and b.id == one.room_types[y]
           }
         }
       }
@@ -148,5 +152,5 @@ pub fn suggest(rooms: [Room], names: [Str], apart: Set<Pair>) -> (Int, List<Sugg
   }
 
   (doubtful_pairs, sets) = find_sets(rooms, names, apart)
-  (doubtful_pairs, sets.map(set => describe(rooms, set)))
+  (doubtful_pairs, sets.map(set => describe(set)))
 }
