@@ -11,7 +11,7 @@ spec fn has_pair(parts: [Part], a: Int, b: Int) -> Bool {
   any part in parts { part.has_pair(a, b) }
 }
 
-pub fn Part.flipped(self) -> Part { Part { ours: @theirs, theirs: @ours } }
+fn Part.flipped(self) -> Part { Part { ours: @theirs, theirs: @ours } }
 
 // Adds a part, unless it has no pairs.
 fn add(edit parts: List<Part>, take part: Part) {
@@ -86,9 +86,37 @@ pub fn Part.after_merge(self, rooms: RoomsOfCodes) -> List<Part> {
   left
 }
 
-// Returns what's left of a part once `code`, which is one of `ours`, is no longer kept from
-// `freed`.
-pub fn Part.after_split(self, code: Int, freed: Set<Int>) -> List<Part> {
+// An editor's split says that a code never belonged in its room type. So where a decision also
+// keeps a room from a code that stays behind, it's taken to be about that one, and the code that
+// leaves is let off. Returns those rooms. Against any other, the code that leaves keeps the
+// decision.
+pub fn rooms_to_let_off(decision: [Part], leaving: Int, rooms: RoomsOfCodes) -> Set<Int> {
+  var found = Set<Int>()
+  for part in decision {
+    if any_stays(part.ours, leaving, rooms) { found.add_all(rooms_of(part.theirs, rooms)) }
+    if any_stays(part.theirs, leaving, rooms) { found.add_all(rooms_of(part.ours, rooms)) }
+  }
+
+  found
+}
+
+fn any_stays(codes: [Int], leaving: Int, rooms: RoomsOfCodes) -> Bool {
+  room = rooms[leaving]
+  codes.any(code => code != leaving and rooms[code] == room)
+}
+
+// Returns what's left of a part once `code` is no longer kept from the room types in `against`, or
+// none if the part didn't keep it from any of them.
+pub fn Part.let_off(self, code: Int, against: Set<Int>, rooms: RoomsOfCodes) -> List<Part>? {
+  if not @ours.has(code) and not @theirs.has(code) { return none }
+  part = if @ours.has(code) { self } else { @flipped() }
+  freed = Set.of(part.theirs.filter(other => against.has(rooms[other])))
+  if freed.is_empty() { none } else { part.after_split(code, freed) }
+}
+
+// Returns what's left of a part once `code`, which is one of `ours`, is no longer kept from the
+// codes in `freed`.
+fn Part.after_split(self, code: Int, freed: Set<Int>) -> List<Part> {
   require @ours.has(code)
   claim every a: Int {
     every b: Int {

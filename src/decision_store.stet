@@ -39,6 +39,12 @@ fn Saved.part(self, saved: SavedPart) -> Part {
   Part { ours: copy @codes(saved.ours_id), theirs: copy @codes(saved.theirs_id) }
 }
 
+fn Saved.all_codes(self) -> List<Int> {
+  var named = Set<Int>()
+  for _, codes in @sets { named.extend(codes) }
+  named.keys()
+}
+
 fn Saved.decisions_on(self, code: Int) -> Set<Int> {
   naming = @parts.filter(part => @codes(part.ours_id).has(code) or @codes(part.theirs_id).has(code))
   Set.of(naming.map(part => part.decision_id))
@@ -154,6 +160,9 @@ fn replace_parts(edit tx: Tx, turn: Turn, replacements: [Replacement]) {
 // Ends each decision between the codes that a merge has brought together, so that it doesn't come
 // back if they part. Returns the pairs of room types that are still kept apart.
 pub fn end_overruled(edit tx: Tx, turn: Turn) -> Set<Pair> {
+  // One round ends them all, and a second finds nothing left. The exception is a part that an
+  // answer for another hotel replaced first, whose replacements are only seen by reading again. So
+  // each further round follows such an answer's commit, and every one of those ends some pairs.
   loop {
     Standing { pairs: apart, overruled } = take Standing.read(edit tx, turn.hotel_id)
     if overruled.is_empty() { return apart }
@@ -166,36 +175,22 @@ pub fn follow_move(edit tx: Tx, from: Turn, to: Turn, code: Int) {
   attach(edit tx, to, Saved.read(edit tx, from.hotel_id).decisions_on(code).keys())
 }
 
-// An editor's split says that a code never belonged in its room type. So it's let off each decision
-// that a code which stays still holds against the same room. Call this before the code leaves.
+// Ends what an editor's split of a code ends of the decisions on it. Call this before the code
+// leaves its room type.
 pub fn let_off(_editor: Editor, edit tx: Tx, turn: Turn, code: Int) {
   saved = Saved.read(edit tx, turn.hotel_id)
-  decisions = saved.decisions_on(code)
-  if decisions.is_empty() { return }
+  decision_ids = saved.decisions_on(code)
+  if decision_ids.is_empty() { return }
 
-  var named = Set<Int>()
-  for _, codes in saved.sets { named.extend(codes) }
-  rooms = read_rooms(edit tx, access.room_codes().where("id = any({named.keys()})"))
-  staying = Set.of(named.keys().filter(other => other != code and rooms[other] == rooms[code]))
-
+  rooms = read_rooms(edit tx, access.room_codes().where("id = any({saved.all_codes()})"))
   var replacements = List<Replacement>()
-  on_code = saved.parts.filter(part => decisions.has(part.decision_id))
-  for _, decision in on_code.group_by(part => part.decision_id) {
-    sides =
-      decision.flat_map(one => [(one, saved.part(one)), (one, saved.part(one).flipped())].list())
-    var held = Set<Int>()
-    for (_, side) in sides {
-      if side.ours.any(other => staying.has(other)) {
-        held.add_all(decision_parts.rooms_of(side.theirs, rooms))
-      }
-    }
-
-    for (one, side) in sides {
-      if not side.ours.has(code) { continue }
-      freed = Set.of(side.theirs.filter(other => held.has(rooms[other])))
-      if not freed.is_empty() {
-        replacements.push(Replacement { saved: one, left: side.after_split(code, freed) })
-      }
+  on_code = saved.parts.filter(part => decision_ids.has(part.decision_id))
+  for _, saved_parts in on_code.group_by(part => part.decision_id) {
+    decision = saved_parts.map(one => saved.part(one))
+    against = decision_parts.rooms_to_let_off(decision, code, rooms)
+    for one in saved_parts {
+      left = saved.part(one).let_off(code, against, rooms) else continue
+      replacements.push(Replacement { saved: one, left })
     }
   }
 
