@@ -15,7 +15,7 @@ import ./hotels
 import ./long_changes
 import ./pairing { Pair, Room }
 import ./room_types { Group, Merged }
-import ./sellers { SoldRoom }
+import ./sellers { SoldCode, SoldRoom }
 import ./suggestions { Suggestion }
 import ./turns { Turn }
 
@@ -26,26 +26,37 @@ pub fn add_routes(edit router: http.Router<Text>) {
   long_changes.add_route(edit router, "POST /hotels/:id/decisions", answer_sheet)
 }
 
-// All that an editor's answer depends on. `kept_apart` is in order, so that its hash doesn't depend
-// on how the decisions are stored. `listing_ids` has each code's listing, in order of the codes'
-// ids, since a move within the hotel changes which rooms are sold separately.
-data Contents is Json { rooms: List<SoldRoom>, kept_apart: List<Pair>, listing_ids: List<Int> }
+// All that a sheet shows and an answer depends on, from one reading of the hotel's codes.
+data Contents { shown: List<SoldRoom>, rooms: List<Room>, apart: Set<Pair>, hash: Text }
 
-fn Contents.read(edit tx: Tx, hotel_id: Int, apart: Set<Pair>) -> Contents {
-  Contents {
-    rooms: sellers.by_room_type(edit tx, hotel_id),
-    kept_apart: apart.keys().sorted(),
-    listing_ids: tx.all<Int>(
-      "select listing_id from {access.room_codes_of_hotel(hotel_id)} order by id"
-    ),
+fn Contents.read(edit tx: Tx, hotel_id: Int) -> Contents {
+  apart = decision_store.pairs_kept_apart(edit tx, hotel_id)
+  codes = sellers.codes_of_hotel(edit tx, hotel_id)
+  rooms = sellers.as_rooms(codes)
+  hashed = Hashed.of(codes, apart)
+  hash = hashed.hash()
+  Contents { shown: take hashed.rooms, rooms, apart, hash }
+}
+
+// What a sheet's hash is made from. Any change to this form would refuse the answers to sheets that
+// were read before an upgrade.
+data Hashed is Json { rooms: List<SoldRoom>, kept_apart: List<Pair>, listing_ids: List<Int> }
+
+fn Hashed.of(take codes: List<SoldCode>, apart: Set<Pair>) -> Hashed {
+  // A move within the hotel changes which rooms are sold separately, so each code's listing counts.
+  listings = codes.map(code => (code.seller.room_code_id, code.listing_id)).sorted()
+  Hashed {
+    rooms: sellers.as_sold_rooms(codes),
+    kept_apart: apart.keys().sorted(),  // so that the way decisions are stored doesn't count
+    listing_ids: listings.map(((_, listing_id)) => listing_id),
   }
 }
 
-fn Contents.hash(self) -> Text { codec.hex(sha256.sha256(@as_text())) }
+fn Hashed.hash(self) -> Text { codec.hex(sha256.sha256(@as_text())) }
 
-// No part of the contents is left out of what's hashed.
-fn Contents.as_text(self) -> Text {
-  claim json.try_decode<Contents>(result) == self
+// No part is left out of the text.
+fn Hashed.as_text(self) -> Text {
+  claim json.try_decode<Hashed>(result) == self
 
   json.encode(self)
 }
@@ -58,22 +69,24 @@ data Sheet is Json {
   sheet_hash: Text,
 }
 
-fn show_sheet(_: Editor, edit tx: Tx, id: Int) -> Sheet {
-  hotel_id = hotels.find(edit tx, id).id
-  apart = decision_store.pairs_kept_apart(edit tx, hotel_id)
-  contents = Contents.read(edit tx, hotel_id, apart)
-  sheet_hash = contents.hash()
-  rooms = room_types.of_hotel(edit tx, hotel_id)
-  (doubtful_pairs, suggested) =
-    suggestions.suggest(rooms, Map.of(contents.rooms, room => (room.id, copy room.name())), apart)
+fn Contents.as_sheet(self, hotel_id: Int) -> Sheet {
+  claim every one in result.suggestions { suggestions.is_safe(one, @rooms, @apart) }
 
+  doubtful = doubts.undecided_pairs(@rooms, @apart)
+  proof doubts.ids_rise(@rooms)
+  names = Map.of(@shown, room => (room.id, copy room.name()))
   Sheet {
     hotel_id,
-    room_types: contents.rooms.map(room => combined.combine(room)),
-    doubtful_pairs,
-    suggestions: suggested,
-    sheet_hash,
+    room_types: @shown.map(room => combined.combine(room)),
+    doubtful_pairs: doubtful.size,
+    suggestions: suggestions.suggest(@rooms, names, doubtful),
+    sheet_hash: @hash,
   }
+}
+
+fn show_sheet(_: Editor, edit tx: Tx, id: Int) -> Sheet {
+  hotel_id = hotels.find(edit tx, id).id
+  Contents.read(edit tx, hotel_id).as_sheet(hotel_id)
 }
 
 data SentGroup { room_types: List<Int>, accept: List<Detail> = [], overrule: Bool = false }
@@ -104,22 +117,22 @@ data Report is Json {
 
 fn answer_sheet(editor: Editor, edit tx: Tx, id: Int, answer: Answer) -> Report {
   claim before turns.change_rooms(_, _, _) {
-    any Contents.hash(_) returned hash { hash == answer.sheet_hash }
+    any Hashed.hash(_) returned hash { hash == answer.sheet_hash }
   }
 
   // The hotel is held before its rooms are read, so they're still the same at the commit.
   claim before decision_store.pairs_kept_apart(_, hotel_id) { turns.hold_hotel returned hotel_id }
-  claim before Contents.read(_, hotel_id, _) { turns.hold_hotel returned hotel_id }
+  claim before Contents.read(_, hotel_id) { turns.hold_hotel returned hotel_id }
 
   answer.check_ids()
   hotel_id = turns.hold_hotel(editor, edit tx, id)
-  apart = decision_store.pairs_kept_apart(edit tx, hotel_id)
-  if Contents.read(edit tx, hotel_id, apart).hash() != answer.sheet_hash {
+  Contents { rooms, apart, hash, .. } = take Contents.read(edit tx, hotel_id)
+  if hash != answer.sheet_hash {
     fail error.conflict("the hotel has changed since that sheet was read", code: "sheet_changed")
   }
 
-  rooms = Map.of(room_types.of_hotel(edit tx, hotel_id), room => (room.id, room))
-  groups = answer.groups.map(group => group.among(rooms))
+  by_id = Map.of(rooms, room => (room.id, room))
+  groups = answer.groups.map(group => group.among(by_id))
 
   (decided, doubtful_pairs) = turns.change_rooms(edit tx, hotel_id, (same, turn) => {
     // No room is in two groups, so merging one changes nothing that another is checked against.

@@ -4,7 +4,6 @@ import json { Json }
 import unicode
 import ./consensus
 import ./details { Beds, Capacity, Detail, View }
-import ./doubts
 import ./pairing { Pair, Room }
 
 pub data Suggestion is Json { room_types: List<Int>, missing: List<Detail> }
@@ -50,11 +49,13 @@ fn sorted_words(name: Str) -> List<Text> {
   words.sorted()
 }
 
+spec fn is_listed(a: Room, b: Room, pairs: [Pair]) -> Bool {
+  any pair in pairs { pair.low == a.id and pair.high == b.id }
+}
+
 spec fn are_all_listed(set: [Room], pairs: [Pair]) -> Bool {
   every x in 0..set.size {
-    every y in x + 1..set.size {
-      any pair in pairs { pair.low == set[x].id and pair.high == set[y].id }
-    }
+    every y in x + 1..set.size { is_listed(set[x], set[y], pairs) }
   }
 }
 
@@ -92,35 +93,32 @@ fn divide(alike: [Room], names: Names, doubtful: [Pair]) -> List<List<Room>> {
   sets
 }
 
-spec fn may_be_joined(a: Room, b: Room, apart: Set<Pair>) -> Bool {
-  a.id < b.id
-    and not pairing.are_sold_separately(a, b)
-    and not pairing.are_kept_apart(a, b, apart)
-    and every detail: Detail { not pairing.are_in_conflict(a, b, detail) }
+// The two are a doubtful pair, and not because they conflict.
+spec fn go_together(a: Room, b: Room, doubtful: [Pair]) -> Bool {
+  is_listed(a, b, doubtful)
+    and not pairing.are_in_conflict(a, b, :capacity)
+    and not pairing.are_in_conflict(a, b, :view)
 }
 
-spec fn is_safe(set: [Room], rooms: [Room], apart: Set<Pair>) -> Bool {
+spec fn all_go_together(set: [Room], rooms: [Room], doubtful: [Pair]) -> Bool {
   (every room in set { rooms.has(room) }) and every x in 0..set.size {
-    every y in x + 1..set.size { may_be_joined(set[x], set[y], apart) }
+    every y in x + 1..set.size { go_together(set[x], set[y], doubtful) }
   }
 }
 
-// Returns the number of doubtful pairs, and the sets to suggest.
-fn find_sets(rooms: [Room], names: Names, apart: Set<Pair>) -> (Int, List<List<Room>>) {
-  claim every set in result.1 { is_safe(set, rooms, apart) }
+fn find_sets(rooms: [Room], names: Names, doubtful: [Pair]) -> List<List<Room>> {
+  claim every set in result { all_go_together(set, rooms, doubtful) }
 
-  doubtful = doubts.undecided_pairs(rooms, apart)
-  proof doubts.ids_rise(rooms)
   var sets = List<List<Room>>()
   for key, alike in rooms.group_by(room => likeness(room)) {
     shared = key else continue
     prove every room in alike { rooms.has(room) and states(room, shared) }
     parts = divide(alike, names, doubtful)
-    prove every set in parts { is_safe(set, rooms, apart) }
+    prove every set in parts { all_go_together(set, rooms, doubtful) }
     sets.append(parts)
   }
 
-  (doubtful.size, sets.filter(set => set.size >= 2).sorted_by(set => set[0].id))
+  sets.filter(set => set.size >= 2).sorted_by(set => set[0].id)
 }
 
 fn describe(set: [Room]) -> Suggestion {
@@ -136,21 +134,39 @@ fn describe(set: [Room]) -> Suggestion {
   }
 }
 
-// `rooms` are in order of their ids. This also returns the number of doubtful pairs, which take too
-// long to find twice.
-pub fn suggest(rooms: [Room], names: Names, apart: Set<Pair>) -> (Int, List<Suggestion>) {
-  claim every one in result.1 {
+// `rooms` are in order of their ids, and `doubtful` is what `doubts.undecided_pairs` found of them.
+pub fn suggest(rooms: [Room], names: Names, doubtful: [Pair]) -> List<Suggestion> {
+  claim every one in result {
     every x in 0..one.room_types.size {
       every y in x + 1..one.room_types.size {
         any a in rooms {
           any b in rooms {
-            may_be_joined(a, b, apart) and a.id == one.room_types[x] and b.id == one.room_types[y]
+            go_together(a, b, doubtful) and a.id == one.room_types[x] and b.id == one.room_types[y]
           }
         }
       }
     }
   }
 
-  (doubtful_pairs, sets) = find_sets(rooms, names, apart)
-  (doubtful_pairs, sets.map(set => describe(set)))
+  find_sets(rooms, names, doubtful).map(set => describe(set))
+}
+
+spec fn may_be_joined(a: Room, b: Room, apart: Set<Pair>) -> Bool {
+  a.id < b.id
+    and not pairing.are_sold_separately(a, b)
+    and not pairing.are_kept_apart(a, b, apart)
+    and every detail: Detail { not pairing.are_in_conflict(a, b, detail) }
+}
+
+// What sheets.stet proves of each suggestion that it shows.
+pub spec fn is_safe(one: Suggestion, rooms: [Room], apart: Set<Pair>) -> Bool {
+  every x in 0..one.room_types.size {
+    every y in x + 1..one.room_types.size {
+      any a in rooms {
+        any b in rooms {
+          may_be_joined(a, b, apart) and a.id == one.room_types[x] and b.id == one.room_types[y]
+        }
+      }
+    }
+  }
 }
