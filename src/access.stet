@@ -179,7 +179,12 @@ pub fn room_types() -> Rows<RoomTypes> { RoomTypes.rows().read_only() }
 pub fn room_codes() -> Rows<RoomCodes> { RoomCodes.rows().read_only() }
 
 pub fn room_codes_of_hotel(hotel_id: Int) -> Rows<RoomCodes> {
-  room_codes().where("listing_id in (select id from {listings()} where hotel_id = {hotel_id})")
+  lockable_room_codes(hotel_id).read_only()
+}
+
+// Rows that are read-only can't be locked.
+fn lockable_room_codes(hotel_id: Int) -> Writable<RoomCodes, Everyone> {
+  RoomCodes.rows().where("listing_id in (select id from {listings()} where hotel_id = {hotel_id})")
 }
 
 // Postgres would answer `in (select …)` by reading all of the hotel's listings, for each merge.
@@ -220,9 +225,7 @@ pub fn reword_room(supplier: Supplier, edit tx: Tx, id: Int, name: Str, descript
 
 // Makes other writes to a hotel's codes wait for this transaction. Offers and reservations don't.
 pub fn lock_room_codes(_editor: Editor, edit tx: Tx, hotel_id: Int) {
-  codes = RoomCodes.rows()
-    .where("listing_id in (select id from {listings()} where hotel_id = {hotel_id})")
-  _ = tx.all<Int>("select id from {codes} order by id for no key update")
+  _ = tx.all<Int>("select id from {lockable_room_codes(hotel_id)} order by id for no key update")
 }
 
 // package.stet lets only room_types.stet change how codes are grouped.

@@ -1,4 +1,29 @@
-// The tables, and the rules that the database keeps whichever route writes to them.
+// The tables, and the rules that the database keeps whichever route writes to them. The migrations
+// below are their history. Today's tables are these:
+//
+// - account: someone who can sign in, with their role and their token's hash.
+// - listing: a hotel as one supplier sent it. A hotel is a listing that hasn't been merged into
+//   another, together with those that were merged into it, which all have its id as `hotel_id`.
+// - listing_manager: a manager of whichever hotel a listing is in.
+// - room_code: a room as one supplier describes it, in one listing and one room type.
+// - room_type: the codes that are known to be the same room. One that's merged away stays, so that
+//   its id leads to the survivor.
+// - decision: one editor's choice to keep two rooms apart.
+// - decision_part: keeps each code of one set from each code of another, for one decision.
+// - code_set: such a set of codes, which is never changed.
+// - decision_listing: finds a decision from each hotel that has had any of its codes.
+// - review_queue: the number of doubtful pairs in each hotel that has some.
+// - hotel_turn: the row that each change to a hotel's rooms writes first.
+// - offer: a price for a room code. It reaches its room type and its hotel through that code.
+// - reservation and review: these name the code too, for its room type, but belong to the hotel of
+//   the listing that was promised.
+//
+// The server library also has a table of idempotency keys.
+//
+// These are retired. Nothing reads or writes them but the migrations, and a later release can drop
+// them:
+// - the tables kept_apart and decision_code, which held decisions in two earlier forms
+// - the column decision.original_id, and the rows that have one, which were copies of a decision
 import server/db
 import server/db_rules
 import server/idempotency_sql
@@ -23,9 +48,6 @@ pub Migrations is db.Schema {
         insert into account (name, role) values ('admin', 'admin')
         """,
     ),
-
-    // A listing is a hotel as one supplier sent it. A hotel is a listing that hasn't been merged
-    // into another, together with those that were merged into it.
     db.step(
       "create_listing",
       """
@@ -42,9 +64,6 @@ pub Migrations is db.Schema {
         create index listing_by_merged_into on listing (merged_into)
         """,
     ),
-
-    // A room code is a room as one supplier describes it, and a room type is the codes that are
-    // known to be the same room. A merged room type stays, so that its id leads to the survivor.
     db.step(
       "create_rooms",
       """
@@ -92,6 +111,8 @@ pub Migrations is db.Schema {
           where room_code.room_type_id = room_type.id)
         """,
     ),
+
+    // Retired. Decisions were first stored as pairs of room types.
     db.step(
       "create_kept_apart",
       """
@@ -119,9 +140,6 @@ pub Migrations is db.Schema {
           primary key (manager_id, listing_id))
         """,
     ),
-
-    // Offers, reservations and reviews name their room code. They reach a room type through it, so
-    // a merge or a split has nothing to move, and can leave nothing behind.
     db.step(
       "create_offer",
       """
@@ -169,7 +187,7 @@ pub Migrations is db.Schema {
         """,
     ),
 
-    // A reservation's id is now random, so lists go by the time that it was made.
+    // A reservation's id is random, so lists go by the time that it was made.
     db.step(
       "add_reservation_created_at",
       "alter table reservation add column created_at timestamptz not null default now()",
@@ -183,7 +201,7 @@ pub Migrations is db.Schema {
     ),
     db.step("drop_reservation_by_guest", "drop index concurrently if exists reservation_by_guest"),
 
-    // Whatever a route does with a room, its offers and reviews stay with its code.
+    // Whatever a route does with a room, its offers and reviews are kept, and name the same code.
     db_rules.on_delete("offer_is_kept", "offer", "false"),
     db_rules.on_update(
       "offer_is_only_withdrawn",
@@ -206,8 +224,8 @@ pub Migrations is db.Schema {
         """,
     ),
 
-    // A decision to keep two room types apart lists the codes of both, and holds for whichever room
-    // types those are in now. These tables replace kept_apart, which a later release can drop.
+    // Decisions were next stored as lists of both rooms' codes, in decision_code, which is retired
+    // too. The table decision is still in use.
     db.step(
       "create_decision",
       """
@@ -233,6 +251,8 @@ pub Migrations is db.Schema {
         join room_code on room_code.room_type_id = room_type.survivor_id
         """,
     ).block_rollback(),
+
+    // A later step drops this rule.
     db_rules.always(
       "decision_is_about_one_pair",
       "decision",
@@ -259,13 +279,13 @@ pub Migrations is db.Schema {
       "create index concurrently if not exists reservation_by_time on reservation (created_at, id)",
     ),
 
-    // A code that a new description moves out of its room type takes a copy of a decision with it.
+    // Retired. A code that left its room type used to take a copy of each decision with it.
     db.step(
       "add_decision_original_id",
       "alter table decision add column original_id bigint references decision",
     ),
 
-    // Without this, a guest's first review would read all of their hotel's reservations.
+    // add_promised_listing replaces this index with one by guest and listing.
     db.step(
       "index_reservation_by_guest_and_code",
       """
@@ -274,7 +294,7 @@ pub Migrations is db.Schema {
         """,
     ),
 
-    // A code can now be moved to another listing.
+    // A code can only be moved to another of its supplier's listings.
     db_rules.on_update(
       "code_stays_with_its_supplier",
       "room_code",
@@ -308,9 +328,7 @@ pub Migrations is db.Schema {
         """,
     ).block_rollback(),
 
-    // A part of a decision keeps each code of one set from each code of another. A decision is
-    // attached to a listing in each hotel that has had any of its codes, and is found by that.
-    // These tables replace decision_code and decisions' copies, which a later release can drop.
+    // Today's form of decisions.
     db.step(
       "create_decision_part",
       """
@@ -333,8 +351,8 @@ pub Migrations is db.Schema {
     db_rules.on_update("code_set_is_final", "code_set", "false"),
     db_rules.on_insert("decision_code_is_retired", "decision_code", "false"),
 
-    // Codes that a decision and its copies keep from the same others become one side of one part.
-    // An overruled decision or copy has all of its codes in one room type, and so adds nothing.
+    // Codes that a decision and its copies kept from the same others became one side of one part.
+    // An overruled decision or copy had all of its codes in one room type, and so added nothing.
     db.step(
       "copy_decision_code",
       """
@@ -373,8 +391,6 @@ pub Migrations is db.Schema {
         """,
     ).block_rollback(),
     db_rules.drop("decision_is_about_one_pair"),
-
-    // Each change to a hotel's rooms writes that hotel's row here first.
     db.step(
       "create_hotel_turn",
       "create table hotel_turn (hotel_id bigint primary key references listing)",

@@ -1,6 +1,6 @@
 // A travel catalog on Postgres, which merges duplicate hotels and pairs up their room types. Any
 // number of copies can share the database. database.stet has the tables, and access.stet says who
-// may do what. NOTES.md lists the rules that must always hold, and README.md says what keeps each.
+// may do what. NOTES.md lists the rules that must always hold, and README.md says what's proved.
 
 import cores
 import keys

@@ -1,5 +1,6 @@
-// Groups suppliers' room codes into room types. Whatever else is known about a room is attached to
-// one of its codes, and so goes wherever that code does.
+// Groups suppliers' room codes into room types. Offers and editors' decisions name codes, so
+// regrouping has none of them to move. Nor has it any reservations or reviews, which stay with the
+// hotel that was promised, and show their code's room type while it's there.
 import error
 import json { AsText, Json }
 import sql { Row }
