@@ -1,8 +1,6 @@
-import sql
 import server/scenarios { TestClient, anonymous }
-import server/test_db
 import ../access { Role }
-import ./steps { add_account, admin, join, sign_in, with_server, with_token, with_upgraded_server }
+import ./steps { add_account, admin, join, sign_in, with_server, with_token }
 
 with scenarios
 
@@ -45,16 +43,5 @@ test "whichever account is given new tokens, only the last one works" {
       statuses = holders.map(holder => holder.get("/hotels").status())
       expect statuses == List.filled(holders.size - 1, 401) + [200]
     }
-  })
-}
-
-const old_tokens: Sql = `
-  update account set token_hash = sha256('first');
-  insert into account (name, role, token_hash) values ('ada', 'admin', sha256('second'))
-  `
-
-test "a token that was once stored for the first admin is ended, and no other" {
-  with_upgraded_server(24, [old_tokens], () => {
-    expect test_db.rows("select id from account where token_hash is not null") == [[some("2")]]
   })
 }

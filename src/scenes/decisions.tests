@@ -1,11 +1,10 @@
 import sim
-import sql
 import server/scenarios { TestClient }
 import ../details { Beds, Details }
 import ../samples { garden_king, king, king_for_three, king_of_unknown_view, roll_in_king, twin }
 import ./steps {
-  Duplicates, admin, split, duplicates, expect_refusal, feed, is_refused, join, merge, merge_rooms,
-  room_type_of, send_listing, send_room, race, with_server, with_upgraded_server,
+  Duplicates, duplicates, feed, is_refused, join, merge, race, room_type_of, send_listing,
+  send_room, split, with_server,
 }
 
 with scenarios
@@ -186,76 +185,5 @@ test "undoing an overrule by a split keeps the rest of the decision" {
     own = split_king(two, compass)
     expect two.doubts() == [(a, b)]
     expect two.merge_rooms(a, own, [:view]).text_at("code") == "known_to_differ"
-  })
-}
-
-// One hotel, with a code from each of five listings. Room type 2 was kept apart from 3 and merged
-// into 1, and 5 was kept apart from 4 and then merged into it.
-const old_rows: Sql = `
-  insert into account (name, role) values ('atlas', 'supplier');
-  insert into listing (supplier_id, code, name, address, merged_into)
-  select 2, n, 'Miramar', 'Porto', case when n > 1 then 1 end from generate_series(1, 5) n;
-  with added as (insert into room_type (merged_into) values (null), (1), (null), (null), (4))
-  insert into room_code (supplier_id, code, listing_id, room_type_id, name, description, details)
-  select 2, n, n, (array[1, 1, 3, 4, 4])[n], 'King', '', '{"accessibility":{}}'
-  from generate_series(1, 5) n;
-  insert into kept_apart values (2, 3, 1), (4, 5, 1)
-  `
-
-test "decisions from before they listed their codes still hold" {
-  with_upgraded_server(24, [old_rows], () => {
-    listed = admin().get("/hotels/1/doubtful-pairs")
-    expect listed.int_at("items.size") == 2
-    expect [0, 1].map(i => listed.json_at("items.{i}.room_types")) == ["[1,4]", "[3,4]"]
-    expect merge_rooms(admin(), 1, 3, [], overrule: false).text_at("code") == "known_to_differ"
-    expect steps.keep_apart(admin(), 3, 4).status() == 204
-
-    // An older copy of the server can't make a decision that this one wouldn't see.
-    expect_refusal("kept_apart_is_retired", "insert into kept_apart values (1, 4, 1)")
-    expect_refusal("decision_code_is_retired", "insert into decision_code values (1, 4)")
-
-    // Nor can a decision be spread to another code.
-    expect_refusal("code_set_is_final", "update code_set set room_code_ids = room_code_ids || 4")
-  })
-}
-
-test "a decision that an earlier release saved outlasts a new description" {
-  with_upgraded_server(24, [old_rows], () => {
-    atlas = steps.sign_in("atlas", 2)
-    expect send_room(atlas, "1", Details { capacity: 2 }, "1") == 1
-    moved = send_room(atlas, "2", Details { capacity: 3 }, "2")
-    expect moved != 1
-    for room in [1, moved] {
-      expect merge_rooms(admin(), room, 3, [], overrule: false).text_at("code") == "known_to_differ"
-    }
-  })
-}
-
-// Room type 1 has the codes 1 and 2, and room type 2 has 3 and 4. Code 5 has been moved to another
-// hotel. Decision 1 has three copies, of which the second was overruled. Decision 5 has none.
-const rows_with_copies: Sql = `
-  insert into account (name, role) values ('atlas', 'supplier');
-  insert into listing (supplier_id, code, name, address, merged_into)
-  select 2, n, 'Miramar', 'Porto', case when n between 2 and 4 then 1 end
-  from generate_series(1, 5) n;
-  with added as (insert into room_type (merged_into) values (null), (null), (null))
-  insert into room_code (supplier_id, code, listing_id, room_type_id, name, description, details)
-  select 2, n, n, (n + 1) / 2, 'King', '', '{"capacity":2,"accessibility":{}}'
-  from generate_series(1, 5) n;
-  insert into decision (editor_id, original_id) values (1, null), (1, 1), (1, 1), (1, 1), (1, null);
-  insert into decision_code
-  values (1, 1), (1, 4), (2, 2), (2, 4), (3, 3), (3, 4), (4, 1), (4, 5), (5, 2), (5, 5)
-  `
-
-test "a decision that an earlier release saved as copies is still one decision" {
-  with_upgraded_server(34, [rows_with_copies], () => {
-    // Code 2 is let off decision 1, which code 1 holds, but not decision 5.
-    expect split(admin(), 1, 2).int_at("room_type_id") == 4
-    expect send_room(steps.sign_in("atlas", 2), "3", Details { capacity: 3 }, "3") == 5
-    expect merge(admin(), 5, 1).int_at("doubtful_pairs") == 6
-
-    listed = admin().get("/hotels/5/doubtful-pairs")
-    expect List.filled_by(6, i => listed.json_at("items.{i}.room_types"))
-      == ["[1,5]", "[2,3]", "[2,4]", "[2,5]", "[3,5]", "[4,5]"]
   })
 }

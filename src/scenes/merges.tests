@@ -127,6 +127,8 @@ const decided: [Sql] = [
   "select id, room_type_id from room_code order by id",
   "select * from room_type order by id",
   "select * from decision order by id",
+  "select * from decision_part order by id",
+  "select * from decision_listing order by decision_id, listing_id",
   "select * from decision_code order by decision_id, room_code_id",
 ]
 

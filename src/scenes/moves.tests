@@ -362,9 +362,9 @@ const nearly_full_hotel: Sql = `
   from generate_series(4, 12) n, generate_series(1, 200) i
   `
 
-// The rows go in after the fifth migration, before any rule that would be checked for each of them.
+// The rows go in before there's any rule that would be checked for each of them.
 fn with_rows(rows: [Sql], scene: fn(TestClient)) {
-  with_upgraded_server(5, rows, () => scene(sign_in("atlas", 2)))
+  with_upgraded_server(:before_any_rules, rows, () => scene(sign_in("atlas", 2)))
 }
 
 fn count_codes(hotel: Int) -> Text? {

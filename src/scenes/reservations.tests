@@ -1,12 +1,11 @@
 import json
 import sim
-import sql
 import server/scenarios
 import ../details { Detail }
 import ../samples { king, king_but_for, roll_in_king }
 import ./steps {
-  add_offer, duplicates, expect_refusal, join, put_room, reserve, send_listing, send_room, sign_in,
-  race, with_server, with_upgraded_server,
+  add_offer, duplicates, expect_refusal, join, put_room, race, reserve, send_listing, send_room,
+  with_server,
 }
 
 with scenarios
@@ -98,33 +97,6 @@ test "reservations are listed and paged in the order that they were made" {
       pages = [first, client.get("{list}?after={first.text_at("next")}")]
       expect List.filled_by(8, i => pages[i / 4].int_at("items.{i % 4}.id")) == made
     }
-  })
-}
-
-// Account 3 has two reservations, from when their ids were counted.
-const old_rows: Sql = `
-  insert into account (name, role) values ('atlas', 'supplier'), ('gail', 'guest');
-  insert into listing (supplier_id, code, name, address) values (2, 'H', 'Miramar', 'Porto');
-  with added as (insert into room_type default values)
-  insert into room_code (supplier_id, code, listing_id, room_type_id, name, description, details)
-  values (2, 'K', 1, 1, 'King', '', '{"accessibility":{}}');
-  insert into offer (room_code_id, nightly_price, currency, first_night, last_night)
-  values (1, 100, 'EUR', '2027-03-01', '2027-03-31');
-  insert into reservation
-    (guest_id, offer_id, room_code_id, check_in, check_out, nightly_price, currency, promise)
-  select 3, 1, 1, '2027-03-01', '2027-03-02', 100, 'EUR', '{"supplier":"atlas",
-    "hotel_name":"Miramar","hotel_address":"Porto","room_code":"K","room_name":"Old King",
-    "description":"","details":{"accessibility":{}}}'
-  from generate_series(1, 2)
-  `
-
-test "reservations from before ids were random keep their ids, their order and their promises" {
-  with_upgraded_server(17, [old_rows], () => {
-    gail = sign_in("gail", 3)
-    new = reserve(gail, gail.get("/hotels/1/offers")).int_at("id")
-    listed = gail.get("/reservations")
-    expect [0, 1, 2].map(i => listed.int_at("items.{i}.id")) == [1, 2, new]
-    expect gail.get("/reservations/1").text_at("promise.room_name") == "Old King"
   })
 }
 

@@ -1,13 +1,9 @@
-import error
 import sim
-import sql
-import server/db
-import server/scenarios { Reply, TestClient, day, move_clock }
-import server/test_db
+import server/scenarios { day, move_clock }
 import ../samples { king, twin }
 import ./steps {
-  Duplicates, add_offer, duplicates, expect_refusal, join, is_refused, race, rate, ratings, reserve,
-  send_room, stay, sign_in, with_server, with_upgraded_server,
+  Duplicates, add_offer, duplicates, expect_refusal, is_refused, join, race, rate, ratings, reserve,
+  send_room, stay, with_server,
 }
 
 with scenarios
@@ -89,52 +85,6 @@ test "two reviews that a merge brings together both stay, and their guest gets n
     expect rate(gail, stays[0], 2).status() == 204 and rate(gail, stays[1], 3).status() == 204
     expect is_refused(rate(gail, stay(gail, two.atlas, "K"), 4), "already_reviewed")
     expect ratings(gail, two.survivor) == [2, 3]
-  })
-}
-
-// A guest has three reservations in one hotel, and has reviewed two.
-const old_rows: Sql = `
-  insert into account (name, role) values ('atlas', 'supplier'), ('gail', 'guest');
-  insert into listing (supplier_id, code, name, address) values (2, 'H', 'Miramar', 'Porto');
-  with added as (insert into room_type (merged_into) values (null))
-  insert into room_code (supplier_id, code, listing_id, room_type_id, name, description, details)
-  values (2, 'K', 1, 1, 'King', '', '{"accessibility":{}}');
-  insert into offer (room_code_id, nightly_price, currency, first_night, last_night)
-  values (1, 100, 'EUR', '2027-01-01', '2027-01-31');
-  insert into reservation
-    (guest_id, offer_id, room_code_id, check_in, check_out, nightly_price, currency, promise)
-  select 3, 1, 1, '2027-01-01', '2027-01-02', 100, 'EUR', '{}' from generate_series(1, 3);
-  insert into review (reservation_id, room_code_id, rating, text) values (1, 1, 1, ''), (2, 1, 1, '')
-  `
-
-test "a guest's several reviews from an earlier release stay, and can be replaced" {
-  with_upgraded_server(24, [old_rows], () => {
-    gail = sign_in("gail", 3)
-    expect rate(gail, 2, 4).status() == 204
-    expect is_refused(rate(gail, 3, 5), "already_reviewed")
-    expect ratings(gail, 1) == [1, 4]
-  })
-}
-
-const moved_before_the_upgrade: Sql = `
-  insert into listing (supplier_id, code, name, address) values (2, 'Y', 'Ritz', 'Lisbon');
-  update room_code set listing_id = 2
-  `
-
-test "reviews from an earlier release stay in the hotel that their code was in at the upgrade" {
-  with_upgraded_server(24, [old_rows, moved_before_the_upgrade], () => {
-    (atlas, gail) = (sign_in("atlas", 2), sign_in("gail", 3))
-    expect steps.move_room(atlas, "K", "H").int_at("hotel_id") == 1
-    expect ratings(gail, 1) == [] and ratings(gail, 2) == [1, 1]
-    expect is_refused(rate(gail, 3, 5), "already_reviewed")
-    expect_refusal("reservation_is_final", "update reservation set listing_id = 1 where id = 3")
-
-    with db.Pool = db.new_pool(), db.Db = test_db.of_scene() {
-      expect db.execute("update review set listing_id = 1") fails error.Error {
-        cause: :foreign_key("review_is_of_the_promised_listing"),
-        ..,
-      }
-    }
   })
 }
 

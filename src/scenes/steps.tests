@@ -20,9 +20,31 @@ pub fn with_server(scene: fn()) {
   test_db.run(main.main, database.Migrations.steps, settings: ["ADMIN_TOKEN={admin_token}"], scene)
 }
 
-// Starts the server on an earlier release's database, which has run `step_count` migrations.
-pub fn with_upgraded_server(step_count: Size, inserts: [Sql], scene: fn()) {
-  steps = database.Migrations.steps[..step_count]
+pub type OldTables =
+  | before_any_rules
+  | before_random_reservation_ids
+  | before_decisions_named_codes
+  | before_promised_listings
+
+// Returns how many of the migrations had run by then.
+fn OldTables.step_count(self) -> Int {
+  match self {
+    :before_any_rules => find_migration("create table room_code (") + 1
+    :before_random_reservation_ids => find_migration("reservation add column created_at")
+    :before_decisions_named_codes => find_migration("create table decision (")
+    :before_promised_listings => find_migration("reservation add column listing_id")
+  }
+}
+
+// A step's name can't be read, so it's found by some of its text.
+fn find_migration(text: Str) -> Int {
+  database.Migrations.steps.find_where(step => step.statement().with_placeholders().contains(text))
+    else panic("no migration has that text")
+}
+
+// Puts rows in the old tables, and then starts the server, which runs the rest of the migrations.
+pub fn with_upgraded_server(tables: OldTables, inserts: [Sql], scene: fn()) {
+  steps = database.Migrations.steps[..tables.step_count()]
   test_db.run(main.main, steps, settings: ["ADMIN_TOKEN={admin_token}"], inserts: inserts, scene)
 }
 
