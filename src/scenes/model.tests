@@ -1,5 +1,5 @@
 // A plain model of the catalog, written from README.md and NOTES.md. It shares the server's types
-// for details, but calls none of its functions. drawn.tests compares the two.
+// for details, but calls none of its functions. The tests in drawn/ compare the two.
 import json { Json, Tree }
 import server/scenarios { Reply }
 import ../details { Accessibility, Beds, Capacity, Detail, Details, View }
