@@ -4,12 +4,10 @@
 The lopsided hotel's first answer keeps a million pairs of codes apart. Postgres counts the rows, so
 the result doesn't depend on the machine's speed.
 """
-import os
-import shutil
 
-from large_catalog import psql, rows_read, server
-from largest_sheets import CODES, KING, call, read_sheet
+from largest_sheets import CODES, KING, read_sheet
 from rooms_kept_apart import add_lopsided_hotel, answer, send_first_answer, send_room
+from support.service import call, psql, rows_read, server, skip_without_psql
 
 MAX_ROWS = 100 * CODES
 ROWS_WRITTEN = "select sum(n_tup_ins + n_tup_upd + n_tup_del) from pg_stat_user_tables"
@@ -48,8 +46,5 @@ def check_each_change():
     cheaply(answer, cheaply(read_sheet, hotel), [small[::-1]], accept=["beds"])
 
 
-if shutil.which("psql"):
-    check_each_change()
-else:
-    with open(os.environ["SKIP_FILE"], "w") as reason:
-        reason.write("psql isn't installed")
+skip_without_psql()
+check_each_change()

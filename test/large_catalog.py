@@ -4,17 +4,10 @@ clash with an answer for another.
 
 Postgres counts the rows that are read, so the result doesn't depend on the machine's speed.
 """
-import contextlib
-import json
-import os
-import shutil
 import subprocess
-import time
-import urllib.request
 from concurrent.futures import ThreadPoolExecutor
 
-ADMIN = "the-admin-token-for-this-script"
-URL = os.environ["URL"]
+from support.service import ADMIN, PSQL, call, new_token, psql, rows_read, server, skip_without_psql, wait_until
 
 # Postgres may change a statement's plan after five runs, so each request is sent more often.
 REPEATS = 12
@@ -65,64 +58,14 @@ set client_min_messages = error;
 analyze;
 """
 
-ROWS_READ = """
-select (select sum(seq_tup_read) from pg_stat_user_tables)
-  + (select sum(idx_tup_read) from pg_stat_user_indexes)
-"""
-
-OTHER_SESSIONS = """
-select count(*) from pg_stat_activity
-where datname = current_database() and backend_type = 'client backend' and pid <> pg_backend_pid()
-"""
-
 WAITING_TRANSACTION = """
 select backend_xid from pg_stat_activity where datname = current_database() and wait_event_type = 'Lock'
 """
 
-PSQL = ["psql", "-XqAt", "-v", "ON_ERROR_STOP=1", os.environ["DATABASE_URL"]]
 
-
-def psql(statements):
-    return subprocess.run(PSQL, input=statements, text=True, stdout=subprocess.PIPE, check=True).stdout
-
-
-def call(token, method, path, body=None):
-    request = urllib.request.Request(
-        URL + path,
-        data=None if body is None else json.dumps(body).encode(),
-        headers={"authorization": f"Bearer {token}", "content-type": "application/json"},
-        method=method,
-    )
-    text = urllib.request.urlopen(request, timeout=60).read()
-    return json.loads(text) if text else None
-
-
-def wait_until(is_ready):
-    for _ in range(1200):
-        with contextlib.suppress(OSError):
-            if is_ready():
-                return
-        time.sleep(0.05)
-    raise SystemExit("waited for a minute")
-
-
-@contextlib.contextmanager
-def server():
-    with open("server.log", "a") as log:
-        settings = {**os.environ, "ADMIN_TOKEN": ADMIN}
-        process = subprocess.Popen([os.environ["PROGRAM"]], env=settings, stdout=log, stderr=log)
-    try:
-        wait_until(lambda: urllib.request.urlopen(f"{URL}/healthz", timeout=5))
-        yield
-    finally:
-        process.terminate()
-        process.wait()
-
-
-def rows_read():
-    """A session's counts are only sure to be in once it has ended."""
-    wait_until(lambda: int(psql(OTHER_SESSIONS)) == 0)
-    return int(psql(ROWS_READ))
+def send(token, method, path, body=None):
+    """Sends one of `requests_about`, which has to succeed."""
+    call(method, path, body, (200, 201, 204), token)
 
 
 def requests_about(n, atlas, gail, mia):
@@ -133,10 +76,10 @@ def requests_about(n, atlas, gail, mia):
     hotel, room, twin = 2 * n + 1, 10 * n + 1, 10 * n + 7
     offer = {"nightly_price": 1, "currency": "EUR", "first_night": "2020-01-01", "last_night": "2999-12-31"}
     sent = {"listing": f"H{hotel}", "name": "King"}
-    seen = call(gail, "GET", f"/hotels/{hotel}/offers")["items"][0]
+    seen = call("GET", f"/hotels/{hotel}/offers", token=gail)["items"][0]
     stay = {"check_in": "2999-01-01", "check_out": "2999-01-02"}
     # An answer is for another hotel, whose sheet the other requests leave as it is.
-    sheet = call(ADMIN, "GET", f"/hotels/{hotel + 400}/review-sheet")
+    sheet = call("GET", f"/hotels/{hotel + 400}/review-sheet")
     groups = [{"room_types": [room + 2000, twin + 2000]}]
     answer = {"sheet_hash": sheet["sheet_hash"], "groups": groups, "keep_rest_apart": True}
     return [
@@ -183,17 +126,17 @@ def requests_about(n, atlas, gail, mia):
 
 def check_beside_an_answer(requests):
     """Holds up the first hotel's answer at its last write, while the requests are sent."""
-    sheet = call(ADMIN, "GET", "/hotels/1/review-sheet")
+    sheet = call("GET", "/hotels/1/review-sheet")
     answer = {"sheet_hash": sheet["sheet_hash"], "groups": [{"room_types": [1, 7]}], "keep_rest_apart": True}
     pipes = {"stdin": subprocess.PIPE, "stdout": subprocess.PIPE, "text": True}
     with ThreadPoolExecutor(1) as pool, subprocess.Popen(PSQL, **pipes) as holder:
         print("begin; select 1 from review_queue where hotel_id = 1 for update;", file=holder.stdin, flush=True)
         holder.stdout.readline()
-        answered = pool.submit(call, ADMIN, "POST", "/hotels/1/decisions", answer)
+        answered = pool.submit(call, "POST", "/hotels/1/decisions", answer)
         wait_until(lambda: psql(WAITING_TRANSACTION))
         first_try = psql(WAITING_TRANSACTION).strip()
         for request in requests:
-            call(*request)
+            send(*request)
         assert not answered.done()
 
     # A try that's lost to another hotel's work could be lost every time.
@@ -204,7 +147,7 @@ def check_beside_an_answer(requests):
 def check_large_catalog():
     with server():
         psql(CATALOG)
-        tokens = [call(ADMIN, "POST", f"/accounts/{id}/token")["token"] for id in (ATLAS, GAIL, MIA)]
+        tokens = [new_token(id) for id in (ATLAS, GAIL, MIA)]
         hotels = [requests_about(3000 + n, *tokens) for n in range(REPEATS)]
         check_beside_an_answer(requests_about(2000, *tokens))
 
@@ -213,7 +156,7 @@ def check_large_catalog():
         before = rows_read()
         with server():
             for request in requests:
-                call(*request)
+                send(*request)
         rows = (rows_read() - before) // REPEATS
         line = f"{rows:6} rows  {' '.join(requests[0][1:3])}"
         print(line)
@@ -224,9 +167,5 @@ def check_large_catalog():
     assert not too_costly, too_costly
 
 
-if __name__ == "__main__":
-    if shutil.which("psql"):
-        check_large_catalog()
-    else:
-        with open(os.environ["SKIP_FILE"], "w") as reason:
-            reason.write("psql isn't installed")
+skip_without_psql()
+check_large_catalog()

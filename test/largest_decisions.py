@@ -2,11 +2,10 @@
 """Sends an answer that makes 1,000 decisions, each about 1,001 codes. Then moves a code from each
 side of them to another hotel, and merges that back in.
 """
-import os
-import shutil
 
 from largest_moves import move, supplier_token
-from largest_sheets import CODES, add_hotel, answer, call, counts, own_beds, read_sheet, run
+from largest_sheets import CODES, add_hotel, answer, counts, own_beds, read_sheet
+from support.service import call, server, skip_without_psql
 
 
 def check_largest_decisions():
@@ -24,8 +23,6 @@ def check_largest_decisions():
     assert call("POST", f"/hotels/{ids[0]}/merge", {"duplicate": spare["id"]})["doubtful_pairs"] == 1
 
 
-if shutil.which("psql"):
-    run(check_largest_decisions)
-else:
-    with open(os.environ["SKIP_FILE"], "w") as reason:
-        reason.write("psql isn't installed")
+skip_without_psql()
+with server():
+    check_largest_decisions()

@@ -3,16 +3,15 @@
 
 Each move compares all of the pairs in both, and several that arrive at once have to take turns.
 """
-import os
-import shutil
 import urllib.parse
 from concurrent.futures import ThreadPoolExecutor
 
-from largest_sheets import CODES, KING, add_hotel, call, run
+from largest_sheets import CODES, KING, add_hotel
+from support.service import call, new_token, server, skip_without_psql
 
 
 def supplier_token():
-    return call("POST", "/accounts/2/token", status=201)["token"]
+    return new_token(2)
 
 
 def move(token, code_id, listing, status=200):
@@ -51,8 +50,6 @@ def check_full_hotels():
 
 
 if __name__ == "__main__":
-    if shutil.which("psql"):
-        run(check_full_hotels)
-    else:
-        with open(os.environ["SKIP_FILE"], "w") as reason:
-            reason.write("psql isn't installed")
+    skip_without_psql()
+    with server():
+        check_full_hotels()

@@ -4,15 +4,9 @@
 They're loaded by psql, since building one of 2,000 listings by requests would take many minutes.
 """
 import json
-import os
-import shutil
-import subprocess
-import time
-import urllib.error
-import urllib.request
 
-ADMIN = "the-admin-token-for-this-script"
-URL = os.environ["URL"]
+from support.service import call, psql, server, skip_without_psql
+
 CODES = 2000
 DETAILS = "beds capacity view step_free wide_doors roll_in_shower grab_bars visual_alarm".split()
 KING = {"beds": {"king": 1}, "capacity": 2, "view": "sea", "accessibility": {}}
@@ -36,33 +30,13 @@ commit;
 hotels = 0
 
 
-def call(method, path, body=None, status=200, token=ADMIN):
-    request = urllib.request.Request(
-        URL + path,
-        data=None if body is None else json.dumps(body, indent=4).encode(),
-        headers={"authorization": f"Bearer {token}", "content-type": "application/json"},
-        method=method,
-    )
-    began = time.monotonic()
-    try:
-        reply = urllib.request.urlopen(request, timeout=300)
-    except urllib.error.HTTPError as refusal:
-        reply = refusal
-    text = reply.read()
-    print(f"{time.monotonic() - began:6.2f} s  {method} {path}", flush=True)
-    assert reply.status in (status if isinstance(status, tuple) else [status]), (method, path, reply.status, text[:300])
-    return json.loads(text) if text else None
-
-
 def add_hotel(details):
     """Returns its room types' ids. The first is also the hotel's."""
     global hotels
     assert len(details) == CODES
     ids = list(range(hotels * CODES + 1, (hotels + 1) * CODES + 1))
     hotels += 1
-    statements = HOTEL.format(first=ids[0], last=ids[-1], details=json.dumps(details))
-    command = ["psql", "-Xq", "-v", "ON_ERROR_STOP=1", os.environ["DATABASE_URL"]]
-    subprocess.run(command, input=statements.encode(), check=True)
+    psql(HOTEL.format(first=ids[0], last=ids[-1], details=json.dumps(details)))
     return ids
 
 
@@ -112,31 +86,9 @@ def check_most_groups_kept_apart():
     assert counts(answer(read_sheet(ids[0]), [ids[:45]], overrule=True)) == (44, 0, 0)
 
 
-def wait_until_up():
-    for _ in range(300):
-        try:
-            return urllib.request.urlopen(f"{URL}/healthz", timeout=5)
-        except OSError:
-            time.sleep(0.1)
-    raise SystemExit("the server didn't start")
-
-
-def run(*checks):
-    with open("server.log", "w") as log:
-        settings = {**os.environ, "ADMIN_TOKEN": ADMIN}
-        server = subprocess.Popen([os.environ["PROGRAM"]], env=settings, stdout=log, stderr=log)
-    try:
-        wait_until_up()
-        for check in checks:
-            check()
-    finally:
-        server.terminate()
-        server.wait()
-
-
 if __name__ == "__main__":
-    if shutil.which("psql"):
-        run(check_most_groups_kept_apart, check_one_group, check_longest_answer)
-    else:
-        with open(os.environ["SKIP_FILE"], "w") as reason:
-            reason.write("psql isn't installed")
+    skip_without_psql()
+    with server():
+        check_most_groups_kept_apart()
+        check_one_group()
+        check_longest_answer()

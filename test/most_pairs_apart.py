@@ -4,11 +4,9 @@
 A few decisions then keep a million pairs of room types apart, or more, and an answer can overrule
 another part of them with each of its groups.
 """
-import os
-import shutil
 
-from large_catalog import psql
-from largest_sheets import CODES, KING, add_hotel, answer, call, counts, own_beds, read_sheet, run
+from largest_sheets import CODES, KING, add_hotel, answer, counts, own_beds, read_sheet
+from support.service import call, psql, server, skip_without_psql
 
 # This does what a changed description for each code would, which takes minutes by requests.
 SCATTER = """
@@ -54,8 +52,8 @@ def check_most_pairs():
     assert overrule_in_twos(ids) == (40 * 50 * 49 // 2, (1000, 0, 40 * 25 * 24 // 2))
 
 
-if shutil.which("psql"):
-    run(check_most_decisions, check_most_pairs, check_one_decision)
-else:
-    with open(os.environ["SKIP_FILE"], "w") as reason:
-        reason.write("psql isn't installed")
+skip_without_psql()
+with server():
+    check_most_decisions()
+    check_most_pairs()
+    check_one_decision()

@@ -1,14 +1,12 @@
 #!/usr/bin/env python3
 """Checks that a long answer for one hotel and the work on other hotels leave each other alone."""
 import itertools
-import os
-import shutil
 import time
 from concurrent.futures import ThreadPoolExecutor
 
-from large_catalog import psql
-from largest_sheets import KING, call, run
+from largest_sheets import KING
 from rooms_kept_apart import add_hotel, add_lopsided_hotel, send_first_answer, send_room, within
+from support.service import call, psql, server, skip_without_psql
 
 # The first admin stands in for their supplier.
 SMALL_HOTELS = """
@@ -74,8 +72,7 @@ def check_large_catalog():
     during_first_answer(add_and_merge)
 
 
-if shutil.which("psql"):
-    run(check_small_catalog, check_large_catalog)
-else:
-    with open(os.environ["SKIP_FILE"], "w") as reason:
-        reason.write("psql isn't installed")
+skip_without_psql()
+with server():
+    check_small_catalog()
+    check_large_catalog()

@@ -3,12 +3,10 @@
 import contextlib
 import itertools
 import json
-import os
-import shutil
 import time
 
-from large_catalog import psql
-from largest_sheets import DETAILS, KING, call, counts, own_beds, read_sheet, run
+from largest_sheets import DETAILS, KING, counts, own_beds, read_sheet
+from support.service import call, new_token, psql, server, skip_without_psql
 
 SUPPLIERS, ROOMS = 10, 200
 VIEWS = "sea courtyard street city garden park pool mountain river lake".split()
@@ -38,7 +36,7 @@ def add_hotel(details, suppliers=SUPPLIERS):
     """Returns its id, and its suppliers' tokens."""
     statement = HOTEL.format(suppliers=suppliers, rooms=len(details) // suppliers, details=json.dumps(details))
     hotel, first = map(int, psql(statement).split("|"))
-    return hotel, [call("POST", f"/accounts/{first + n}/token", status=201)["token"] for n in range(suppliers)]
+    return hotel, [new_token(first + n) for n in range(suppliers)]
 
 
 @contextlib.contextmanager
@@ -122,8 +120,7 @@ def check_either_order():
 
 
 if __name__ == "__main__":
-    if shutil.which("psql"):
-        run(check_feeds, check_either_order)
-    else:
-        with open(os.environ["SKIP_FILE"], "w") as reason:
-            reason.write("psql isn't installed")
+    skip_without_psql()
+    with server():
+        check_feeds()
+        check_either_order()
