@@ -1,12 +1,12 @@
 #!/usr/bin/env python3
 """Checks that what a request reads and writes goes by its hotel's codes, and not by their pairs.
 
-The lopsided hotel's first answer keeps a million pairs of codes apart. Postgres counts the rows, so
+Settling the lopsided hotel keeps a million pairs of codes apart. Postgres counts the rows, so
 the result doesn't depend on the machine's speed.
 """
-
-from largest_sheets import CODES, KING, read_sheet
-from rooms_kept_apart import add_lopsided_hotel, answer, send_first_answer, send_room
+from support.hotels import (
+    CODES, KING, LOPSIDED, add_hotel_of_suppliers, answer, read_sheet, send_room, settle_lopsided_hotel,
+)
 from support.service import call, psql, rows_read, server, skip_without_psql
 
 MAX_ROWS = 100 * CODES
@@ -29,12 +29,12 @@ def cheaply(work, *arguments, **choices):
 
 def check_each_change():
     with server():
-        sheet, (token, *_) = add_lopsided_hotel()
-        hotel = sheet["hotel_id"]
+        hotel, (token, *_) = add_hotel_of_suppliers(LOPSIDED)
+        sheet = read_sheet(hotel)
         spare = call("PUT", "/supplier/listings/spare", {"name": "Spare", "address": "Porto"}, token=token)
         code_id = call("GET", "/supplier/rooms/2", token=token)["id"]
 
-    large, small = cheaply(send_first_answer, sheet)
+    large, small = cheaply(settle_lopsided_hotel, sheet)
     cheaply(call, "GET", f"/hotels/{hotel}/doubtful-pairs")
     assert cheaply(send_room, token, 0, KING)["room_type_id"] == large
     assert cheaply(send_room, token, 0, {"beds": {"queen": 1}})["room_type_id"] != large
@@ -43,7 +43,7 @@ def check_each_change():
     cheaply(call, "POST", f"/room-types/{large}/split", {"room_code_id": code_id})
     cheaply(call, "POST", f"/room-types/{large}/keep-apart", {"other": small[0]}, 204)
     cheaply(call, "POST", f"/room-types/{small[0]}/merge", {"duplicate": large, "overrule": True})
-    cheaply(answer, cheaply(read_sheet, hotel), [small[::-1]], accept=["beds"])
+    cheaply(answer, cheaply(read_sheet, hotel), [small[::-1]], accept=["beds"], overrule=True, seconds=10)
 
 
 skip_without_psql()

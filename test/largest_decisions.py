@@ -2,19 +2,16 @@
 """Sends an answer that makes 1,000 decisions, each about 1,001 codes. Then moves a code from each
 side of them to another hotel, and merges that back in.
 """
-
-from largest_moves import move, supplier_token
-from largest_sheets import CODES, add_hotel, answer, counts, own_beds, read_sheet
-from support.service import call, server, skip_without_psql
+from support.hotels import LOPSIDED, SOLE_SUPPLIER, add_hotel_of_many_listings, answer, counts, move, read_sheet
+from support.service import call, new_token, server, skip_without_psql
 
 
 def check_largest_decisions():
-    half = CODES // 2
-    ids = add_hotel([{"accessibility": {}}] * half + [own_beds(n) for n in range(half)])
-    assert counts(answer(read_sheet(ids[0]), [ids[:half]])) == (half - 1, half, 0)
+    ids = add_hotel_of_many_listings(LOPSIDED)
+    assert counts(answer(read_sheet(ids[0]), [ids[:1000]], keep_rest_apart=True)) == (999, 1000, 0)
     assert read_sheet(ids[0])["doubtful_pairs"] == 0
 
-    token = supplier_token()
+    token = new_token(SOLE_SUPPLIER)
     spare = call("PUT", "/supplier/listings/spare", {"name": "Spare", "address": "Porto"}, token=token)
     assert move(token, ids[-1], "spare")["room_type_id"] == ids[-1]
     assert move(token, ids[1], "spare")["room_type_id"] != ids[0]

@@ -3,20 +3,10 @@
 
 Each move compares all of the pairs in both, and several that arrive at once have to take turns.
 """
-import urllib.parse
 from concurrent.futures import ThreadPoolExecutor
 
-from largest_sheets import CODES, KING, add_hotel
+from support.hotels import CODES, KING, SOLE_SUPPLIER, add_hotel_of_many_listings, move
 from support.service import call, new_token, server, skip_without_psql
-
-
-def supplier_token():
-    return new_token(2)
-
-
-def move(token, code_id, listing, status=200):
-    code = urllib.parse.quote(str(code_id).rjust(100, "🛏"))
-    return call("POST", f"/supplier/rooms/{code}/move", {"listing": str(listing)}, status, token)
 
 
 def pairs(codes):
@@ -28,8 +18,8 @@ def queue():
 
 
 def check_full_hotels():
-    ours, theirs = add_hotel([KING] * CODES), add_hotel([KING] * CODES)
-    token = supplier_token()
+    ours, theirs = add_hotel_of_many_listings([KING] * CODES), add_hotel_of_many_listings([KING] * CODES)
+    token = new_token(SOLE_SUPPLIER)
     spare = call("PUT", "/supplier/listings/spare", {"name": "Spare", "address": "Porto"}, token=token)
     assert move(token, ours[0], theirs[0], 409)["code"] == "too_many_rooms"
     assert move(token, theirs[0], "spare")["hotel_id"] == spare["id"]
@@ -49,7 +39,6 @@ def check_full_hotels():
     assert queue() == [pairs(CODES - 1), pairs(CODES) - 1]
 
 
-if __name__ == "__main__":
-    skip_without_psql()
-    with server():
-        check_full_hotels()
+skip_without_psql()
+with server():
+    check_full_hotels()

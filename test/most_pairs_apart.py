@@ -4,8 +4,7 @@
 A few decisions then keep a million pairs of room types apart, or more, and an answer can overrule
 another part of them with each of its groups.
 """
-
-from largest_sheets import CODES, KING, add_hotel, answer, counts, own_beds, read_sheet
+from support.hotels import CODES, KING, LOPSIDED, add_hotel_of_many_listings, answer, counts, read_sheet
 from support.service import call, psql, server, skip_without_psql
 
 # This does what a changed description for each code would, which takes minutes by requests.
@@ -19,8 +18,8 @@ commit;
 
 def add_decided_hotel(details, groups):
     """Merges each group of positions, keeps the rest apart, and scatters the codes again."""
-    ids = add_hotel(details)
-    answer(read_sheet(ids[0]), [[ids[at] for at in group] for group in groups])
+    ids = add_hotel_of_many_listings(details)
+    answer(read_sheet(ids[0]), [[ids[at] for at in group] for group in groups], keep_rest_apart=True)
     psql(SCATTER.format(first=ids[0], last=ids[-1]))
     return ids
 
@@ -28,9 +27,7 @@ def add_decided_hotel(details, groups):
 def overrule_in_twos(ids):
     half = CODES // 2
     sheet = read_sheet(ids[0])
-    groups = [{"room_types": pair, "overrule": True} for pair in zip(ids[:half], ids[half:])]
-    body = {"sheet_hash": sheet["sheet_hash"], "groups": groups}
-    return sheet["doubtful_pairs"], counts(call("POST", f"/hotels/{ids[0]}/decisions", body))
+    return sheet["doubtful_pairs"], counts(answer(sheet, zip(ids[:half], ids[half:]), overrule=True))
 
 
 def check_one_decision():
@@ -43,7 +40,7 @@ def check_one_decision():
 
 
 def check_most_decisions():
-    ids = add_decided_hotel([{"accessibility": {}}] * 1000 + [own_beds(n) for n in range(1000)], [range(1000)])
+    ids = add_decided_hotel(LOPSIDED, [range(1000)])
     assert overrule_in_twos(ids) == (1000 * 999 // 2, (1000, 0, 0))
 
 

@@ -4,9 +4,11 @@ import itertools
 import time
 from concurrent.futures import ThreadPoolExecutor
 
-from largest_sheets import KING
-from rooms_kept_apart import add_hotel, add_lopsided_hotel, send_first_answer, send_room, within
+from support.hotels import KING, LOPSIDED, add_hotel_of_suppliers, read_sheet, send_room, settle_lopsided_hotel
 from support.service import call, psql, server, skip_without_psql
+
+# How long a request about another hotel may take.
+MAX_SECONDS = 2
 
 # The first admin stands in for their supplier.
 SMALL_HOTELS = """
@@ -22,11 +24,12 @@ analyze
 """
 
 
-def during_first_answer(work):
-    """Repeats the work for as long as the lopsided hotel's first answer takes."""
-    sheet, _ = add_lopsided_hotel()
+def during_a_long_answer(work):
+    """Repeats the work for as long as it takes to settle a lopsided hotel."""
+    hotel, _ = add_hotel_of_suppliers(LOPSIDED)
+    sheet = read_sheet(hotel)
     with ThreadPoolExecutor(1) as pool:
-        answered = pool.submit(send_first_answer, sheet)
+        answered = pool.submit(settle_lopsided_hotel, sheet)
         for n in itertools.count():
             work(n)
             if answered.done():
@@ -34,26 +37,24 @@ def during_first_answer(work):
 
 
 def promptly(method, path, body, **choices):
-    with within(2, "a request about another hotel"):
-        return call(method, path, body, **choices)
+    return call(method, path, body, seconds=MAX_SECONDS, **choices)
 
 
 def check_small_catalog():
-    _, (token, _) = add_hotel([KING] * 2, suppliers=2)
+    _, (token, _) = add_hotel_of_suppliers([KING] * 2, suppliers=2)
     capacities = itertools.cycle(range(3, 200))
     for pause in (1, 0):
 
         def change_room(_):
-            with within(2, "a feed of another hotel"):
-                send_room(token, 0, {**KING, "capacity": next(capacities)})
+            send_room(token, 0, {**KING, "capacity": next(capacities)}, seconds=MAX_SECONDS)
             time.sleep(pause)
 
-        during_first_answer(change_room)
+        during_a_long_answer(change_room)
 
 
 def check_large_catalog():
     psql(SMALL_HOTELS)
-    _, (token,) = add_hotel([KING], suppliers=1)
+    _, (token,) = add_hotel_of_suppliers([KING], suppliers=1)
 
     def add_and_merge(n):
         codes = [f"{n}a", f"{n}b"]
@@ -69,7 +70,7 @@ def check_large_catalog():
         promptly("POST", f"/hotels/{hotels[0]}/merge", {"duplicate": hotels[1]})
         promptly("POST", f"/room-types/{ours}/merge", {"duplicate": theirs})
 
-    during_first_answer(add_and_merge)
+    during_a_long_answer(add_and_merge)
 
 
 skip_without_psql()
