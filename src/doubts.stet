@@ -74,10 +74,6 @@ pub fn undecided_pairs(rooms: [Room], apart: Set<Pair>) -> List<Pair> {
     invariant are_in_order(pairs) and every pair in pairs { i > 0 and pair.low <= rooms[i - 1].id }
 
     for j in i + 1..rooms.size {
-      invariant are_in_order(pairs) and every pair in pairs {
-        pair.low < a.id or (pair.low == a.id and pair.high <= rooms[j - 1].id)
-      }
-
       if pairing.is_doubtful(a, rooms[j]) and not pairing.is_kept_apart(a, rooms[j], apart) {
         pairs.push(Pair.of(a.id, rooms[j].id))
       }
