@@ -74,9 +74,9 @@ pub fn undecided_pairs(rooms: [Room], apart: Set<Pair>) -> List<Pair> {
     invariant are_in_order(pairs) and every pair in pairs { i > 0 and pair.low <= rooms[i - 1].id }
 
     for j in i + 1..rooms.size {
-      if pairing.is_doubtful(a, rooms[j]) and not pairing.is_kept_apart(a, rooms[j], apart) {
-        pairs.push(Pair.of(a.id, rooms[j].id))
-      }
+      if not pairing.is_doubtful(a, rooms[j]) { continue }
+      pair = Pair { low: a.id, high: rooms[j].id }
+      if not apart.has(pair) { pairs.push(pair) }
     }
   }
 
