@@ -151,13 +151,13 @@ NOTES.md has the smaller rules and sizes.
 ## What's proved and what's only tested
 
 Stet proves these for every input, of the functions that make each choice:
-- Rooms are merged automatically exactly when all of their suppliers state every detail alike, each is the other's only match, and no editor has kept them apart.
+- A merge of hotels joins two of their rooms exactly when all of those rooms' suppliers state every detail alike, each is the other's only match, and no editor has kept them apart.
 - The only other way to merge rooms needs an editor. It goes ahead exactly when they've accepted every conflict, and have overruled if the rooms are sold separately or kept apart.
-- Every doubtful pair is found, once, with just its own conflicts and missing details. No other pair is.
+- Every doubtful pair is found, once, with just its own conflicts and missing details. No other pair is. Dividing them into pages is only tested.
 - A suggestion never has two rooms that conflict, are sold separately or were kept apart.
-- An answer changes no room unless its `sheet_hash` equals one that the service has just worked out.
+- An answer changes no room unless its `sheet_hash` equals one that the service has just worked out. That the rooms can't change between then and the save is only tested.
 - An overrule ends a decision to keep rooms apart only between the codes that it brings together. Finding the decisions is only tested, and so is what a split does to them.
-- A detail that a supplier didn't send stays unknown, and a new description that stays in its room type brings no new conflict into it.
+- A detail that a supplier didn't send stays unknown, and a new description that stays in its room type brings no new conflict into it. That null is read as not sent is only tested.
 - The combined listing shows a detail as agreed only if all of the room's suppliers state it alike. It shows every disagreement, with who said what.
 - A reservation is saved only if the guest sent the hash of the description that's being saved, and only for the nights that they asked for, within the offer's dates.
 
